@@ -1,0 +1,34 @@
+// The tables.
+import server/db
+import server/idempotency_sql
+
+pub type Migrations {}
+
+// At startup the server runs any of these that it hasn't run before. To change a table, add a step
+// at the end, and never edit one that has run.
+pub Migrations is db.Schema {
+  steps = [
+    // Another app has another id, so neither starts on the other's database.
+    db.app_id("b1c67e9adcada439"),
+    idempotency_sql.create_table,
+    db.step(
+      "create_account",
+      """
+        create table account (
+          id bigserial primary key,
+          name text not null,
+          role text not null,
+          token_hash bytea unique);
+        insert into account (name, role) values ('admin', 'officer')
+        """,
+    ),
+    db.step(
+      "create_depot",
+      """
+        create table depot (
+          name text primary key,
+          fill_bags_per_hour bigint not null check (fill_bags_per_hour >= 0))
+        """,
+    ),
+  ]
+}

@@ -1,0 +1,38 @@
+// The depots, where materials are kept and bags are filled.
+import json { Json }
+import sql { Row }
+import server/db { Tx }
+import server/http { SignedIn, Staff }
+import server/verbs { Verbs }
+import ./access
+import ./units { BagsPerHour, Name }
+
+pub fn add_routes(edit router: http.Router<Text>) {
+  router.query("GET /depots", list_depots)
+  router.change("PUT /depots/:name", put_depot)
+  router.change("DELETE /depots/:name", delete_depot)
+}
+
+pub data Depot { name: Name, fill_bags_per_hour: BagsPerHour }
+pub Depot is Json
+Depot is Row
+
+pub fn read_all(edit tx: Tx) -> List<Depot> {
+  tx.all<Depot>("select * from {access.depots()} order by name")
+}
+
+fn list_depots(_: SignedIn<Text>, edit tx: Tx) -> List<Depot> { read_all(edit tx) }
+
+data DepotBody is Json { fill_bags_per_hour: BagsPerHour }
+
+fn put_depot(officer: Staff<Text>, edit tx: Tx, name: Name, body: DepotBody) {
+  tx.execute("""
+    insert into {access.depots_for(officer)} (name, fill_bags_per_hour)
+    values ({name}, {body.fill_bags_per_hour})
+    on conflict (name) do update set fill_bags_per_hour = excluded.fill_bags_per_hour
+    """)
+}
+
+fn delete_depot(officer: Staff<Text>, edit tx: Tx, name: Name) {
+  tx.must_change("delete from {access.depots_for(officer)} where name = {name}")
+}

@@ -1,0 +1,12 @@
+// The names and quantities that come in with requests. Their limits are far above any real dike's.
+
+const name_characters = ascii_set("abcdefghijklmnopqrstuvwxyz0123456789-")
+
+// What the authority calls a depot, a site or anything else that has a path of its own.
+pub type Name = Text where is_name(it), "must be 1 to 60 lower-case letters, digits or hyphens"
+
+fn is_name(text: Str) -> Bool {
+  1 <= text.size <= 60 and text.bytes.all(byte => name_characters.has(byte))
+}
+
+pub type BagsPerHour = Int where 0 <= it <= 1_000_000
