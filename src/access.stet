@@ -54,3 +54,15 @@ Depots is tables.Shared { name = "depot" }
 
 pub fn depots() -> sql.Rows<Depots> { Depots.rows().read_only() }
 pub fn depots_for(_: Staff<Text>) -> sql.Writable<Depots, sql.Everyone> { Depots.rows() }
+
+pub type Gauges {}
+Gauges is tables.Shared { name = "gauge" }
+
+pub fn gauges() -> sql.Rows<Gauges> { Gauges.rows().read_only() }
+pub fn gauges_for(_: Staff<Text>) -> sql.Writable<Gauges, sql.Everyone> { Gauges.rows() }
+
+pub type Levels {}
+Levels is tables.Shared { name = "forecast_level" }
+
+pub fn levels() -> sql.Rows<Levels> { Levels.rows().read_only() }
+pub fn levels_for(_: Staff<Text>) -> sql.Writable<Levels, sql.Everyone> { Levels.rows() }

@@ -30,5 +30,16 @@ pub Migrations is db.Schema {
           fill_bags_per_hour bigint not null check (fill_bags_per_hour >= 0))
         """,
     ),
+    db.step(
+      "create_gauge",
+      """
+        create table gauge (name text primary key);
+        create table forecast_level (
+          gauge text references gauge on delete cascade,
+          at timestamptz,
+          level_cm bigint not null,
+          primary key (gauge, at))
+        """,
+    ),
   ]
 }

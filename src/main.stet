@@ -13,10 +13,12 @@ import ./access { Role }
 import ./accounts
 import ./database
 import ./depots
+import ./gauges
 
 fn add_routes(edit router: http.Router<Text>) {
   accounts.add_routes(edit router)
   depots.add_routes(edit router)
+  gauges.add_routes(edit router)
   router.health("/healthz", () => true)
 }
 

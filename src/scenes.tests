@@ -31,3 +31,13 @@ pub fn add_crew(name: Str) -> TestClient {
 
 // The officer enters something, and it's accepted.
 pub fn enter(path: Str, body: Str) { expect officer().put(path, body).status() == 204 }
+
+// A gauge's body, with a level for each hour from 09:00.
+pub fn hourly_forecast(levels: [Int]) -> Text {
+  items = List.filled_by(levels.size, hour => {
+    at = "2027-03-01T{(9 + hour).zero_pad(2)}:00:00Z"
+    json.object().text("at", at).int("level_cm", levels[hour]).finish()
+  })
+
+  "\{\"forecast\":[{items.join(",")}]}"
+}

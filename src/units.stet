@@ -10,3 +10,6 @@ fn is_name(text: Str) -> Bool {
 }
 
 pub type BagsPerHour = Int where 0 <= it <= 1_000_000
+
+// A height in centimetres above NAP, the Dutch datum. Much of the country is below it.
+pub type Elevation = Int where -100_000 <= it <= 100_000

@@ -1,0 +1,49 @@
+// The gauges, which are the places that water levels are forecast for. Each site and each road
+// follows one. A gauge always has a forecast, and a new one replaces the last.
+import json { Json }
+import sql { Row }
+import server/db { Tx }
+import server/http { SignedIn, Staff }
+import server/verbs { Verbs }
+import ./access
+import ./units { Name }
+import ./water { Forecast, Level }
+
+pub fn add_routes(edit router: http.Router<Text>) {
+  router.query("GET /gauges", list_gauges)
+  router.change("PUT /gauges/:name", put_gauge)
+  router.change("DELETE /gauges/:name", delete_gauge)
+}
+
+data LevelRow is Row { gauge: Name, level: Level }
+
+pub fn read_forecasts(edit tx: Tx) -> Map<Text, Forecast> {
+  rows = tx.all<LevelRow>("select * from {access.levels()} order by gauge, at")
+  var forecasts = Map<Text, Forecast>()
+  for gauge, levels in rows.group_by(row => row.gauge) {
+    forecasts[gauge] = levels.map(row => row.level)
+  }
+
+  forecasts
+}
+
+data Gauge is Json { name: Text, forecast: Forecast }
+
+fn list_gauges(_: SignedIn<Text>, edit tx: Tx) -> List<Gauge> {
+  read_forecasts(edit tx).map((name, forecast) => Gauge { name, forecast })
+}
+
+data GaugeBody is Json { forecast: Forecast }
+
+fn put_gauge(officer: Staff<Text>, edit tx: Tx, name: Name, body: GaugeBody) {
+  tx.execute(
+    "insert into {access.gauges_for(officer)} (name) values ({name}) on conflict do nothing"
+  )
+  levels = access.levels_for(officer)
+  tx.execute("delete from {levels} where gauge = {name}")
+  _ = tx.insert_all(levels, body.forecast.map(level => LevelRow { gauge: name, level }))
+}
+
+fn delete_gauge(officer: Staff<Text>, edit tx: Tx, name: Name) {
+  tx.must_change("delete from {access.gauges_for(officer)} where name = {name}")
+}
