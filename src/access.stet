@@ -66,3 +66,15 @@ Levels is tables.Shared { name = "forecast_level" }
 
 pub fn levels() -> sql.Rows<Levels> { Levels.rows().read_only() }
 pub fn levels_for(_: Staff<Text>) -> sql.Writable<Levels, sql.Everyone> { Levels.rows() }
+
+pub type Standards {}
+Standards is tables.Shared { name = "standard" }
+
+pub fn standards() -> sql.Rows<Standards> { Standards.rows().read_only() }
+pub fn standards_for(_: Staff<Text>) -> sql.Writable<Standards, sql.Everyone> { Standards.rows() }
+
+pub type TableRows {}
+TableRows is tables.Shared { name = "bag_table_row" }
+
+pub fn table_rows() -> sql.Rows<TableRows> { TableRows.rows().read_only() }
+pub fn table_rows_for(_: Staff<Text>) -> sql.Writable<TableRows, sql.Everyone> { TableRows.rows() }

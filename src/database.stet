@@ -41,5 +41,14 @@ pub Migrations is db.Schema {
           primary key (gauge, at))
         """,
     ),
+    db.step(
+      "create_standard",
+      """
+        create table standard (
+          is_only_row boolean primary key default true check (is_only_row),
+          sand_kg_per_bag bigint not null check (sand_kg_per_bag > 0));
+        create table bag_table_row (wall_cm bigint primary key, bags_per_metre bigint not null)
+        """,
+    ),
   ]
 }

@@ -14,11 +14,13 @@ import ./accounts
 import ./database
 import ./depots
 import ./gauges
+import ./standard
 
 fn add_routes(edit router: http.Router<Text>) {
   accounts.add_routes(edit router)
   depots.add_routes(edit router)
   gauges.add_routes(edit router)
+  standard.add_routes(edit router)
   router.health("/healthz", () => true)
 }
 

@@ -41,3 +41,6 @@ pub fn hourly_forecast(levels: [Int]) -> Text {
 
   "\{\"forecast\":[{items.join(",")}]}"
 }
+
+pub const usual_standard: Text = `{"sand_kg_per_bag":15,"bag_table":`
+  + `[{"wall_cm":25,"bags_per_metre":10},{"wall_cm":50,"bags_per_metre":40}]}`

@@ -13,3 +13,8 @@ pub type BagsPerHour = Int where 0 <= it <= 1_000_000
 
 // A height in centimetres above NAP, the Dutch datum. Much of the country is below it.
 pub type Elevation = Int where -100_000 <= it <= 100_000
+
+pub type WallHeight = Int where 1 <= it <= 10_000
+pub type Metres = Int where 1 <= it <= 100_000
+pub type BagsPerMetre = Int where 1 <= it <= 100_000
+pub type KgPerBag = Int where 1 <= it <= 10_000
