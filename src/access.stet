@@ -78,3 +78,15 @@ TableRows is tables.Shared { name = "bag_table_row" }
 
 pub fn table_rows() -> sql.Rows<TableRows> { TableRows.rows().read_only() }
 pub fn table_rows_for(_: Staff<Text>) -> sql.Writable<TableRows, sql.Everyone> { TableRows.rows() }
+
+pub type Sites {}
+Sites is tables.Shared { name = "site" }
+
+pub fn sites() -> sql.Rows<Sites> { Sites.rows().read_only() }
+pub fn sites_for(_: Staff<Text>) -> sql.Writable<Sites, sql.Everyone> { Sites.rows() }
+
+pub type Roads {}
+Roads is tables.Shared { name = "road" }
+
+pub fn roads() -> sql.Rows<Roads> { Roads.rows().read_only() }
+pub fn roads_for(_: Staff<Text>) -> sql.Writable<Roads, sql.Everyone> { Roads.rows() }

@@ -50,5 +50,19 @@ pub Migrations is db.Schema {
         create table bag_table_row (wall_cm bigint primary key, bags_per_metre bigint not null)
         """,
     ),
+    db.step(
+      "create_site_and_road",
+      """
+        create table site (
+          name text primary key,
+          gauge text not null references gauge,
+          height_cm bigint not null,
+          length_m bigint not null check (length_m > 0));
+        create table road (
+          name text primary key,
+          gauge text not null references gauge,
+          height_cm bigint not null)
+        """,
+    ),
   ]
 }

@@ -1,5 +1,6 @@
 // The gauges, which are the places that water levels are forecast for. Each site and each road
 // follows one. A gauge always has a forecast, and a new one replaces the last.
+import error
 import json { Json }
 import sql { Row }
 import server/db { Tx }
@@ -13,6 +14,12 @@ pub fn add_routes(edit router: http.Router<Text>) {
   router.query("GET /gauges", list_gauges)
   router.change("PUT /gauges/:name", put_gauge)
   router.change("DELETE /gauges/:name", delete_gauge)
+}
+
+pub fn check_known(edit tx: Tx, name: Name) {
+  if tx.one<Name>("select name from {access.gauges()} where name = {name}") is none {
+    fail error.bad_request("There's no such gauge.", code: "unknown_gauge")
+  }
 }
 
 data LevelRow is Row { gauge: Name, level: Level }

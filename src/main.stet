@@ -14,6 +14,8 @@ import ./accounts
 import ./database
 import ./depots
 import ./gauges
+import ./roads
+import ./sites
 import ./standard
 
 fn add_routes(edit router: http.Router<Text>) {
@@ -21,6 +23,8 @@ fn add_routes(edit router: http.Router<Text>) {
   depots.add_routes(edit router)
   gauges.add_routes(edit router)
   standard.add_routes(edit router)
+  sites.add_routes(edit router)
+  roads.add_routes(edit router)
   router.health("/healthz", () => true)
 }
 

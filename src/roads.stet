@@ -1,0 +1,40 @@
+// The access roads. A road closes when the water at its gauge reaches its lowest point.
+import json { Json }
+import sql { Row }
+import server/db { Tx }
+import server/http { SignedIn, Staff }
+import server/verbs { Verbs }
+import ./access
+import ./gauges
+import ./units { Elevation, Name }
+
+pub fn add_routes(edit router: http.Router<Text>) {
+  router.query("GET /roads", list_roads)
+  router.change("PUT /roads/:name", put_road)
+  router.change("DELETE /roads/:name", delete_road)
+}
+
+pub data Road { name: Name, gauge: Name, height_cm: Elevation }
+pub Road is Json
+Road is Row
+
+pub fn read_all(edit tx: Tx) -> List<Road> {
+  tx.all<Road>("select * from {access.roads()} order by name")
+}
+
+fn list_roads(_: SignedIn<Text>, edit tx: Tx) -> List<Road> { read_all(edit tx) }
+
+data RoadBody is Json { gauge: Name, height_cm: Elevation }
+
+fn put_road(officer: Staff<Text>, edit tx: Tx, name: Name, body: RoadBody) {
+  gauges.check_known(edit tx, body.gauge)
+  tx.execute("""
+    insert into {access.roads_for(officer)} (name, gauge, height_cm)
+    values ({name}, {body.gauge}, {body.height_cm})
+    on conflict (name) do update set gauge = excluded.gauge, height_cm = excluded.height_cm
+    """)
+}
+
+fn delete_road(officer: Staff<Text>, edit tx: Tx, name: Name) {
+  tx.must_change("delete from {access.roads_for(officer)} where name = {name}")
+}

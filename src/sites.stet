@@ -1,0 +1,41 @@
+// The sites, which are the weak spots where a wall of bags may be needed.
+import json { Json }
+import sql { Row }
+import server/db { Tx }
+import server/http { SignedIn, Staff }
+import server/verbs { Verbs }
+import ./access
+import ./gauges
+import ./units { Elevation, Metres, Name }
+
+pub fn add_routes(edit router: http.Router<Text>) {
+  router.query("GET /sites", list_sites)
+  router.change("PUT /sites/:name", put_site)
+  router.change("DELETE /sites/:name", delete_site)
+}
+
+pub data Site { name: Name, gauge: Name, height_cm: Elevation, length_m: Metres }
+pub Site is Json
+Site is Row
+
+pub fn read_all(edit tx: Tx) -> List<Site> {
+  tx.all<Site>("select * from {access.sites()} order by name")
+}
+
+fn list_sites(_: SignedIn<Text>, edit tx: Tx) -> List<Site> { read_all(edit tx) }
+
+data SiteBody is Json { gauge: Name, height_cm: Elevation, length_m: Metres }
+
+fn put_site(officer: Staff<Text>, edit tx: Tx, name: Name, body: SiteBody) {
+  gauges.check_known(edit tx, body.gauge)
+  tx.execute("""
+    insert into {access.sites_for(officer)} (name, gauge, height_cm, length_m)
+    values ({name}, {body.gauge}, {body.height_cm}, {body.length_m})
+    on conflict (name) do update
+    set gauge = excluded.gauge, height_cm = excluded.height_cm, length_m = excluded.length_m
+    """)
+}
+
+fn delete_site(officer: Staff<Text>, edit tx: Tx, name: Name) {
+  tx.must_change("delete from {access.sites_for(officer)} where name = {name}")
+}
