@@ -90,3 +90,21 @@ Roads is tables.Shared { name = "road" }
 
 pub fn roads() -> sql.Rows<Roads> { Roads.rows().read_only() }
 pub fn roads_for(_: Staff<Text>) -> sql.Writable<Roads, sql.Everyone> { Roads.rows() }
+
+pub type Routes {}
+Routes is tables.Shared { name = "route" }
+
+pub fn routes() -> sql.Rows<Routes> { Routes.rows().read_only() }
+pub fn routes_for(_: Staff<Text>) -> sql.Writable<Routes, sql.Everyone> { Routes.rows() }
+
+pub type RouteLegs {}
+RouteLegs is tables.Shared { name = "route_leg" }
+
+pub fn legs() -> sql.Rows<RouteLegs> { RouteLegs.rows().read_only() }
+pub fn legs_for(_: Staff<Text>) -> sql.Writable<RouteLegs, sql.Everyone> { RouteLegs.rows() }
+
+pub type Trucks {}
+Trucks is tables.Shared { name = "truck" }
+
+pub fn trucks() -> sql.Rows<Trucks> { Trucks.rows().read_only() }
+pub fn trucks_for(_: Staff<Text>) -> sql.Writable<Trucks, sql.Everyone> { Trucks.rows() }

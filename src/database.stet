@@ -64,5 +64,27 @@ pub Migrations is db.Schema {
           height_cm bigint not null)
         """,
     ),
+    db.step(
+      "create_route_and_truck",
+      """
+        create table route (
+          name text primary key,
+          depot text not null references depot,
+          site text not null references site);
+        create index route_by_site on route (site);
+        create table route_leg (
+          route text references route on delete cascade,
+          position bigint,
+          road text not null references road,
+          minutes bigint not null check (minutes > 0),
+          primary key (route, position));
+        create table truck (
+          name text primary key,
+          depot text not null references depot,
+          capacity_bags bigint not null check (capacity_bags > 0),
+          load_minutes bigint not null check (load_minutes > 0),
+          unload_minutes bigint not null check (unload_minutes > 0))
+        """,
+    ),
   ]
 }

@@ -1,4 +1,5 @@
 // The depots, where materials are kept and bags are filled.
+import error
 import json { Json }
 import sql { Row }
 import server/db { Tx }
@@ -16,6 +17,12 @@ pub fn add_routes(edit router: http.Router<Text>) {
 pub data Depot { name: Name, fill_bags_per_hour: BagsPerHour }
 pub Depot is Json
 Depot is Row
+
+pub fn check_known(edit tx: Tx, name: Name) {
+  if tx.one<Name>("select name from {access.depots()} where name = {name}") is none {
+    fail error.bad_request("There's no such depot.", code: "unknown_depot")
+  }
+}
 
 pub fn read_all(edit tx: Tx) -> List<Depot> {
   tx.all<Depot>("select * from {access.depots()} order by name")

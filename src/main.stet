@@ -15,8 +15,10 @@ import ./database
 import ./depots
 import ./gauges
 import ./roads
+import ./routes
 import ./sites
 import ./standard
+import ./trucks
 
 fn add_routes(edit router: http.Router<Text>) {
   accounts.add_routes(edit router)
@@ -25,6 +27,8 @@ fn add_routes(edit router: http.Router<Text>) {
   standard.add_routes(edit router)
   sites.add_routes(edit router)
   roads.add_routes(edit router)
+  routes.add_routes(edit router)
+  trucks.add_routes(edit router)
   router.health("/healthz", () => true)
 }
 

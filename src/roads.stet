@@ -1,4 +1,5 @@
 // The access roads. A road closes when the water at its gauge reaches its lowest point.
+import error
 import json { Json }
 import sql { Row }
 import server/db { Tx }
@@ -17,6 +18,12 @@ pub fn add_routes(edit router: http.Router<Text>) {
 pub data Road { name: Name, gauge: Name, height_cm: Elevation }
 pub Road is Json
 Road is Row
+
+pub fn check_known(edit tx: Tx, name: Name) {
+  if tx.one<Name>("select name from {access.roads()} where name = {name}") is none {
+    fail error.bad_request("There's no such road.", code: "unknown_road")
+  }
+}
 
 pub fn read_all(edit tx: Tx) -> List<Road> {
   tx.all<Road>("select * from {access.roads()} order by name")

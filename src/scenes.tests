@@ -44,3 +44,20 @@ pub fn hourly_forecast(levels: [Int]) -> Text {
 
 pub const usual_standard: Text = `{"sand_kg_per_bag":15,"bag_table":`
   + `[{"wall_cm":25,"bags_per_metre":10},{"wall_cm":50,"bags_per_metre":40}]}`
+
+pub const usual_route: Str = `{"depot":"tiel","site":"km-12","legs":[{"road":"kade","minutes":20}]}`
+
+pub const usual_truck: Str =
+  `{"depot":"tiel","capacity_bags":100,"load_minutes":10,"unload_minutes":5}`
+
+// An empty depot, and a site that needs 200 bags by 13:00. A round trip takes 55 minutes, on a road
+// that closes at 12:00.
+pub fn enter_district() {
+  enter("/standard", usual_standard)
+  enter("/gauges/waal", hourly_forecast([100, 150, 200, 250, 300, 320]))
+  enter("/depots/tiel", `{"fill_bags_per_hour":600}`)
+  enter("/sites/km-12", `{"gauge":"waal","height_cm":300,"length_m":20}`)
+  enter("/roads/kade", `{"gauge":"waal","height_cm":250}`)
+  enter("/routes/low", usual_route)
+  enter("/trucks/daf", usual_truck)
+}

@@ -1,4 +1,5 @@
 // The sites, which are the weak spots where a wall of bags may be needed.
+import error
 import json { Json }
 import sql { Row }
 import server/db { Tx }
@@ -17,6 +18,12 @@ pub fn add_routes(edit router: http.Router<Text>) {
 pub data Site { name: Name, gauge: Name, height_cm: Elevation, length_m: Metres }
 pub Site is Json
 Site is Row
+
+pub fn check_known(edit tx: Tx, name: Name) {
+  if tx.one<Name>("select name from {access.sites()} where name = {name}") is none {
+    fail error.bad_request("There's no such site.", code: "unknown_site")
+  }
+}
 
 pub fn read_all(edit tx: Tx) -> List<Site> {
   tx.all<Site>("select * from {access.sites()} order by name")

@@ -18,3 +18,8 @@ pub type WallHeight = Int where 1 <= it <= 10_000
 pub type Metres = Int where 1 <= it <= 100_000
 pub type BagsPerMetre = Int where 1 <= it <= 100_000
 pub type KgPerBag = Int where 1 <= it <= 10_000
+
+pub type Minutes = Int where 1 <= it <= 1440
+
+// The bags in one truck or one record.
+pub type Bags = Int where 1 <= it <= 100_000_000
