@@ -23,3 +23,6 @@ pub type Minutes = Int where 1 <= it <= 1440
 
 // The bags in one truck or one record.
 pub type Bags = Int where 1 <= it <= 100_000_000
+
+// What's in stock, in bags or in kilograms.
+pub type Amount = Int where 0 <= it <= 1_000_000_000_000
