@@ -8,3 +8,6 @@ limits src/main.stet
   // One file says which rows a statement can reach. Plain SQL can reach any.
   only src/access may use server/tables
   nobody may use db.unchecked
+
+  // Crews change counts only by way of the ledger.
+  only src/ledger may use src/access.entries_for_ledger, src/access.stocks_for_ledger

@@ -6,6 +6,7 @@ import keys
 import sql { Row }
 import server/auth
 import server/http { Staff }
+import server/row_ids
 import server/tables
 
 // ## Callers
@@ -108,3 +109,18 @@ Trucks is tables.Shared { name = "truck" }
 
 pub fn trucks() -> sql.Rows<Trucks> { Trucks.rows().read_only() }
 pub fn trucks_for(_: Staff<Text>) -> sql.Writable<Trucks, sql.Everyone> { Trucks.rows() }
+
+// ## What crews change
+// package.stet lets only the ledger call the functions that are named for it.
+
+pub type Entries {}
+Entries is tables.Shared { name = "ledger_entry" }
+
+pub Entries is row_ids.Table {
+  Key = Int
+  fn column() -> row_ids.Column { Entries.whole().ids_in("id") }
+}
+
+pub fn entries() -> sql.Rows<Entries> { Entries.rows().read_only() }
+pub fn entries_for_ledger() -> sql.Writable<Entries, sql.Everyone> { Entries.rows() }
+pub fn stocks_for_ledger() -> sql.Writable<Depots, sql.Everyone> { Depots.rows() }

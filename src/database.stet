@@ -86,5 +86,25 @@ pub Migrations is db.Schema {
           unload_minutes bigint not null check (unload_minutes > 0))
         """,
     ),
+    db.step(
+      "create_ledger",
+      """
+        alter table depot
+          add empty_bags bigint not null default 0 check (empty_bags >= 0),
+          add sand_kg bigint not null default 0 check (sand_kg >= 0),
+          add filled_bags bigint not null default 0 check (filled_bags >= 0);
+        create table ledger_entry (
+          id bigserial primary key,
+          kind text not null,
+          depot text not null references depot,
+          empty_bags bigint not null,
+          sand_kg bigint not null,
+          filled_bags bigint not null,
+          loaded_bags bigint not null,
+          placed_bags bigint not null,
+          recorded_by bigint not null references account,
+          recorded_at timestamptz not null default now())
+        """,
+    ),
   ]
 }

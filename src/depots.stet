@@ -6,6 +6,7 @@ import server/db { Tx }
 import server/http { SignedIn, Staff }
 import server/verbs { Verbs }
 import ./access
+import ./stock { Stock }
 import ./units { BagsPerHour, Name }
 
 pub fn add_routes(edit router: http.Router<Text>) {
@@ -14,7 +15,7 @@ pub fn add_routes(edit router: http.Router<Text>) {
   router.change("DELETE /depots/:name", delete_depot)
 }
 
-pub data Depot { name: Name, fill_bags_per_hour: BagsPerHour }
+pub data Depot { name: Name, fill_bags_per_hour: BagsPerHour, stock: Stock }
 pub Depot is Json
 Depot is Row
 

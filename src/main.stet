@@ -14,6 +14,7 @@ import ./accounts
 import ./database
 import ./depots
 import ./gauges
+import ./ledger
 import ./roads
 import ./routes
 import ./sites
@@ -29,6 +30,7 @@ fn add_routes(edit router: http.Router<Text>) {
   roads.add_routes(edit router)
   routes.add_routes(edit router)
   trucks.add_routes(edit router)
+  ledger.add_routes(edit router)
   router.health("/healthz", () => true)
 }
 
