@@ -1,0 +1,117 @@
+// When a truck is where on a round trip, and whether its roads stay open for it.
+import json { Json }
+import sql { Row }
+import ./roads { Road }
+import ./routes { Leg, Legs }
+import ./trucks { Truck }
+import ./water { Forecast }
+
+// The truck starts back as soon as it's unloaded.
+pub data Timetable {
+  loads_at: Moment,
+  departs_at: Moment,
+  arrives_at: Moment,
+  unloaded_at: Moment,
+  back_at: Moment,
+}
+
+pub Timetable is Json
+pub Timetable is Row
+
+pub fn timetable(truck: Truck, legs: Legs, loads_at: Moment) -> Timetable {
+  drive = drive_time(legs)
+  departs_at = loads_at + truck.load_minutes * 1m
+  arrives_at = departs_at + drive
+  unloaded_at = arrives_at + truck.unload_minutes * 1m
+  Timetable { loads_at, departs_at, arrives_at, unloaded_at, back_at: unloaded_at + drive }
+}
+
+// One way.
+pub fn drive_time(legs: Legs) -> Duration { legs.sum(leg => leg.minutes) * 1m }
+
+// Until when each road may be driven on, by its name. One that's already closed is left out.
+pub type OpenRoads = Map<Text, Moment>
+
+pub fn open_roads(roads: [Road], forecasts: Map<Text, Forecast>) -> OpenRoads {
+  claim follows_forecasts(result, roads, forecasts)
+
+  var open = OpenRoads()
+  for road in roads {
+    forecast = forecasts.get(road.gauge) else panic("a road's gauge has a forecast")
+    if water.dry_until(forecast, road.height_cm) is some(time) { open[road.name] = time }
+  }
+
+  open
+}
+
+// Returns the last moment at which a truck can start back from the site, and be off each road by
+// the time that it closes. Returns none if that isn't later than `after`.
+pub fn last_start_back(open: OpenRoads, legs: Legs, after: Moment) -> Moment? {
+  claim if result is some(time) { time > after and gets_back(open, legs, time) }
+
+  var last: Moment? = none, minutes = 0
+  for at, leg in reverse legs {
+    invariant minutes == legs[at..].sum(each => each.minutes)
+    invariant (last is none) == (at == legs.size)
+    invariant if last is some(time) {
+      time > after and every i in at..legs.size {
+        is_open(open, legs[i].road, time, legs[i..].sum(each => each.minutes))
+      }
+    }
+
+    minutes += leg.minutes
+    for_this_road = (try open.get(leg.road)) - minutes * 1m
+    if for_this_road <= after { return none }
+    last = min(last else for_this_road, for_this_road)
+  }
+
+  last
+}
+
+// No road counts as open for longer than its gauge's forecast keeps it dry.
+pub spec fn follows_forecasts(
+  open: OpenRoads,
+  roads: [Road],
+  forecasts: Map<Text, Forecast>,
+) -> Bool {
+  every name, time in open {
+    any road in roads {
+      road.name == name
+        and forecasts.get(road.gauge) is some(forecast)
+        and water.is_dry_through(forecast, road.height_cm, time)
+    }
+  }
+}
+
+// The truck is off each road by the time that it closes, both on the way out and on the way back.
+pub spec fn stays_dry(open: OpenRoads, legs: [Leg], times: Timetable) -> Bool {
+  gets_there(open, legs, times.departs_at) and gets_back(open, legs, times.unloaded_at)
+}
+
+spec fn gets_there(open: OpenRoads, legs: [Leg], start: Moment) -> Bool {
+  every i, leg in legs {
+    is_open(open, leg.road, start, legs[..i + 1].sum(each => each.minutes))
+  }
+}
+
+pub spec fn gets_back(open: OpenRoads, legs: [Leg], start: Moment) -> Bool {
+  every i, leg in legs {
+    is_open(open, leg.road, start, legs[i..].sum(each => each.minutes))
+  }
+}
+
+spec fn is_open(open: OpenRoads, road: Str, start: Moment, minutes_later: Int) -> Bool {
+  open.get(road) is some(until) and start.micros() + minutes_later * 60_000_000 <= until.micros()
+}
+
+// A road never reopens, so a truck that can get back could also get there.
+pub proof fn starting_back_in_time_is_enough(
+  open: OpenRoads,
+  truck: Truck,
+  legs: Legs,
+  loads_at: Moment,
+  last: Moment,
+) {
+  require gets_back(open, legs, last), timetable(truck, legs, loads_at).unloaded_at <= last
+  claim stays_dry(open, legs, timetable(truck, legs, loads_at))
+}
