@@ -11,3 +11,5 @@ limits src/main.stet
 
   // Crews change counts only by way of the ledger.
   only src/ledger may use src/access.entries_for_ledger, src/access.stocks_for_ledger
+  only src/ledger may use src/access.walls_for_ledger
+  only src/ledger, src/loads may use src/access.loads_for_crew

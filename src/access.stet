@@ -111,7 +111,7 @@ pub fn trucks() -> sql.Rows<Trucks> { Trucks.rows().read_only() }
 pub fn trucks_for(_: Staff<Text>) -> sql.Writable<Trucks, sql.Everyone> { Trucks.rows() }
 
 // ## What crews change
-// package.stet lets only the ledger call the functions that are named for it.
+// package.stet says which modules may call the functions here that write.
 
 pub type Entries {}
 Entries is tables.Shared { name = "ledger_entry" }
@@ -124,3 +124,15 @@ pub Entries is row_ids.Table {
 pub fn entries() -> sql.Rows<Entries> { Entries.rows().read_only() }
 pub fn entries_for_ledger() -> sql.Writable<Entries, sql.Everyone> { Entries.rows() }
 pub fn stocks_for_ledger() -> sql.Writable<Depots, sql.Everyone> { Depots.rows() }
+pub fn walls_for_ledger() -> sql.Writable<Sites, sql.Everyone> { Sites.rows() }
+
+pub type Loads {}
+Loads is tables.Shared { name = "truck_load" }
+
+pub Loads is row_ids.Table {
+  Key = Int
+  fn column() -> row_ids.Column { Loads.whole().ids_in("id") }
+}
+
+pub fn loads() -> sql.Rows<Loads> { Loads.rows().read_only() }
+pub fn loads_for_crew() -> sql.Writable<Loads, sql.Everyone> { Loads.rows() }

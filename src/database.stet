@@ -106,5 +106,28 @@ pub Migrations is db.Schema {
           recorded_at timestamptz not null default now())
         """,
     ),
+    // A load outlasts its truck and its route, which an officer deletes when they can't be used.
+    db.step(
+      "create_load",
+      """
+        alter table site add placed_bags bigint not null default 0 check (placed_bags >= 0);
+        create table truck_load (
+          id bigserial primary key,
+          truck text not null,
+          route text not null,
+          depot text not null references depot,
+          site text not null references site,
+          bags bigint not null,
+          bags_left bigint not null default 0 check (bags_left >= 0),
+          bags_placed bigint not null default 0 check (bags_placed >= 0),
+          loads_at timestamptz not null,
+          departs_at timestamptz not null,
+          arrives_at timestamptz not null,
+          unloaded_at timestamptz not null,
+          back_at timestamptz not null,
+          check (bags_left + bags_placed <= bags));
+        alter table ledger_entry add site text references site, add load_id bigint references truck_load
+        """,
+    ),
   ]
 }

@@ -25,7 +25,15 @@ pub fn check_known(edit tx: Tx, name: Name) {
 data LevelRow is Row { gauge: Name, level: Level }
 
 pub fn read_forecasts(edit tx: Tx) -> Map<Text, Forecast> {
-  rows = tx.all<LevelRow>("select * from {access.levels()} order by gauge, at")
+  by_gauge(tx.all<LevelRow>("select * from {access.levels()} order by gauge, at"))
+}
+
+pub fn read_some_forecasts(edit tx: Tx, names: [Name]) -> Map<Text, Forecast> {
+  levels = access.levels().where("gauge = any({names})")
+  by_gauge(tx.all<LevelRow>("select * from {levels} order by gauge, at"))
+}
+
+fn by_gauge(rows: [LevelRow]) -> Map<Text, Forecast> {
   var forecasts = Map<Text, Forecast>()
   for gauge, levels in rows.group_by(row => row.gauge) {
     forecasts[gauge] = levels.map(row => row.level)

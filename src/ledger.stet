@@ -9,15 +9,17 @@ import server/row
 import server/row_ids { Id }
 import server/verbs { Verbs }
 import ./access
+import ./depots
 import ./standard
 import ./stock { Change, Holdings, Movement, Refusal, Stock }
-import ./units { Bags, Name }
+import ./units { Amount, Bags, Name }
 
 pub fn add_routes(edit router: http.Router<Text>) {
   router.read("GET /ledger", list_entries)
   router.change("POST /depots/:depot/received", receive)
   router.change("POST /depots/:depot/written-off", write_off)
   router.change("POST /depots/:depot/filled", fill)
+  router.change("POST /sites/:site/recovered", recover)
 }
 
 pub type Kind = received | written_off | filled | loaded | returned | placed | recovered
@@ -33,10 +35,14 @@ table kind_of(movement: Movement) -> Kind {
   :recovered(_, _) => :recovered
 }
 
+// Where a movement happens. Each has a depot, which its bags came from or go to.
+pub data Place { depot: Name, site: Name? = none, load_id: Int? = none }
+Place is Row
+
 pub data Entry {
   id: Id<access.Entries>,
   kind: Kind,
-  depot: Name,
+  place: Place,
   change: Change,
   recorded_by: Int,
   recorded_at: Moment,
@@ -44,27 +50,66 @@ pub data Entry {
 
 pub Entry is Json
 Entry is Row
+pub Entry is row_ids.Searchable { skip place }  // It's part of the entry's own row.
 
-fn record(edit tx: Tx, account_id: Str, depot: Name, movement: Movement) -> Entry {
-  stocks = access.stocks_for_ledger()
-  in_depot = error.found(tx.one<Stock>("select * from {stocks} where name = {depot}"))
-  before = Holdings { depot: in_depot, loaded_bags: 0, placed_bags: 0 }
-  after = before.after(movement) catch refusal { fail as_conflict(refusal) }
-  tx.must_change("""
-    update {stocks} set empty_bags = {after.depot.empty_bags}, sand_kg = {after.depot.sand_kg},
-      filled_bags = {after.depot.filled_bags}
-    where name = {depot}
-    """)
-
+pub fn record(edit tx: Tx, account_id: Str, place: Place, movement: Movement) -> Entry {
   change = movement.change()
+  before = read_holdings(edit tx, place)
+  after = before.after(movement) catch refusal { fail as_conflict(refusal) }
+  save_holdings(edit tx, place, after, change)
+
   recorded_by = account_id.to_int() else panic("an account's id is a number")
   row.required(tx.execute_one<Entry>("""
-    insert into {access.entries_for_ledger()}
-      (kind, depot, recorded_by, empty_bags, sand_kg, filled_bags, loaded_bags, placed_bags)
-    values ({kind_of(movement)}, {depot}, {recorded_by}, {change.empty_bags}, {change.sand_kg},
-      {change.filled_bags}, {change.loaded_bags}, {change.placed_bags})
+    insert into {access.entries_for_ledger()} (kind, depot, site, load_id, recorded_by,
+      empty_bags, sand_kg, filled_bags, loaded_bags, placed_bags)
+    values ({kind_of(movement)}, {place.depot}, {place.site}, {place.load_id}, {recorded_by},
+      {change.empty_bags}, {change.sand_kg}, {change.filled_bags}, {change.loaded_bags},
+      {change.placed_bags})
     returning *
     """))
+}
+
+fn read_holdings(edit tx: Tx, place: Place) -> Holdings {
+  depot = error.found(tx.one<Stock>("select * from {access.depots()} where name = {place.depot}"))
+  var holdings = Holdings { depot, loaded_bags: 0, placed_bags: 0 }
+  if place.load_id is some(id) {
+    holdings.loaded_bags =
+      error.found(tx.one<Amount>("select bags_left from {access.loads()} where id = {id}"))
+  }
+
+  if place.site is some(name) {
+    holdings.placed_bags =
+      error.found(tx.one<Amount>("select placed_bags from {access.sites()} where name = {name}"))
+  }
+
+  holdings
+}
+
+// Only what changed is written, so that crews at different sites don't compete for a depot's row.
+fn save_holdings(edit tx: Tx, place: Place, after: Holdings, change: Change) {
+  if change.empty_bags != 0 or change.sand_kg != 0 or change.filled_bags != 0 {
+    tx.must_change("""
+      update {access.stocks_for_ledger()} set empty_bags = {after.depot.empty_bags},
+        sand_kg = {after.depot.sand_kg}, filled_bags = {after.depot.filled_bags}
+      where name = {place.depot}
+      """)
+  }
+
+  if change.loaded_bags != 0 {
+    id = place.load_id else panic("a movement of loaded bags names its load")
+    tx.must_change("""
+      update {access.loads_for_crew()}
+      set bags_left = {after.loaded_bags}, bags_placed = bags_placed + {change.placed_bags}
+      where id = {id}
+      """)
+  }
+
+  if change.placed_bags != 0 {
+    name = place.site else panic("a movement of placed bags names its site")
+    tx.must_change(
+      "update {access.walls_for_ledger()} set placed_bags = {after.placed_bags} where name = {name}"
+    )
+  }
 }
 
 fn as_conflict(refusal: Refusal) -> error.Error {
@@ -84,18 +129,27 @@ fn as_conflict(refusal: Refusal) -> error.Error {
 }
 
 fn receive(caller: SignedIn<Text>, edit tx: Tx, depot: Name, body: Stock) -> Created<Entry> {
-  Created(record(edit tx, caller.id, depot, :received(body)))
+  Created(record(edit tx, caller.id, Place { depot }, :received(body)))
 }
 
 fn write_off(officer: Staff<Text>, edit tx: Tx, depot: Name, body: Stock) -> Created<Entry> {
-  Created(record(edit tx, officer.id, depot, :written_off(body)))
+  Created(record(edit tx, officer.id, Place { depot }, :written_off(body)))
 }
 
-data BagsBody is Json { bags: Bags }
+pub data BagsBody is Json { bags: Bags }
 
 fn fill(caller: SignedIn<Text>, edit tx: Tx, depot: Name, body: BagsBody) -> Created<Entry> {
   sand_kg_per_bag = standard.current(edit tx).sand_kg_per_bag
-  Created(record(edit tx, caller.id, depot, :filled(body.bags, sand_kg_per_bag)))
+  Created(record(edit tx, caller.id, Place { depot }, :filled(body.bags, sand_kg_per_bag)))
+}
+
+// Bags that are taken out of a wall. The reusable ones go back in a depot's stock, still filled.
+data Recovery is Json { depot: Name, reusable: Amount, discarded: Amount }
+
+fn recover(caller: SignedIn<Text>, edit tx: Tx, site: Name, body: Recovery) -> Created<Entry> {
+  depots.check_known(edit tx, body.depot)
+  place = Place { depot: body.depot, site }
+  Created(record(edit tx, caller.id, place, :recovered(body.reusable, body.discarded)))
 }
 
 fn list_entries(_: SignedIn<Text>, paging: owned.Wanted<100>) -> Page<Entry> {

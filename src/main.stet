@@ -15,6 +15,7 @@ import ./database
 import ./depots
 import ./gauges
 import ./ledger
+import ./loads
 import ./roads
 import ./routes
 import ./sites
@@ -31,6 +32,7 @@ fn add_routes(edit router: http.Router<Text>) {
   routes.add_routes(edit router)
   trucks.add_routes(edit router)
   ledger.add_routes(edit router)
+  loads.add_routes(edit router)
   router.health("/healthz", () => true)
 }
 

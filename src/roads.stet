@@ -29,6 +29,10 @@ pub fn read_all(edit tx: Tx) -> List<Road> {
   tx.all<Road>("select * from {access.roads()} order by name")
 }
 
+pub fn read_some(edit tx: Tx, names: [Name]) -> List<Road> {
+  tx.all<Road>("select * from {access.roads()} where name = any({names})")
+}
+
 fn list_roads(_: SignedIn<Text>, edit tx: Tx) -> List<Road> { read_all(edit tx) }
 
 data RoadBody is Json { gauge: Name, height_cm: Elevation }

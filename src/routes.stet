@@ -1,6 +1,7 @@
 // The routes that trucks drive. A route lists the roads from a depot to a site, and the truck comes
 // back the same way. There may be several between two places, such as a short low one and a long
 // high one.
+import error
 import json { Json }
 import sql { Row }
 import server/db { Tx }
@@ -29,6 +30,13 @@ pub Route is Json
 
 data LegRow is Row { route: Name, position: Int, leg: Leg }
 data RouteRow is Row { name: Name, depot: Name, site: Name }
+
+pub fn named(edit tx: Tx, name: Name) -> Route {
+  row = tx.one<RouteRow>("select * from {access.routes()} where name = {name}")
+    else fail error.bad_request("There's no such route.", code: "unknown_route")
+  legs = tx.all<Leg>("select * from {access.legs()} where route = {name} order by position")
+  Route { name, depot: row.depot, site: row.site, legs }
+}
 
 pub fn read_all(edit tx: Tx) -> List<Route> {
   leg_rows = tx.all<LegRow>("select * from {access.legs()} order by route, position")

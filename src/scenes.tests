@@ -3,7 +3,7 @@
 import json
 import keys { FakeKeys }
 import server/db { Schema }
-import server/scenarios { TestClient, as_user }
+import server/scenarios { Reply, TestClient, as_user }
 import server/test_db
 import ./database
 import ./main
@@ -60,4 +60,20 @@ pub fn enter_district() {
   enter("/roads/kade", `{"gauge":"waal","height_cm":250}`)
   enter("/routes/low", usual_route)
   enter("/trucks/daf", usual_truck)
+}
+
+// Enters the district with these filled bags in its depot, and returns a crew.
+pub fn crew_with_filled_bags(bags: Int) -> TestClient {
+  enter_district()
+  ann = add_crew("ann")
+  body = json.object().int("filled_bags", bags).finish()
+  expect ann.post("/depots/tiel/received", body).status() == 201
+  ann
+}
+
+pub fn load_truck(crew: TestClient, bags: Int, truck: Str = "daf", route: Str = "low") -> Reply {
+  crew.post(
+    "/loads",
+    json.object().text("truck", truck).text("route", route).int("bags", bags).finish(),
+  )
 }

@@ -7,7 +7,7 @@ import server/http { SignedIn, Staff }
 import server/verbs { Verbs }
 import ./access
 import ./gauges
-import ./units { Elevation, Metres, Name }
+import ./units { Amount, Elevation, Metres, Name }
 
 pub fn add_routes(edit router: http.Router<Text>) {
   router.query("GET /sites", list_sites)
@@ -15,7 +15,14 @@ pub fn add_routes(edit router: http.Router<Text>) {
   router.change("DELETE /sites/:name", delete_site)
 }
 
-pub data Site { name: Name, gauge: Name, height_cm: Elevation, length_m: Metres }
+pub data Site {
+  name: Name,
+  gauge: Name,
+  height_cm: Elevation,
+  length_m: Metres,
+  placed_bags: Amount,
+}
+
 pub Site is Json
 Site is Row
 

@@ -14,7 +14,7 @@ test "a site needs a gauge, which then can't be deleted before it" {
     enter("/sites/km-12", body)
     enter("/sites/km-12", `{"gauge":"waal","height_cm":-5,"length_m":30}`)
     expect officer().get("/sites").body
-      == `[{"name":"km-12","gauge":"waal","height_cm":-5,"length_m":30}]`
+      == `[{"name":"km-12","gauge":"waal","height_cm":-5,"length_m":30,"placed_bags":0}]`
 
     expect officer().delete("/gauges/waal").status() == 409
     expect officer().delete("/sites/km-12").status() == 204

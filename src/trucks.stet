@@ -1,4 +1,5 @@
 // The trucks. Each works from one depot.
+import error
 import json { Json }
 import sql { Row }
 import server/db { Tx }
@@ -24,6 +25,11 @@ pub data Truck {
 
 pub Truck is Json
 Truck is Row
+
+pub fn named(edit tx: Tx, name: Name) -> Truck {
+  tx.one<Truck>("select * from {access.trucks()} where name = {name}")
+    else fail error.bad_request("There's no such truck.", code: "unknown_truck")
+}
 
 pub fn read_all(edit tx: Tx) -> List<Truck> {
   tx.all<Truck>("select * from {access.trucks()} order by name")

@@ -1,0 +1,108 @@
+// The loads. A load is the bags that one truck took toward one site. They stay in it, on the truck
+// or on the ground, until a crew has placed them or returned them to the depot.
+import error
+import json { Json }
+import sql { Row }
+import server/db { Page, Tx }
+import server/http { Created, SignedIn }
+import server/owned
+import server/row
+import server/row_ids { Id }
+import server/verbs { Verbs }
+import ./access
+import ./gauges
+import ./ledger { BagsBody, Entry, Place }
+import ./roads
+import ./routes { Route }
+import ./travel { OpenRoads, Timetable }
+import ./trucks
+import ./units { Amount, Bags, Name }
+
+pub fn add_routes(edit router: http.Router<Text>) {
+  router.read("GET /loads", list_loads)
+  router.change("POST /loads", add_load)
+  router.change("POST /loads/:id/placed", place_bags)
+  router.change("POST /loads/:id/returned", return_bags)
+}
+
+pub data Load {
+  id: Id<access.Loads>,
+  truck: Name,
+  route: Name,
+  depot: Name,
+  site: Name,
+  bags: Bags,
+  bags_left: Amount,
+  bags_placed: Amount,
+  times: Timetable,
+}
+
+pub Load is Json
+Load is Row
+
+// Whether its roads stay open for the round trip. A load whose route has since been deleted, or now
+// joins other places, isn't known to be safe.
+pub fn Load.is_safe(self, open: OpenRoads, all_routes: [Route]) -> Bool {
+  route = all_routes.first_where(each => each.name == @route) else return false
+  route.depot == @depot
+    and route.site == @site
+    and travel.last_start_back(open, route.legs, @times.departs_at) is some(last)
+    and @times.unloaded_at <= last
+}
+
+data Filter is http.Query { has_bags_left: Bool? = none }
+
+fn list_loads(_: SignedIn<Text>, filter: Filter, paging: owned.Wanted<100>) -> Page<Load> {
+  var rows = access.loads()
+  if filter.has_bags_left is some(wanted) { rows = rows.where("(bags_left > 0) = {wanted}") }
+  db.page<Load>(rows, "id desc", paging.page())
+}
+
+data NewLoad is Json { truck: Name, route: Name, bags: Bags }
+data AddedLoad is Json { load: Load, is_safe: Bool }
+
+// The bags are already on the truck, which is taken to leave now. So an unsafe load is saved too.
+fn add_load(caller: SignedIn<Text>, edit tx: Tx, new: NewLoad) -> Created<AddedLoad> {
+  truck = trucks.named(edit tx, new.truck)
+  route = routes.named(edit tx, new.route)
+  if truck.depot != route.depot {
+    fail error.conflict("That route doesn't start at the truck's depot.", code: "wrong_depot")
+  }
+
+  if new.bags > truck.capacity_bags {
+    fail error.conflict("The truck can't carry that many bags.", code: "over_capacity")
+  }
+
+  now = Clock.now().round_up(1m)
+  times = travel.timetable(truck, route.legs, loads_at: now - truck.load_minutes * 1m)
+  id = row.required(tx.execute_one<Int>("""
+    insert into {access.loads_for_crew()}
+      (truck, route, depot, site, bags, loads_at, departs_at, arrives_at, unloaded_at, back_at)
+    values ({truck.name}, {route.name}, {route.depot}, {route.site}, {new.bags}, {times.loads_at},
+      {times.departs_at}, {times.arrives_at}, {times.unloaded_at}, {times.back_at})
+    returning id
+    """))
+
+  _ = ledger.record(edit tx, caller.id, place_of(edit tx, id), :loaded(new.bags))
+  load = row.required(tx.find<Load>(access.loads(), id))
+  open = open_roads_of(edit tx, route)
+  Created(AddedLoad { load, is_safe: load.is_safe(open, [route]) })
+}
+
+fn open_roads_of(edit tx: Tx, route: Route) -> OpenRoads {
+  used = roads.read_some(edit tx, route.legs.map(leg => leg.road))
+  travel.open_roads(used, gauges.read_some_forecasts(edit tx, used.map(road => road.gauge)))
+}
+
+fn place_of(edit tx: Tx, id: Int) -> Place {
+  load = error.found(tx.find<Load>(access.loads(), id))
+  Place { depot: load.depot, site: load.site, load_id: id }
+}
+
+fn place_bags(caller: SignedIn<Text>, edit tx: Tx, id: Int, body: BagsBody) -> Created<Entry> {
+  Created(ledger.record(edit tx, caller.id, place_of(edit tx, id), :placed(body.bags)))
+}
+
+fn return_bags(caller: SignedIn<Text>, edit tx: Tx, id: Int, body: BagsBody) -> Created<Entry> {
+  Created(ledger.record(edit tx, caller.id, place_of(edit tx, id), :returned(body.bags)))
+}
