@@ -74,7 +74,8 @@ fn add_load(caller: SignedIn<Text>, edit tx: Tx, new: NewLoad) -> Created<AddedL
   }
 
   now = Clock.now().round_up(1m)
-  times = travel.timetable(truck, route.legs, loads_at: now - truck.load_minutes * 1m)
+  drive = travel.drive_time(route.legs)
+  times = travel.timetable(truck, drive, loads_at: now - truck.load_minutes * 1m)
   id = row.required(tx.execute_one<Int>("""
     insert into {access.loads_for_crew()}
       (truck, route, depot, site, bags, loads_at, departs_at, arrives_at, unloaded_at, back_at)

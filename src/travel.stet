@@ -18,8 +18,7 @@ pub data Timetable {
 pub Timetable is Json
 pub Timetable is Row
 
-pub fn timetable(truck: Truck, legs: Legs, loads_at: Moment) -> Timetable {
-  drive = drive_time(legs)
+pub fn timetable(truck: Truck, drive: Duration, loads_at: Moment) -> Timetable {
   departs_at = loads_at + truck.load_minutes * 1m
   arrives_at = departs_at + drive
   unloaded_at = arrives_at + truck.unload_minutes * 1m
@@ -112,6 +111,7 @@ pub proof fn starting_back_in_time_is_enough(
   loads_at: Moment,
   last: Moment,
 ) {
-  require gets_back(open, legs, last), timetable(truck, legs, loads_at).unloaded_at <= last
-  claim stays_dry(open, legs, timetable(truck, legs, loads_at))
+  require gets_back(open, legs, last),
+    timetable(truck, drive_time(legs), loads_at).unloaded_at <= last
+  claim stays_dry(open, legs, timetable(truck, drive_time(legs), loads_at))
 }

@@ -1,4 +1,4 @@
-fn minute(count: Int) -> Moment { Moment.epoch() + count * 1m }
+import ./samples { minute }
 
 const two_legs: Legs = [Leg { road: "near", minutes: 10 }, Leg { road: "far", minutes: 30 }]
 
@@ -8,7 +8,7 @@ fn closing_at(near: Int, far: Int) -> OpenRoads {
 
 test "a round trip is loading, driving, unloading and driving back" {
   truck = Truck { name: "daf", depot: "tiel", capacity_bags: 1, load_minutes: 7, unload_minutes: 5 }
-  expect timetable(truck, two_legs, minute(1)) == Timetable {
+  expect timetable(truck, drive_time(two_legs), minute(1)) == Timetable {
     loads_at: minute(1),
     departs_at: minute(8),
     arrives_at: minute(48),

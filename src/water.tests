@@ -1,4 +1,4 @@
-fn minute(count: Int) -> Moment { Moment.epoch() + count * 1m }
+import ./samples { minute }
 
 fn hourly(levels: [Elevation]) -> Forecast {
   List.filled_by(levels.size, hour => Level { at: minute(60 * hour), level_cm: levels[hour] })

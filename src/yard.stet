@@ -1,0 +1,132 @@
+// One depot while a schedule is being made: when its bags are ready, and when its trucks are free.
+// It fills without a break from the start, and hands out its bags in the order that they're ready.
+import json { Json }
+import ./depots { Depot }
+import ./routes { Route }
+import ./travel { OpenRoads, Timetable }
+import ./trucks { Truck }
+import ./units { Amount, Bags, KgPerBag, Name }
+
+pub data Trip { truck: Name, route: Name, depot: Name, site: Name, bags: Bags, times: Timetable }
+pub Trip is Json
+
+pub data Filling { depot: Name, bags: Int, sand_kg: Int, starts_at: Moment, ends_at: Moment }
+pub Filling is Json
+
+pub data FreeTruck { truck: Truck, free_at: Moment }
+
+// A route's length one way, and the last moment at which a delivery by it may be unloaded.
+pub data Window { drive: Duration, unload_by: Moment }
+
+// A trip that a truck could make.
+pub data Offer { bags: Bags, times: Timetable }
+
+pub type Yard {
+  pub readonly depot: Depot,
+  pub readonly sand_kg_per_bag: KgPerBag,
+  pub readonly fleet: List<FreeTruck>,
+  pub readonly booked_bags: Int,
+  start: Moment,
+}
+  // Every booked bag is in stock, or there's an empty bag and sand to fill it.
+  claim 0 <= @booked_bags and can_supply(@depot, @sand_kg_per_bag, @booked_bags)
+
+pub spec fn can_supply(depot: Depot, sand_kg_per_bag: Int, bags: Int) -> Bool {
+  to_fill = bags - depot.stock.filled_bags
+  to_fill <= depot.stock.empty_bags and to_fill * sand_kg_per_bag <= depot.stock.sand_kg
+}
+
+pub fn Yard.new(
+  depot: Depot,
+  sand_kg_per_bag: KgPerBag,
+  all_trucks: [FreeTruck],
+  start: Moment,
+) -> Yard {
+  fleet = all_trucks.filter(each => each.truck.depot == depot.name)
+  Yard { depot, sand_kg_per_bag, fleet, booked_bags: 0, start }
+}
+
+// How many bags it can have had ready by then, including those that are booked.
+fn Yard.ready_by(self, time: Moment) -> Int {
+  require time >= @start
+  claim can_supply(@depot, @sand_kg_per_bag, result)
+
+  by_materials = min(@depot.stock.empty_bags, @depot.stock.sand_kg / @sand_kg_per_bag)
+  by_time = (time - @start) / 1m * @depot.fill_bags_per_hour / 60
+  @depot.stock.filled_bags + min(by_materials, by_time)
+}
+
+// When it will have had this many bags ready. That has to be a number that it can reach.
+fn Yard.ready_at(self, bags: Int) -> Moment {
+  to_fill = bags - @depot.stock.filled_bags
+  if to_fill <= 0 { return @start }
+  @start + (to_fill * 60).ceil_div(@depot.fill_bags_per_hour) * 1m
+}
+
+// The truck takes as many of the wanted bags as it can within the window, and leaves once they're
+// ready.
+pub fn Yard.offer(self, truck_index: Size, window: Window, wanted: Int) -> Offer? {
+  claim if result is some(offer) {
+    offer.times.unloaded_at <= window.unload_by
+      and offer.times
+        == travel.timetable(@fleet[truck_index].truck, window.drive, offer.times.loads_at)
+      and can_supply(@depot, @sand_kg_per_bag, @booked_bags + offer.bags)
+  }
+
+  FreeTruck { truck, free_at } = @fleet[truck_index]
+  soonest = travel.timetable(truck, window.drive, max(free_at, @start))
+  if soonest.unloaded_at > window.unload_by { return none }
+
+  last_loading = soonest.loads_at + (window.unload_by - soonest.unloaded_at)
+  bags = try Bags.of(min(min(wanted, truck.capacity_bags), @ready_by(last_loading) - @booked_bags))
+  loads_at = max(soonest.loads_at, @ready_at(@booked_bags + bags))
+  Offer { bags, times: travel.timetable(truck, window.drive, loads_at) }
+}
+
+// Books what the truck offers by `unload_by`, or by when the roads allow, if that's sooner.
+pub fn Yard.book(
+  edit self,
+  truck_index: Size,
+  open: OpenRoads,
+  route: Route,
+  unload_by: Moment,
+  wanted: Int,
+) -> Trip? {
+  claim @depot == old @depot and @sand_kg_per_bag == old @sand_kg_per_bag
+  claim if result is some(trip) {
+    trip.route == route.name
+      and travel.stays_dry(open, route.legs, trip.times)
+      and trip.depot == @depot.name
+      and @booked_bags == old @booked_bags + trip.bags
+  }
+
+  last = try travel.last_start_back(open, route.legs, @start)
+  window = Window { drive: travel.drive_time(route.legs), unload_by: min(unload_by, last) }
+  Offer { bags, times } = try @offer(truck_index, window, wanted)
+  truck = @fleet[truck_index].truck
+  proof travel.starting_back_in_time_is_enough(open, truck, route.legs, times.loads_at, last)
+
+  @booked_bags += bags
+  @fleet[truck_index].free_at = times.back_at
+  Trip { truck: truck.name, route: route.name, depot: @depot.name, site: route.site, bags, times }
+}
+
+// What has to be filled for the trips that are booked.
+pub fn Yard.filling(self) -> Filling? {
+  claim (result?.bags else 0) == max(@booked_bags - @depot.stock.filled_bags, 0)
+  claim if result is some(filling) {
+    filling.sand_kg == filling.bags * @sand_kg_per_bag
+      and filling.sand_kg <= @depot.stock.sand_kg
+      and filling.bags <= @depot.stock.empty_bags
+  }
+
+  bags = @booked_bags - @depot.stock.filled_bags
+  if bags <= 0 { return none }
+  Filling {
+    depot: @depot.name,
+    bags,
+    sand_kg: bags * @sand_kg_per_bag,
+    starts_at: @start,
+    ends_at: @ready_at(@booked_bags),
+  }
+}
