@@ -1,0 +1,180 @@
+// Shares the depots' bags and trucks among the sites. It serves one site at a time, always by the
+// trip that gets there first. No one order of sites is always best, so it tries a few.
+import ./depots { Depot }
+import ./routes { Route }
+import ./travel { OpenRoads }
+import ./units { KgPerBag, Name }
+import ./yard { Filling, FreeTruck, Offer, Trip, Window, Yard }
+
+pub data Means {
+  now: Moment,
+  sand_kg_per_bag: KgPerBag,
+  depots: List<Depot>,
+  trucks: List<FreeTruck>,
+  routes: List<Route>,
+  open: OpenRoads,
+}
+
+// The bags that a site lacks, and when the water reaches it. That's none if it's already there.
+pub data Demand { site: Name, bags: Int, needed_by: Moment? }
+
+pub data Schedule { fillings: List<Filling>, trips: List<Trip> }
+
+// Which sites are served first.
+type Priority = first_deadline | first_cut_off | fewest_depots
+
+// Whether a truck leaves with a part load if a full one would come after the water.
+type Haste = beat_the_water | wait_for_full_loads
+
+// A route that can still be driven.
+data Lane { route_index: Size, depot_index: Size, window: Window }
+
+data Job { demand: Demand, lanes: List<Lane> }
+data Choice { lane: Lane, truck_index: Size, offer: Offer }
+data Attempt { schedule: Schedule, missing_bags: Int, late_bags: Int }
+
+// Returns the attempt that leaves the fewest bags missing, and then the fewest late.
+pub fn make(means: Means, demands: [Demand], max_trips: Size) -> Schedule {
+  claim keeps_dry(means.open, means.routes, result.trips)
+  claim is_within_stock(means.depots, means.sand_kg_per_bag, result.trips)
+
+  jobs = demands.map(demand => Job { demand, lanes: lanes_to(means, demand.site) })
+  var best: Attempt? = none
+  for priority in Priority.all {
+    in_order = jobs.sorted_by(job => job.rank(priority, means.now))
+    for haste in Haste.all {
+      next = attempt(means, in_order, haste, max_trips)
+      if next.shortfall() == (0, 0) { return next.schedule }
+      if best is some(earlier) and earlier.shortfall() <= next.shortfall() { continue }
+      best = next
+    }
+  }
+
+  best?.schedule else panic("there's always an attempt")
+}
+
+fn Attempt.shortfall(self) -> (Int, Int) { (@missing_bags, @late_bags) }
+
+fn lanes_to(means: Means, site: Name) -> List<Lane> {
+  var lanes = List<Lane>()
+  for route_index, route in means.routes {
+    if route.site != site { continue }
+    unload_by = travel.last_start_back(means.open, route.legs, means.now) else continue
+    depot_index = means.depots.find_where(depot => depot.name == route.depot)
+      else panic("a route starts at a depot")
+    window = Window { drive: travel.drive_time(route.legs), unload_by }
+    lanes.push(Lane { route_index, depot_index, window })
+  }
+
+  lanes
+}
+
+// The lowest is served first.
+fn Job.rank(self, priority: Priority, now: Moment) -> (Int, Moment) {
+  cut_off = @lanes.map(lane => lane.window.unload_by).max() else now
+  deadline = min(cut_off, @demand.needed_by else now)
+  match priority {
+    :first_deadline => (0, deadline)
+    :first_cut_off => (0, cut_off)
+    :fewest_depots => (Set.of(@lanes.map(lane => lane.depot_index)).size, deadline)
+  }
+}
+
+fn attempt(means: Means, jobs: [Job], haste: Haste, max_trips: Size) -> Attempt {
+  claim keeps_dry(means.open, means.routes, result.schedule.trips)
+  claim is_within_stock(means.depots, means.sand_kg_per_bag, result.schedule.trips)
+
+  var yards = means.depots.map(depot => Yard(depot, means.sand_kg_per_bag, means.trucks, means.now))
+  var trips = List<Trip>(), missing_bags = 0, late_bags = 0
+  for job in jobs {
+    invariant are_booked(means, yards, trips)
+
+    var wanted = job.demand.bags
+    while trips.size < max_trips {
+      invariant are_booked(means, yards, trips)
+
+      choice = choose(yards, job, wanted, haste) else break
+      Lane { route_index, depot_index, window } = choice.lane
+      route = means.routes[route_index]
+      trip = yards[depot_index].book(
+        choice.truck_index, means.open, route, window.unload_by, wanted,
+      ) else panic("what a truck offers can be booked")
+
+      wanted -= trip.bags
+      if is_late(trip.times.unloaded_at, job.demand.needed_by) { late_bags += trip.bags }
+      trips.push(trip)
+    }
+
+    missing_bags += wanted
+  }
+
+  trips.sort_by(trip => trip.times.loads_at)
+  schedule = Schedule { fillings: yards.filter_map(each => each.filling()), trips }
+  Attempt { schedule, missing_bags, late_bags }
+}
+
+pub fn is_late(unloaded_at: Moment, needed_by: Moment?) -> Bool {
+  unloaded_at > (needed_by else return true)
+}
+
+fn choose(yards: [Yard], job: Job, wanted: Int, haste: Haste) -> Choice? {
+  if haste is :beat_the_water
+      and job.demand.needed_by is some(time)
+      and soonest(yards, job.lanes, wanted, time) is some(choice) {
+    return choice
+  }
+
+  soonest(yards, job.lanes, wanted, unload_by: none)
+}
+
+// Returns the trip that's unloaded first, and of those the fullest.
+fn soonest(yards: [Yard], lanes: [Lane], wanted: Int, unload_by: Moment?) -> Choice? {
+  var best: Choice? = none
+  for whole_lane in lanes {
+    var lane = whole_lane
+    if unload_by is some(time) { lane.window.unload_by = min(lane.window.unload_by, time) }
+    source = yards[lane.depot_index]
+    for truck_index in 0..source.fleet.size {
+      offer = source.offer(truck_index, lane.window, wanted) else continue
+      if best is some(earlier) and rank_of(earlier.offer) <= rank_of(offer) { continue }
+      best = Choice { lane, truck_index, offer }
+    }
+  }
+
+  best
+}
+
+fn rank_of(offer: Offer) -> (Moment, Int) { (offer.times.unloaded_at, -offer.bags) }
+
+// No truck is on a road of its route after that closes, on the way out or on the way back.
+pub spec fn keeps_dry(open: OpenRoads, all_routes: [Route], trips: [Trip]) -> Bool {
+  every trip in trips {
+    any route in all_routes {
+      route.name == trip.route and travel.stays_dry(open, route.legs, trip.times)
+    }
+  }
+}
+
+// No depot sends more than the filled bags that it has, and those that it has the materials to
+// fill.
+pub spec fn is_within_stock(all_depots: [Depot], sand_kg_per_bag: Int, trips: [Trip]) -> Bool {
+  not have_own_names(all_depots) or every depot in all_depots {
+    yard.can_supply(depot, sand_kg_per_bag, bags_from(trips, depot.name))
+  }
+}
+
+// Each depot has a yard, which has booked the bags of that depot's trips.
+spec fn are_booked(means: Means, yards: [Yard], trips: [Trip]) -> Bool {
+  yards.size == means.depots.size and every i, depot in means.depots {
+    yards[i].depot == depot
+      and yards[i].sand_kg_per_bag == means.sand_kg_per_bag
+      and if have_own_names(means.depots) { yards[i].booked_bags == bags_from(trips, depot.name) }
+  }
+}
+
+// The database's keys see to this.
+spec fn have_own_names(all_depots: [Depot]) -> Bool { all_depots.all_distinct(depot => depot.name) }
+
+spec fn bags_from(trips: [Trip], depot: Str) -> Int {
+  trips.sum(trip => if trip.depot == depot { trip.bags } else { 0 })
+}

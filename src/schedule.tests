@@ -1,0 +1,72 @@
+import ./samples { a_depot, a_route, a_truck, minute }
+import ./stock { Stock }
+
+// One truck serves the sites east and west. It unloads after 35 minutes, and is back after 55.
+fn one_truck(east_closes: Int, west_closes: Int) -> Means {
+  Means {
+    now: minute(0),
+    sand_kg_per_bag: 15,
+    depots: [a_depot("tiel", Stock { filled_bags: 1000 })],
+    trucks: [a_truck("daf", "tiel")],
+    routes: [a_route("east", "tiel", "east"), a_route("west", "tiel", "west")],
+    open: Map.of_pairs([("east", minute(east_closes)), ("west", minute(west_closes))]),
+  }
+}
+
+fn wants(site: Name, bags: Int, needed_by: Int) -> Demand {
+  Demand { site, bags, needed_by: minute(needed_by) }
+}
+
+fn outline(means: Means, demands: [Demand], max_trips: Size = 100) -> List<Text> {
+  make(means, demands, max_trips).trips.map(trip => {
+    "{trip.bags} by {trip.route} at {(trip.times.loads_at - minute(0)) / 1m}"
+  })
+}
+
+test "the site that the water reaches first is served first" {
+  expect outline(one_truck(500, 500), [wants("east", 150, 400), wants("west", 100, 300)])
+    == ["100 by west at 0", "100 by east at 55", "50 by east at 110"]
+}
+
+test "a site that's about to be cut off goes ahead, even if that makes another late" {
+  expect outline(one_truck(500, 100), [wants("east", 100, 40), wants("west", 100, 300)])
+    == ["100 by west at 0", "100 by east at 55"]
+}
+
+test "trucks take the long high road once the short one closes" {
+  var means = one_truck(60, 0)
+  means.routes.push(a_route("high", "tiel", "east", minutes: 45))
+  means.open["high"] = minute(500)
+  expect outline(means, [wants("east", 200, 400)]) == ["100 by east at 0", "100 by high at 55"]
+}
+
+test "a depot's bags are kept for the site that has no other" {
+  var means = one_truck(400, 500)
+  means.depots = [
+    a_depot("tiel", Stock { filled_bags: 100 }),
+    a_depot("ochten", Stock { filled_bags: 100 }),
+  ]
+  means.trucks.push(a_truck("man", "ochten"))
+  means.routes.push(a_route("far", "ochten", "east", minutes: 45))
+  means.open["far"] = minute(400)
+  expect outline(means, [wants("east", 100, 200), wants("west", 100, 300)])
+    == ["100 by west at 0", "100 by far at 0"]
+}
+
+test "a part load beats the water, unless the rest would then miss the road" {
+  var means = one_truck(500, 0)
+  means.depots = [a_depot("tiel", Stock { empty_bags: 100, sand_kg: 1500 }, 100)]
+  expect outline(means, [wants("east", 100, 65)]) == ["50 by east at 30", "50 by east at 85"]
+
+  means.open["east"] = minute(120)
+  expect outline(means, [wants("east", 100, 65)]) == ["100 by east at 60"]
+}
+
+test "a site that's already under water still gets its bags" {
+  demand = Demand { site: "east", bags: 30, needed_by: none }
+  expect outline(one_truck(500, 0), [demand]) == ["30 by east at 0"]
+}
+
+test "a schedule stops at the most trips that it may have" {
+  expect outline(one_truck(5000, 0), [wants("east", 1000, 5000)], max_trips: 3).size == 3
+}
