@@ -40,6 +40,11 @@ pub data Load {
 pub Load is Json
 Load is Row
 
+// It has bags left, or its truck is on the way back. One that was wholly returned is over at once.
+pub fn Load.is_active(self, now: Moment) -> Bool {
+  @bags_left > 0 or (@bags_placed > 0 and @times.back_at > now)
+}
+
 // Whether its roads stay open for the round trip. A load whose route has since been deleted, or now
 // joins other places, isn't known to be safe.
 pub fn Load.is_safe(self, open: OpenRoads, all_routes: [Route]) -> Bool {

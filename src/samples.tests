@@ -3,10 +3,15 @@ import ./depots { Depot }
 import ./routes { Leg, Route }
 import ./stock { Stock }
 import ./trucks { Truck }
-import ./units { BagsPerHour, Minutes, Name }
+import ./units { BagsPerHour, Elevation, Minutes, Name }
+import ./water { Forecast, Level }
 import ./yard { FreeTruck }
 
 pub fn minute(count: Int) -> Moment { Moment.epoch() + count * 1m }
+
+pub fn hourly(levels: [Elevation]) -> Forecast {
+  List.filled_by(levels.size, hour => Level { at: minute(60 * hour), level_cm: levels[hour] })
+}
 
 pub fn a_depot(name: Name, stock: Stock, fill_bags_per_hour: BagsPerHour = 0) -> Depot {
   Depot { name, fill_bags_per_hour, stock }

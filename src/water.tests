@@ -1,8 +1,4 @@
-import ./samples { minute }
-
-fn hourly(levels: [Elevation]) -> Forecast {
-  List.filled_by(levels.size, hour => Level { at: minute(60 * hour), level_cm: levels[hour] })
-}
+import ./samples { hourly, minute }
 
 expect peak_cm(hourly([-30, -10, -20])) == -10
 

@@ -1,0 +1,197 @@
+// The plan: what to fill and to drive from now on, and which sites will be short even so.
+import json { Json }
+import ./depots { Depot }
+import ./loads { Load }
+import ./need
+import ./roads { Road }
+import ./routes { Route }
+import ./schedule { Demand, Means, is_late }
+import ./sites { Site }
+import ./standard { Standard }
+import ./travel { OpenRoads }
+import ./trucks { Truck }
+import ./units { Name }
+import ./water { Forecast }
+import ./yard { Filling, FreeTruck, Trip }
+
+// Everything that's known at one moment. It may leave out the loads that are no longer active.
+pub data Situation {
+  now: Moment,
+  standard: Standard,
+  forecasts: Map<Text, Forecast>,
+  depots: List<Depot>,
+  sites: List<Site>,
+  roads: List<Road>,
+  routes: List<Route>,
+  trucks: List<Truck>,
+  loads: List<Load>,
+}
+
+// How a site will fare if the plan is followed. README.md explains the fields of this and of Plan.
+pub data Outlook {
+  site: Name,
+  wall_cm: Int,
+  is_beyond_table: Bool,
+  needed_bags: Int,
+  needed_by: Moment?,
+  placed_bags: Int,
+  underway_bags: Int,
+  scheduled_bags: Int,
+  missing_bags: Int,
+  late_bags: Int,
+}
+
+pub data Plan {
+  starts_at: Moment,
+  short_sites: List<Outlook>,
+  unsafe_loads: List<Load>,
+  expired_forecasts: List<Text>,
+  is_at_trip_limit: Bool,
+  sites: List<Outlook>,
+  closed_roads: List<Name>,
+  roads_open_until: OpenRoads,
+  fillings: List<Filling>,
+  trips: List<Trip>,
+}
+
+pub Plan is Json { writes_null = true }
+
+pub fn make(situation: Situation, max_trips: Size = 10_000) -> Plan {
+  // No truck is on a road after its forecast closing, in either direction.
+  claim travel.follows_forecasts(result.roads_open_until, situation.roads, situation.forecasts)
+  claim schedule.keeps_dry(result.roads_open_until, situation.routes, result.trips)
+
+  // Trips only take what's in the depots, so never a bag that's loaded or placed.
+  claim schedule.is_within_stock(situation.depots, situation.standard.sand_kg_per_bag, result.trips)
+
+  // A site that isn't reported gets all that it needs.
+  claim every site in situation.sites {
+    result.short_sites.any(short => short.site == site.name)
+      or bags_for(site, situation.loads, result.trips) >= situation.need_at(site).bags
+  }
+
+  open = travel.open_roads(situation.roads, situation.forecasts)
+  underway = sort_out_loads(situation, open)
+  means = Means {
+    now: situation.now,
+    sand_kg_per_bag: situation.standard.sand_kg_per_bag,
+    depots: situation.depots,
+    trucks: situation.trucks.filter_map(truck => underway.when_free(truck, situation.now)),
+    routes: situation.routes,
+    open,
+  }
+
+  demands =
+    situation.sites.filter_map(site => outlook(situation, site, underway.counted, []).demand())
+  made = schedule.make(means, demands, max_trips)
+  outlooks = situation.sites.map(site => outlook(situation, site, underway.counted, made.trips))
+  Plan {
+    starts_at: situation.now,
+    short_sites: outlooks.filter(each => each.is_short()),
+    unsafe_loads: underway.unsafe,
+    expired_forecasts: situation.expired_forecasts(),
+    is_at_trip_limit: made.trips.size == max_trips,
+    sites: outlooks,
+    closed_roads: situation.roads.map(road => road.name).filter(name => not open.has(name)),
+    roads_open_until: open,
+    fillings: made.fillings,
+    trips: made.trips,
+  }
+}
+
+// The active loads. An unsafe one may be stuck on the way, so it's only counted toward its site
+// once a crew has placed some of it.
+data Underway { counted: List<Load>, unsafe: List<Load> }
+
+fn sort_out_loads(situation: Situation, open: OpenRoads) -> Underway {
+  claim every site in situation.sites {
+    left_for(site, result.counted) <= left_for(site, situation.loads)
+  }
+
+  var underway = Underway { counted: [], unsafe: [] }
+  for at, load in situation.loads {
+    invariant every site in situation.sites {
+      left_for(site, underway.counted) <= left_for(site, situation.loads[..at])
+    }
+
+    if not load.is_active(situation.now) { continue }
+    is_safe = load.is_safe(open, situation.routes)
+    if is_safe or load.bags_placed > 0 { underway.counted.push(load) }
+    is_home = load.bags_placed > 0 and load.times.back_at <= situation.now
+    if not is_safe and not is_home { underway.unsafe.push(load) }
+  }
+
+  underway
+}
+
+// A truck with an unsafe load may not get back, so it isn't scheduled.
+fn Underway.when_free(self, truck: Truck, now: Moment) -> FreeTruck? {
+  if @unsafe.any(load => load.truck == truck.name) { return none }
+
+  var free_at = now
+  for load in @counted {
+    if load.truck == truck.name { free_at = max(free_at, load.times.back_at) }
+  }
+
+  FreeTruck { truck, free_at }
+}
+
+fn outlook(situation: Situation, site: Site, counted: [Load], trips: [Trip]) -> Outlook {
+  wall = situation.need_at(site)
+  needed_by = water.dry_until(situation.forecast_at(site), site.height_cm)
+  own_loads = counted.filter(load => load.site == site.name)
+  own_trips = trips.filter(trip => trip.site == site.name)
+  underway_bags = own_loads.sum(load => load.bags_left)
+  scheduled_bags = own_trips.sum(trip => trip.bags)
+
+  // Bags that came in time are still late if the water arrives while they lie beside the wall.
+  timely_loads = own_loads.filter(load => {
+    not is_late(max(load.times.unloaded_at, situation.now), needed_by)
+  })
+
+  timely_trips = own_trips.filter(trip => not is_late(trip.times.unloaded_at, needed_by))
+  timely_bags = timely_loads.sum(load => load.bags_left) + timely_trips.sum(trip => trip.bags)
+  unplaced_bags = wall.bags - site.placed_bags
+  missing_bags = max(unplaced_bags - underway_bags - scheduled_bags, 0)
+  Outlook {
+    site: site.name,
+    wall_cm: wall.wall_cm,
+    is_beyond_table: wall.is_beyond_table,
+    needed_bags: wall.bags,
+    needed_by,
+    placed_bags: site.placed_bags,
+    underway_bags,
+    scheduled_bags,
+    missing_bags,
+    late_bags: max(unplaced_bags - timely_bags, 0) - missing_bags,
+  }
+}
+
+fn Outlook.demand(self) -> Demand? {
+  if @missing_bags == 0 { return none }
+  Demand { site: @site, bags: @missing_bags, needed_by: @needed_by }
+}
+
+fn Outlook.is_short(self) -> Bool { @missing_bags > 0 or @late_bags > 0 or @is_beyond_table }
+
+fn Situation.forecast_at(self, site: Site) -> read Forecast {
+  @forecasts.get(site.gauge) else panic("a site's gauge has a forecast")
+}
+
+fn Situation.need_at(self, site: Site) -> need.Need {
+  need.for_spot(@standard.bag_table, @forecast_at(site), site.height_cm, site.length_m)
+}
+
+fn Situation.expired_forecasts(self) -> List<Text> {
+  @forecasts.filter((_, forecast) => forecast.all(level => level.at <= @now)).keys()
+}
+
+spec fn bags_for(site: Site, all_loads: [Load], trips: [Trip]) -> Int {
+  site.placed_bags
+    + left_for(site, all_loads)
+    + trips.filter(trip => trip.site == site.name).sum(trip => trip.bags)
+}
+
+spec fn left_for(site: Site, all_loads: [Load]) -> Int {
+  all_loads.filter(load => load.site == site.name).sum(load => load.bags_left)
+}
