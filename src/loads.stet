@@ -55,6 +55,11 @@ pub fn Load.is_safe(self, open: OpenRoads, all_routes: [Route]) -> Bool {
     and @times.unloaded_at <= last
 }
 
+// Those that may still be active.
+pub fn read_recent(edit tx: Tx, now: Moment) -> List<Load> {
+  tx.all<Load>("select * from {access.loads()} where bags_left > 0 or back_at > {now} order by id")
+}
+
 data Filter is http.Query { has_bags_left: Bool? = none }
 
 fn list_loads(_: SignedIn<Text>, filter: Filter, paging: owned.Wanted<100>) -> Page<Load> {

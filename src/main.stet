@@ -16,6 +16,7 @@ import ./depots
 import ./gauges
 import ./ledger
 import ./loads
+import ./planning
 import ./roads
 import ./routes
 import ./sites
@@ -33,6 +34,7 @@ fn add_routes(edit router: http.Router<Text>) {
   trucks.add_routes(edit router)
   ledger.add_routes(edit router)
   loads.add_routes(edit router)
+  planning.add_routes(edit router)
   router.health("/healthz", () => true)
 }
 

@@ -1,0 +1,36 @@
+// Serves the plan. It's made afresh for each request, so it never lags behind a forecast or a
+// record.
+import server/db { Tx }
+import server/http { SignedIn }
+import server/verbs { Verbs }
+import ./depots
+import ./gauges
+import ./loads
+import ./plan { Plan, Situation }
+import ./roads
+import ./routes
+import ./sites
+import ./standard
+import ./trucks
+
+pub fn add_routes(edit router: http.Router<Text>) { router.read("GET /plan", show_plan) }
+
+fn show_plan(_: SignedIn<Text>, request: http.Request) -> Plan {
+  situation = db.snapshot(tx => read_situation(edit tx))
+  request.compute(() => plan.make(situation))
+}
+
+fn read_situation(edit tx: Tx) -> Situation {
+  now = Clock.now().round_up(1m)
+  Situation {
+    now,
+    standard: standard.current(edit tx),
+    forecasts: gauges.read_forecasts(edit tx),
+    depots: depots.read_all(edit tx),
+    sites: sites.read_all(edit tx),
+    roads: roads.read_all(edit tx),
+    routes: routes.read_all(edit tx),
+    trucks: trucks.read_all(edit tx),
+    loads: loads.read_recent(edit tx, now),
+  }
+}

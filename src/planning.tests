@@ -1,0 +1,76 @@
+import keys
+import server/scenarios { wait }
+import ./scenes {
+  crew_with_filled_bags, enter, hourly_forecast, load_truck, officer, test_keys, with_server,
+}
+
+with scenarios
+with Keys, keys.KeyChecks = test_keys()
+
+test "there's no plan without the authority's table" {
+  with_server(() => {
+    expect officer().get("/plan").text_at("code") == "no_standard"
+  })
+}
+
+test "crews that follow the plan leave nothing to do" {
+  with_server(() => {
+    ann = crew_with_filled_bags(100)
+    expect ann.post("/depots/tiel/received", `{"empty_bags":500,"sand_kg":9000}`).status() == 201
+    first = ann.get("/plan")
+    expect first.int_at("short_sites.size") == 0 and first.int_at("sites.0.needed_bags") == 200
+    expect first.text_at("roads_open_until.kade") == "2027-03-01T12:00:00.000Z"
+    expect first.int_at("fillings.0.bags") == 100 and first.int_at("fillings.0.sand_kg") == 1500
+    expect first.int_at("trips.size") == 2
+    expect first.text_at("trips.1.times.back_at") == "2027-03-01T10:51:00.000Z"
+
+    expect ann.post("/depots/tiel/filled", `{"bags":100}`).status() == 201
+    for id in 1..=2 {
+      wait(10m)
+      expect load_truck(ann, 100).json_at("is_safe") == "true"
+      expect ann.get("/plan").int_at("sites.0.underway_bags") == 100
+      wait(45m)
+      expect ann.post("/loads/{id}/placed", `{"bags":100}`).status() == 201
+    }
+
+    last = ann.get("/plan")
+    for list in ["short_sites", "fillings", "trips"] { expect last.json_at(list) == "[]" }
+  })
+}
+
+test "a truck that has been emptied isn't scheduled until it's back" {
+  with_server(() => {
+    ann = crew_with_filled_bags(200)
+    back_at = load_truck(ann, 100).text_at("load.times.back_at")
+    expect ann.post("/loads/1/placed", `{"bags":100}`).status() == 201
+    expect ann.get("/plan").text_at("trips.0.times.loads_at") == back_at
+  })
+}
+
+test "a higher forecast raises the need, closes the road sooner and shows a truck in danger" {
+  with_server(() => {
+    ann = crew_with_filled_bags(1000)
+    expect load_truck(ann, 100).json_at("is_safe") == "true"
+    expect ann.get("/plan").int_at("short_sites.size") == 0
+
+    enter("/gauges/waal", hourly_forecast([200, 300, 340]))
+    after = ann.get("/plan")
+    expect after.text_at("roads_open_until.kade") == "2027-03-01T09:30:00.000Z"
+    expect after.text_at("unsafe_loads.0.truck") == "daf" and after.int_at("trips.size") == 0
+    expect after.int_at("short_sites.0.missing_bags") == 800
+  })
+}
+
+test "a site lacks the bags that are recovered from its wall" {
+  with_server(() => {
+    ann = crew_with_filled_bags(100)
+    expect load_truck(ann, 100).status() == 201
+    expect ann.post("/loads/1/placed", `{"bags":100}`).status() == 201
+    expect ann.get("/plan").int_at("short_sites.0.missing_bags") == 100
+
+    recovery = `{"depot":"tiel","reusable":30,"discarded":10}`
+    expect ann.post("/sites/km-12/recovered", recovery).status() == 201
+    after = ann.get("/plan")
+    expect after.int_at("trips.0.bags") == 30 and after.int_at("short_sites.0.missing_bags") == 110
+  })
+}
