@@ -1,8 +1,9 @@
+import random
 import server/row_ids { Id }
 import ./need { TableRow }
 import ./samples { a_depot, a_route, a_truck, hourly, minute }
 import ./stock { Stock }
-import ./units { Amount }
+import ./units { Amount, Elevation }
 
 // The site needs 200 bags by minute 240. A round trip takes 55 minutes, and the road closes at 180.
 fn district() -> Situation {
@@ -115,4 +116,168 @@ test "a plan says when a forecast has run out, or a road starts out under water"
 test "what the limit on trips leaves out is reported as missing" {
   made = make(district(), max_trips: 1)
   expect made.is_at_trip_limit and made.short_sites[0].missing_bags == 100
+}
+
+// ## Rehearsing a plan
+// These act out a plan a minute at a time, from the spec's words. They call none of the planner.
+
+test "a plan can be carried out, and reports just the sites that it leaves short" (seed: u64) {
+  situation = random_district(seed)
+  made = make(situation)
+  for trip in made.trips { rehearse_drive(situation, trip) }
+  for truck in situation.trucks { rehearse_truck(truck, made) }
+  for depot in situation.depots {
+    rehearse_depot(depot, situation.standard.sand_kg_per_bag, made)
+  }
+
+  for site in situation.sites {
+    expect made.short_sites.any(short => short.site == site.name)
+      == not holds(situation, site, made.trips)
+  }
+}
+
+test "the random districts keep the planner busy, and sometimes defeat it" {
+  plans = List.filled_by(100, seed => make(random_district(u64(seed))))
+  expect plans.count(made => made.trips.size >= 5 and made.fillings.size > 0) >= 20
+  expect plans.count(made => made.short_sites.any(short => short.late_bags > 0)) >= 20
+  expect plans.count(
+    made => made.sites.any(site => site.scheduled_bags > 0 and not site.is_short())
+  ) >= 20
+}
+
+fn random_district(seed: u64) -> Situation {
+  var rng = random.new(seed), situation = district()
+  situation.now = minute(rng.below(30))
+  situation.standard.bag_table = [
+    TableRow { wall_cm: 25, bags_per_metre: 4 },
+    TableRow { wall_cm: 120, bags_per_metre: 9 },
+  ]
+  situation.forecasts = Map.of(["g0", "g1"], name => {
+    (copy name, hourly(List.filled_by(8, hour => Elevation(25 * hour + rng.below(70)))))
+  })
+
+  situation.depots = List.filled_by(2, i => {
+    stock = Stock {
+      empty_bags: rng.below(600),
+      sand_kg: rng.below(9000),
+      filled_bags: rng.below(100),
+    }
+
+    a_depot("d{i}", stock, 37 * rng.below(6))
+  })
+
+  situation.trucks = List.filled_by(4, i => Truck {
+    name: "t{i}",
+    depot: "d{rng.below(2)}",
+    capacity_bags: 1 + rng.below(80),
+    load_minutes: 1 + rng.below(15),
+    unload_minutes: 1 + rng.below(15),
+  })
+
+  situation.sites = List.filled_by(3, i => Site {
+    name: "s{i}",
+    gauge: "g{rng.below(2)}",
+    height_cm: 40 + rng.below(190),
+    length_m: 1 + rng.below(40),
+    placed_bags: rng.below(40),
+  })
+
+  situation.roads = List.filled_by(5, i => Road {
+    name: "r{i}",
+    gauge: "g{rng.below(2)}",
+    height_cm: 30 + rng.below(250),
+  })
+
+  situation.routes = List.filled_by(6, i => Route {
+    name: "route{i}",
+    depot: "d{rng.below(2)}",
+    site: "s{rng.below(3)}",
+    legs: List.filled_by(1 + i % 3, _ => routes.Leg {
+      road: "r{rng.below(5)}",
+      minutes: 1 + rng.below(20),
+    }),
+  })
+
+  situation
+}
+
+// Returns how far the water is above a height, in sixtieths of a centimetre. The forecast has a
+// level for each hour, and has to reach as far as the time.
+fn depth(forecast: Forecast, height_cm: Int, time: Moment) -> Int {
+  (hour, past) = ((time - minute(0)) / 1h, (time - minute(0)) / 1m % 60)
+  rise = if past == 0 { 0 } else { forecast[hour + 1].level_cm - forecast[hour].level_cm }
+  (forecast[hour].level_cm - height_cm) * 60 + rise * past
+}
+
+fn was_flooded(forecast: Forecast, height_cm: Int, by_time: Moment) -> Bool {
+  for count in 0..=(by_time - minute(0)) / 1m {
+    if depth(forecast, height_cm, minute(count)) > 0 { return true }
+    if depth(forecast, height_cm, minute(count)) == 0 and minute(count) < by_time { return true }
+  }
+
+  false
+}
+
+fn rehearse_drive(situation: Situation, trip: Trip) {
+  route = situation.routes.first_where(each => each.name == trip.route) else panic("no route")
+  truck = situation.trucks.first_where(each => each.name == trip.truck) else panic("no truck")
+  expect route.site == trip.site and route.depot == trip.depot and truck.depot == trip.depot
+
+  var time = trip.times.loads_at + truck.load_minutes * 1m
+  expect time == trip.times.departs_at
+  drive_along(situation, route.legs, edit time)
+  expect time == trip.times.arrives_at
+  time += truck.unload_minutes * 1m
+  expect time == trip.times.unloaded_at
+  drive_along(situation, route.legs.reversed(), edit time)
+  expect time == trip.times.back_at
+}
+
+fn drive_along(situation: Situation, legs: [routes.Leg], edit time: Moment) {
+  for leg in legs {
+    road = situation.roads.first_where(each => each.name == leg.road) else panic("no road")
+    time += leg.minutes * 1m
+    expect not was_flooded(situation.forecasts[road.gauge], road.height_cm, time)
+  }
+}
+
+fn rehearse_truck(truck: Truck, made: Plan) {
+  var free_at = made.starts_at
+  for trip in made.trips.filter(each => each.truck == truck.name) {
+    expect trip.times.loads_at >= free_at and trip.bags <= truck.capacity_bags
+    free_at = trip.times.back_at
+  }
+}
+
+fn rehearse_depot(depot: Depot, sand_kg_per_bag: Int, made: Plan) {
+  var to_fill = 0, loaded = 0
+  for filling in made.fillings.filter(each => each.depot == depot.name) {
+    to_fill += filling.bags
+    expect filling.starts_at == made.starts_at and filling.sand_kg == to_fill * sand_kg_per_bag
+    expect to_fill * 1h <= (filling.ends_at - made.starts_at) * depot.fill_bags_per_hour
+    expect to_fill <= depot.stock.empty_bags and filling.sand_kg <= depot.stock.sand_kg
+  }
+
+  for trip in made.trips.filter(each => each.depot == depot.name) {
+    loaded += trip.bags
+    new_bags = loaded - depot.stock.filled_bags
+    expect new_bags * 1h <= (trip.times.loads_at - made.starts_at) * depot.fill_bags_per_hour
+  }
+
+  expect to_fill == max(loaded - depot.stock.filled_bags, 0)
+}
+
+// Whether the site has the bags for a high enough wall before the water comes.
+fn holds(situation: Situation, site: Site, trips: [Trip]) -> Bool {
+  forecast = situation.forecasts[site.gauge]
+  var bags: Int = site.placed_bags, top_cm: Int = site.height_cm
+  for trip in trips.filter(each => each.site == site.name) {
+    if not was_flooded(forecast, site.height_cm, trip.times.unloaded_at) { bags += trip.bags }
+  }
+
+  for row in situation.standard.bag_table {
+    if bags >= row.bags_per_metre * site.length_m { top_cm = site.height_cm + row.wall_cm }
+  }
+
+  forecast.all(level => level.level_cm <= top_cm)
 }
