@@ -1,5 +1,6 @@
 // The tables.
 import server/db
+import server/db_rules
 import server/idempotency_sql
 
 pub type Migrations {}
@@ -128,6 +129,49 @@ pub Migrations is db.Schema {
           check (bags_left + bags_placed <= bags));
         alter table ledger_entry add site text references site, add load_id bigint references truck_load
         """,
+    ),
+    // These quotas keep a plan to a few seconds' work, and each list to one reply.
+    db_rules.on_insert(
+      "gauge_quota",
+      "gauge",
+      "(select count(*) from gauge) <= 100",
+      message: "There can be at most 100 gauges.",
+    ),
+    db_rules.on_insert(
+      "depot_quota",
+      "depot",
+      "(select count(*) from depot) <= 100",
+      message: "There can be at most 100 depots.",
+    ),
+    db_rules.on_insert(
+      "site_quota",
+      "site",
+      "(select count(*) from site) <= 1000",
+      message: "There can be at most 1000 sites.",
+    ),
+    db_rules.on_insert(
+      "road_quota",
+      "road",
+      "(select count(*) from road) <= 2000",
+      message: "There can be at most 2000 roads.",
+    ),
+    db_rules.on_insert(
+      "route_quota",
+      "route",
+      "(select count(*) from route) <= 5000",
+      message: "There can be at most 5000 routes.",
+    ),
+    db_rules.on_insert(
+      "truck_quota",
+      "truck",
+      "(select count(*) from truck) <= 500",
+      message: "There can be at most 500 trucks.",
+    ),
+    db_rules.always(
+      "routes_per_site_quota",
+      "site",
+      "(select count(*) from route where route.site = site.name) <= 10",
+      message: "There can be at most 10 routes to a site.",
     ),
   ]
 }

@@ -1,0 +1,123 @@
+#!/usr/bin/env python3
+"""Fills every quota of the built server, in the way that gives the planner the most work."""
+import json
+import os
+import subprocess
+import time
+import urllib.error
+import urllib.request
+from concurrent.futures import ThreadPoolExecutor
+from datetime import datetime, timedelta, timezone
+
+TOKEN = "a-token-for-this-script"
+
+
+def call(method, path, body=None):
+    request = urllib.request.Request(
+        os.environ["URL"] + path,
+        method=method,
+        data=None if body is None else json.dumps(body).encode(),
+        headers={"authorization": f"Bearer {TOKEN}", "content-type": "application/json"},
+    )
+    try:
+        with urllib.request.urlopen(request, timeout=90) as reply:
+            return reply.status, json.loads(reply.read() or "null")
+    except urllib.error.HTTPError as refusal:
+        return refusal.code, refusal.read().decode()
+
+
+def expect(status, method, path, body=None):
+    got, reply = call(method, path, body)
+    assert got == status, f"{method} {path}: {got} {reply}"
+    return reply
+
+
+def wait_until_up():
+    for _ in range(300):
+        try:
+            return urllib.request.urlopen(os.environ["URL"] + "/healthz").close()
+        except OSError:
+            time.sleep(0.1)
+    raise SystemExit("the server didn't start")
+
+
+def fill_quota(kind, quota, body, already=0):
+    for i in range(already, quota):
+        expect(204, "PUT", f"/{kind}s/{kind}-{i}", body)
+    assert f"at most {quota}" in expect(409, "PUT", f"/{kind}s/one-more", body)
+    expect(204, "PUT", f"/{kind}s/{kind}-{quota - 1}", body)
+    assert len(expect(200, "GET", f"/{kind}s")) == quota
+
+
+def run_sql(statements):
+    subprocess.run(["psql", "-q", os.environ["DATABASE_URL"], "-c", statements], check=True)
+
+
+def enter_district():
+    """The bulk goes straight into the database, which is quicker. The last of each kind is sent."""
+    table = [{"wall_cm": 5 * i, "bags_per_metre": 500 * i} for i in range(1, 201)]
+    expect(204, "PUT", "/standard", {"sand_kg_per_bag": 15, "bag_table": table})
+
+    now = datetime.now(timezone.utc)
+    levels = [{"at": (now + timedelta(hours=i)).isoformat(), "level_cm": i} for i in range(1000)]
+    fill_quota("gauge", 100, {"forecast": levels})
+    fill_quota("depot", 100, {"fill_bags_per_hour": 1_000_000})
+
+    run_sql("""
+        insert into site select 'site-' || i, 'gauge-' || i % 100, 1 + i % 5, 100000
+          from generate_series(0, 998) i;
+        insert into road select 'road-' || i, 'gauge-' || i % 100, 990
+          from generate_series(0, 1998) i;
+        insert into truck select 'truck-' || i, 'depot-0', 100 + i, 10, 5
+          from generate_series(0, 498) i;
+        insert into route select 'route-' || i, 'depot-0', 'site-' || i / 10
+          from generate_series(0, 4998) i;
+        insert into route_leg select 'route-' || i, leg, 'road-' || (i + leg) % 1999, 1
+          from generate_series(0, 4998) i, generate_series(0, 49) leg
+        """)
+    fill_quota("site", 1000, {"gauge": "gauge-0", "height_cm": -100_000, "length_m": 100_000}, 999)
+    fill_quota("road", 2000, {"gauge": "gauge-0", "height_cm": 100_000}, 1999)
+    times = {"load_minutes": 1440, "unload_minutes": 1440}
+    fill_quota("truck", 500, {"depot": "depot-0", "capacity_bags": 100_000_000, **times}, 499)
+
+    legs = [{"road": f"road-{i}", "minutes": 1440} for i in range(50)]
+    route = {"depot": "depot-0", "site": "site-499", "legs": legs}
+    assert "at most 10 routes" in expect(409, "PUT", "/routes/eleventh", {**route, "site": "site-0"})
+    fill_quota("route", 5000, route, 4999)
+
+
+def work_at_once():
+    """Sixteen crews fill, load and place from one depot."""
+    expect(201, "POST", "/depots/depot-0/received", {"empty_bags": 10**12, "sand_kg": 10**12})
+
+    def work(i):
+        expect(201, "POST", "/depots/depot-0/filled", {"bags": 100})
+        load = {"truck": f"truck-{i}", "route": f"route-{i}", "bags": 100}
+        load_id = expect(201, "POST", "/loads", load)["load"]["id"]
+        expect(201, "POST", f"/loads/{load_id}/placed", {"bags": 60})
+
+    with ThreadPoolExecutor(16) as crews:
+        list(crews.map(work, range(64)))
+    stock = expect(200, "GET", "/depots")[0]["stock"]
+    assert stock == {"empty_bags": 10**12 - 6400, "sand_kg": 10**12 - 96_000, "filled_bags": 0}
+
+
+def check_plan():
+    started = time.monotonic()
+    plan = expect(200, "GET", "/plan")
+    print(f"the plan took {time.monotonic() - started:.1f} s")
+    assert plan["is_at_trip_limit"] and len(plan["trips"]) == 10_000
+    assert len(plan["short_sites"]) == 1000
+    assert sum(site["placed_bags"] for site in plan["sites"]) == 64 * 60
+    assert sum(site["underway_bags"] for site in plan["sites"]) == 64 * 40
+
+
+server = subprocess.Popen([os.environ["PROGRAM"]], env={**os.environ, "ADMIN_TOKEN": TOKEN})
+try:
+    wait_until_up()
+    enter_district()
+    work_at_once()
+    check_plan()
+finally:
+    server.terminate()
+    server.wait()
