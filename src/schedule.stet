@@ -135,6 +135,13 @@ fn soonest(yards: [Yard], lanes: [Lane], wanted: Int, unload_by: Moment?) -> Cho
     if unload_by is some(time) { lane.window.unload_by = min(lane.window.unload_by, time) }
     source = yards[lane.depot_index]
     for truck_index in 0..source.fleet.size {
+      // Most trucks are too late to be the best, and that's much cheaper to see than their offer.
+      if best is some(earlier)
+          and source.soonest_trip(truck_index, lane.window.drive).unloaded_at
+            > earlier.offer.times.unloaded_at {
+        continue
+      }
+
       offer = source.offer(truck_index, lane.window, wanted) else continue
       if best is some(earlier) and rank_of(earlier.offer) <= rank_of(offer) { continue }
       best = Choice { lane, truck_index, offer }

@@ -63,6 +63,12 @@ fn Yard.ready_at(self, bags: Int) -> Moment {
   @start + (to_fill * 60).ceil_div(@depot.fill_bags_per_hour) * 1m
 }
 
+// The truck's next trip, if it needn't wait for bags.
+pub fn Yard.soonest_trip(self, truck_index: Size, drive: Duration) -> Timetable {
+  FreeTruck { truck, free_at } = @fleet[truck_index]
+  travel.timetable(truck, drive, max(free_at, @start))
+}
+
 // The truck takes as many of the wanted bags as it can within the window, and leaves once they're
 // ready.
 pub fn Yard.offer(self, truck_index: Size, window: Window, wanted: Int) -> Offer? {
@@ -73,8 +79,8 @@ pub fn Yard.offer(self, truck_index: Size, window: Window, wanted: Int) -> Offer
       and can_supply(@depot, @sand_kg_per_bag, @booked_bags + offer.bags)
   }
 
-  FreeTruck { truck, free_at } = @fleet[truck_index]
-  soonest = travel.timetable(truck, window.drive, max(free_at, @start))
+  truck = @fleet[truck_index].truck
+  soonest = @soonest_trip(truck_index, window.drive)
   if soonest.unloaded_at > window.unload_by { return none }
 
   last_loading = soonest.loads_at + (window.unload_by - soonest.unloaded_at)
