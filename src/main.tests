@@ -13,3 +13,10 @@ test "only officers hand out tokens, and a new token ends the last one" {
     expect ann.get("/depots").status() == 401
   })
 }
+
+test "an officer can look up who made a record" {
+  with_server(() => {
+    expect add_crew("ann").get("/accounts").status() == 403
+    expect officer().get("/accounts").json_at("items.1") == `{"id":2,"name":"ann","role":"crew"}`
+  })
+}
