@@ -21,6 +21,8 @@ pub fn current(edit tx: Tx) -> Standard {
   sand_kg_per_bag = tx.one<KgPerBag>("select sand_kg_per_bag from {access.standards()}")
     else fail error.conflict("An officer has to enter the standard first.", code: "no_standard")
   bag_table = tx.all<TableRow>("select * from {access.table_rows()} order by wall_cm")
+
+  // allow(slow-guard): the stored table is checked as it's read, and has at most 200 rows
   Standard { sand_kg_per_bag, bag_table }
 }
 
