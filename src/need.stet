@@ -34,6 +34,8 @@ pub fn for_spot(
   // The wall is as high as the water ever gets, and there's none unless the water gets over the
   // spot.
   claim every level in forecast { height_cm + result.wall_cm >= level.level_cm }
+  claim result.wall_cm == 0
+    or any level in forecast { height_cm + result.wall_cm == level.level_cm }
   claim (result.bags == 0) == every level in forecast { level.level_cm <= height_cm }
 
   // The bags are those of the cheapest row that's high enough, and it says if no row is.

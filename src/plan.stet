@@ -64,6 +64,12 @@ pub fn make(situation: Situation, max_trips: Size = 10_000) -> Plan {
   // Trips only take what's in the depots, so never a bag that's loaded or placed.
   claim schedule.is_within_stock(situation.depots, situation.standard.sand_kg_per_bag, result.trips)
 
+  // Each site is shown with the table's need, which a higher forecast never lowers.
+  claim result.sites.size == situation.sites.size and every i, site in situation.sites {
+    result.sites[i].site == site.name
+      and result.sites[i].needed_bags == situation.need_at(site).bags
+  }
+
   // A site that isn't reported gets all that it needs.
   claim every site in situation.sites {
     result.short_sites.any(short => short.site == site.name)
