@@ -23,8 +23,9 @@ pub data Schedule { fillings: List<Filling>, trips: List<Trip> }
 // Which sites are served first.
 type Priority = first_deadline | first_cut_off | fewest_depots
 
-// Whether a truck leaves with a part load if a full one would come after the water.
-type Haste = beat_the_water | wait_for_full_loads
+// A truck always takes a part load rather than miss the road. It may also take one to get there
+// before the water, or to leave time for one more round trip.
+type Haste = beat_the_water | wait_for_full_loads | keep_every_trip
 
 // A route that can still be driven.
 data Lane { route_index: Size, depot_index: Size, window: Window }
@@ -120,15 +121,15 @@ pub fn is_late(unloaded_at: Moment, needed_by: Moment?) -> Bool {
 fn choose(yards: [Yard], job: Job, wanted: Int, haste: Haste) -> Choice? {
   if haste is :beat_the_water
       and job.demand.needed_by is some(time)
-      and soonest(yards, job.lanes, wanted, time) is some(choice) {
+      and soonest(yards, job.lanes, wanted, haste, time) is some(choice) {
     return choice
   }
 
-  soonest(yards, job.lanes, wanted, unload_by: none)
+  soonest(yards, job.lanes, wanted, haste, unload_by: none)
 }
 
 // Returns the trip that's unloaded first, and of those the fullest.
-fn soonest(yards: [Yard], lanes: [Lane], wanted: Int, unload_by: Moment?) -> Choice? {
+fn soonest(yards: [Yard], lanes: [Lane], wanted: Int, haste: Haste, unload_by: Moment?) -> Choice? {
   var best: Choice? = none
   for whole_lane in lanes {
     var lane = whole_lane
@@ -136,19 +137,31 @@ fn soonest(yards: [Yard], lanes: [Lane], wanted: Int, unload_by: Moment?) -> Cho
     source = yards[lane.depot_index]
     for truck_index in 0..source.fleet.size {
       // Most trucks are too late to be the best, and that's much cheaper to see than their offer.
-      if best is some(earlier)
-          and source.soonest_trip(truck_index, lane.window.drive).unloaded_at
-            > earlier.offer.times.unloaded_at {
-        continue
-      }
+      earliest = source.soonest_trip(truck_index, lane.window.drive).unloaded_at
+      if earliest > lane.window.unload_by { continue }
+      if best is some(earlier) and earliest > earlier.offer.times.unloaded_at { continue }
 
-      offer = source.offer(truck_index, lane.window, wanted) else continue
-      if best is some(earlier) and rank_of(earlier.offer) <= rank_of(offer) { continue }
-      best = Choice { lane, truck_index, offer }
+      next = choice_for(source, truck_index, lane, wanted, haste) else continue
+      if best is some(earlier) and rank_of(earlier.offer) <= rank_of(next.offer) { continue }
+      best = next
     }
   }
 
   best
+}
+
+// The truck has to have time for at least one trip in the lane's window.
+fn choice_for(source: Yard, truck_index: Size, lane: Lane, wanted: Int, haste: Haste) -> Choice? {
+  if haste is :keep_every_trip {
+    trip = source.soonest_trip(truck_index, lane.window.drive)
+    spare_time = (lane.window.unload_by - trip.unloaded_at) % (trip.back_at - trip.loads_at)
+    window = Window { ..lane.window, unload_by: trip.unloaded_at + spare_time }
+    if source.offer(truck_index, window, wanted) is some(offer) {
+      return Choice { lane: Lane { ..lane, window }, truck_index, offer }
+    }
+  }
+
+  Choice { lane, truck_index, offer: try source.offer(truck_index, lane.window, wanted) }
 }
 
 fn rank_of(offer: Offer) -> (Moment, Int) { (offer.times.unloaded_at, -offer.bags) }

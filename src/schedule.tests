@@ -59,7 +59,17 @@ test "a part load beats the water, unless the rest would then miss the road" {
   expect outline(means, [wants("east", 100, 65)]) == ["50 by east at 30", "50 by east at 85"]
 
   means.open["east"] = minute(120)
-  expect outline(means, [wants("east", 100, 65)]) == ["100 by east at 60"]
+  expect outline(means, [wants("east", 100, 65)]) == ["16 by east at 10", "84 by east at 65"]
+
+  means.open["east"] = minute(109)
+  expect outline(means, [wants("east", 100, 65)]) == ["90 by east at 54"]
+}
+
+test "a truck doesn't wait for a full load if that would cost it a trip" {
+  var means = one_truck(170, 0)
+  means.depots = [a_depot("tiel", Stock { empty_bags: 300, sand_kg: 4500, filled_bags: 40 }, 120)]
+  expect outline(means, [wants("east", 250, 400)])
+    == ["50 by east at 5", "100 by east at 60", "100 by east at 115"]
 }
 
 test "a site that's already under water still gets its bags" {
