@@ -7,6 +7,11 @@
   until the officer enters a forecast that leaves the high water out.
 - **Should a load be refused if its road will close?** No: a record says what a crew has already
   done. The load is saved with a warning, and isn't counted toward its site.
+- **Who goes short when there isn't enough?** No site outranks another. Of the schedules tried, the
+  plan is the one with the fewest missing bags, and then the fewest late ones. On a tie, the site that
+  is flooded or cut off first is served first, even if its wall can't be finished.
+- **How long does it take to build a wall?** No time is allowed for it. Bags are on time if they're
+  unloaded by when the water reaches the site's own height, whatever wall is already there.
 
 ## Rules that must always hold
 1. Filling a bag always uses one empty bag and the set amount of sand.
@@ -17,3 +22,27 @@
 6. Every site that will be short is reported.
 7. A plan can be carried out: no truck is overloaded or in two places at once, and no bag is loaded
    before it's filled.
+
+## Other rules
+- Water moves in a straight line between a forecast's levels. Before the first, it's at that level.
+- A wall is as high as the forecast's peak is above the site, even if that peak has passed. No margin
+  is added to a wall or a road, so the authority puts its own in the table and the heights.
+- A bag table is refused if a higher wall takes fewer bags.
+- A road closes when the water reaches its height. A truck may leave it in that very minute.
+- No trip is scheduled past the end of the forecast for any of its roads.
+- A plan starts at the next whole minute. It isn't saved and reserves nothing: only records move bags.
+- A truck serves one site on a trip, and comes back to its own depot by the same roads.
+- A truck waits for a full load, unless a part load catches the road, beats the water or saves a trip.
+- Bags are only filled in depots, and nothing is scheduled from one depot to another.
+- A site that the water has reached is still sent its bags, while a road is open.
+- A recorded load leaves at the next whole minute. Its truck is busy until the round trip's end, unless
+  all of its bags are returned. A crew may still record another load for it.
+- A load is unsafe too if its route has been deleted, or now joins other places.
+- An unsafe load counts toward its site once some of it is placed. Its truck isn't scheduled until
+  that has happened and it's due back, or all of its bags are returned.
+- Changing the sand in a bag only affects later filling.
+- Records are never edited. A wrong one is put right by another: a write-off, a receipt, a return or a
+  recovery.
+- A depot or a site that has records can't be deleted, and nor can anything that a site, a road, a
+  route or a truck refers to. To take a truck or a route out of use, delete it.
+- Until the standard is entered, filling and the plan get 409 `no_standard`.

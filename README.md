@@ -1,4 +1,104 @@
 # Sandbags Before the Water
 
 An HTTP service on Postgres that follows empty bags, sand and filled bags to the weak spots of a
-dike, and schedules deliveries before rising water closes the roads.
+dike. From the forecast and the authority's bag table it works out each site's need, schedules
+filling and truck trips before the water closes the roads, and reports every site that will be short.
+
+## Running it
+
+    stet build
+    export ADMIN_TOKEN=$(openssl rand -hex 16)
+    kit/bin/with-database tmp/main &
+
+That serves http://127.0.0.1:8080 on a development database, and needs Postgres 14 or later to be
+installed. In production, set `DATABASE_URL`, `HOST`, `PORT` and `HOSTS` (the names that it answers
+to). `ADMIN_TOKEN` is the token of the first officer.
+
+## An example
+
+    call() { curl -sS -X $1 127.0.0.1:8080$2 -H "Authorization: Bearer $ADMIN_TOKEN" ${3:+--json "$3"}; }
+    in_hours() { date -u -d "$1 hours" +%FT%H:%M:00Z; }
+
+    call PUT /standard '{"sand_kg_per_bag":15,"bag_table":[{"wall_cm":25,"bags_per_metre":10},{"wall_cm":50,"bags_per_metre":40}]}'
+    call PUT /gauges/waal '{"forecast":[{"at":"'$(in_hours 0)'","level_cm":100},{"at":"'$(in_hours 4)'","level_cm":340}]}'
+    call PUT /depots/tiel '{"fill_bags_per_hour":600}'
+    call PUT /sites/km-12 '{"gauge":"waal","height_cm":300,"length_m":20}'
+    call PUT /roads/kade '{"gauge":"waal","height_cm":250}'
+    call PUT /routes/low '{"depot":"tiel","site":"km-12","legs":[{"road":"kade","minutes":20}]}'
+    call PUT /trucks/daf '{"depot":"tiel","capacity_bags":300,"load_minutes":10,"unload_minutes":5}'
+    call POST /depots/tiel/received '{"empty_bags":5000,"sand_kg":60000}'
+    call GET /plan
+
+The site needs 800 bags. The road closes in two and a half hours, which leaves time to fill and bring
+two loads, so the plan reports km-12 as 200 short. The crew then records its work:
+
+    call POST /depots/tiel/filled '{"bags":300}'
+    call POST /loads '{"truck":"daf","route":"low","bags":300}'
+    call POST /loads/1/placed '{"bags":300}'
+
+## Requests
+
+Heights and levels are whole centimetres above NAP. Names are lower-case letters, digits and hyphens.
+
+| An officer | To |
+|-|-|
+| `PUT /standard` | Set the sand in a bag, and the bags per metre for each wall height |
+| `PUT` or `DELETE` `/gauges/:name`, `/depots/:name`, `/sites/:name`, `/roads/:name`, `/routes/:name`, `/trucks/:name` | Add, replace or remove one, with the bodies above |
+| `POST /depots/:name/written-off` | Take `empty_bags`, `sand_kg` or `filled_bags` off the books |
+| `GET` or `POST /accounts` | List accounts, or add one with a `name` and a `role` of `crew` or `officer` |
+| `POST /accounts/:id/token` | Get a token for an account, which ends its last one |
+
+| A crew or an officer | To |
+|-|-|
+| `POST /depots/:name/received` | Add `empty_bags`, `sand_kg` or `filled_bags` |
+| `POST /depots/:name/filled` | Record `bags` as filled |
+| `POST /loads` | Record that a `truck` is leaving by a `route` with `bags`. The reply says whether it `is_safe` |
+| `POST /loads/:id/placed`, `/loads/:id/returned` | Move a load's `bags` into its site's wall, or back to its depot |
+| `POST /sites/:name/recovered` | Take bags out of a wall: the `reusable` go to a `depot`, and the rest are `discarded` |
+| `GET /plan` | See what to do from now on |
+| `GET /standard`, `/gauges`, `/depots`, `/sites`, `/roads`, `/routes`, `/trucks` | See what's entered, with stock and placed bags |
+| `GET /ledger`, `/loads`, `/loads?has_bags_left=true` | Page through the records, newest first. Pass a page's `next` as `after` |
+
+Send a record with an `Idempotency-Key` header, so that a retry doesn't count twice. A refusal is JSON
+with an `error`. Lack of stock is a 409, with a `code` such as `not_enough_sand`. `GET /healthz` needs
+no token.
+
+## The plan
+
+| Field | What it has |
+|-|-|
+| `short_sites` | Each site that has `missing_bags`, has `late_bags`, or whose wall `is_beyond_table` |
+| `unsafe_loads` | Loads that have left, on roads that don't stay open for the round trip |
+| `expired_forecasts` | Gauges whose forecast has ended, and needs renewing |
+| `sites` | For every site: `wall_cm`, `needed_bags`, how many are placed, underway and scheduled, and `needed_by`. That's when the water reaches it, or else when the forecast ends, or null if the water is there from the start. Bags that come after it are late |
+| `closed_roads`, `roads_open_until` | The roads that start out under water, and until when the others may be used |
+| `fillings`, `trips` | What each depot fills and by when, and each truck's trips in order of loading |
+| `is_at_trip_limit` | Whether it stopped at 10,000 trips. What's left is then reported as missing |
+
+The scheduler tries a few orders of the sites, and may miss the best possible plan. There can be 100
+gauges of 1,000 levels, 100 depots, 1,000 sites, 2,000 roads, 500 trucks, and 5,000 routes of 50 legs,
+with 10 to a site. The hardest plan that we made at that size takes about 4 seconds.
+
+## What's proved, and what's tested
+
+**Proved** of the calculations, for every input on which they return:
+- Filling uses one empty bag and the set sand for each bag. Placing bags adds nothing to a depot, and
+  only recovery takes bags from a wall. The total of bags changes only by what's received, written
+  off or discarded (src/stock.stet).
+- A forecast whose peak is at least as high never lowers a site's need. The need is that of the
+  table's cheapest row that's high enough, if there is one (src/need.stet).
+- A truck that leaves the depot and the site at its planned times is off each road of its route by the
+  time that the forecast water reaches that road (src/plan.stet).
+- A plan takes no more from a depot than its filled bags, and those that it has the empty bags and
+  sand to fill. So it never uses placed ones (src/plan.stet).
+- If a site isn't reported as short, its placed, loaded and scheduled bags cover its need
+  (src/plan.stet).
+
+**Checked by the database on every write:** no count is negative, a load gives up no more bags than it
+took, and the quotas hold.
+
+**Only tested:** reporting a site for late bags, an unsafe load or a wall beyond the table; that a trip
+has the right depot, site and times for its route; that no truck is overloaded, double-booked or
+loaded before its bags are filled; that the fillings match the trips; that the scheduler finds trips
+at all; the warning on a recorded load; and all reading and saving, roles, retries and crews working
+at once.
