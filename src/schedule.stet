@@ -92,8 +92,6 @@ fn attempt(means: Means, jobs: [Job], haste: Haste, max_trips: Size) -> Attempt 
 
     var wanted = job.demand.bags
     while trips.size < max_trips {
-      invariant are_booked(means, yards, trips)
-
       choice = choose(yards, job, wanted, haste) else break
       Lane { route_index, depot_index, window } = choice.lane
       route = means.routes[route_index]

@@ -110,6 +110,8 @@ pub fn Yard.book(
   window = Window { drive: travel.drive_time(route.legs), unload_by: min(unload_by, last) }
   Offer { bags, times } = try @offer(truck_index, window, wanted)
   truck = @fleet[truck_index].truck
+
+  // The window only looks at the way back, and this is why that covers the way out too.
   proof travel.starting_back_in_time_is_enough(open, truck, route.legs, times.loads_at, last)
 
   @booked_bags += bags
