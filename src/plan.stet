@@ -41,6 +41,8 @@ pub data Outlook {
   late_bags: Int,
 }
 
+pub Outlook is Json { writes_null = true }
+
 pub data Plan {
   starts_at: Moment,
   short_sites: List<Outlook>,
@@ -54,7 +56,7 @@ pub data Plan {
   trips: List<Trip>,
 }
 
-pub Plan is Json { writes_null = true }
+pub Plan is Json
 
 pub fn make(situation: Situation, max_trips: Size = 10_000) -> Plan {
   // No truck is on a road after its forecast closing, in either direction.

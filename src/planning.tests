@@ -1,7 +1,8 @@
 import keys
 import server/scenarios { wait }
 import ./scenes {
-  crew_with_filled_bags, enter, hourly_forecast, load_truck, officer, test_keys, with_server,
+  crew_with_filled_bags, enter, enter_district, hourly_forecast, load_truck, officer, test_keys,
+  with_server,
 }
 
 with scenarios
@@ -72,5 +73,19 @@ test "a site lacks the bags that are recovered from its wall" {
     expect ann.post("/sites/km-12/recovered", recovery).status() == 201
     after = ann.get("/plan")
     expect after.int_at("trips.0.bags") == 30 and after.int_at("short_sites.0.missing_bags") == 110
+  })
+}
+
+test "needed_by is when the water comes or the forecast ends, and null if the water is there" {
+  with_server(() => {
+    enter_district()
+    expect officer().get("/plan").text_at("sites.0.needed_by") == "2027-03-01T13:00:00.000Z"
+
+    enter("/gauges/waal", hourly_forecast([100, 299]))
+    expect officer().get("/plan").text_at("sites.0.needed_by") == "2027-03-01T10:00:00.000Z"
+
+    enter("/gauges/waal", hourly_forecast([300, 320]))
+    flooded = officer().get("/plan")
+    for list in ["sites", "short_sites"] { expect flooded.json_at("{list}.0.needed_by") == "null" }
   })
 }
