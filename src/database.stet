@@ -173,5 +173,41 @@ pub Migrations is db.Schema {
       "(select count(*) from route where route.site = site.name) <= 10",
       message: "There can be at most 10 routes to a site.",
     ),
+    // The ledger only grows, and each entry moves just what its kind says.
+    db.step(
+      "entry_fits_its_kind",
+      """
+        alter table ledger_entry add constraint entry_fits_its_kind check (
+          (load_id is not null) = (kind in ('loaded', 'returned', 'placed'))
+          and (site is not null) = (load_id is not null or kind = 'recovered')
+          and case when site is null then loaded_bags = 0 and placed_bags = 0
+            else empty_bags = 0 and sand_kg = 0 end
+          and case kind
+            when 'received' then least(empty_bags, sand_kg, filled_bags) >= 0
+            when 'written_off' then greatest(empty_bags, sand_kg, filled_bags) <= 0
+            when 'filled' then filled_bags > 0 and empty_bags = -filled_bags
+            when 'loaded' then loaded_bags > 0 and filled_bags = -loaded_bags and placed_bags = 0
+            when 'returned' then filled_bags > 0 and loaded_bags = -filled_bags and placed_bags = 0
+            when 'placed' then placed_bags > 0 and loaded_bags = -placed_bags and filled_bags = 0
+            when 'recovered' then filled_bags between 0 and -placed_bags and loaded_bags = 0
+            else false end)
+        """,
+    ),
+    // This is a plain trigger, since a step from db_rules would make all records take turns. It
+    // fails with the same code as those, so that the log names the rule.
+    db.step(
+      "filling_uses_the_set_sand",
+      """
+        create function check_filling() returns trigger language plpgsql as $$ begin
+          if not exists (select from standard where new.sand_kg = -new.filled_bags * sand_kg_per_bag)
+          then raise using errcode = '23R01', constraint = 'filling_uses_the_set_sand'; end if;
+          return null;
+        end $$;
+        create trigger filling_uses_the_set_sand after insert on ledger_entry
+          for each row when (new.kind = 'filled') execute function check_filling()
+        """,
+    ),
+    db_rules.on_update("entry_is_never_edited", "ledger_entry", "false"),
+    db_rules.on_delete("entry_is_never_deleted", "ledger_entry", "false"),
   ]
 }
