@@ -209,5 +209,58 @@ pub Migrations is db.Schema {
     ),
     db_rules.on_update("entry_is_never_edited", "ledger_entry", "false"),
     db_rules.on_delete("entry_is_never_deleted", "ledger_entry", "false"),
+    // Every count is the sum of its entries in the ledger.
+    db.step(
+      "index_ledger",
+      """
+        create index entry_by_depot on ledger_entry (depot) where kind <> 'placed';
+        create index entry_by_site on ledger_entry (site) where site is not null;
+        create index entry_by_load on ledger_entry (load_id) where load_id is not null
+        """,
+    ),
+    // Another plain trigger. It skips placings, which leave the stock alone, so that crews at
+    // different sites don't compete for a depot. The update at the end checks the stored rows.
+    db.step(
+      "depot_matches_ledger",
+      """
+        create function check_depot() returns trigger language plpgsql as $$
+        declare depot_name text := to_jsonb(new) ->> tg_argv[0];
+        begin
+          if exists (
+            select from depot where name = depot_name and (empty_bags, sand_kg, filled_bags) <> (
+              select coalesce(sum(entry.empty_bags), 0), coalesce(sum(entry.sand_kg), 0),
+                coalesce(sum(entry.filled_bags), 0)
+              from ledger_entry entry where entry.depot = depot_name and entry.kind <> 'placed'))
+          then raise using errcode = '23R01', constraint = 'depot_matches_ledger'; end if;
+          return null;
+        end $$;
+        create constraint trigger depot_matches_ledger after insert or update on depot
+          initially deferred for each row execute function check_depot('name');
+        create constraint trigger depot_matches_ledger after insert on ledger_entry
+          initially deferred for each row when (new.kind <> 'placed')
+          execute function check_depot('depot');
+        update depot set empty_bags = empty_bags
+        """,
+    ),
+    db_rules.always(
+      "site_matches_ledger",
+      "site",
+      """
+        placed_bags = (
+          select coalesce(sum(entry.placed_bags), 0)
+          from ledger_entry entry where entry.site = site.name)
+        """,
+    ),
+    db_rules.always(
+      "load_matches_ledger",
+      "truck_load",
+      """
+        (bags, bags_left, bags_placed, true) = (
+          select sum(entry.loaded_bags) filter (where entry.kind = 'loaded'),
+            sum(entry.loaded_bags), sum(entry.placed_bags),
+            bool_and(entry.depot = truck_load.depot and entry.site = truck_load.site)
+          from ledger_entry entry where entry.load_id = truck_load.id)
+        """,
+    ),
   ]
 }

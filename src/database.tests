@@ -4,7 +4,8 @@ import sql
 import server/scenarios
 import server/test_db
 import ./ledger { Place }
-import ./scenes { crew_with_filled_bags, load_truck, test_keys, with_server }
+import ./main
+import ./scenes { crew_with_filled_bags, enter, load_truck, officer, test_keys, with_server }
 import ./stock { Change }
 
 with scenarios
@@ -83,5 +84,63 @@ test "a filling is only saved with the set sand" {
         "update depot set empty_bags = 98, sand_kg = {1500 - kg}, filled_bags = 102",
       ]).contains(expected)
     }
+  })
+}
+
+test "no count changes without an entry" {
+  with_server(() => {
+    enter_records()
+    expect outcome(["update depot set empty_bags = 101"]).contains("depot_matches_ledger")
+    expect outcome(["update depot set sand_kg = 0"]).contains("depot_matches_ledger")
+    expect outcome(["update depot set filled_bags = 140"]).contains("depot_matches_ledger")
+    expect outcome(["insert into depot values ('ochten', 0, 1, 0, 0)"])
+      .contains("depot_matches_ledger")
+    expect outcome(["update site set placed_bags = 0"]).contains("site_matches_ledger")
+    expect outcome(["update truck_load set bags = 101"]).contains("load_matches_ledger")
+    expect outcome(["update truck_load set bags_left = 59"]).contains("load_matches_ledger")
+    expect outcome(["update truck_load set bags_placed = 0"]).contains("load_matches_ledger")
+  })
+}
+
+test "an entry is only saved along with every count that it changes" {
+  with_server(() => {
+    enter_records()
+    placing = add_entry("placed", in_load, Change { loaded_bags: -1, placed_bags: 1 })
+    from_load: sql.Statement = "update truck_load set bags_left = 59, bags_placed = 41"
+    into_wall: sql.Statement = "update site set placed_bags = 41"
+    expect outcome([placing, from_load]).contains("site_matches_ledger")
+    expect outcome([placing, into_wall]).contains("load_matches_ledger")
+    expect outcome([placing, from_load, into_wall]) == "saved"
+
+    receipt = add_entry("received", in_depot, Change { sand_kg: 1 })
+    expect outcome([receipt]).contains("depot_matches_ledger")
+    expect outcome([receipt, "update depot set sand_kg = 1501"]) == "saved"
+  })
+}
+
+test "a load keeps the depot and the site of its entries" {
+  with_server(() => {
+    enter_records()
+    enter("/depots/ochten", `{"fill_bags_per_hour":0}`)
+    enter("/sites/km-13", `{"gauge":"waal","height_cm":300,"length_m":20}`)
+    expect outcome(["update truck_load set depot = 'ochten'"]).contains("load_matches_ledger")
+    expect outcome(["update truck_load set site = 'km-13'"]).contains("load_matches_ledger")
+  })
+}
+
+test "records from before the ledger's rules are accepted, even if the set sand has changed" {
+  inserts: Sql = """
+    insert into standard values (true, 20);
+    insert into bag_table_row values (25, 10);
+    insert into depot values ('tiel', 600, 8, 70, 2);
+    insert into ledger_entry
+      (kind, depot, empty_bags, sand_kg, filled_bags, loaded_bags, placed_bags, recorded_by)
+    values ('received', 'tiel', 10, 100, 0, 0, 0, 1), ('filled', 'tiel', -2, -30, 2, 0, 0, 1)
+    """
+
+  steps_before_the_rules = Migrations.steps[..17]
+  test_db.run(main.main, steps_before_the_rules, inserts: [inserts], () => {
+    expect officer().post("/depots/tiel/filled", `{"bags":1}`).status() == 201
+    expect officer().get("/depots").int_at("0.stock.sand_kg") == 50
   })
 }
