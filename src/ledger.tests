@@ -1,7 +1,13 @@
 import keys
+import random
 import tasks
 import server/scenarios { TestClient }
-import ./scenes { add_crew, enter, enter_district, officer, test_keys, usual_standard, with_server }
+import ./loads
+import ./sites
+import ./scenes {
+  add_crew, enter, enter_district, load_truck, officer, test_keys, usual_route, usual_standard,
+  usual_truck, with_server,
+}
 
 with scenarios
 with Keys, keys.KeyChecks = test_keys()
@@ -73,4 +79,115 @@ test "whatever fails, a record that's sent again under its key counts once" {
     expect stock_in_tiel() == Stock { empty_bags: 90, sand_kg: 750, filled_bags: 10 }
     expect ann.get("/ledger").int_at("items.size") == 2
   })
+}
+
+// ## The server against plain books
+// The books have a count for each key, such as "d0 sand". They call none of the server's code.
+
+type Books = Map<Text, Int>
+
+// A record has to be accepted unless it takes more of something than there is.
+fn expect_booked(edit books: Books, reply: scenarios.Reply, changes: [(Text, Int)]) {
+  is_possible = changes.all(((key, by)) => (books.get(key) else 0) + by >= 0)
+  expect reply.status() == if is_possible { 201 } else { 409 }
+  if is_possible {
+    for (key, by) in changes { books.get_or_insert(key, 0) += by }
+  }
+}
+
+fn saved_loads() -> List<loads.Load> {
+  json.decode<List<loads.Load>>(officer().get("/loads").json_at("items"))
+}
+
+fn saved_books() -> Books {
+  var books = Books()
+  for depot in json.decode<List<depots.Depot>>(officer().get("/depots").body) {
+    books["{depot.name} empty"] = depot.stock.empty_bags
+    books["{depot.name} sand"] = depot.stock.sand_kg
+    books["{depot.name} filled"] = depot.stock.filled_bags
+  }
+
+  for site in json.decode<List<sites.Site>>(officer().get("/sites").body) {
+    books["{site.name} placed"] = site.placed_bags
+  }
+
+  for load in saved_loads() { books["load {load.id}"] = load.bags_left }
+  books
+}
+
+// Enters or replaces a depot with its truck, a site, and the route between them.
+fn enter_places(depot: Str, site: Str) {
+  enter("/depots/{depot}", `{"fill_bags_per_hour":600}`)
+  enter("/sites/{site}", `{"gauge":"waal","height_cm":300,"length_m":20}`)
+  enter("/trucks/{depot}", usual_truck.replace("tiel", depot))
+  enter("/routes/{depot}-{site}", usual_route.replace("tiel", depot).replace("km-12", site))
+}
+
+data SentLoad { id: Int, depot: Text, site: Text }
+
+// Each seed takes a few seconds, which is too long to try all 256.
+type Seed = u8 where it < 12
+
+test "every count agrees with plain books, whatever is recorded or replaced" (seed: Seed) {
+  set_time_limit(120s)
+  with_server(() => {
+    enter_district()
+    for i in 0..4 { enter_places("d{i / 2}", "s{i % 2}") }
+
+    var rng = random.new(u64(seed)), books = Books(), sent = List<SentLoad>()
+    for _ in 0..8 {
+      kg = 1 + rng.below(20)
+      enter("/standard", usual_standard.replace(":15", ":{kg}"))
+      for kind in Kind.all { send_record(edit rng, edit books, edit sent, kind, kg) }
+      enter_places("d{rng.below(2)}", "s{rng.below(2)}")
+      expect saved_books().filter((_, count) => count != 0)
+        == books.filter((_, count) => count != 0)
+    }
+  })
+}
+
+fn send_record(
+  edit rng: random.Rng,
+  edit books: Books,
+  edit sent: List<SentLoad>,
+  kind: Kind,
+  kg: Int,
+) {
+  (depot, site) = ("d{rng.below(2)}", "s{rng.below(2)}")
+  (empty, sand, filled) = ("{depot} empty", "{depot} sand", "{depot} filled")
+  (bags, others) = (1 + rng.below(4), rng.below(3))
+  body = json.object().int("bags", bags).finish()
+  match kind {
+    :received => {
+      more = Stock { empty_bags: 2 * bags, sand_kg: 30 * bags, filled_bags: 3 * others }
+      reply = officer().post("/depots/{depot}/received", json.encode(more))
+      expect_booked(edit books, reply, [(empty, 2 * bags), (sand, 30 * bags), (filled, 3 * others)])
+    }
+    :written_off => {
+      lost = Stock { empty_bags: others, sand_kg: bags, filled_bags: 1 }
+      reply = officer().post("/depots/{depot}/written-off", json.encode(lost))
+      expect_booked(edit books, reply, [(empty, -others), (sand, -bags), (filled, -1)])
+    }
+    :filled => {
+      reply = officer().post("/depots/{depot}/filled", body)
+      expect_booked(edit books, reply, [(empty, -bags), (sand, -bags * kg), (filled, bags)])
+    }
+    :loaded => {
+      reply = load_truck(officer(), 2 * bags, truck: depot, route: "{depot}-{site}")
+      id = if reply.status() == 201 { reply.int_at("load.id") } else { 0 }
+      expect_booked(edit books, reply, [(filled, -2 * bags), ("load {id}", 2 * bags)])
+      if id > 0 { sent.push(SentLoad { id, depot, site }) }
+    }
+    :returned | :placed => {
+      load = rng.choice(sent) else return
+      reply = officer().post("/loads/{load.id}/{kind.name}", body)
+      target = if kind == :placed { "{load.site} placed" } else { "{load.depot} filled" }
+      expect_booked(edit books, reply, [("load {load.id}", -bags), (target, bags)])
+    }
+    :recovered => {
+      recovery = json.encode(Recovery { depot, reusable: others, discarded: 1 })
+      reply = officer().post("/sites/{site}/recovered", recovery)
+      expect_booked(edit books, reply, [("{site} placed", -others - 1), (filled, others)])
+    }
+  }
 }

@@ -88,6 +88,24 @@ pub fn Holdings.after(self, movement: Movement) -> Holdings {
   // No bag appears or vanishes unless the movement says so.
   claim if succeeds { all_bags(result) == all_bags(self) + bags_gained(movement) }
 
+  // Nor does any sand.
+  claim if succeeds {
+    result.depot.sand_kg == @depot.sand_kg + sand_gained(movement)
+  }
+
+  // A bag is only handed on from where it is, and is then no longer there.
+  claim if succeeds {
+    match movement {
+      :loaded(bags) => has_moved(self, result, filled: -bags, loaded: bags, placed: 0)
+      :returned(bags) => has_moved(self, result, filled: bags, loaded: -bags, placed: 0)
+      :placed(bags) => has_moved(self, result, filled: 0, loaded: -bags, placed: bags)
+      :recovered(reusable, discarded) =>
+        has_moved(self, result, filled: reusable, loaded: 0, placed: -reusable - discarded)
+      :received(_) | :written_off(_) | :filled(_, _) =>
+        result.loaded_bags == @loaded_bags and result.placed_bags == @placed_bags
+    }
+  }
+
   change = movement.change()
   Holdings {
     depot: Stock {
@@ -119,4 +137,25 @@ spec fn bags_gained(movement: Movement) -> Int {
     :recovered(_, discarded) => -discarded
     :filled(_, _) | :loaded(_) | :returned(_) | :placed(_) => 0
   }
+}
+
+spec fn sand_gained(movement: Movement) -> Int {
+  match movement {
+    :received(more) => more.sand_kg
+    :written_off(lost) => -lost.sand_kg
+    :filled(bags, kg) => -bags * kg
+    :loaded(_) | :returned(_) | :placed(_) | :recovered(_, _) => 0
+  }
+}
+
+spec fn has_moved(
+  before: Holdings,
+  after: Holdings,
+  filled: Int,
+  loaded: Int,
+  placed: Int,
+) -> Bool {
+  after.depot.filled_bags == before.depot.filled_bags + filled
+    and after.loaded_bags == before.loaded_bags + loaded
+    and after.placed_bags == before.placed_bags + placed
 }
