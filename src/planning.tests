@@ -2,7 +2,7 @@ import keys
 import server/scenarios { wait }
 import ./scenes {
   crew_with_filled_bags, enter, enter_district, hourly_forecast, load_truck, officer, test_keys,
-  with_server,
+  usual_route, with_server,
 }
 
 with scenarios
@@ -87,5 +87,22 @@ test "needed_by is when the water comes or the forecast ends, and null if the wa
     enter("/gauges/waal", hourly_forecast([300, 320]))
     flooded = officer().get("/plan")
     for list in ["sites", "short_sites"] { expect flooded.json_at("{list}.0.needed_by") == "null" }
+  })
+}
+
+test "a load isn't counted on once its route turns out to take longer" {
+  with_server(() => {
+    ann = crew_with_filled_bags(200)
+    enter("/roads/kade", `{"gauge":"waal","height_cm":400}`)
+    enter("/gauges/waal", hourly_forecast([100, 300, 320, 320, 320, 320]))
+    for _ in 0..2 { expect load_truck(ann, 100).json_at("is_safe") == "true" }
+
+    enter("/routes/low", usual_route.replace(":20", ":19"))
+    expect ann.get("/plan").int_at("short_sites.size") == 0
+
+    // The bags now get there at 10:31, and the water at 10:00.
+    enter("/routes/low", usual_route.replace(":20", ":90"))
+    after = ann.get("/plan")
+    expect after.int_at("short_sites.size") == 1 and after.int_at("unsafe_loads.size") == 2
   })
 }
