@@ -122,8 +122,17 @@ test "what the limit on trips leaves out is reported as missing" {
 // These act out a plan a minute at a time, from the spec's words. They call none of the planner.
 
 test "a plan can be carried out, and reports just the sites that it leaves short" (seed: u64) {
-  situation = random_district(seed)
+  rehearse(random_district(seed))
+}
+
+test "a plan can be carried out around the loads that are underway" (seed: u64) {
+  rehearse(district_at_work(seed))
+}
+
+fn rehearse(situation: Situation) {
   made = make(situation)
+  expect made.starts_at == situation.now
+  for load in situation.loads { rehearse_load(situation, load, made) }
   for trip in made.trips { rehearse_drive(situation, trip) }
   for truck in situation.trucks { rehearse_truck(truck, made) }
   for depot in situation.depots {
@@ -134,6 +143,14 @@ test "a plan can be carried out, and reports just the sites that it leaves short
     expect made.short_sites.any(short => short.site == site.name)
       == not holds(situation, site, made.trips)
   }
+
+  // No site is sent bags that it has already, or that are on their way.
+  for shown in made.sites {
+    expect shown.underway_bags
+      == loads_to_count_on(situation, shown.site).sum(load => load.bags_left)
+    expect shown.scheduled_bags + shown.missing_bags
+      == max(shown.needed_bags - shown.placed_bags - shown.underway_bags, 0)
+  }
 }
 
 test "the random districts keep the planner busy, and sometimes defeat it" {
@@ -143,6 +160,32 @@ test "the random districts keep the planner busy, and sometimes defeat it" {
   expect plans.count(
     made => made.sites.any(site => site.scheduled_bags > 0 and not site.is_short())
   ) >= 20
+}
+
+test "the districts at work have every kind of load, and their trucks go out again" {
+  var safe = 0, stuck = 0, got_through = 0, returned = 0, awaited = 0
+  for seed in 0..200 {
+    situation = district_at_work(u64(seed))
+    rehearse(situation)
+    trips = make(situation).trips
+    for load in situation.loads {
+      if load.bags_left + load.bags_placed == 0 {
+        returned += 1
+      } else if gets_home(situation, load) {
+        safe += 1
+      } else if load.bags_placed > 0 {
+        got_through += 1
+      } else {
+        stuck += 1
+      }
+
+      awaited += trips.count(
+        trip => trip.truck == load.truck and trip.times.loads_at == load.times.back_at
+      )
+    }
+  }
+
+  for count in [safe, stuck, got_through, returned, awaited] { expect count >= 20 }
 }
 
 fn random_district(seed: u64) -> Situation {
@@ -201,6 +244,53 @@ fn random_district(seed: u64) -> Situation {
   situation
 }
 
+// The same district up to two hours later. A truck may have several loads, and a route may have
+// been deleted or changed since one left.
+fn district_at_work(seed: u64) -> Situation {
+  var rng = random.new(~seed), situation = random_district(seed)
+  situation.now += rng.below(120) * 1m
+  for id in 1..=1 + rng.below(6) {
+    truck = copy situation.trucks[rng.below(situation.trucks.size)]
+    own_routes = situation.routes.filter(route => route.depot == truck.depot)
+    route = rng.choice(own_routes) else continue
+    bags = 1 + rng.below(truck.capacity_bags)
+    bags_placed = [0, 0, rng.below(bags), bags][rng.below(4)]
+    bags_left = [bags - bags_placed, rng.below(bags - bags_placed + 1), 0][rng.below(3)]
+    departs = rng.below((situation.now - minute(0)) / 1m + 1)
+    situation.loads.push(Load {
+      id: Id(id),
+      truck: truck.name,
+      route: route.name,
+      depot: route.depot,
+      site: route.site,
+      bags,
+      bags_left,
+      bags_placed,
+      times: travel.timetable(
+        truck,
+        travel.drive_time(route.legs),
+        minute(departs - truck.load_minutes),
+      ),
+    })
+
+    for edit site in situation.sites {
+      if site.name == route.site { site.placed_bags += bags_placed }
+    }
+  }
+
+  situation.routes.remove(rng.below(situation.routes.size))
+  for edit route in situation.routes {
+    match rng.below(12) {
+      0 => route.site = "s{rng.below(3)}"
+      1 => route.depot = "d{rng.below(2)}"
+      2 | 3 => route.legs[0].minutes = 1 + rng.below(20)
+      else => {}
+    }
+  }
+
+  situation
+}
+
 // Returns how far the water is above a height, in sixtieths of a centimetre. The forecast has a
 // level for each hour, and has to reach as far as the time.
 fn depth(forecast: Forecast, height_cm: Int, time: Moment) -> Int {
@@ -223,21 +313,50 @@ fn rehearse_drive(situation: Situation, trip: Trip) {
   truck = situation.trucks.first_where(each => each.name == trip.truck) else panic("no truck")
   expect route.site == trip.site and route.depot == trip.depot and truck.depot == trip.depot
 
-  var time = trip.times.loads_at + truck.load_minutes * 1m
-  expect time == trip.times.departs_at
-  drive_along(situation, route.legs, edit time)
-  expect time == trip.times.arrives_at
-  time += truck.unload_minutes * 1m
-  expect time == trip.times.unloaded_at
-  drive_along(situation, route.legs.reversed(), edit time)
-  expect time == trip.times.back_at
+  times = trip.times
+  expect times.departs_at == times.loads_at + truck.load_minutes * 1m
+  expect drive_along(situation, route.legs, times.departs_at) == times.arrives_at
+  expect times.unloaded_at == times.arrives_at + truck.unload_minutes * 1m
+  expect drive_along(situation, route.legs.reversed(), times.unloaded_at) == times.back_at
 }
 
-fn drive_along(situation: Situation, legs: [routes.Leg], edit time: Moment) {
+// Returns when the truck gets to the other end, or none if it meets water.
+fn drive_along(situation: Situation, legs: [routes.Leg], start: Moment) -> Moment? {
+  var time = start
   for leg in legs {
     road = situation.roads.first_where(each => each.name == leg.road) else panic("no road")
     time += leg.minutes * 1m
-    expect not was_flooded(situation.forecasts[road.gauge], road.height_cm, time)
+    if was_flooded(situation.forecasts[road.gauge], road.height_cm, time) { return none }
+  }
+
+  time
+}
+
+// Whether the truck can keep to its times and stay dry, on its route as that is now.
+fn gets_home(situation: Situation, load: Load) -> Bool {
+  situation.routes.any(route => {
+    (route.name, route.depot, route.site) == (load.route, load.depot, load.site)
+      and drive_along(situation, route.legs, load.times.departs_at) is some(arrival)
+      and arrival <= load.times.arrives_at
+      and drive_along(situation, route.legs.reversed(), load.times.unloaded_at) is not none
+  })
+}
+
+fn loads_to_count_on(situation: Situation, site: Name) -> List<Load> {
+  situation.loads.filter(
+    load => load.site == site and (load.bags_placed > 0 or gets_home(situation, load))
+  )
+}
+
+fn rehearse_load(situation: Situation, load: Load, made: Plan) {
+  is_returned = load.bags_left + load.bags_placed == 0
+  is_over = is_returned or (load.bags_placed > 0 and load.times.back_at <= situation.now)
+  is_in_danger = not is_over and not gets_home(situation, load)
+  expect made.unsafe_loads.any(each => each.id == load.id) == is_in_danger
+
+  for trip in made.trips.filter(each => each.truck == load.truck) {
+    expect not is_in_danger
+    expect is_returned or trip.times.loads_at >= load.times.back_at
   }
 }
 
@@ -273,6 +392,11 @@ fn holds(situation: Situation, site: Site, trips: [Trip]) -> Bool {
   var bags: Int = site.placed_bags, top_cm: Int = site.height_cm
   for trip in trips.filter(each => each.site == site.name) {
     if not was_flooded(forecast, site.height_cm, trip.times.unloaded_at) { bags += trip.bags }
+  }
+
+  for load in loads_to_count_on(situation, site.name) {
+    placed_at = max(load.times.unloaded_at, situation.now)
+    if not was_flooded(forecast, site.height_cm, placed_at) { bags += load.bags_left }
   }
 
   for row in situation.standard.bag_table {
