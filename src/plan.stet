@@ -59,9 +59,15 @@ pub data Plan {
 pub Plan is Json
 
 pub fn make(situation: Situation, max_trips: Size = 10_000) -> Plan {
-  // No truck is on a road after its forecast closing, in either direction.
+  // Each trip follows a route from its depot to its site, and isn't on a road after its forecast
+  // closing, in either direction.
   claim travel.follows_forecasts(result.roads_open_until, situation.roads, situation.forecasts)
   claim schedule.keeps_dry(result.roads_open_until, situation.routes, result.trips)
+
+  // Each trip suits its truck, and none begins before the plan does.
+  claim result.starts_at == situation.now and every trip in result.trips {
+    trip.times.loads_at >= situation.now and any truck in situation.trucks { trip.suits(truck) }
+  }
 
   // Trips only take what's in the depots, so never a bag that's loaded or placed.
   claim schedule.is_within_stock(situation.depots, situation.standard.sand_kg_per_bag, result.trips)

@@ -37,6 +37,7 @@ data Attempt { schedule: Schedule, missing_bags: Int, late_bags: Int }
 // Returns the attempt that leaves the fewest bags missing, and then the fewest late.
 pub fn make(means: Means, demands: [Demand], max_trips: Size) -> Schedule {
   claim keeps_dry(means.open, means.routes, result.trips)
+  claim uses_free_trucks(means, result.trips)
   claim is_within_stock(means.depots, means.sand_kg_per_bag, result.trips)
 
   jobs = demands.map(demand => Job { demand, lanes: lanes_to(means, demand.site) })
@@ -57,6 +58,8 @@ pub fn make(means: Means, demands: [Demand], max_trips: Size) -> Schedule {
 fn Attempt.shortfall(self) -> (Int, Int) { (@missing_bags, @late_bags) }
 
 fn lanes_to(means: Means, site: Name) -> List<Lane> {
+  claim every lane in result { starts_at_its_depot(means, lane) }
+
   var lanes = List<Lane>()
   for route_index, route in means.routes {
     if route.site != site { continue }
@@ -82,16 +85,27 @@ fn Job.rank(self, priority: Priority, now: Moment) -> (Int, Moment) {
 }
 
 fn attempt(means: Means, jobs: [Job], haste: Haste, max_trips: Size) -> Attempt {
+  proved require every job in jobs {
+    every lane in job.lanes { starts_at_its_depot(means, lane) }
+  }
+
   claim keeps_dry(means.open, means.routes, result.schedule.trips)
+  claim uses_free_trucks(means, result.schedule.trips)
   claim is_within_stock(means.depots, means.sand_kg_per_bag, result.schedule.trips)
 
   var yards = means.depots.map(depot => Yard(depot, means.sand_kg_per_bag, means.trucks, means.now))
   var trips = List<Trip>(), missing_bags = 0, late_bags = 0
   for job in jobs {
     invariant are_booked(means, yards, trips)
+    invariant keeps_dry(means.open, means.routes, trips)
+    invariant uses_free_trucks(means, trips)
 
     var wanted = job.demand.bags
     while trips.size < max_trips {
+      invariant are_booked(means, yards, trips)
+      invariant keeps_dry(means.open, means.routes, trips)
+      invariant uses_free_trucks(means, trips)
+
       choice = choose(yards, job, wanted, haste) else break
       Lane { route_index, depot_index, window } = choice.lane
       route = means.routes[route_index]
@@ -128,6 +142,12 @@ fn choose(yards: [Yard], job: Job, wanted: Int, haste: Haste) -> Choice? {
 
 // Returns the trip that's unloaded first, and of those the fullest.
 fn soonest(yards: [Yard], lanes: [Lane], wanted: Int, haste: Haste, unload_by: Moment?) -> Choice? {
+  claim if result is some(choice) {
+    any lane in lanes {
+      lane.route_index == choice.lane.route_index and lane.depot_index == choice.lane.depot_index
+    }
+  }
+
   var best: Choice? = none
   for whole_lane in lanes {
     var lane = whole_lane
@@ -167,8 +187,15 @@ fn rank_of(offer: Offer) -> (Moment, Int) { (offer.times.unloaded_at, -offer.bag
 // No truck is on a road of its route after that closes, on the way out or on the way back.
 pub spec fn keeps_dry(open: OpenRoads, all_routes: [Route], trips: [Trip]) -> Bool {
   every trip in trips {
-    any route in all_routes {
-      route.name == trip.route and travel.stays_dry(open, route.legs, trip.times)
+    any route in all_routes { trip.follows(route, open) }
+  }
+}
+
+// Each trip suits its truck, and isn't loaded before the start or before that truck is free.
+pub spec fn uses_free_trucks(means: Means, trips: [Trip]) -> Bool {
+  every trip in trips {
+    trip.times.loads_at >= means.now and any free in means.trucks {
+      trip.suits(free.truck) and trip.times.loads_at >= free.free_at
     }
   }
 }
@@ -186,8 +213,22 @@ spec fn are_booked(means: Means, yards: [Yard], trips: [Trip]) -> Bool {
   yards.size == means.depots.size and every i, depot in means.depots {
     yards[i].depot == depot
       and yards[i].sand_kg_per_bag == means.sand_kg_per_bag
+      and yards[i].start == means.now
+      and are_free_no_sooner(yards[i].fleet, means.trucks)
       and if have_own_names(means.depots) { yards[i].booked_bags == bags_from(trips, depot.name) }
   }
+}
+
+spec fn are_free_no_sooner(fleet: [FreeTruck], at_first: [FreeTruck]) -> Bool {
+  every free in fleet {
+    any first in at_first { first.truck == free.truck and first.free_at <= free.free_at }
+  }
+}
+
+spec fn starts_at_its_depot(means: Means, lane: Lane) -> Bool {
+  lane.route_index < means.routes.size
+    and lane.depot_index < means.depots.size
+    and means.routes[lane.route_index].depot == means.depots[lane.depot_index].name
 }
 
 // The database's keys see to this.

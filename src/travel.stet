@@ -82,6 +82,22 @@ pub spec fn follows_forecasts(
   }
 }
 
+// Each way takes as long as its legs do.
+pub spec fn drives_legs(legs: [Leg], times: Timetable) -> Bool {
+  minutes = legs.sum(each => each.minutes)
+  lasts(times.departs_at, times.arrives_at, minutes)
+    and lasts(times.unloaded_at, times.back_at, minutes)
+}
+
+pub spec fn loads_and_unloads(truck: Truck, times: Timetable) -> Bool {
+  lasts(times.loads_at, times.departs_at, truck.load_minutes)
+    and lasts(times.arrives_at, times.unloaded_at, truck.unload_minutes)
+}
+
+spec fn lasts(from: Moment, to: Moment, minutes: Int) -> Bool {
+  from < to and to.micros() == from.micros() + minutes * 60_000_000
+}
+
 // The truck is off each road by the time that it closes, both on the way out and on the way back.
 pub spec fn stays_dry(open: OpenRoads, legs: [Leg], times: Timetable) -> Bool {
   gets_there(open, legs, times.departs_at) and gets_back(open, legs, times.unloaded_at)
@@ -114,4 +130,6 @@ pub proof fn starting_back_in_time_is_enough(
   require gets_back(open, legs, last),
     timetable(truck, drive_time(legs), loads_at).unloaded_at <= last
   claim stays_dry(open, legs, timetable(truck, drive_time(legs), loads_at))
+  claim drives_legs(legs, timetable(truck, drive_time(legs), loads_at))
+  claim loads_and_unloads(truck, timetable(truck, drive_time(legs), loads_at))
 }

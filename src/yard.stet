@@ -26,10 +26,11 @@ pub type Yard {
   pub readonly sand_kg_per_bag: KgPerBag,
   pub readonly fleet: List<FreeTruck>,
   pub readonly booked_bags: Int,
-  start: Moment,
+  pub readonly start: Moment,
 }
   // Every booked bag is in stock, or there's an empty bag and sand to fill it.
   claim 0 <= @booked_bags and can_supply(@depot, @sand_kg_per_bag, @booked_bags)
+  claim every free in @fleet { free.truck.depot == @depot.name }
 
 pub spec fn can_supply(depot: Depot, sand_kg_per_bag: Int, bags: Int) -> Bool {
   to_fill = bags - depot.stock.filled_bags
@@ -74,6 +75,8 @@ pub fn Yard.soonest_trip(self, truck_index: Size, drive: Duration) -> Timetable 
 pub fn Yard.offer(self, truck_index: Size, window: Window, wanted: Int) -> Offer? {
   claim if result is some(offer) {
     offer.times.unloaded_at <= window.unload_by
+      and offer.times.loads_at >= max(@start, @fleet[truck_index].free_at)
+      and offer.bags <= @fleet[truck_index].truck.capacity_bags
       and offer.times
         == travel.timetable(@fleet[truck_index].truck, window.drive, offer.times.loads_at)
       and can_supply(@depot, @sand_kg_per_bag, @booked_bags + offer.bags)
@@ -98,12 +101,21 @@ pub fn Yard.book(
   unload_by: Moment,
   wanted: Int,
 ) -> Trip? {
-  claim @depot == old @depot and @sand_kg_per_bag == old @sand_kg_per_bag
+  proved require route.depot == @depot.name
+  claim @depot == old @depot and @sand_kg_per_bag == old @sand_kg_per_bag and @start == old @start
   claim if result is some(trip) {
-    trip.route == route.name
-      and travel.stays_dry(open, route.legs, trip.times)
-      and trip.depot == @depot.name
+    trip.follows(route, open)
+      and trip.suits((old @fleet)[truck_index].truck)
+      and trip.times.loads_at >= max(@start, (old @fleet)[truck_index].free_at)
       and @booked_bags == old @booked_bags + trip.bags
+  }
+
+  // That truck is busy until it's back, and the others are left alone.
+  claim if result is some(trip) {
+    @fleet.size == (old @fleet).size and every i, free in old @fleet {
+      @fleet[i].truck == free.truck
+        and @fleet[i].free_at == if i == truck_index { trip.times.back_at } else { free.free_at }
+    }
   }
 
   last = try travel.last_start_back(open, route.legs, @start)
@@ -137,4 +149,22 @@ pub fn Yard.filling(self) -> Filling? {
     starts_at: @start,
     ends_at: @ready_at(@booked_bags),
   }
+}
+
+// The trip joins the route's depot and site, takes as long as its legs do, and is off each of its
+// roads by the time that closes, on the way out and on the way back.
+pub spec fn Trip.follows(self, route: Route, open: OpenRoads) -> Bool {
+  route.name == @route
+    and route.depot == @depot
+    and route.site == @site
+    and travel.drives_legs(route.legs, @times)
+    and travel.stays_dry(open, route.legs, @times)
+}
+
+// The truck works from the trip's depot, has room for its bags, and has time to load and unload.
+pub spec fn Trip.suits(self, truck: Truck) -> Bool {
+  truck.name == @truck
+    and truck.depot == @depot
+    and @bags <= truck.capacity_bags
+    and travel.loads_and_unloads(truck, @times)
 }
