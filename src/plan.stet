@@ -69,6 +69,12 @@ pub fn make(situation: Situation, max_trips: Size = 10_000) -> Plan {
     trip.times.loads_at >= situation.now and any truck in situation.trucks { trip.suits(truck) }
   }
 
+  // No truck is in two places at once, whether it's on another trip or out with a recorded load.
+  claim if situation.has_own_names() { schedule.never_overlap(result.trips) }
+  claim every trip in result.trips {
+    situation.is_home(trip.truck, trip.times.loads_at, result.roads_open_until)
+  }
+
   // Trips only take what's in the depots, so never a bag that's loaded or placed.
   claim schedule.is_within_stock(situation.depots, situation.standard.sand_kg_per_bag, result.trips)
 
@@ -122,11 +128,15 @@ fn sort_out_loads(situation: Situation, open: OpenRoads) -> Underway {
     left_for(site, result.counted) <= left_for(site, situation.loads)
   }
 
+  claim every load in situation.loads { result.has_sorted(load, situation, open) }
+
   var underway = Underway { counted: [], unsafe: [] }
   for at, load in situation.loads {
     invariant every site in situation.sites {
       left_for(site, underway.counted) <= left_for(site, situation.loads[..at])
     }
+
+    invariant every each in situation.loads[..at] { underway.has_sorted(each, situation, open) }
 
     if not load.is_active(situation.now) { continue }
     is_safe = load.is_safe(open, situation.routes)
@@ -140,6 +150,14 @@ fn sort_out_loads(situation: Situation, open: OpenRoads) -> Underway {
 
 // A truck with an unsafe load may not get back, so it isn't scheduled.
 fn Underway.when_free(self, truck: Truck, now: Moment) -> FreeTruck? {
+  claim if result is some(free) {
+    free.truck == truck
+      and every load in @unsafe { load.truck != truck.name }
+      and every load in @counted {
+        if load.truck == truck.name { load.times.back_at <= free.free_at }
+      }
+  }
+
   if @unsafe.any(load => load.truck == truck.name) { return none }
 
   var free_at = now
@@ -208,4 +226,28 @@ spec fn bags_for(site: Site, all_loads: [Load], trips: [Trip]) -> Int {
 
 spec fn left_for(site: Site, all_loads: [Load]) -> Int {
   all_loads.filter(load => load.site == site.name).sum(load => load.bags_left)
+}
+
+// The database's keys see to this.
+spec fn Situation.has_own_names(self) -> Bool {
+  @depots.all_distinct(depot => depot.name) and @trucks.all_distinct(truck => truck.name)
+}
+
+// Each of the truck's recorded loads was wholly returned, or else gets through and is due back.
+spec fn Situation.is_home(self, truck: Str, time: Moment, open: OpenRoads) -> Bool {
+  every load in @loads {
+    if load.truck == truck and load.bags_left + load.bags_placed > 0 {
+      @gets_through(load, open) and load.times.back_at <= time
+    }
+  }
+}
+
+spec fn Situation.gets_through(self, load: Load, open: OpenRoads) -> Bool {
+  load.bags_placed > 0 or load.can_get_back(open, @routes)
+}
+
+spec fn Underway.has_sorted(self, load: Load, situation: Situation, open: OpenRoads) -> Bool {
+  not load.is_active(situation.now)
+    or @unsafe.has(load)
+    or (@counted.has(load) and situation.gets_through(load, open))
 }

@@ -38,6 +38,7 @@ data Attempt { schedule: Schedule, missing_bags: Int, late_bags: Int }
 pub fn make(means: Means, demands: [Demand], max_trips: Size) -> Schedule {
   claim keeps_dry(means.open, means.routes, result.trips)
   claim uses_free_trucks(means, result.trips)
+  claim if has_own_names(means) { never_overlap(result.trips) }
   claim is_within_stock(means.depots, means.sand_kg_per_bag, result.trips)
 
   jobs = demands.map(demand => Job { demand, lanes: lanes_to(means, demand.site) })
@@ -91,6 +92,7 @@ fn attempt(means: Means, jobs: [Job], haste: Haste, max_trips: Size) -> Attempt 
 
   claim keeps_dry(means.open, means.routes, result.schedule.trips)
   claim uses_free_trucks(means, result.schedule.trips)
+  claim if has_own_names(means) { never_overlap(result.schedule.trips) }
   claim is_within_stock(means.depots, means.sand_kg_per_bag, result.schedule.trips)
 
   var yards = means.depots.map(depot => Yard(depot, means.sand_kg_per_bag, means.trucks, means.now))
@@ -99,12 +101,14 @@ fn attempt(means: Means, jobs: [Job], haste: Haste, max_trips: Size) -> Attempt 
     invariant are_booked(means, yards, trips)
     invariant keeps_dry(means.open, means.routes, trips)
     invariant uses_free_trucks(means, trips)
+    invariant if has_own_names(means) { never_overlap(trips) and keep_trucks_busy(yards, trips) }
 
     var wanted = job.demand.bags
     while trips.size < max_trips {
       invariant are_booked(means, yards, trips)
       invariant keeps_dry(means.open, means.routes, trips)
       invariant uses_free_trucks(means, trips)
+      invariant if has_own_names(means) { never_overlap(trips) and keep_trucks_busy(yards, trips) }
 
       choice = choose(yards, job, wanted, haste) else break
       Lane { route_index, depot_index, window } = choice.lane
@@ -200,6 +204,17 @@ pub spec fn uses_free_trucks(means: Means, trips: [Trip]) -> Bool {
   }
 }
 
+// A truck is back from one trip before it's loaded for another.
+pub spec fn never_overlap(trips: [Trip]) -> Bool {
+  every i, one in trips {
+    every j, other in trips {
+      if i != j and one.truck == other.truck {
+        one.times.back_at <= other.times.loads_at or other.times.back_at <= one.times.loads_at
+      }
+    }
+  }
+}
+
 // No depot sends more than the filled bags that it has, and those that it has the materials to
 // fill.
 pub spec fn is_within_stock(all_depots: [Depot], sand_kg_per_bag: Int, trips: [Trip]) -> Bool {
@@ -225,6 +240,17 @@ spec fn are_free_no_sooner(fleet: [FreeTruck], at_first: [FreeTruck]) -> Bool {
   }
 }
 
+// A yard lists each of its trucks once, as busy until it's back from all of its trips.
+spec fn keep_trucks_busy(yards: [Yard], trips: [Trip]) -> Bool {
+  every source in yards {
+    source.fleet.all_distinct(free => free.truck.name) and every free in source.fleet {
+      every trip in trips {
+        if trip.truck == free.truck.name { trip.times.back_at <= free.free_at }
+      }
+    }
+  }
+}
+
 spec fn starts_at_its_depot(means: Means, lane: Lane) -> Bool {
   lane.route_index < means.routes.size
     and lane.depot_index < means.depots.size
@@ -233,6 +259,10 @@ spec fn starts_at_its_depot(means: Means, lane: Lane) -> Bool {
 
 // The database's keys see to this.
 spec fn have_own_names(all_depots: [Depot]) -> Bool { all_depots.all_distinct(depot => depot.name) }
+
+spec fn has_own_names(means: Means) -> Bool {
+  have_own_names(means.depots) and means.trucks.all_distinct(free => free.truck.name)
+}
 
 spec fn bags_from(trips: [Trip], depot: Str) -> Int {
   trips.sum(trip => if trip.depot == depot { trip.bags } else { 0 })
