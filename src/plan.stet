@@ -78,6 +78,15 @@ pub fn make(situation: Situation, max_trips: Size = 10_000) -> Plan {
   // Trips only take what's in the depots, so never a bag that's loaded or placed.
   claim schedule.is_within_stock(situation.depots, situation.standard.sand_kg_per_bag, result.trips)
 
+  // No bag is loaded before it's filled, and the fillings are those that the trips need.
+  claim schedule.waits_for_filling(situation.depots, situation.now, result.trips)
+  claim schedule.fills_what_it_loads(
+    situation.depots,
+    situation.standard.sand_kg_per_bag,
+    situation.now,
+    schedule.Schedule { fillings: result.fillings, trips: result.trips },
+  )
+
   // Each site is shown with the table's need, which a higher forecast never lowers.
   claim result.sites.size == situation.sites.size and every i, site in situation.sites {
     result.sites[i].site == site.name

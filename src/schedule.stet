@@ -40,6 +40,8 @@ pub fn make(means: Means, demands: [Demand], max_trips: Size) -> Schedule {
   claim uses_free_trucks(means, result.trips)
   claim if has_own_names(means) { never_overlap(result.trips) }
   claim is_within_stock(means.depots, means.sand_kg_per_bag, result.trips)
+  claim waits_for_filling(means.depots, means.now, result.trips)
+  claim fills_what_it_loads(means.depots, means.sand_kg_per_bag, means.now, result)
 
   jobs = demands.map(demand => Job { demand, lanes: lanes_to(means, demand.site) })
   var best: Attempt? = none
@@ -94,6 +96,8 @@ fn attempt(means: Means, jobs: [Job], haste: Haste, max_trips: Size) -> Attempt 
   claim uses_free_trucks(means, result.schedule.trips)
   claim if has_own_names(means) { never_overlap(result.schedule.trips) }
   claim is_within_stock(means.depots, means.sand_kg_per_bag, result.schedule.trips)
+  claim waits_for_filling(means.depots, means.now, result.schedule.trips)
+  claim fills_what_it_loads(means.depots, means.sand_kg_per_bag, means.now, result.schedule)
 
   var yards = means.depots.map(depot => Yard(depot, means.sand_kg_per_bag, means.trucks, means.now))
   var trips = List<Trip>(), missing_bags = 0, late_bags = 0
@@ -101,6 +105,7 @@ fn attempt(means: Means, jobs: [Job], haste: Haste, max_trips: Size) -> Attempt 
     invariant are_booked(means, yards, trips)
     invariant keeps_dry(means.open, means.routes, trips)
     invariant uses_free_trucks(means, trips)
+    invariant waits_for_filling(means.depots, means.now, trips)
     invariant if has_own_names(means) { never_overlap(trips) and keep_trucks_busy(yards, trips) }
 
     var wanted = job.demand.bags
@@ -108,6 +113,7 @@ fn attempt(means: Means, jobs: [Job], haste: Haste, max_trips: Size) -> Attempt 
       invariant are_booked(means, yards, trips)
       invariant keeps_dry(means.open, means.routes, trips)
       invariant uses_free_trucks(means, trips)
+      invariant waits_for_filling(means.depots, means.now, trips)
       invariant if has_own_names(means) { never_overlap(trips) and keep_trucks_busy(yards, trips) }
 
       choice = choose(yards, job, wanted, haste) else break
@@ -126,8 +132,25 @@ fn attempt(means: Means, jobs: [Job], haste: Haste, max_trips: Size) -> Attempt 
   }
 
   trips.sort_by(trip => trip.times.loads_at)
-  schedule = Schedule { fillings: yards.filter_map(each => each.filling()), trips }
+  schedule = Schedule { fillings: fillings_of(yards), trips }
   Attempt { schedule, missing_bags, late_bags }
+}
+
+fn fillings_of(yards: [Yard]) -> List<Filling> {
+  claim if yards.all_distinct(each => each.depot.name) {
+    covers_bookings(result, yards, yards.size)
+  }
+
+  var fillings = List<Filling>()
+  for at, source in yards {
+    invariant if yards.all_distinct(each => each.depot.name) {
+      covers_bookings(fillings, yards, at)
+    }
+
+    if source.filling() is some(filling) { fillings.push(filling) }
+  }
+
+  fillings
 }
 
 pub fn is_late(unloaded_at: Moment, needed_by: Moment?) -> Bool {
@@ -223,6 +246,35 @@ pub spec fn is_within_stock(all_depots: [Depot], sand_kg_per_bag: Int, trips: [T
   }
 }
 
+// At no moment has a depot begun to load more bags than it had in stock or has had time to fill.
+pub spec fn waits_for_filling(all_depots: [Depot], start: Moment, trips: [Trip]) -> Bool {
+  not have_own_names(all_depots) or every depot in all_depots {
+    every time: Moment {
+      if time >= start {
+        yard.can_have_ready(depot, loaded_by(trips, depot.name, time), start, time)
+      }
+    }
+  }
+}
+
+// Each depot is told to fill just what its trips take beyond its filled bags, and can do so.
+pub spec fn fills_what_it_loads(
+  all_depots: [Depot],
+  sand_kg_per_bag: Int,
+  start: Moment,
+  made: Schedule,
+) -> Bool {
+  every filling in made.fillings {
+    any depot in all_depots { filling.suits(depot, sand_kg_per_bag, start) }
+  }
+    and if have_own_names(all_depots) {
+      every depot in all_depots {
+        filled_at(made.fillings, depot.name)
+          == max(bags_from(made.trips, depot.name) - depot.stock.filled_bags, 0)
+      }
+    }
+}
+
 // Each depot has a yard, which has booked the bags of that depot's trips.
 spec fn are_booked(means: Means, yards: [Yard], trips: [Trip]) -> Bool {
   yards.size == means.depots.size and every i, depot in means.depots {
@@ -251,6 +303,14 @@ spec fn keep_trucks_busy(yards: [Yard], trips: [Trip]) -> Bool {
   }
 }
 
+// The fillings are for just what the first `count` yards have booked beyond their filled bags.
+spec fn covers_bookings(fillings: [Filling], yards: [Yard], count: Int) -> Bool {
+  every i, source in yards {
+    filled_at(fillings, source.depot.name)
+      == if i < count { max(source.booked_bags - source.depot.stock.filled_bags, 0) } else { 0 }
+  }
+}
+
 spec fn starts_at_its_depot(means: Means, lane: Lane) -> Bool {
   lane.route_index < means.routes.size
     and lane.depot_index < means.depots.size
@@ -266,4 +326,14 @@ spec fn has_own_names(means: Means) -> Bool {
 
 spec fn bags_from(trips: [Trip], depot: Str) -> Int {
   trips.sum(trip => if trip.depot == depot { trip.bags } else { 0 })
+}
+
+spec fn loaded_by(trips: [Trip], depot: Str, time: Moment) -> Int {
+  claim result <= bags_from(trips, depot)
+
+  trips.sum(trip => if trip.depot == depot and trip.times.loads_at <= time { trip.bags } else { 0 })
+}
+
+spec fn filled_at(fillings: [Filling], depot: Str) -> Int {
+  fillings.sum(filling => if filling.depot == depot { filling.bags } else { 0 })
 }

@@ -30,11 +30,18 @@ pub type Yard {
 }
   // Every booked bag is in stock, or there's an empty bag and sand to fill it.
   claim 0 <= @booked_bags and can_supply(@depot, @sand_kg_per_bag, @booked_bags)
+  claim any time: Moment { can_have_ready(@depot, @booked_bags, @start, time) }
   claim every free in @fleet { free.truck.depot == @depot.name }
 
 pub spec fn can_supply(depot: Depot, sand_kg_per_bag: Int, bags: Int) -> Bool {
   to_fill = bags - depot.stock.filled_bags
   to_fill <= depot.stock.empty_bags and to_fill * sand_kg_per_bag <= depot.stock.sand_kg
+}
+
+// If the depot fills at its rate from `start`, it has had this many filled bags by `time`.
+pub spec fn can_have_ready(depot: Depot, bags: Int, start: Moment, time: Moment) -> Bool {
+  to_fill = bags - depot.stock.filled_bags
+  time >= start and to_fill * 3_600_000_000 <= (time - start).micros() * depot.fill_bags_per_hour
 }
 
 pub fn Yard.new(
@@ -51,6 +58,7 @@ pub fn Yard.new(
 fn Yard.ready_by(self, time: Moment) -> Int {
   require time >= @start
   claim can_supply(@depot, @sand_kg_per_bag, result)
+  claim can_have_ready(@depot, result, @start, time)
 
   by_materials = min(@depot.stock.empty_bags, @depot.stock.sand_kg / @sand_kg_per_bag)
   by_time = (time - @start) / 1m * @depot.fill_bags_per_hour / 60
@@ -59,6 +67,10 @@ fn Yard.ready_by(self, time: Moment) -> Int {
 
 // When it will have had this many bags ready. That has to be a number that it can reach.
 fn Yard.ready_at(self, bags: Int) -> Moment {
+  claim every time: Moment {
+    if can_have_ready(@depot, bags, @start, time) { can_have_ready(@depot, bags, @start, result) }
+  }
+
   to_fill = bags - @depot.stock.filled_bags
   if to_fill <= 0 { return @start }
   @start + (to_fill * 60).ceil_div(@depot.fill_bags_per_hour) * 1m
@@ -80,6 +92,7 @@ pub fn Yard.offer(self, truck_index: Size, window: Window, wanted: Int) -> Offer
       and offer.times
         == travel.timetable(@fleet[truck_index].truck, window.drive, offer.times.loads_at)
       and can_supply(@depot, @sand_kg_per_bag, @booked_bags + offer.bags)
+      and can_have_ready(@depot, @booked_bags + offer.bags, @start, offer.times.loads_at)
   }
 
   truck = @fleet[truck_index].truck
@@ -108,6 +121,7 @@ pub fn Yard.book(
       and trip.suits((old @fleet)[truck_index].truck)
       and trip.times.loads_at >= max(@start, (old @fleet)[truck_index].free_at)
       and @booked_bags == old @booked_bags + trip.bags
+      and can_have_ready(@depot, @booked_bags, @start, trip.times.loads_at)
   }
 
   // That truck is busy until it's back, and the others are left alone.
@@ -134,11 +148,7 @@ pub fn Yard.book(
 // What has to be filled for the trips that are booked.
 pub fn Yard.filling(self) -> Filling? {
   claim (result?.bags else 0) == max(@booked_bags - @depot.stock.filled_bags, 0)
-  claim if result is some(filling) {
-    filling.sand_kg == filling.bags * @sand_kg_per_bag
-      and filling.sand_kg <= @depot.stock.sand_kg
-      and filling.bags <= @depot.stock.empty_bags
-  }
+  claim if result is some(filling) { filling.suits(@depot, @sand_kg_per_bag, @start) }
 
   bags = @booked_bags - @depot.stock.filled_bags
   if bags <= 0 { return none }
@@ -167,4 +177,14 @@ pub spec fn Trip.suits(self, truck: Truck) -> Bool {
     and truck.depot == @depot
     and @bags <= truck.capacity_bags
     and travel.loads_and_unloads(truck, @times)
+}
+
+// The filling takes the set sand for each bag, and the depot has the materials and the time for it.
+pub spec fn Filling.suits(self, depot: Depot, sand_kg_per_bag: Int, start: Moment) -> Bool {
+  @depot == depot.name
+    and @sand_kg == @bags * sand_kg_per_bag
+    and @sand_kg <= depot.stock.sand_kg
+    and 0 < @bags <= depot.stock.empty_bags
+    and @starts_at == start
+    and can_have_ready(depot, depot.stock.filled_bags + @bags, start, @ends_at)
 }
