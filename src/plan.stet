@@ -90,13 +90,16 @@ pub fn make(situation: Situation, max_trips: Size = 10_000) -> Plan {
   // Each site is shown with the table's need, which a higher forecast never lowers.
   claim result.sites.size == situation.sites.size and every i, site in situation.sites {
     result.sites[i].site == site.name
-      and result.sites[i].needed_bags == situation.need_at(site).bags
+      and situation.forecasts.get(site.gauge) is some(forecast)
+      and result.sites[i].needed_bags
+        == need.for_spot(situation.standard.bag_table, forecast, site.height_cm, site.length_m).bags
   }
 
-  // A site that isn't reported gets all that it needs.
-  claim every site in situation.sites {
-    result.short_sites.any(short => short.site == site.name)
-      or bags_for(site, situation.loads, result.trips) >= situation.need_at(site).bags
+  // A site that isn't reported has the bags for a high enough wall before the water comes.
+  claim every i, site in situation.sites {
+    coming = situation.loads_that_get_through(result.roads_open_until)
+    result.short_sites.has(result.sites[i])
+      or situation.is_protected(site, result.sites[i].needed_by, coming, result.trips)
   }
 
   open = travel.open_roads(situation.roads, situation.forecasts)
@@ -133,18 +136,15 @@ pub fn make(situation: Situation, max_trips: Size = 10_000) -> Plan {
 data Underway { counted: List<Load>, unsafe: List<Load> }
 
 fn sort_out_loads(situation: Situation, open: OpenRoads) -> Underway {
-  claim every site in situation.sites {
-    left_for(site, result.counted) <= left_for(site, situation.loads)
-  }
-
+  claim bring_no_more(result.counted, situation.loads_that_get_through(open))
   claim every load in situation.loads { result.has_sorted(load, situation, open) }
 
   var underway = Underway { counted: [], unsafe: [] }
   for at, load in situation.loads {
-    invariant every site in situation.sites {
-      left_for(site, underway.counted) <= left_for(site, situation.loads[..at])
-    }
-
+    invariant bring_no_more(
+      underway.counted,
+      situation.loads[..at].filter(each => situation.gets_through(each, open)),
+    )
     invariant every each in situation.loads[..at] { underway.has_sorted(each, situation, open) }
 
     if not load.is_active(situation.now) { continue }
@@ -178,6 +178,8 @@ fn Underway.when_free(self, truck: Truck, now: Moment) -> FreeTruck? {
 }
 
 fn outlook(situation: Situation, site: Site, counted: [Load], trips: [Trip]) -> Outlook {
+  claim result.is_short() or situation.is_protected(site, result.needed_by, counted, trips)
+
   wall = situation.need_at(site)
   needed_by = water.dry_until(situation.forecast_at(site), site.height_cm)
   own_loads = counted.filter(load => load.site == site.name)
@@ -192,6 +194,15 @@ fn outlook(situation: Situation, site: Site, counted: [Load], trips: [Trip]) -> 
 
   timely_trips = own_trips.filter(trip => not is_late(trip.times.unloaded_at, needed_by))
   timely_bags = timely_loads.sum(load => load.bags_left) + timely_trips.sum(trip => trip.bags)
+  prove timely_trips.sum(trip => trip.bags)
+    == if needed_by is some(time) { in_trips(trips, site.name, time) } else { 0 }
+  prove timely_loads.sum(load => load.bags_left)
+    == if needed_by is some(time) and situation.now <= time {
+      in_loads(counted, site.name, time)
+    } else {
+      0
+    }
+
   unplaced_bags = wall.bags - site.placed_bags
   missing_bags = max(unplaced_bags - underway_bags - scheduled_bags, 0)
   Outlook {
@@ -227,14 +238,51 @@ fn Situation.expired_forecasts(self) -> List<Text> {
   @forecasts.filter((_, forecast) => forecast.all(level => level.at <= @now)).keys()
 }
 
-spec fn bags_for(site: Site, all_loads: [Load], trips: [Trip]) -> Int {
-  site.placed_bags
-    + left_for(site, all_loads)
-    + trips.filter(trip => trip.site == site.name).sum(trip => trip.bags)
+// For each forecast level above the site, the table has a wall that reaches it, and the site has
+// that wall's bags. They're placed already, or are delivered while it's still dry.
+spec fn Situation.is_protected(
+  self,
+  site: Site,
+  by_time: Moment?,
+  coming: [Load],
+  trips: [Trip],
+) -> Bool {
+  forecast = @forecasts.get(site.gauge) else return false
+  var bags: Int = site.placed_bags
+  if by_time is some(time) and water.is_dry_through(forecast, site.height_cm, time) {
+    bags += in_trips(trips, site.name, time)
+
+    // A load's bags have yet to be placed, so they're no help once that time has passed.
+    if @now <= time { bags += in_loads(coming, site.name, time) }
+  }
+
+  every level in forecast {
+    level.level_cm <= site.height_cm or any row in @standard.bag_table {
+      site.height_cm + row.wall_cm >= level.level_cm and bags >= row.bags_per_metre * site.length_m
+    }
+  }
 }
 
-spec fn left_for(site: Site, all_loads: [Load]) -> Int {
-  all_loads.filter(load => load.site == site.name).sum(load => load.bags_left)
+spec fn in_trips(trips: [Trip], site: Str, by_time: Moment) -> Int {
+  trips.sum(trip => if trip.site == site and trip.times.unloaded_at <= by_time {
+    trip.bags
+  } else {
+    0
+  })
+}
+
+spec fn in_loads(coming: [Load], site: Str, by_time: Moment) -> Int {
+  coming.sum(load => if load.site == site and load.times.unloaded_at <= by_time {
+    load.bags_left
+  } else {
+    0
+  })
+}
+
+spec fn bring_no_more(these: [Load], those: [Load]) -> Bool {
+  every site: Text {
+    every time: Moment { in_loads(these, site, time) <= in_loads(those, site, time) }
+  }
 }
 
 // The database's keys see to this.
@@ -253,6 +301,10 @@ spec fn Situation.is_home(self, truck: Str, time: Moment, open: OpenRoads) -> Bo
 
 spec fn Situation.gets_through(self, load: Load, open: OpenRoads) -> Bool {
   load.bags_placed > 0 or load.can_get_back(open, @routes)
+}
+
+spec fn Situation.loads_that_get_through(self, open: OpenRoads) -> [Load] {
+  @loads.filter(load => @gets_through(load, open))
 }
 
 spec fn Underway.has_sorted(self, load: Load, situation: Situation, open: OpenRoads) -> Bool {
