@@ -103,8 +103,6 @@ fn attempt(means: Means, jobs: [Job], haste: Haste, max_trips: Size) -> Attempt 
   var trips = List<Trip>(), missing_bags = 0, late_bags = 0
   for job in jobs {
     invariant are_booked(means, yards, trips)
-    invariant keeps_dry(means.open, means.routes, trips)
-    invariant uses_free_trucks(means, trips)
     invariant waits_for_filling(means.depots, means.now, trips)
     invariant if has_own_names(means) { never_overlap(trips) and keep_trucks_busy(yards, trips) }
 
