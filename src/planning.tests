@@ -106,3 +106,32 @@ test "a load isn't counted on once its route turns out to take longer" {
     expect after.int_at("short_sites.size") == 1 and after.int_at("unsafe_loads.size") == 2
   })
 }
+
+test "bags on the ground still count once their truck is home, until the water comes" {
+  with_server(() => {
+    ann = crew_with_filled_bags(200)
+    for _ in 0..2 { expect load_truck(ann, 100).status() == 201 }
+    wait(239m)  // The plan starts at 13:00, just as the water reaches the site.
+    expect ann.get("/plan").int_at("short_sites.size") == 0
+    wait(1m)
+    expect ann.get("/plan").int_at("short_sites.0.late_bags") == 200
+  })
+}
+
+test "the plan and the warning read a route's roads in order, each by its own gauge" {
+  with_server(() => {
+    ann = crew_with_filled_bags(200)
+    enter("/gauges/lek", hourly_forecast([0, 60]))
+    enter("/roads/veer", `{"gauge":"lek","height_cm":50}`)
+    (kade, veer) = (`{"road":"kade","minutes":20}`, `{"road":"veer","minutes":5}`)
+
+    // veer closes at 09:50, so the truck only gets back over it if it's the road by the site.
+    for (legs, is_safe) in [("{veer},{kade}", false), ("{kade},{veer}", true)] {
+      enter("/routes/low", usual_route.replace(kade, legs))
+      expect ann.get("/plan").int_at("trips.size") == if is_safe { 1 } else { 0 }
+      sent = load_truck(ann, 1)
+      expect sent.json_at("is_safe") == "{is_safe}"
+      expect ann.post("/loads/{sent.int_at("load.id")}/returned", `{"bags":1}`).status() == 201
+    }
+  })
+}
