@@ -38,7 +38,7 @@ data Attempt { schedule: Schedule, missing_bags: Int, late_bags: Int }
 pub fn make(means: Means, demands: [Demand], max_trips: Size) -> Schedule {
   claim keeps_dry(means.open, means.routes, result.trips)
   claim uses_free_trucks(means, result.trips)
-  claim if has_own_names(means) { never_overlap(result.trips) }
+  claim if means.has_own_names() { never_overlap(result.trips) }
   claim is_within_stock(means.depots, means.sand_kg_per_bag, result.trips)
   claim waits_for_filling(means.depots, means.now, result.trips)
   claim fills_what_it_loads(means.depots, means.sand_kg_per_bag, means.now, result)
@@ -94,7 +94,7 @@ fn attempt(means: Means, jobs: [Job], haste: Haste, max_trips: Size) -> Attempt 
 
   claim keeps_dry(means.open, means.routes, result.schedule.trips)
   claim uses_free_trucks(means, result.schedule.trips)
-  claim if has_own_names(means) { never_overlap(result.schedule.trips) }
+  claim if means.has_own_names() { never_overlap(result.schedule.trips) }
   claim is_within_stock(means.depots, means.sand_kg_per_bag, result.schedule.trips)
   claim waits_for_filling(means.depots, means.now, result.schedule.trips)
   claim fills_what_it_loads(means.depots, means.sand_kg_per_bag, means.now, result.schedule)
@@ -104,7 +104,7 @@ fn attempt(means: Means, jobs: [Job], haste: Haste, max_trips: Size) -> Attempt 
   for job in jobs {
     invariant are_booked(means, yards, trips)
     invariant waits_for_filling(means.depots, means.now, trips)
-    invariant if has_own_names(means) { never_overlap(trips) and keep_trucks_busy(yards, trips) }
+    invariant if means.has_own_names() { never_overlap(trips) and keep_trucks_busy(yards, trips) }
 
     var wanted = job.demand.bags
     while trips.size < max_trips {
@@ -112,7 +112,7 @@ fn attempt(means: Means, jobs: [Job], haste: Haste, max_trips: Size) -> Attempt 
       invariant keeps_dry(means.open, means.routes, trips)
       invariant uses_free_trucks(means, trips)
       invariant waits_for_filling(means.depots, means.now, trips)
-      invariant if has_own_names(means) { never_overlap(trips) and keep_trucks_busy(yards, trips) }
+      invariant if means.has_own_names() { never_overlap(trips) and keep_trucks_busy(yards, trips) }
 
       choice = choose(yards, job, wanted, haste) else break
       Lane { route_index, depot_index, window } = choice.lane
@@ -209,7 +209,7 @@ fn choice_for(source: Yard, truck_index: Size, lane: Lane, wanted: Int, haste: H
 
 fn rank_of(offer: Offer) -> (Moment, Int) { (offer.times.unloaded_at, -offer.bags) }
 
-// No truck is on a road of its route after that closes, on the way out or on the way back.
+// Each trip follows its route, so no truck is on a road after that closes.
 pub spec fn keeps_dry(open: OpenRoads, all_routes: [Route], trips: [Trip]) -> Bool {
   every trip in trips {
     any route in all_routes { trip.follows(route, open) }
@@ -318,8 +318,8 @@ spec fn starts_at_its_depot(means: Means, lane: Lane) -> Bool {
 // The database's keys see to this.
 spec fn have_own_names(all_depots: [Depot]) -> Bool { all_depots.all_distinct(depot => depot.name) }
 
-spec fn has_own_names(means: Means) -> Bool {
-  have_own_names(means.depots) and means.trucks.all_distinct(free => free.truck.name)
+spec fn Means.has_own_names(self) -> Bool {
+  have_own_names(@depots) and @trucks.all_distinct(free => free.truck.name)
 }
 
 spec fn bags_from(trips: [Trip], depot: Str) -> Int {
