@@ -34,6 +34,7 @@
 - No trip is scheduled past the end of the forecast for any of its roads.
 - A plan starts at the next whole minute. It isn't saved and reserves nothing: only records move bags.
 - A truck serves one site on a trip, and comes back to its own depot by the same roads.
+- A truck that's given another depot is taken to be there as soon as it's free.
 - A truck waits for a full load, unless a part load catches the road, beats the water or saves a trip.
 - Bags are only filled in depots, and nothing is scheduled from one depot to another.
 - A site that the water has reached is still sent its bags, while a road is open.

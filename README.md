@@ -81,24 +81,47 @@ with 10 to a site. The hardest plan that we made at that size takes about 4 seco
 
 ## What's proved, and what's tested
 
-**Proved** of the calculations, for every input on which they return:
-- Filling uses one empty bag and the set sand for each bag. Placing bags adds nothing to a depot, and
-  only recovery takes bags from a wall. The total of bags changes only by what's received, written
-  off or discarded (src/stock.stet).
-- A forecast whose peak is at least as high never lowers a site's need. The need is that of the
-  table's cheapest row that's high enough, if there is one (src/need.stet).
-- A truck that leaves the depot and the site at its planned times is off each road of its route by the
-  time that the forecast water reaches that road (src/plan.stet).
-- A plan takes no more from a depot than its filled bags, and those that it has the empty bags and
-  sand to fill. So it never uses placed ones (src/plan.stet).
-- If a site isn't reported as short, its placed, loaded and scheduled bags cover its need
-  (src/plan.stet).
+The numbers are those of the rules in NOTES.md.
 
-**Checked by the database on every write:** no count is negative, a load gives up no more bags than it
-took, and the quotas hold.
+**Proved** of the calculations, for every input on which they return (src/stock.stet, src/need.stet,
+and `make` in src/plan.stet):
+- (1) Filling uses one empty bag and the set sand for each bag.
+- (2, 3) Loading, returning, placing and recovering move just the bags that they name, and only
+  recovery takes bags from a wall. The total of bags changes only by what's received, written off or
+  discarded, and the sand only by what's received, written off or filled.
+- (2) A plan takes no more from a depot than its filled bags, and those that it has the empty bags
+  and sand to fill. So it never uses placed ones.
+- (4) Each trip follows a route from its truck's depot to its site. Its times allow exactly for
+  loading, driving, unloading and driving back, and none is before the plan's start. Both ways, it's
+  off each road by the time that the forecast water reaches that road, or the forecast ends.
+- (5) A forecast whose peak is at least as high never lowers a site's need. The need is that of the
+  table's cheapest row that's high enough, if there is one, and the plan shows it.
+- (6) If a site isn't reported as short, either the forecast water never gets over it, or the table
+  has a high enough wall and the site has that wall's bags. They're placed already, or are unloaded
+  by the time that the water reaches it. A recorded load's bags count only until then, and only if
+  its truck can get back on open roads or some of them have been placed.
+- (7) No truck is overloaded, or is loaded before it's back from another trip or a recorded load that
+  wasn't wholly returned. No depot loads bags before it has had time to fill them. Its fillings are
+  just what its trips take beyond its filled bags, with the set sand, and can be done by their end.
 
-**Only tested:** reporting a site for late bags, an unsafe load or a wall beyond the table; that a trip
-has the right depot, site and times for its route; that no truck is overloaded, double-booked or
-loaded before its bags are filled; that the fillings match the trips; that the scheduler finds trips
-at all; the warning on a recorded load; and all reading and saving, roles, retries and crews working
-at once.
+The proofs start from the rows as they were read, and end before the JSON is written. They assume
+that names are unique, as the database's keys make them. A plan that had no trips and reported every
+site would meet them, and they say nothing of what crews really do.
+
+**Checked by the database before each commit,** whichever route or program writes (src/database.stet):
+- (1) A filling's entry uses one empty bag for each bag, and the sand that's set at the time.
+- (2, 3) Every other entry moves just what its kind says, and no entry is edited or deleted.
+- (2, 3) Each depot's stock, each load's counts and each site's placed bags are the sum of their
+  entries, and none is negative. A record that changes a depot's stock adds up its entries again,
+  and takes about 4 ms when it has 10,000.
+- The quotas hold.
+
+**Only tested:**
+- That the scheduler finds trips at all, reports no site needlessly, and sends no spare bags.
+- A site's figures other than its need, `unsafe_loads`, the warning on a recorded load,
+  `closed_roads`, `expired_forecasts` and `is_at_trip_limit`.
+- That a valid record is accepted, and is booked to the right depot, load and site.
+- Reading the rows, the JSON, roles, retries and crews working at once.
+
+src/plan.tests acts out plans for random districts a minute at a time, with and without recorded
+loads. src/ledger.tests sends random records to the server, and compares it with plain books.
