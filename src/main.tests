@@ -1,8 +1,10 @@
+import tasks
 import server/access_test { Customer }
 import server/request_search
-import server/scenarios { anonymous }
+import server/scenarios { anonymous, wait }
 import ./scenes {
-  add_crew, enter_district, hourly_forecast, load_truck, officer, test_keys, with_server,
+  add_account, add_crew, enter_district, hourly_forecast, load_truck, officer, test_keys,
+  with_server,
 }
 
 with scenarios
@@ -15,6 +17,19 @@ test "only officers hand out tokens, and a new token ends the last one" {
     expect ann.post("/accounts/2/token", "").status() == 403
     expect officer().post("/accounts/2/token", "").status() == 201
     expect ann.get("/depots").status() == 401
+  })
+}
+
+test "a token that ends while its request is still arriving can't get itself a new one" {
+  with_server(() => {
+    eve = add_account("eve", :officer).with_slow_body(400ms)
+    statuses = tasks.map_index(2, i => {
+      if i == 0 { return eve.post("/accounts/2/token", `{}`).status() }
+      wait(100ms)
+      officer().post("/accounts/2/token", "").status()
+    })
+
+    expect statuses == [401, 201]
   })
 }
 

@@ -5,6 +5,7 @@ import keys { FakeKeys }
 import server/db { Schema }
 import server/scenarios { Reply, TestClient, as_user }
 import server/test_db
+import ./access { Role }
 import ./database
 import ./main
 
@@ -23,8 +24,10 @@ fn with_token(name: Str, token: Str) -> TestClient {
 
 pub fn officer() -> TestClient { with_token("admin", admin_token) }
 
-pub fn add_crew(name: Str) -> TestClient {
-  body = json.object().text("name", name).text("role", "crew").finish()
+pub fn add_crew(name: Str) -> TestClient { add_account(name, :crew) }
+
+pub fn add_account(name: Str, role: Role) -> TestClient {
+  body = json.object().text("name", name).text("role", role.name).finish()
   id = officer().post("/accounts", body).int_at("id")
   with_token(name, officer().post("/accounts/{id}/token", "").text_at("token"))
 }
