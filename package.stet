@@ -9,6 +9,9 @@ limits src/main.stet
   only src/access may use server/tables
   nobody may use db.unchecked
 
+  // A route takes a caller from src/access, whose token is checked again in the transaction.
+  nobody may use http.SignedIn.admit, http.Staff.admit, http.MaybeStaff.admit, verbs.HasRole.admit
+
   // Crews change counts only by way of the ledger.
   only src/ledger may use src/access.entries_for_ledger, src/access.stocks_for_ledger
   only src/ledger may use src/access.walls_for_ledger
