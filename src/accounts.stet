@@ -3,13 +3,13 @@ import json { Json }
 import sql { Row }
 import server/auth
 import server/db { Page, Tx }
-import server/http { Created, Staff }
+import server/http { Created }
 import server/owned
 import server/row
 import server/verbs { Verbs }
-import ./access { Role }
+import ./access { Login, Officer, Role }
 
-pub fn add_routes(edit router: http.Router<Text>) {
+pub fn add_routes(edit router: http.Router<Login>) {
   router.read("GET /accounts", list_accounts)
   router.change("POST /accounts", add_account)
 
@@ -21,14 +21,14 @@ type Name = Text where 1 <= it.char_count() <= 100
 
 data Account is Json, Row { id: Int, name: Name, role: Role }
 
-fn list_accounts(officer: Staff<Text>, paging: owned.Wanted<100>) -> Page<Account> {
+fn list_accounts(officer: Officer, paging: owned.Wanted<100>) -> Page<Account> {
   db.page<Account>(access.accounts_for(officer), "id", paging.page())
 }
 
 data NewAccount is Json { name: Name, role: Role }
 data Added is Json, Row { id: Int }
 
-fn add_account(officer: Staff<Text>, edit tx: Tx, new: NewAccount) -> Created<Added> {
+fn add_account(officer: Officer, edit tx: Tx, new: NewAccount) -> Created<Added> {
   Created(row.required(tx.execute_one<Added>("""
     insert into {access.accounts_for(officer)} (name, role) values ({new.name}, {new.role})
     returning *
@@ -36,7 +36,7 @@ fn add_account(officer: Staff<Text>, edit tx: Tx, new: NewAccount) -> Created<Ad
 }
 
 // The account's last token stops working. `must_change` fails with 404 if no row matches.
-fn replace_token(officer: Staff<Text>, edit tx: Tx, id: Int) -> http.Response {
+fn replace_token(officer: Officer, edit tx: Tx, id: Int) -> http.Response {
   token = auth.new_token()
   tx.must_change(
     "update {access.accounts_for(officer)} set token_hash = {token.hash} where id = {id}"

@@ -3,13 +3,13 @@ import error
 import json { Json }
 import sql { Row }
 import server/db { Tx }
-import server/http { SignedIn, Staff }
+import server/http
 import server/verbs { Verbs }
-import ./access
+import ./access { Login, Officer, Worker }
 import ./stock { Stock }
 import ./units { BagsPerHour, Name }
 
-pub fn add_routes(edit router: http.Router<Text>) {
+pub fn add_routes(edit router: http.Router<Login>) {
   router.query("GET /depots", list_depots)
   router.change("PUT /depots/:name", put_depot)
   router.change("DELETE /depots/:name", delete_depot)
@@ -29,11 +29,11 @@ pub fn read_all(edit tx: Tx) -> List<Depot> {
   tx.all<Depot>("select * from {access.depots()} order by name")
 }
 
-fn list_depots(_: SignedIn<Text>, edit tx: Tx) -> List<Depot> { read_all(edit tx) }
+fn list_depots(_: Worker, edit tx: Tx) -> List<Depot> { read_all(edit tx) }
 
 data DepotBody is Json { fill_bags_per_hour: BagsPerHour }
 
-fn put_depot(officer: Staff<Text>, edit tx: Tx, name: Name, body: DepotBody) {
+fn put_depot(officer: Officer, edit tx: Tx, name: Name, body: DepotBody) {
   tx.execute("""
     insert into {access.depots_for(officer)} (name, fill_bags_per_hour)
     values ({name}, {body.fill_bags_per_hour})
@@ -41,6 +41,6 @@ fn put_depot(officer: Staff<Text>, edit tx: Tx, name: Name, body: DepotBody) {
     """)
 }
 
-fn delete_depot(officer: Staff<Text>, edit tx: Tx, name: Name) {
+fn delete_depot(officer: Officer, edit tx: Tx, name: Name) {
   tx.must_change("delete from {access.depots_for(officer)} where name = {name}")
 }

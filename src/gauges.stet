@@ -4,13 +4,13 @@ import error
 import json { Json }
 import sql { Row }
 import server/db { Tx }
-import server/http { SignedIn, Staff }
+import server/http
 import server/verbs { Verbs }
-import ./access
+import ./access { Login, Officer, Worker }
 import ./units { Name }
 import ./water { Forecast, Level }
 
-pub fn add_routes(edit router: http.Router<Text>) {
+pub fn add_routes(edit router: http.Router<Login>) {
   router.query("GET /gauges", list_gauges)
   router.change("PUT /gauges/:name", put_gauge)
   router.change("DELETE /gauges/:name", delete_gauge)
@@ -44,13 +44,13 @@ fn by_gauge(rows: [LevelRow]) -> Map<Text, Forecast> {
 
 data Gauge is Json { name: Text, forecast: Forecast }
 
-fn list_gauges(_: SignedIn<Text>, edit tx: Tx) -> List<Gauge> {
+fn list_gauges(_: Worker, edit tx: Tx) -> List<Gauge> {
   read_forecasts(edit tx).map((name, forecast) => Gauge { name, forecast })
 }
 
 data GaugeBody is Json { forecast: Forecast }
 
-fn put_gauge(officer: Staff<Text>, edit tx: Tx, name: Name, body: GaugeBody) {
+fn put_gauge(officer: Officer, edit tx: Tx, name: Name, body: GaugeBody) {
   tx.execute(
     "insert into {access.gauges_for(officer)} (name) values ({name}) on conflict do nothing"
   )
@@ -59,6 +59,6 @@ fn put_gauge(officer: Staff<Text>, edit tx: Tx, name: Name, body: GaugeBody) {
   _ = tx.insert_all(levels, body.forecast.map(level => LevelRow { gauge: name, level }))
 }
 
-fn delete_gauge(officer: Staff<Text>, edit tx: Tx, name: Name) {
+fn delete_gauge(officer: Officer, edit tx: Tx, name: Name) {
   tx.must_change("delete from {access.gauges_for(officer)} where name = {name}")
 }

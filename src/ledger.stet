@@ -3,18 +3,18 @@ import error
 import json { Json }
 import sql { Row }
 import server/db { Page, Tx }
-import server/http { Created, SignedIn, Staff }
+import server/http { Created }
 import server/owned
 import server/row
 import server/row_ids { Id }
 import server/verbs { Verbs }
-import ./access
+import ./access { Login, Officer, Worker }
 import ./depots
 import ./standard
 import ./stock { Change, Holdings, Movement, Refusal, Stock }
 import ./units { Amount, Bags, Name }
 
-pub fn add_routes(edit router: http.Router<Text>) {
+pub fn add_routes(edit router: http.Router<Login>) {
   router.read("GET /ledger", list_entries)
   router.change("POST /depots/:depot/received", receive)
   router.change("POST /depots/:depot/written-off", write_off)
@@ -52,13 +52,12 @@ pub Entry is Json
 Entry is Row
 pub Entry is row_ids.Searchable { skip place }  // It's part of the entry's own row.
 
-pub fn record(edit tx: Tx, account_id: Str, place: Place, movement: Movement) -> Entry {
+pub fn record(edit tx: Tx, recorded_by: Int, place: Place, movement: Movement) -> Entry {
   change = movement.change()
   before = read_holdings(edit tx, place)
   after = before.after(movement) catch refusal { fail as_conflict(refusal) }
   save_holdings(edit tx, place, after, change)
 
-  recorded_by = account_id.to_int() else panic("an account's id is a number")
   row.required(tx.execute_one<Entry>("""
     insert into {access.entries_for_ledger()} (kind, depot, site, load_id, recorded_by,
       empty_bags, sand_kg, filled_bags, loaded_bags, placed_bags)
@@ -128,17 +127,17 @@ fn as_conflict(refusal: Refusal) -> error.Error {
   }
 }
 
-fn receive(caller: SignedIn<Text>, edit tx: Tx, depot: Name, body: Stock) -> Created<Entry> {
+fn receive(caller: Worker, edit tx: Tx, depot: Name, body: Stock) -> Created<Entry> {
   Created(record(edit tx, caller.id, Place { depot }, :received(body)))
 }
 
-fn write_off(officer: Staff<Text>, edit tx: Tx, depot: Name, body: Stock) -> Created<Entry> {
+fn write_off(officer: Officer, edit tx: Tx, depot: Name, body: Stock) -> Created<Entry> {
   Created(record(edit tx, officer.id, Place { depot }, :written_off(body)))
 }
 
 pub data BagsBody is Json { bags: Bags }
 
-fn fill(caller: SignedIn<Text>, edit tx: Tx, depot: Name, body: BagsBody) -> Created<Entry> {
+fn fill(caller: Worker, edit tx: Tx, depot: Name, body: BagsBody) -> Created<Entry> {
   sand_kg_per_bag = standard.current(edit tx).sand_kg_per_bag
   Created(record(edit tx, caller.id, Place { depot }, :filled(body.bags, sand_kg_per_bag)))
 }
@@ -146,12 +145,12 @@ fn fill(caller: SignedIn<Text>, edit tx: Tx, depot: Name, body: BagsBody) -> Cre
 // Bags that are taken out of a wall. The reusable ones go back in a depot's stock, still filled.
 data Recovery is Json { depot: Name, reusable: Amount, discarded: Amount }
 
-fn recover(caller: SignedIn<Text>, edit tx: Tx, site: Name, body: Recovery) -> Created<Entry> {
+fn recover(caller: Worker, edit tx: Tx, site: Name, body: Recovery) -> Created<Entry> {
   depots.check_known(edit tx, body.depot)
   place = Place { depot: body.depot, site }
   Created(record(edit tx, caller.id, place, :recovered(body.reusable, body.discarded)))
 }
 
-fn list_entries(_: SignedIn<Text>, paging: owned.Wanted<100>) -> Page<Entry> {
+fn list_entries(_: Worker, paging: owned.Wanted<100>) -> Page<Entry> {
   db.page<Entry>(access.entries(), "id desc", paging.page())
 }

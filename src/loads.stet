@@ -4,12 +4,12 @@ import error
 import json { Json }
 import sql { Row }
 import server/db { Page, Tx }
-import server/http { Created, SignedIn }
+import server/http { Created }
 import server/owned
 import server/row
 import server/row_ids { Id }
 import server/verbs { Verbs }
-import ./access
+import ./access { Login, Worker }
 import ./gauges
 import ./ledger { BagsBody, Entry, Place }
 import ./roads
@@ -18,7 +18,7 @@ import ./travel { OpenRoads, Timetable }
 import ./trucks
 import ./units { Amount, Bags, Name }
 
-pub fn add_routes(edit router: http.Router<Text>) {
+pub fn add_routes(edit router: http.Router<Login>) {
   router.read("GET /loads", list_loads)
   router.change("POST /loads", add_load)
   router.change("POST /loads/:id/placed", place_bags)
@@ -78,7 +78,7 @@ pub fn read_recent(edit tx: Tx, now: Moment) -> List<Load> {
 
 data Filter is http.Query { has_bags_left: Bool? = none }
 
-fn list_loads(_: SignedIn<Text>, filter: Filter, paging: owned.Wanted<100>) -> Page<Load> {
+fn list_loads(_: Worker, filter: Filter, paging: owned.Wanted<100>) -> Page<Load> {
   var rows = access.loads()
   if filter.has_bags_left is some(wanted) { rows = rows.where("(bags_left > 0) = {wanted}") }
   db.page<Load>(rows, "id desc", paging.page())
@@ -88,7 +88,7 @@ data NewLoad is Json { truck: Name, route: Name, bags: Bags }
 data AddedLoad is Json { load: Load, is_safe: Bool }
 
 // The bags are already on the truck, which is taken to leave now. So an unsafe load is saved too.
-fn add_load(caller: SignedIn<Text>, edit tx: Tx, new: NewLoad) -> Created<AddedLoad> {
+fn add_load(caller: Worker, edit tx: Tx, new: NewLoad) -> Created<AddedLoad> {
   truck = trucks.named(edit tx, new.truck)
   route = routes.named(edit tx, new.route)
   if truck.depot != route.depot {
@@ -126,10 +126,10 @@ fn place_of(edit tx: Tx, id: Int) -> Place {
   Place { depot: load.depot, site: load.site, load_id: id }
 }
 
-fn place_bags(caller: SignedIn<Text>, edit tx: Tx, id: Int, body: BagsBody) -> Created<Entry> {
+fn place_bags(caller: Worker, edit tx: Tx, id: Int, body: BagsBody) -> Created<Entry> {
   Created(ledger.record(edit tx, caller.id, place_of(edit tx, id), :placed(body.bags)))
 }
 
-fn return_bags(caller: SignedIn<Text>, edit tx: Tx, id: Int, body: BagsBody) -> Created<Entry> {
+fn return_bags(caller: Worker, edit tx: Tx, id: Int, body: BagsBody) -> Created<Entry> {
   Created(ledger.record(edit tx, caller.id, place_of(edit tx, id), :returned(body.bags)))
 }

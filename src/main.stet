@@ -9,7 +9,7 @@ import system
 import server/config
 import server/db { Db, Tx }
 import server/http
-import ./access { Role }
+import ./access { Login, Role }
 import ./accounts
 import ./database
 import ./depots
@@ -23,7 +23,7 @@ import ./sites
 import ./standard
 import ./trucks
 
-fn add_routes(edit router: http.Router<Text>) {
+fn add_routes(edit router: http.Router<Login>) {
   accounts.add_routes(edit router)
   depots.add_routes(edit router)
   gauges.add_routes(edit router)

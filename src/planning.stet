@@ -1,8 +1,9 @@
 // Serves the plan. It's made afresh for each request, so it never lags behind a forecast or a
 // record.
 import server/db { Tx }
-import server/http { SignedIn }
+import server/http
 import server/verbs { Verbs }
+import ./access { Login, Worker }
 import ./depots
 import ./gauges
 import ./loads
@@ -13,9 +14,9 @@ import ./sites
 import ./standard
 import ./trucks
 
-pub fn add_routes(edit router: http.Router<Text>) { router.read("GET /plan", show_plan) }
+pub fn add_routes(edit router: http.Router<Login>) { router.read("GET /plan", show_plan) }
 
-fn show_plan(_: SignedIn<Text>, request: http.Request) -> Plan {
+fn show_plan(_: Worker, request: http.Request) -> Plan {
   situation = db.snapshot(tx => read_situation(edit tx))
   request.compute(() => plan.make(situation))
 }

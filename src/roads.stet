@@ -3,13 +3,13 @@ import error
 import json { Json }
 import sql { Row }
 import server/db { Tx }
-import server/http { SignedIn, Staff }
+import server/http
 import server/verbs { Verbs }
-import ./access
+import ./access { Login, Officer, Worker }
 import ./gauges
 import ./units { Elevation, Name }
 
-pub fn add_routes(edit router: http.Router<Text>) {
+pub fn add_routes(edit router: http.Router<Login>) {
   router.query("GET /roads", list_roads)
   router.change("PUT /roads/:name", put_road)
   router.change("DELETE /roads/:name", delete_road)
@@ -33,11 +33,11 @@ pub fn read_some(edit tx: Tx, names: [Name]) -> List<Road> {
   tx.all<Road>("select * from {access.roads()} where name = any({names})")
 }
 
-fn list_roads(_: SignedIn<Text>, edit tx: Tx) -> List<Road> { read_all(edit tx) }
+fn list_roads(_: Worker, edit tx: Tx) -> List<Road> { read_all(edit tx) }
 
 data RoadBody is Json { gauge: Name, height_cm: Elevation }
 
-fn put_road(officer: Staff<Text>, edit tx: Tx, name: Name, body: RoadBody) {
+fn put_road(officer: Officer, edit tx: Tx, name: Name, body: RoadBody) {
   gauges.check_known(edit tx, body.gauge)
   tx.execute("""
     insert into {access.roads_for(officer)} (name, gauge, height_cm)
@@ -46,6 +46,6 @@ fn put_road(officer: Staff<Text>, edit tx: Tx, name: Name, body: RoadBody) {
     """)
 }
 
-fn delete_road(officer: Staff<Text>, edit tx: Tx, name: Name) {
+fn delete_road(officer: Officer, edit tx: Tx, name: Name) {
   tx.must_change("delete from {access.roads_for(officer)} where name = {name}")
 }

@@ -5,15 +5,15 @@ import error
 import json { Json }
 import sql { Row }
 import server/db { Tx }
-import server/http { SignedIn, Staff }
+import server/http
 import server/verbs { Verbs }
-import ./access
+import ./access { Login, Officer, Worker }
 import ./depots
 import ./roads
 import ./sites
 import ./units { Minutes, Name }
 
-pub fn add_routes(edit router: http.Router<Text>) {
+pub fn add_routes(edit router: http.Router<Login>) {
   router.query("GET /routes", list_routes)
   router.change("PUT /routes/:name", put_route)
   router.change("DELETE /routes/:name", delete_route)
@@ -47,11 +47,11 @@ pub fn read_all(edit tx: Tx) -> List<Route> {
   })
 }
 
-fn list_routes(_: SignedIn<Text>, edit tx: Tx) -> List<Route> { read_all(edit tx) }
+fn list_routes(_: Worker, edit tx: Tx) -> List<Route> { read_all(edit tx) }
 
 data RouteBody is Json { depot: Name, site: Name, legs: Legs }
 
-fn put_route(officer: Staff<Text>, edit tx: Tx, name: Name, body: RouteBody) {
+fn put_route(officer: Officer, edit tx: Tx, name: Name, body: RouteBody) {
   depots.check_known(edit tx, body.depot)
   sites.check_known(edit tx, body.site)
   for leg in body.legs { roads.check_known(edit tx, leg.road) }
@@ -67,6 +67,6 @@ fn put_route(officer: Staff<Text>, edit tx: Tx, name: Name, body: RouteBody) {
   for position, leg in body.legs { tx.insert(legs, LegRow { route: name, position, leg }) }
 }
 
-fn delete_route(officer: Staff<Text>, edit tx: Tx, name: Name) {
+fn delete_route(officer: Officer, edit tx: Tx, name: Name) {
   tx.must_change("delete from {access.routes_for(officer)} where name = {name}")
 }

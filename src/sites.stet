@@ -3,13 +3,13 @@ import error
 import json { Json }
 import sql { Row }
 import server/db { Tx }
-import server/http { SignedIn, Staff }
+import server/http
 import server/verbs { Verbs }
-import ./access
+import ./access { Login, Officer, Worker }
 import ./gauges
 import ./units { Amount, Elevation, Metres, Name }
 
-pub fn add_routes(edit router: http.Router<Text>) {
+pub fn add_routes(edit router: http.Router<Login>) {
   router.query("GET /sites", list_sites)
   router.change("PUT /sites/:name", put_site)
   router.change("DELETE /sites/:name", delete_site)
@@ -36,11 +36,11 @@ pub fn read_all(edit tx: Tx) -> List<Site> {
   tx.all<Site>("select * from {access.sites()} order by name")
 }
 
-fn list_sites(_: SignedIn<Text>, edit tx: Tx) -> List<Site> { read_all(edit tx) }
+fn list_sites(_: Worker, edit tx: Tx) -> List<Site> { read_all(edit tx) }
 
 data SiteBody is Json { gauge: Name, height_cm: Elevation, length_m: Metres }
 
-fn put_site(officer: Staff<Text>, edit tx: Tx, name: Name, body: SiteBody) {
+fn put_site(officer: Officer, edit tx: Tx, name: Name, body: SiteBody) {
   gauges.check_known(edit tx, body.gauge)
   tx.execute("""
     insert into {access.sites_for(officer)} (name, gauge, height_cm, length_m)
@@ -50,6 +50,6 @@ fn put_site(officer: Staff<Text>, edit tx: Tx, name: Name, body: SiteBody) {
     """)
 }
 
-fn delete_site(officer: Staff<Text>, edit tx: Tx, name: Name) {
+fn delete_site(officer: Officer, edit tx: Tx, name: Name) {
   tx.must_change("delete from {access.sites_for(officer)} where name = {name}")
 }

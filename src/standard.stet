@@ -2,13 +2,13 @@
 import error
 import json { Json }
 import server/db { Tx }
-import server/http { SignedIn, Staff }
+import server/http
 import server/verbs { Verbs }
-import ./access
+import ./access { Login, Officer, Worker }
 import ./need { BagTable, TableRow }
 import ./units { KgPerBag }
 
-pub fn add_routes(edit router: http.Router<Text>) {
+pub fn add_routes(edit router: http.Router<Login>) {
   router.query("GET /standard", show_standard)
   router.change("PUT /standard", put_standard)
 }
@@ -26,9 +26,9 @@ pub fn current(edit tx: Tx) -> Standard {
   Standard { sand_kg_per_bag, bag_table }
 }
 
-fn show_standard(_: SignedIn<Text>, edit tx: Tx) -> Standard { current(edit tx) }
+fn show_standard(_: Worker, edit tx: Tx) -> Standard { current(edit tx) }
 
-fn put_standard(officer: Staff<Text>, edit tx: Tx, body: Standard) {
+fn put_standard(officer: Officer, edit tx: Tx, body: Standard) {
   tx.execute("""
     insert into {access.standards_for(officer)} (sand_kg_per_bag) values ({body.sand_kg_per_bag})
     on conflict (is_only_row) do update set sand_kg_per_bag = excluded.sand_kg_per_bag

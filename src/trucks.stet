@@ -3,13 +3,13 @@ import error
 import json { Json }
 import sql { Row }
 import server/db { Tx }
-import server/http { SignedIn, Staff }
+import server/http
 import server/verbs { Verbs }
-import ./access
+import ./access { Login, Officer, Worker }
 import ./depots
 import ./units { Bags, Minutes, Name }
 
-pub fn add_routes(edit router: http.Router<Text>) {
+pub fn add_routes(edit router: http.Router<Login>) {
   router.query("GET /trucks", list_trucks)
   router.change("PUT /trucks/:name", put_truck)
   router.change("DELETE /trucks/:name", delete_truck)
@@ -35,7 +35,7 @@ pub fn read_all(edit tx: Tx) -> List<Truck> {
   tx.all<Truck>("select * from {access.trucks()} order by name")
 }
 
-fn list_trucks(_: SignedIn<Text>, edit tx: Tx) -> List<Truck> { read_all(edit tx) }
+fn list_trucks(_: Worker, edit tx: Tx) -> List<Truck> { read_all(edit tx) }
 
 data TruckBody is Json {
   depot: Name,
@@ -44,7 +44,7 @@ data TruckBody is Json {
   unload_minutes: Minutes,
 }
 
-fn put_truck(officer: Staff<Text>, edit tx: Tx, name: Name, body: TruckBody) {
+fn put_truck(officer: Officer, edit tx: Tx, name: Name, body: TruckBody) {
   depots.check_known(edit tx, body.depot)
   tx.execute("""
     insert into {access.trucks_for(officer)}
@@ -56,6 +56,6 @@ fn put_truck(officer: Staff<Text>, edit tx: Tx, name: Name, body: TruckBody) {
     """)
 }
 
-fn delete_truck(officer: Staff<Text>, edit tx: Tx, name: Name) {
+fn delete_truck(officer: Officer, edit tx: Tx, name: Name) {
   tx.must_change("delete from {access.trucks_for(officer)} where name = {name}")
 }
