@@ -33,6 +33,13 @@ test "a token that ends while its request is still arriving can't get itself a n
   })
 }
 
+test "the admin can't be given a new token, since that wouldn't end the one in the settings" {
+  with_server(() => {
+    reply = add_account("bo", :officer).post("/accounts/1/token", "")
+    expect reply.status() == 409 and reply.text_at("code") == "token_is_a_setting"
+  })
+}
+
 test "an officer can look up who made a record" {
   with_server(() => {
     expect add_crew("ann").get("/accounts").status() == 403
