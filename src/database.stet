@@ -262,5 +262,14 @@ pub Migrations is db.Schema {
           from ledger_entry entry where entry.load_id = truck_load.id)
         """,
     ),
+    // The admin's only token is ADMIN_TOKEN, so changing that ends all access to the account.
+    db.step(
+      "admin_has_no_stored_token",
+      """
+        update account set token_hash = null where id = 1;
+        alter table account add constraint admin_has_no_stored_token
+          check (id <> 1 or token_hash is null)
+        """,
+    ),
   ]
 }

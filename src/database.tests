@@ -144,3 +144,11 @@ test "records from before the ledger's rules are accepted, even if the set sand 
     expect officer().get("/depots").int_at("0.stock.sand_kg") == 50
   })
 }
+
+test "a token that was stored for the admin is ended, and no other can be stored" {
+  inserts: Sql = "update account set token_hash = sha256('old')"
+  test_db.run(main.main, Migrations.steps[..17], inserts: [inserts], () => {
+    expect test_db.rows("select id from account where token_hash is not null").is_empty()
+    expect outcome(["update account set token_hash = sha256('new')"]) == "a value is invalid"
+  })
+}
