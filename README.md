@@ -46,7 +46,7 @@ Heights and levels are whole centimetres above NAP. Names are lower-case letters
 | `PUT` or `DELETE` `/gauges/:name`, `/depots/:name`, `/sites/:name`, `/roads/:name`, `/routes/:name`, `/trucks/:name` | Add, replace or remove one, with the bodies above |
 | `POST /depots/:name/written-off` | Take `empty_bags`, `sand_kg` or `filled_bags` off the books |
 | `GET` or `POST /accounts` | List accounts, or add one with a `name` and a `role` of `crew` or `officer` |
-| `POST /accounts/:id/token` | Get a token for an account, which ends its last one |
+| `POST /accounts/:id/token` | Get a token for an account, which ends its last one. The first officer's is only replaced by changing `ADMIN_TOKEN` |
 
 | A crew or an officer | To |
 |-|-|

@@ -20,7 +20,7 @@ pub Role is Json
 pub Role is Row
 
 // The first migration adds this account, which is an officer's.
-const admin_id = 1
+pub const admin_id = 1
 
 // An account, and the token that it signed in with. The admin's is a setting, and has no hash.
 pub type Login { account_id: Int, token_hash: [u8; 32]? }
