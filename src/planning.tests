@@ -135,3 +135,16 @@ test "the plan and the warning read a route's roads in order, each by its own ga
     }
   })
 }
+
+test "a truck that left by a closing road isn't saved by moving its route to another" {
+  with_server(() => {
+    ann = crew_with_filled_bags(200)
+    enter("/roads/kade", `{"gauge":"waal","height_cm":105}`)
+    for _ in 0..2 { expect load_truck(ann, 100).json_at("is_safe") == "false" }
+
+    enter("/roads/dijk", `{"gauge":"waal","height_cm":400}`)
+    enter("/routes/low", usual_route.replace("kade", "dijk"))
+    after = ann.get("/plan")
+    expect after.int_at("short_sites.size") == 1 and after.int_at("unsafe_loads.size") == 2
+  })
+}
