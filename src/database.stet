@@ -271,5 +271,14 @@ pub Migrations is db.Schema {
           check (id <> 1 or token_hash is null)
         """,
     ),
+    // For a load from before this step, its route's roads are all that there is to go by.
+    db.step(
+      "add_load_roads",
+      """
+        alter table truck_load add roads text[] not null default array[]::text[];
+        update truck_load set roads =
+          array(select road from route_leg leg where leg.route = truck_load.route order by position)
+        """,
+    ),
   ]
 }

@@ -29,6 +29,7 @@ pub data Load {
   id: Id<access.Loads>,
   truck: Name,
   route: Name,
+  roads: List<Name> = [],  // The route's, when the truck left.
   depot: Name,
   site: Name,
   bags: Bags,
@@ -58,13 +59,14 @@ pub fn Load.is_safe(self, open: OpenRoads, all_routes: [Route]) -> Bool {
     and @times.unloaded_at <= last
 }
 
-// Its route still joins its places within its times, and each road stays open until the truck has
-// come back along it.
+// Its route still joins its places by its roads and within its times, and each road stays open
+// until the truck has come back along it.
 pub spec fn Load.can_get_back(self, open: OpenRoads, all_routes: [Route]) -> Bool {
   any route in all_routes {
     route.name == @route
       and route.depot == @depot
       and route.site == @site
+      and route.legs.map(leg => leg.road) == @roads
       and route.legs.sum(leg => leg.minutes) * 60_000_000
         <= (@times.arrives_at - @times.departs_at).micros()
       and travel.gets_back(open, route.legs, @times.unloaded_at)
@@ -104,9 +106,11 @@ fn add_load(caller: Worker, edit tx: Tx, new: NewLoad) -> Created<AddedLoad> {
   times = travel.timetable(truck, drive, loads_at: now - truck.load_minutes * 1m)
   id = row.required(tx.execute_one<Int>("""
     insert into {access.loads_for_crew()}
-      (truck, route, depot, site, bags, loads_at, departs_at, arrives_at, unloaded_at, back_at)
-    values ({truck.name}, {route.name}, {route.depot}, {route.site}, {new.bags}, {times.loads_at},
-      {times.departs_at}, {times.arrives_at}, {times.unloaded_at}, {times.back_at})
+      (truck, route, roads, depot, site, bags,
+      loads_at, departs_at, arrives_at, unloaded_at, back_at)
+    values ({truck.name}, {route.name}, {route.roads()}::text[], {route.depot}, {route.site},
+      {new.bags}, {times.loads_at}, {times.departs_at}, {times.arrives_at}, {times.unloaded_at},
+      {times.back_at})
     returning id
     """))
 
@@ -117,7 +121,7 @@ fn add_load(caller: Worker, edit tx: Tx, new: NewLoad) -> Created<AddedLoad> {
 }
 
 fn open_roads_of(edit tx: Tx, route: Route) -> OpenRoads {
-  used = roads.read_some(edit tx, route.legs.map(leg => leg.road))
+  used = roads.read_some(edit tx, route.roads())
   travel.open_roads(used, gauges.read_some_forecasts(edit tx, used.map(road => road.gauge)))
 }
 

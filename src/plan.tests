@@ -29,6 +29,7 @@ fn with_load(departs: Int, bags_left: Amount, bags_placed: Amount = 0) -> Situat
     id: Id(1),
     truck: "daf",
     route: "low",
+    roads: ["low"],
     depot: "tiel",
     site: "km-12",
     bags: 100,
@@ -261,6 +262,7 @@ fn district_at_work(seed: u64) -> Situation {
       id: Id(id),
       truck: truck.name,
       route: route.name,
+      roads: route.roads(),
       depot: route.depot,
       site: route.site,
       bags,
@@ -284,6 +286,7 @@ fn district_at_work(seed: u64) -> Situation {
       0 => route.site = "s{rng.below(3)}"
       1 => route.depot = "d{rng.below(2)}"
       2 | 3 => route.legs[0].minutes = 1 + rng.below(20)
+      4 => route.legs[0].road = "r{rng.below(5)}"
       else => {}
     }
   }
@@ -332,10 +335,11 @@ fn drive_along(situation: Situation, legs: [routes.Leg], start: Moment) -> Momen
   time
 }
 
-// Whether the truck can keep to its times and stay dry, on its route as that is now.
+// Whether the truck can keep to its times and stay dry, on the roads that it took.
 fn gets_home(situation: Situation, load: Load) -> Bool {
   situation.routes.any(route => {
     (route.name, route.depot, route.site) == (load.route, load.depot, load.site)
+      and route.legs.map(leg => leg.road) == load.roads
       and drive_along(situation, route.legs, load.times.departs_at) is some(arrival)
       and arrival <= load.times.arrives_at
       and drive_along(situation, route.legs.reversed(), load.times.unloaded_at) is not none

@@ -28,6 +28,8 @@ pub type Legs = List<Leg> where 1 <= it.size <= 50
 pub data Route { name: Name, depot: Name, site: Name, legs: Legs }
 pub Route is Json
 
+pub fn Route.roads(self) -> List<Name> { @legs.map(leg => leg.road) }
+
 data LegRow is Row { route: Name, position: Int, leg: Leg }
 data RouteRow is Row { name: Name, depot: Name, site: Name }
 
