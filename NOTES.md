@@ -7,8 +7,6 @@
   until the officer enters a forecast that leaves the high water out.
 - **Should a load be refused if its road will close?** No: a record says what a crew has already
   done. The load is saved with a warning, and isn't counted toward its site.
-- **Which roads is a truck on, if its route is replaced after it has left?** The new ones: a load
-  doesn't keep its own list. So add a detour under a new name, and only replace a route to correct it.
 - **Who goes short when there isn't enough?** No site outranks another. Of the schedules tried, the
   plan is the one with the fewest missing bags, and then the fewest late ones. On a tie, the site that
   is flooded or cut off first is served first, even if its wall can't be finished.
@@ -40,7 +38,8 @@
 - A site that the water has reached is still sent its bags, while a road is open.
 - A recorded load leaves at the next whole minute. Its truck is busy until the round trip's end, unless
   all of its bags are returned. A crew may still record another load for it.
-- A load is unsafe too if its route has been deleted, or now joins other places or takes longer.
+- A load is unsafe too if its route has been deleted, or now joins other places, uses other roads or
+  takes longer. So add a detour under a new name.
 - An unsafe load counts toward its site once some of it is placed. Its truck isn't scheduled until
   that has happened and it's due back, or all of its bags are returned.
 - Changing the sand in a bag only affects later filling.

@@ -47,13 +47,14 @@ pub fn Load.is_active(self, now: Moment) -> Bool {
 }
 
 // Whether its roads stay open for the round trip. A load whose route has since been deleted, or now
-// joins other places or takes longer, isn't known to be safe.
+// joins other places, uses other roads or takes longer, isn't known to be safe.
 pub fn Load.is_safe(self, open: OpenRoads, all_routes: [Route]) -> Bool {
   claim if result { @can_get_back(open, all_routes) }
 
   route = all_routes.first_where(each => each.name == @route) else return false
   route.depot == @depot
     and route.site == @site
+    and route.roads() == @roads
     and travel.drive_time(route.legs) <= @times.arrives_at - @times.departs_at
     and travel.last_start_back(open, route.legs, @times.departs_at) is some(last)
     and @times.unloaded_at <= last
