@@ -148,3 +148,30 @@ test "a truck that left by a closing road isn't saved by moving its route to ano
     expect after.int_at("short_sites.size") == 1 and after.int_at("unsafe_loads.size") == 2
   })
 }
+
+test "a truck that drove into the water isn't counted on because the water has since fallen" {
+  with_server(() => {
+    ann = crew_with_filled_bags(200)
+    enter("/gauges/waal", hourly_forecast([249, 290, 200, 250, 300, 320]))
+    for _ in 0..2 { expect load_truck(ann, 100).json_at("is_safe") == "false" }
+
+    wait(2h)
+    enter("/gauges/waal", hourly_forecast([200, 250, 300, 320], first_hour: 11))
+    after = ann.get("/plan")
+    expect after.int_at("short_sites.size") == 1 and after.int_at("unsafe_loads.size") == 2
+  })
+}
+
+test "a truck that got home isn't given up because its road has since flooded" {
+  with_server(() => {
+    ann = crew_with_filled_bags(200)
+    enter("/roads/dijk", `{"gauge":"waal","height_cm":400}`)
+    enter("/routes/high", usual_route.replace("kade", "dijk"))
+    expect load_truck(ann, 100).json_at("is_safe") == "true"
+
+    wait(3h)
+    enter("/gauges/waal", hourly_forecast([250, 300, 320], first_hour: 12))
+    after = ann.get("/plan")
+    expect after.int_at("short_sites.size") == 0 and after.int_at("trips.size") == 1
+  })
+}

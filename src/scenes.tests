@@ -35,10 +35,10 @@ pub fn add_account(name: Str, role: Role) -> TestClient {
 // The officer enters something, and it's accepted.
 pub fn enter(path: Str, body: Str) { expect officer().put(path, body).status() == 204 }
 
-// A gauge's body, with a level for each hour from 09:00.
-pub fn hourly_forecast(levels: [Int]) -> Text {
+// A gauge's body, with a level for each hour.
+pub fn hourly_forecast(levels: [Int], first_hour: Int = 9) -> Text {
   items = List.filled_by(levels.size, hour => {
-    at = "2027-03-01T{(9 + hour).zero_pad(2)}:00:00Z"
+    at = "2027-03-01T{(first_hour + hour).zero_pad(2)}:00:00Z"
     json.object().text("at", at).int("level_cm", levels[hour]).finish()
   })
 
