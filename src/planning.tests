@@ -1,4 +1,6 @@
+import json
 import keys
+import random
 import server/scenarios { wait }
 import ./scenes {
   crew_with_filled_bags, enter, enter_district, hourly_forecast, load_truck, officer, test_keys,
@@ -174,4 +176,38 @@ test "a truck that got home isn't given up because its road has since flooded" {
     after = ann.get("/plan")
     expect after.int_at("short_sites.size") == 0 and after.int_at("trips.size") == 1
   })
+}
+
+// Each seed takes about a second, which is too long to try all 256.
+type Seed = u8 where it < 24
+
+test "leaving the past out of a forecast changes nothing about the trips that are over" (
+  seed: Seed,
+) {
+  set_time_limit(120s)
+  with_server(() => {
+    ann = crew_with_filled_bags(1000)
+    var rng = random.new(u64(seed))
+    levels = List.filled_by(10, _ => 150 + rng.below(140))
+    enter("/gauges/waal", hourly_forecast(levels))
+    for hour in 1..9 {
+      id = load_truck(ann, 1 + rng.below(100)).int_at("load.id")
+      if rng.below(3) == 0 {
+        expect ann.post("/loads/{id}/placed", `{"bags":1}`).status() == 201
+      }
+
+      wait(1h)
+
+      before = standing_of_loads()
+      enter("/gauges/waal", hourly_forecast(levels[hour..], first_hour: 9 + hour))
+      expect standing_of_loads() == before
+    }
+  })
+}
+
+// The bags that the plan counts on, and the ids of the loads that it warns of.
+fn standing_of_loads() -> (Int, List<Text>) {
+  shown = officer().get("/plan")
+  unsafe = json.decode<List<loads.Load>>(shown.json_at("unsafe_loads"))
+  (shown.int_at("sites.0.underway_bags"), unsafe.map(load => "{load.id}"))
 }
