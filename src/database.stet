@@ -280,5 +280,12 @@ pub Migrations is db.Schema {
           array(select road from route_leg leg where leg.route = truck_load.route order by position)
         """,
     ),
+    db.step(
+      "add_load_was_safe",
+      """
+        alter table truck_load add was_safe boolean;
+        create index unsettled_load on truck_load (back_at) where was_safe is null
+        """,
+    ),
   ]
 }

@@ -7,6 +7,7 @@ import server/db { Tx }
 import server/http
 import server/verbs { Verbs }
 import ./access { Login, Officer, Worker }
+import ./loads
 import ./units { Name }
 import ./water { Forecast, Level }
 
@@ -51,6 +52,7 @@ fn list_gauges(_: Worker, edit tx: Tx) -> List<Gauge> {
 data GaugeBody is Json { forecast: Forecast }
 
 fn put_gauge(officer: Officer, edit tx: Tx, name: Name, body: GaugeBody) {
+  loads.settle(edit tx)
   tx.execute(
     "insert into {access.gauges_for(officer)} (name) values ({name}) on conflict do nothing"
   )

@@ -14,7 +14,7 @@ import ./gauges
 import ./ledger { BagsBody, Entry, Place }
 import ./roads
 import ./routes { Route }
-import ./travel { OpenRoads, Timetable }
+import ./travel { Closings, OpenRoads, Timetable }
 import ./trucks
 import ./units { Amount, Bags, Name }
 
@@ -36,6 +36,7 @@ pub data Load {
   bags_left: Amount,
   bags_placed: Amount,
   times: Timetable,
+  was_safe: Bool? = none,  // By what was known when it was due back. See `settle`.
 }
 
 pub Load is Json
@@ -71,6 +72,30 @@ pub spec fn Load.can_get_back(self, open: OpenRoads, all_routes: [Route]) -> Boo
       and route.legs.sum(leg => leg.minutes) * 60_000_000
         <= (@times.arrives_at - @times.departs_at).micros()
       and travel.gets_back(open, route.legs, @times.unloaded_at)
+  }
+}
+
+// Once it's settled, news of the past can still make it unsafe, but nothing makes it safe.
+pub fn Load.is_still_safe(self, closings: Closings, all_routes: [Route]) -> Bool {
+  was_safe = @was_safe else return @is_safe(closings.ahead, all_routes)
+  was_safe and @is_safe(closings.in_hindsight, all_routes)
+}
+
+// Saves whether each load that has come due back was safe. This is called just before a forecast,
+// a road or a route changes, since what the loads were judged by is then lost.
+pub fn settle(edit tx: Tx) {
+  due = tx.all<Load>(
+    "select * from {access.loads()} where was_safe is null and back_at <= {Clock.now()}"
+  )
+  if due.is_empty() { return }
+
+  open = travel.open_roads(roads.read_all(edit tx), gauges.read_forecasts(edit tx))
+  all_routes = routes.read_all(edit tx)
+  for load in due {
+    was_safe = load.is_safe(open, all_routes)
+    tx.must_change(
+      "update {access.loads_for_crew()} set was_safe = {was_safe} where id = {load.id}"
+    )
   }
 }
 

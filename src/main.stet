@@ -23,6 +23,12 @@ import ./sites
 import ./standard
 import ./trucks
 
+// Nothing that a load is judged by changes until those that are due back have been settled.
+claim before access.levels_for(_) inside db.change { loads.settle returned _ }
+claim before access.roads_for(_) inside db.change { loads.settle returned _ }
+claim before access.routes_for(_) inside db.change { loads.settle returned _ }
+claim before access.legs_for(_) inside db.change { loads.settle returned _ }
+
 fn add_routes(edit router: http.Router<Login>) {
   accounts.add_routes(edit router)
   depots.add_routes(edit router)

@@ -8,7 +8,7 @@ import ./routes { Route }
 import ./schedule { Demand, Means, is_late }
 import ./sites { Site }
 import ./standard { Standard }
-import ./travel { OpenRoads }
+import ./travel { Closings, OpenRoads }
 import ./trucks { Truck }
 import ./units { Name }
 import ./water { Forecast }
@@ -72,7 +72,7 @@ pub fn make(situation: Situation, max_trips: Size = 10_000) -> Plan {
   // No truck is in two places at once, whether it's on another trip or out with a recorded load.
   claim if situation.has_own_names() { schedule.never_overlap(result.trips) }
   claim every trip in result.trips {
-    situation.is_home(trip.truck, trip.times.loads_at, result.roads_open_until)
+    situation.is_home(trip.truck, trip.times.loads_at, situation.closings())
   }
 
   // Trips only take what's in the depots, so never a bag that's loaded or placed.
@@ -97,13 +97,14 @@ pub fn make(situation: Situation, max_trips: Size = 10_000) -> Plan {
 
   // A site that isn't reported has the bags for a high enough wall before the water comes.
   claim every i, site in situation.sites {
-    coming = situation.loads_that_get_through(result.roads_open_until)
+    coming = situation.loads_that_get_through(situation.closings())
     result.short_sites.has(result.sites[i])
       or situation.is_protected(site, result.sites[i].needed_by, coming, result.trips)
   }
 
-  open = travel.open_roads(situation.roads, situation.forecasts)
-  underway = sort_out_loads(situation, open)
+  closings = situation.closings()
+  open = closings.ahead
+  underway = sort_out_loads(situation, closings)
   means = Means {
     now: situation.now,
     sand_kg_per_bag: situation.standard.sand_kg_per_bag,
@@ -135,20 +136,20 @@ pub fn make(situation: Situation, max_trips: Size = 10_000) -> Plan {
 // once a crew has placed some of it.
 data Underway { counted: List<Load>, unsafe: List<Load> }
 
-fn sort_out_loads(situation: Situation, open: OpenRoads) -> Underway {
-  claim bring_no_more(result.counted, situation.loads_that_get_through(open))
-  claim every load in situation.loads { result.has_sorted(load, situation, open) }
+fn sort_out_loads(situation: Situation, closings: Closings) -> Underway {
+  claim bring_no_more(result.counted, situation.loads_that_get_through(closings))
+  claim every load in situation.loads { result.has_sorted(load, situation, closings) }
 
   var underway = Underway { counted: [], unsafe: [] }
   for at, load in situation.loads {
     invariant bring_no_more(
       underway.counted,
-      situation.loads[..at].filter(each => situation.gets_through(each, open)),
+      situation.loads[..at].filter(each => situation.gets_through(each, closings)),
     )
-    invariant every each in situation.loads[..at] { underway.has_sorted(each, situation, open) }
+    invariant every each in situation.loads[..at] { underway.has_sorted(each, situation, closings) }
 
     if not load.is_active(situation.now) { continue }
-    is_safe = load.is_safe(open, situation.routes)
+    is_safe = load.is_still_safe(closings, situation.routes)
     if is_safe or load.bags_placed > 0 { underway.counted.push(load) }
     is_home = load.bags_placed > 0 and load.times.back_at <= situation.now
     if not is_safe and not is_home { underway.unsafe.push(load) }
@@ -226,6 +227,8 @@ fn Outlook.demand(self) -> Demand? {
 
 fn Outlook.is_short(self) -> Bool { @missing_bags > 0 or @late_bags > 0 or @is_beyond_table }
 
+fn Situation.closings(self) -> Closings { travel.closings(@roads, @forecasts) }
+
 fn Situation.forecast_at(self, site: Site) -> read Forecast {
   @forecasts.get(site.gauge) else panic("a site's gauge has a forecast")
 }
@@ -291,24 +294,26 @@ spec fn Situation.has_own_names(self) -> Bool {
 }
 
 // Each of the truck's recorded loads was wholly returned, or else gets through and is due back.
-spec fn Situation.is_home(self, truck: Str, time: Moment, open: OpenRoads) -> Bool {
+spec fn Situation.is_home(self, truck: Str, time: Moment, closings: Closings) -> Bool {
   every load in @loads {
     if load.truck == truck and load.bags_left + load.bags_placed > 0 {
-      @gets_through(load, open) and load.times.back_at <= time
+      @gets_through(load, closings) and load.times.back_at <= time
     }
   }
 }
 
-spec fn Situation.gets_through(self, load: Load, open: OpenRoads) -> Bool {
-  load.bags_placed > 0 or load.can_get_back(open, @routes)
+spec fn Situation.gets_through(self, load: Load, closings: Closings) -> Bool {
+  load.bags_placed > 0
+    or (load.was_safe is none and load.can_get_back(closings.ahead, @routes))
+    or (load.was_safe == true and load.can_get_back(closings.in_hindsight, @routes))
 }
 
-spec fn Situation.loads_that_get_through(self, open: OpenRoads) -> [Load] {
-  @loads.filter(load => @gets_through(load, open))
+spec fn Situation.loads_that_get_through(self, closings: Closings) -> [Load] {
+  @loads.filter(load => @gets_through(load, closings))
 }
 
-spec fn Underway.has_sorted(self, load: Load, situation: Situation, open: OpenRoads) -> Bool {
+spec fn Underway.has_sorted(self, load: Load, situation: Situation, closings: Closings) -> Bool {
   not load.is_active(situation.now)
     or @unsafe.has(load)
-    or (@counted.has(load) and situation.gets_through(load, open))
+    or (@counted.has(load) and situation.gets_through(load, closings))
 }

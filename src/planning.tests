@@ -178,6 +178,16 @@ test "a truck that got home isn't given up because its road has since flooded" {
   })
 }
 
+test "a load that seemed safe isn't counted on once the water is known to have come sooner" {
+  with_server(() => {
+    ann = crew_with_filled_bags(200)
+    expect load_truck(ann, 100).json_at("is_safe") == "true"
+    wait(1h)
+    enter("/gauges/waal", hourly_forecast([each(240, 250), 290, 320]))
+    expect standing_of_loads() == (0, ["1"])
+  })
+}
+
 // Each seed takes about a second, which is too long to try all 256.
 type Seed = u8 where it < 24
 

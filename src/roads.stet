@@ -7,6 +7,7 @@ import server/http
 import server/verbs { Verbs }
 import ./access { Login, Officer, Worker }
 import ./gauges
+import ./loads
 import ./units { Elevation, Name }
 
 pub fn add_routes(edit router: http.Router<Login>) {
@@ -39,6 +40,7 @@ data RoadBody is Json { gauge: Name, height_cm: Elevation }
 
 fn put_road(officer: Officer, edit tx: Tx, name: Name, body: RoadBody) {
   gauges.check_known(edit tx, body.gauge)
+  loads.settle(edit tx)
   tx.execute("""
     insert into {access.roads_for(officer)} (name, gauge, height_cm)
     values ({name}, {body.gauge}, {body.height_cm})
@@ -47,5 +49,6 @@ fn put_road(officer: Officer, edit tx: Tx, name: Name, body: RoadBody) {
 }
 
 fn delete_road(officer: Officer, edit tx: Tx, name: Name) {
+  loads.settle(edit tx)
   tx.must_change("delete from {access.roads_for(officer)} where name = {name}")
 }

@@ -43,6 +43,35 @@ pub fn open_roads(roads: [Road], forecasts: Map<Text, Forecast>) -> OpenRoads {
   open
 }
 
+// A forecast says nothing about the trips that were over before it begins. So in hindsight, a road
+// that starts out under water is only known to be closed from then on.
+pub data Closings { ahead: OpenRoads, in_hindsight: OpenRoads }
+
+pub fn closings(roads: [Road], forecasts: Map<Text, Forecast>) -> Closings {
+  Closings {
+    ahead: open_roads(roads, forecasts),
+    in_hindsight: open_in_hindsight(roads, forecasts),
+  }
+}
+
+fn open_in_hindsight(roads: [Road], forecasts: Map<Text, Forecast>) -> OpenRoads {
+  claim every name, time in result {
+    any road in roads {
+      road.name == name
+        and forecasts.get(road.gauge) is some(forecast)
+        and (time == forecast[0].at or water.is_dry_through(forecast, road.height_cm, time))
+    }
+  }
+
+  var open = OpenRoads()
+  for road in roads {
+    forecast = forecasts.get(road.gauge) else panic("a road's gauge has a forecast")
+    open[road.name] = water.dry_until(forecast, road.height_cm) else forecast[0].at
+  }
+
+  open
+}
+
 // Returns the last moment at which a truck can start back from the site, and be off each road by
 // the time that it closes. Returns none if that isn't later than `after`.
 pub fn last_start_back(open: OpenRoads, legs: Legs, after: Moment) -> Moment? {
