@@ -221,3 +221,24 @@ fn standing_of_loads() -> (Int, List<Text>) {
   unsafe = json.decode<List<loads.Load>>(shown.json_at("unsafe_loads"))
   (shown.int_at("sites.0.underway_bags"), unsafe.map(load => "{load.id}"))
 }
+
+test "a truck whose way back has flooded isn't scheduled just because it's due" {
+  with_server(() => {
+    ann = crew_with_filled_bags(200)
+    enter("/roads/dijk", `{"gauge":"waal","height_cm":400}`)
+    enter("/sites/km-13", `{"gauge":"waal","height_cm":300,"length_m":10}`)
+    enter("/routes/high", usual_route.replace("kade", "dijk").replace("km-12", "km-13"))
+
+    wait(150m)  // It's unloaded at 11:56, and the only road from km-12 closes at 12:00.
+    expect load_truck(ann, 100).json_at("is_safe") == "false"
+    wait(45m)
+    expect ann.post("/loads/1/placed", `{"bags":100}`).status() == 201
+    if each(false, true) {
+      enter("/gauges/waal", hourly_forecast([250, 300, 320], first_hour: 12))
+    }
+
+    stranded = ann.get("/plan")
+    expect stranded.int_at("trips.size") == 0 and stranded.int_at("unsafe_loads.size") == 1
+    expect stranded.text_at("short_sites.1.site") == "km-13"
+  })
+}
