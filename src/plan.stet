@@ -293,18 +293,23 @@ spec fn Situation.has_own_names(self) -> Bool {
   @depots.all_distinct(depot => depot.name) and @trucks.all_distinct(truck => truck.name)
 }
 
-// Each of the truck's recorded loads was wholly returned, or else gets through and is due back.
+// Each of the truck's recorded loads was wholly returned, or else has open roads home and is due
+// back.
 spec fn Situation.is_home(self, truck: Str, time: Moment, closings: Closings) -> Bool {
   every load in @loads {
     if load.truck == truck and load.bags_left + load.bags_placed > 0 {
-      @gets_through(load, closings) and load.times.back_at <= time
+      load.times.back_at <= time
+        and (@stays_dry(load, closings) or (load.was_safe == true and load.bags_placed > 0))
     }
   }
 }
 
 spec fn Situation.gets_through(self, load: Load, closings: Closings) -> Bool {
-  load.bags_placed > 0
-    or (load.was_safe is none and load.can_get_back(closings.ahead, @routes))
+  load.bags_placed > 0 or @stays_dry(load, closings)
+}
+
+spec fn Situation.stays_dry(self, load: Load, closings: Closings) -> Bool {
+  (load.was_safe is none and load.can_get_back(closings.ahead, @routes))
     or (load.was_safe == true and load.can_get_back(closings.in_hindsight, @routes))
 }
 

@@ -280,6 +280,12 @@ fn district_at_work(seed: u64) -> Situation {
     }
   }
 
+  for edit load in situation.loads {
+    if load.times.back_at <= situation.now and rng.below(2) == 0 {
+      load.was_safe = rng.below(3) > 0
+    }
+  }
+
   situation.routes.remove(rng.below(situation.routes.size))
   for edit route in situation.routes {
     match rng.below(12) {
@@ -337,7 +343,7 @@ fn drive_along(situation: Situation, legs: [routes.Leg], start: Moment) -> Momen
 
 // Whether the truck can keep to its times and stay dry, on the roads that it took.
 fn gets_home(situation: Situation, load: Load) -> Bool {
-  situation.routes.any(route => {
+  load.was_safe != false and situation.routes.any(route => {
     (route.name, route.depot, route.site) == (load.route, load.depot, load.site)
       and route.legs.map(leg => leg.road) == load.roads
       and drive_along(situation, route.legs, load.times.departs_at) is some(arrival)
@@ -354,7 +360,7 @@ fn loads_to_count_on(situation: Situation, site: Name) -> List<Load> {
 
 fn rehearse_load(situation: Situation, load: Load, made: Plan) {
   is_returned = load.bags_left + load.bags_placed == 0
-  is_over = is_returned or (load.bags_placed > 0 and load.times.back_at <= situation.now)
+  is_over = is_returned or (load.bags_placed > 0 and load.was_safe == true)
   is_in_danger = not is_over and not gets_home(situation, load)
   expect made.unsafe_loads.any(each => each.id == load.id) == is_in_danger
 
