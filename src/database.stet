@@ -287,5 +287,13 @@ pub Migrations is db.Schema {
         create index unsettled_load on truck_load (back_at) where was_safe is null
         """,
     ),
+    // Trucks that were taken to be back before this step stay so.
+    db.step(
+      "add_load_is_truck_back",
+      """
+        alter table truck_load add is_truck_back boolean not null default false;
+        update truck_load set is_truck_back = true where bags_placed > 0 and back_at <= now()
+        """,
+    ),
   ]
 }

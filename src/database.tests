@@ -152,3 +152,31 @@ test "a token that was stored for the admin is ended, and no other can be stored
     expect outcome(["update account set token_hash = sha256('new')"]) == "a value is invalid"
   })
 }
+
+test "an old load is given its route's roads, and its truck is back if it had delivered" {
+  inserts: Sql = """
+    insert into gauge values ('waal');
+    insert into depot values ('tiel', 0, 0, 0, 0);
+    insert into site values ('km-12', 'waal', 300, 20, 1);
+    insert into road values ('kade', 'waal', 250), ('veer', 'waal', 250);
+    insert into route values ('low', 'tiel', 'km-12');
+    insert into route_leg values ('low', 1, 'kade', 5), ('low', 0, 'veer', 5);
+    insert into truck_load values
+      (1, 'daf', 'low', 'tiel', 'km-12', 1, 0, 1, now(), now(), now(), now(), now()),
+      (2, 'man', 'gone', 'tiel', 'km-12', 1, 1, 0, now(), now(), now(), now(), now());
+    insert into ledger_entry (kind, depot, site, load_id,
+      empty_bags, sand_kg, filled_bags, loaded_bags, placed_bags, recorded_by)
+    values ('received', 'tiel', null, null, 0, 0, 2, 0, 0, 1),
+      ('loaded', 'tiel', 'km-12', 1, 0, 0, -1, 1, 0, 1),
+      ('placed', 'tiel', 'km-12', 1, 0, 0, 0, -1, 1, 1),
+      ('loaded', 'tiel', 'km-12', 2, 0, 0, -1, 1, 0, 1)
+    """
+
+  test_db.run(main.main, Migrations.steps[..17], inserts: [inserts], () => {
+    saved = officer().get("/loads")
+    expect saved.json_at("items.1.roads") == `["veer","kade"]`
+    expect saved.json_at("items.1.is_truck_back") == "true"
+    expect saved.json_at("items.0.roads") == "[]"
+    expect saved.json_at("items.0.is_truck_back") == "false"
+  })
+}

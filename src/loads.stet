@@ -23,6 +23,7 @@ pub fn add_routes(edit router: http.Router<Login>) {
   router.change("POST /loads", add_load)
   router.change("POST /loads/:id/placed", place_bags)
   router.change("POST /loads/:id/returned", return_bags)
+  router.change("POST /loads/:id/truck-back", record_truck_back)
 }
 
 pub data Load {
@@ -36,15 +37,23 @@ pub data Load {
   bags_left: Amount,
   bags_placed: Amount,
   times: Timetable,
-  was_safe: Bool? = none,  // By what was known when it was due back. See `settle`.
+  was_safe: Bool? = none,       // By what was known when it was due back. See `settle`.
+  is_truck_back: Bool = false,  // A crew has said so.
 }
 
 pub Load is Json
 Load is Row
 
-// It has bags left, or its truck is on the way back. One that was wholly returned is over at once.
+// It has bags left, or its truck may still be out. One that was wholly returned is over at once.
 pub fn Load.is_active(self, now: Moment) -> Bool {
-  @bags_left > 0 or (@bags_placed > 0 and @times.back_at > now)
+  @bags_left > 0 or (@bags_placed > 0 and not @has_made_round_trip(now))
+}
+
+pub fn Load.holds_truck(self, name: Name) -> Bool { @truck == name and not @is_truck_back }
+
+// Placed bags show that the truck got there, but not that it got back.
+pub fn Load.has_made_round_trip(self, now: Moment) -> Bool {
+  @bags_placed > 0 and (@is_truck_back or (@was_safe == true and @times.back_at <= now))
 }
 
 // Whether its roads stay open for the round trip. A load whose route has since been deleted, or now
@@ -101,7 +110,11 @@ pub fn settle(edit tx: Tx) {
 
 // Those that may still be active.
 pub fn read_recent(edit tx: Tx, now: Moment) -> List<Load> {
-  tx.all<Load>("select * from {access.loads()} where bags_left > 0 or back_at > {now} order by id")
+  tx.all<Load>("""
+    select * from {access.loads()}
+    where bags_left > 0 or back_at > {now} or (was_safe is not true and not is_truck_back)
+    order by id
+    """)
 }
 
 data Filter is http.Query { has_bags_left: Bool? = none }
@@ -162,4 +175,8 @@ fn place_bags(caller: Worker, edit tx: Tx, id: Int, body: BagsBody) -> Created<E
 
 fn return_bags(caller: Worker, edit tx: Tx, id: Int, body: BagsBody) -> Created<Entry> {
   Created(ledger.record(edit tx, caller.id, place_of(edit tx, id), :returned(body.bags)))
+}
+
+fn record_truck_back(_: Worker, edit tx: Tx, id: Int) {
+  tx.must_change("update {access.loads_for_crew()} set is_truck_back = true where id = {id}")
 }

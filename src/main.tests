@@ -61,6 +61,7 @@ fn set_up_crew(name: Str) -> Customer {
   id = load_truck(crew, 90).int_at("load.id")
   _ = crew.post("/loads/{id}/placed", `{"bags":9}`)
   _ = crew.post("/loads/{id}/returned", `{"bags":1}`)
+  _ = crew.post("/loads/{id}/truck-back", "")
   _ = crew.post("/sites/km-12/recovered", `{"depot":"tiel","reusable":1,"discarded":0}`)
   Customer {
     people: [officer(), crew],

@@ -151,28 +151,28 @@ fn sort_out_loads(situation: Situation, closings: Closings) -> Underway {
     if not load.is_active(situation.now) { continue }
     is_safe = load.is_still_safe(closings, situation.routes)
     if is_safe or load.bags_placed > 0 { underway.counted.push(load) }
-    is_home = load.bags_placed > 0 and load.times.back_at <= situation.now
-    if not is_safe and not is_home { underway.unsafe.push(load) }
+    if not is_safe and not load.has_made_round_trip(situation.now) { underway.unsafe.push(load) }
   }
 
   underway
 }
 
-// A truck with an unsafe load may not get back, so it isn't scheduled.
+// A truck with an unsafe load may not get back, so it isn't scheduled until a crew says that it
+// has.
 fn Underway.when_free(self, truck: Truck, now: Moment) -> FreeTruck? {
   claim if result is some(free) {
     free.truck == truck
-      and every load in @unsafe { load.truck != truck.name }
+      and every load in @unsafe { not load.holds_truck(truck.name) }
       and every load in @counted {
-        if load.truck == truck.name { load.times.back_at <= free.free_at }
+        if load.holds_truck(truck.name) { load.times.back_at <= free.free_at }
       }
   }
 
-  if @unsafe.any(load => load.truck == truck.name) { return none }
+  if @unsafe.any(load => load.holds_truck(truck.name)) { return none }
 
   var free_at = now
   for load in @counted {
-    if load.truck == truck.name { free_at = max(free_at, load.times.back_at) }
+    if load.holds_truck(truck.name) { free_at = max(free_at, load.times.back_at) }
   }
 
   FreeTruck { truck, free_at }
@@ -293,11 +293,11 @@ spec fn Situation.has_own_names(self) -> Bool {
   @depots.all_distinct(depot => depot.name) and @trucks.all_distinct(truck => truck.name)
 }
 
-// Each of the truck's recorded loads was wholly returned, or else has open roads home and is due
-// back.
+// For each of the truck's recorded loads, a crew has seen it back or returned all the bags, or else
+// it has open roads home and is due back.
 spec fn Situation.is_home(self, truck: Str, time: Moment, closings: Closings) -> Bool {
   every load in @loads {
-    if load.truck == truck and load.bags_left + load.bags_placed > 0 {
+    if load.truck == truck and not load.is_truck_back and load.bags_left + load.bags_placed > 0 {
       load.times.back_at <= time
         and (@stays_dry(load, closings) or (load.was_safe == true and load.bags_placed > 0))
     }
@@ -320,5 +320,6 @@ spec fn Situation.loads_that_get_through(self, closings: Closings) -> [Load] {
 spec fn Underway.has_sorted(self, load: Load, situation: Situation, closings: Closings) -> Bool {
   not load.is_active(situation.now)
     or @unsafe.has(load)
-    or (@counted.has(load) and situation.gets_through(load, closings))
+    or (@counted.has(load)
+      and (situation.stays_dry(load, closings) or load.has_made_round_trip(situation.now)))
 }

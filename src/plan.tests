@@ -281,6 +281,7 @@ fn district_at_work(seed: u64) -> Situation {
   }
 
   for edit load in situation.loads {
+    load.is_truck_back = rng.below(6) == 0
     if load.times.back_at <= situation.now and rng.below(2) == 0 {
       load.was_safe = rng.below(3) > 0
     }
@@ -360,11 +361,11 @@ fn loads_to_count_on(situation: Situation, site: Name) -> List<Load> {
 
 fn rehearse_load(situation: Situation, load: Load, made: Plan) {
   is_returned = load.bags_left + load.bags_placed == 0
-  is_over = is_returned or (load.bags_placed > 0 and load.was_safe == true)
+  is_over = is_returned or (load.bags_placed > 0 and (load.was_safe == true or load.is_truck_back))
   is_in_danger = not is_over and not gets_home(situation, load)
   expect made.unsafe_loads.any(each => each.id == load.id) == is_in_danger
 
-  for trip in made.trips.filter(each => each.truck == load.truck) {
+  for trip in made.trips.filter(each => each.truck == load.truck and not load.is_truck_back) {
     expect not is_in_danger
     expect is_returned or trip.times.loads_at >= load.times.back_at
   }

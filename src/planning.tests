@@ -240,5 +240,22 @@ test "a truck whose way back has flooded isn't scheduled just because it's due" 
     stranded = ann.get("/plan")
     expect stranded.int_at("trips.size") == 0 and stranded.int_at("unsafe_loads.size") == 1
     expect stranded.text_at("short_sites.1.site") == "km-13"
+
+    expect ann.post("/loads/2/truck-back", "").status() == 404
+    expect ann.post("/loads/1/truck-back", "").status() == 204
+    home = ann.get("/plan")
+    expect home.text_at("trips.0.site") == "km-13" and home.int_at("unsafe_loads.size") == 0
+  })
+}
+
+test "a truck that has made its round trip is still scheduled once that route is deleted" {
+  with_server(() => {
+    ann = crew_with_filled_bags(200)
+    expect load_truck(ann, 100).status() == 201
+    expect ann.post("/loads/1/placed", `{"bags":100}`).status() == 201
+    wait(1h)
+    expect officer().delete("/routes/low").status() == 204
+    enter("/routes/other", usual_route)
+    expect ann.get("/plan").int_at("short_sites.size") == 0
   })
 }
