@@ -102,10 +102,18 @@ def work_at_once():
     assert stock == {"empty_bags": 10**12 - 6400, "sand_kg": 10**12 - 96_000, "filled_bags": 0}
 
 
-def check_plan():
+def timed_plan():
     started = time.monotonic()
     plan = expect(200, "GET", "/plan")
-    print(f"the plan took {time.monotonic() - started:.1f} s")
+    seconds = time.monotonic() - started
+    print(f"a plan of {len(plan['trips'])} trips took {seconds:.1f} s", flush=True)
+    assert seconds < 20, "that's too near a request's limit of 30 s"
+    return plan
+
+
+def check_plan(fill_bags_per_hour):
+    expect(204, "PUT", "/depots/depot-0", {"fill_bags_per_hour": fill_bags_per_hour})
+    plan = timed_plan()
     assert plan["is_at_trip_limit"] and len(plan["trips"]) == 10_000
     assert len(plan["short_sites"]) == 1000
     assert sum(site["placed_bags"] for site in plan["sites"]) == 64 * 60
@@ -117,7 +125,8 @@ try:
     wait_until_up()
     enter_district()
     work_at_once()
-    check_plan()
+    check_plan(1_000_000)
+    check_plan(2000)  # Trucks that wait for bags are much more work to choose among.
 finally:
     server.terminate()
     server.wait()
