@@ -7,6 +7,7 @@ import time
 import urllib.error
 import urllib.request
 from concurrent.futures import ThreadPoolExecutor
+from contextlib import contextmanager
 from datetime import datetime, timedelta, timezone
 
 TOKEN = "a-token-for-this-script"
@@ -120,13 +121,20 @@ def check_plan(fill_bags_per_hour):
     assert sum(site["underway_bags"] for site in plan["sites"]) == 64 * 40
 
 
-server = subprocess.Popen([os.environ["PROGRAM"]], env={**os.environ, "ADMIN_TOKEN": TOKEN})
-try:
-    wait_until_up()
-    enter_district()
-    work_at_once()
-    check_plan(1_000_000)
-    check_plan(2000)  # Trucks that wait for bags are much more work to choose among.
-finally:
-    server.terminate()
-    server.wait()
+@contextmanager
+def largest_district():
+    server = subprocess.Popen([os.environ["PROGRAM"]], env={**os.environ, "ADMIN_TOKEN": TOKEN})
+    try:
+        wait_until_up()
+        enter_district()
+        yield
+    finally:
+        server.terminate()
+        server.wait()
+
+
+if __name__ == "__main__":
+    with largest_district():
+        work_at_once()
+        check_plan(1_000_000)
+        check_plan(2000)  # Trucks that wait for bags are much more work to choose among.
