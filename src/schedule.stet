@@ -32,7 +32,11 @@ data Lane { route_index: Size, depot_index: Size, window: Window }
 
 data Job { demand: Demand, lanes: List<Lane> }
 data Choice { lane: Lane, truck_index: Size, offer: Offer }
-data Attempt { schedule: Schedule, missing_bags: Int, late_bags: Int }
+data Attempt { schedule: Schedule, missing_bags: Int, late_bags: Int, effort: Int }
+
+// Each trip is chosen from every truck on every lane, and the effort counts those pairs. No attempt
+// is begun past this much, which takes a few seconds and is the most that one attempt can need.
+const max_effort = 50_000_000
 
 // Returns the attempt that leaves the fewest bags missing, and then the fewest late.
 pub fn make(means: Means, demands: [Demand], max_trips: Size) -> Schedule {
@@ -44,11 +48,13 @@ pub fn make(means: Means, demands: [Demand], max_trips: Size) -> Schedule {
   claim fills_what_it_loads(means.depots, means.sand_kg_per_bag, means.now, result)
 
   jobs = demands.map(demand => Job { demand, lanes: lanes_to(means, demand.site) })
-  var best: Attempt? = none
+  var best: Attempt? = none, effort = 0
   for priority in Priority.all {
     in_order = jobs.sorted_by(job => job.rank(priority, means.now))
     for haste in Haste.all {
+      if effort > max_effort { break }
       next = attempt(means, in_order, haste, max_trips)
+      effort += next.effort
       if next.shortfall() == (0, 0) { return next.schedule }
       if best is some(earlier) and earlier.shortfall() <= next.shortfall() { continue }
       best = next
@@ -100,7 +106,7 @@ fn attempt(means: Means, jobs: [Job], haste: Haste, max_trips: Size) -> Attempt 
   claim fills_what_it_loads(means.depots, means.sand_kg_per_bag, means.now, result.schedule)
 
   var yards = means.depots.map(depot => Yard(depot, means.sand_kg_per_bag, means.trucks, means.now))
-  var trips = List<Trip>(), missing_bags = 0, late_bags = 0
+  var trips = List<Trip>(), missing_bags = 0, late_bags = 0, effort = 0
   for job in jobs {
     invariant are_booked(means, yards, trips)
     invariant waits_for_filling(means.depots, means.now, trips)
@@ -121,6 +127,7 @@ fn attempt(means: Means, jobs: [Job], haste: Haste, max_trips: Size) -> Attempt 
         choice.truck_index, means.open, route, window.unload_by, wanted,
       ) else panic("what a truck offers can be booked")
 
+      effort += job.lanes.sum(lane => yards[lane.depot_index].fleet.size)
       wanted -= trip.bags
       if is_late(trip.times.unloaded_at, job.demand.needed_by) { late_bags += trip.bags }
       trips.push(trip)
@@ -131,7 +138,7 @@ fn attempt(means: Means, jobs: [Job], haste: Haste, max_trips: Size) -> Attempt 
 
   trips.sort_by(trip => trip.times.loads_at)
   schedule = Schedule { fillings: fillings_of(yards), trips }
-  Attempt { schedule, missing_bags, late_bags }
+  Attempt { schedule, missing_bags, late_bags, effort }
 }
 
 fn fillings_of(yards: [Yard]) -> List<Filling> {
