@@ -77,6 +77,12 @@ test "a site that's already under water still gets its bags" {
   expect outline(one_truck(500, 0), [demand]) == ["30 by east at 0"]
 }
 
+test "bags that would come too late for one site don't hold up another that can be saved" {
+  lost = Demand { site: "east", bags: 1000, needed_by: each(none, some(minute(10))) }
+  expect outline(one_truck(900, 900), [lost, wants("west", 100, 60)])[..2]
+    == ["100 by west at 0", "100 by east at 55"]
+}
+
 test "a schedule stops at the most trips that it may have" {
   expect outline(one_truck(5000, 0), [wants("east", 1000, 5000)], max_trips: 3).size == 3
 }
