@@ -1,3 +1,4 @@
+import random
 import ./samples { a_depot, a_route, a_truck, minute }
 import ./stock { Stock }
 
@@ -81,6 +82,35 @@ test "bags that would come too late for one site don't hold up another that can 
   lost = Demand { site: "east", bags: 1000, needed_by: each(none, some(minute(10))) }
   expect outline(one_truck(900, 900), [lost, wants("west", 100, 60)])[..2]
     == ["100 by west at 0", "100 by east at 55"]
+}
+
+test "if the trips are alike and the roads stay open, as many are on time as can be" (seed: u64) {
+  var rng = random.new(seed), means = one_truck(0, 0)
+  in_stock = rng.below(20)
+  means.depots = [a_depot("tiel", Stock { filled_bags: 100 * in_stock })]
+  demands = List.filled_by(5, i => Demand {
+    site: "s{i}",
+    bags: 100 * (1 + rng.below(4)),
+    needed_by: if rng.below(5) == 0 { none } else { minute(rng.below(600)) },
+  })
+
+  for demand in demands {
+    means.routes.push(a_route(demand.site, "tiel", demand.site))
+    means.open[demand.site] = minute(2000 + rng.below(100))
+  }
+
+  // After any number of trips, the rest can only be on time for the sites that are still dry.
+  var most_on_time = in_stock
+  for done in 0..20 {
+    dry = demands.filter(each => each.needed_by is some(time) and time >= minute(35 + 55 * done))
+    most_on_time = min(most_on_time, done + dry.sum(each => each.bags) / 100)
+  }
+
+  trips = make(means, demands, 100).trips
+  expect trips.size == min(in_stock, demands.sum(each => each.bags) / 100)
+  expect most_on_time == trips.count(trip => demands.any(each => {
+    each.site == trip.site and each.needed_by is some(time) and trip.times.unloaded_at <= time
+  }))
 }
 
 test "a schedule stops at the most trips that it may have" {
