@@ -24,13 +24,15 @@ pub data Schedule { fillings: List<Filling>, trips: List<Trip> }
 type Priority = first_deadline | first_cut_off | fewest_depots
 
 // A truck always takes a part load rather than miss the road. It may also take one to get there
-// before the water, or to leave time for one more round trip.
-type Haste = beat_the_water | wait_for_full_loads | keep_every_trip
+// before the water, or to leave time for one more round trip. `late_trips_last` is like
+// `beat_the_water`, but no site gets a late trip until all have had their timely ones.
+type Haste = beat_the_water | late_trips_last | wait_for_full_loads | keep_every_trip
 
 // A route that can still be driven.
 data Lane { route_index: Size, depot_index: Size, window: Window }
 
 data Job { demand: Demand, lanes: List<Lane> }
+data Turn { job_index: Size, may_be_late: Bool }
 data Choice { lane: Lane, truck_index: Size, offer: Offer }
 data Attempt { schedule: Schedule, missing_bags: Int, late_bags: Int, effort: Int }
 
@@ -106,13 +108,14 @@ fn attempt(means: Means, jobs: [Job], haste: Haste, max_trips: Size) -> Attempt 
   claim fills_what_it_loads(means.depots, means.sand_kg_per_bag, means.now, result.schedule)
 
   var yards = means.depots.map(depot => Yard(depot, means.sand_kg_per_bag, means.trucks, means.now))
-  var trips = List<Trip>(), missing_bags = 0, late_bags = 0, effort = 0
-  for job in jobs {
+  var trips = List<Trip>(), late_bags = 0, effort = 0
+  var wanted = jobs.map(job => job.demand.bags)
+  for turn in turns(jobs.size, haste) {
     invariant are_booked(means, yards, trips)
     invariant waits_for_filling(means.depots, means.now, trips)
     invariant if means.has_own_names() { never_overlap(trips) and keep_trucks_busy(yards, trips) }
 
-    var wanted = job.demand.bags
+    job = jobs[turn.job_index]
     while trips.size < max_trips {
       invariant are_booked(means, yards, trips)
       invariant keeps_dry(means.open, means.routes, trips)
@@ -120,25 +123,29 @@ fn attempt(means: Means, jobs: [Job], haste: Haste, max_trips: Size) -> Attempt 
       invariant waits_for_filling(means.depots, means.now, trips)
       invariant if means.has_own_names() { never_overlap(trips) and keep_trucks_busy(yards, trips) }
 
-      choice = choose(yards, job, wanted, haste) else break
+      bags = wanted[turn.job_index]
+      choice = choose(yards, job, bags, haste, turn.may_be_late) else break
       Lane { route_index, depot_index, window } = choice.lane
       route = means.routes[route_index]
-      trip = yards[depot_index].book(
-        choice.truck_index, means.open, route, window.unload_by, wanted,
-      ) else panic("what a truck offers can be booked")
+      trip = yards[depot_index].book(choice.truck_index, means.open, route, window.unload_by, bags)
+        else panic("what a truck offers can be booked")
 
       effort += job.lanes.sum(lane => yards[lane.depot_index].fleet.size)
-      wanted -= trip.bags
+      wanted[turn.job_index] -= trip.bags
       if is_late(trip.times.unloaded_at, job.demand.needed_by) { late_bags += trip.bags }
       trips.push(trip)
     }
-
-    missing_bags += wanted
   }
 
   trips.sort_by(trip => trip.times.loads_at)
   schedule = Schedule { fillings: fillings_of(yards), trips }
-  Attempt { schedule, missing_bags, late_bags, effort }
+  Attempt { schedule, missing_bags: wanted.sum(), late_bags, effort }
+}
+
+fn turns(job_count: Size, haste: Haste) -> List<Turn> {
+  last_round = List.filled_by(job_count, job_index => Turn { job_index, may_be_late: true })
+  if haste is not :late_trips_last { return last_round }
+  last_round.map(turn => Turn { ..turn, may_be_late: false }) + last_round
 }
 
 fn fillings_of(yards: [Yard]) -> List<Filling> {
@@ -162,13 +169,14 @@ pub fn is_late(unloaded_at: Moment, needed_by: Moment?) -> Bool {
   unloaded_at > (needed_by else return true)
 }
 
-fn choose(yards: [Yard], job: Job, wanted: Int, haste: Haste) -> Choice? {
-  if haste is :beat_the_water
+fn choose(yards: [Yard], job: Job, wanted: Int, haste: Haste, may_be_late: Bool) -> Choice? {
+  if haste is :beat_the_water | :late_trips_last
       and job.demand.needed_by is some(time)
       and soonest(yards, job.lanes, wanted, haste, time) is some(choice) {
     return choice
   }
 
+  if not may_be_late { return none }
   soonest(yards, job.lanes, wanted, haste, unload_by: none)
 }
 
