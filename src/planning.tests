@@ -1,6 +1,7 @@
 import json
 import keys
 import random
+import tasks
 import server/scenarios { wait }
 import ./scenes {
   crew_with_filled_bags, enter, enter_district, hourly_forecast, load_truck, officer, test_keys,
@@ -257,5 +258,25 @@ test "a truck that has made its round trip is still scheduled once that route is
     expect officer().delete("/routes/low").status() == 204
     enter("/routes/other", usual_route)
     expect ann.get("/plan").int_at("short_sites.size") == 0
+  })
+}
+
+test "a load is settled once, and loses no record, if officers and crews act at the same time" {
+  with_server(() => {
+    ann = crew_with_filled_bags(100)
+    enter("/gauges/waal", hourly_forecast([249, 290]))
+    expect load_truck(ann, 100).json_at("is_safe") == "false"
+    wait(2h)
+    _ = tasks.map_index(4, i => match i {
+      0 => enter("/gauges/waal", hourly_forecast([200, 210], first_hour: 11))
+      1 => enter("/roads/kade", `{"gauge":"waal","height_cm":400}`)
+      2 => {
+        expect ann.post("/loads/1/placed", `{"bags":40}`).status() == 201
+      }
+      else => { expect ann.post("/loads/1/truck-back", "").status() == 204 }
+    })
+
+    expect json.decode<loads.Load>(ann.get("/loads").json_at("items.0"))
+      is loads.Load { was_safe: some(false), bags_placed: 40, is_truck_back: true, .. }
   })
 }
