@@ -7,9 +7,17 @@
   until the officer enters a forecast that leaves the high water out.
 - **Should a load be refused if its road will close?** No: a record says what a crew has already
   done. The load is saved with a warning, and isn't counted toward its site.
+- **Will crews record that a truck is back?** The spec has no such record, but without one a truck
+  that's cut off can't be told from one that got home. So after an unsafe load, the plan does without
+  the truck until they do. The alternative is to assume that it got home, and risk an unreported site.
+- **Are roads open before a forecast begins?** They are if its first level leaves them dry, even if
+  that's hours from now. The alternative is to refuse a forecast that doesn't cover the present.
+- **Should a load be refused while its truck is still out?** No: it may have come back early. Both
+  loads count, so one that's entered twice hides a shortage until it's returned.
 - **Who goes short when there isn't enough?** No site outranks another. Of the schedules tried, the
   plan is the one with the fewest missing bags, and then the fewest late ones. On a tie, the site that
-  is flooded or cut off first is served first, even if its wall can't be finished.
+  is flooded or cut off first is served first, even if its wall can't be finished. The
+  alternative is to finish as many walls as possible.
 - **How long does it take to build a wall?** No time is allowed for it. Bags are on time if they're
   unloaded by when the water reaches the site's own height, whatever wall is already there.
 
@@ -37,11 +45,14 @@
 - Bags are only filled in depots, and nothing is scheduled from one depot to another.
 - A site that the water has reached is still sent its bags, while a road is open.
 - A recorded load leaves at the next whole minute. Its truck is busy until the round trip's end, unless
-  all of its bags are returned. A crew may still record another load for it.
+  it's recorded as back or all of its bags are returned.
 - A load is unsafe too if its route has been deleted, or now joins other places, uses other roads or
   takes longer. So add a detour under a new name.
 - An unsafe load counts toward its site once some of it is placed. Its truck isn't scheduled until
-  that has happened and it's due back, or all of its bags are returned.
+  it's recorded as back, or all of its bags are returned.
+- While its truck is out, a load is judged by the latest forecast, roads and route. If it's unsafe
+  when it's due back, it stays so. If it was safe then and has nothing placed, a changed route or
+  news of water during its trip makes it unsafe, but a forecast that begins after its trip doesn't.
 - Changing the sand in a bag only affects later filling.
 - Records are never edited. A wrong one is put right by another: a write-off, a receipt, a return or a
   recovery.

@@ -54,6 +54,7 @@ Heights and levels are whole centimetres above NAP. Names are lower-case letters
 | `POST /depots/:name/filled` | Record `bags` as filled |
 | `POST /loads` | Record that a `truck` is leaving by a `route` with `bags`. The reply says whether it `is_safe` |
 | `POST /loads/:id/placed`, `/loads/:id/returned` | Move a load's `bags` into its site's wall, or back to its depot |
+| `POST /loads/:id/truck-back` | Record that a load's truck is at its depot again. That's only needed after an unsafe load |
 | `POST /sites/:name/recovered` | Take bags out of a wall: the `reusable` go to a `depot`, and the rest are `discarded` |
 | `GET /plan` | See what to do from now on |
 | `GET /standard`, `/gauges`, `/depots`, `/sites`, `/roads`, `/routes`, `/trucks` | See what's entered, with stock and placed bags |
@@ -68,7 +69,7 @@ no token.
 | Field | What it has |
 |-|-|
 | `short_sites` | Each site that has `missing_bags`, has `late_bags`, or whose wall `is_beyond_table` |
-| `unsafe_loads` | Loads that have left, on roads that don't stay open for the round trip |
+| `unsafe_loads` | Loads that have left, on roads that don't stay open for the round trip. Their trucks aren't scheduled until they're recorded as back |
 | `expired_forecasts` | Gauges whose forecast has ended, and needs renewing |
 | `sites` | For every site: `wall_cm`, `needed_bags`, how many are placed, underway and scheduled, and `needed_by`. That's when the water reaches it, or else when the forecast ends, or null if the water is there from the start. Bags that come after it are late |
 | `closed_roads`, `roads_open_until` | The roads that start out under water, and until when the others may be used |
@@ -77,7 +78,8 @@ no token.
 
 The scheduler tries a few orders of the sites, and may miss the best possible plan. There can be 100
 gauges of 1,000 levels, 100 depots, 1,000 sites, 2,000 roads, 500 trucks, and 5,000 routes of 50 legs,
-with 10 to a site. The hardest plan that we made at that size takes about 4 seconds.
+with 10 to a site. It tries fewer orders when each is much work, so the hardest plan that
+slow/plan_times.py has found at that size takes about 6 seconds.
 
 ## What's proved, and what's tested
 
@@ -99,10 +101,16 @@ and `make` in src/plan.stet):
 - (6) If a site isn't reported as short, either the forecast water never gets over it, or the table
   has a high enough wall and the site has that wall's bags. They're placed already, or are unloaded
   by the time that the water reaches it. A recorded load's bags count only until then, and only if
-  its truck can get back on open roads or some of them have been placed.
-- (7) No truck is overloaded, or is loaded before it's back from another trip or a recorded load that
-  wasn't wholly returned. No depot loads bags before it has had time to fill them. Its fillings are
-  just what its trips take beyond its filled bags, with the set sand, and can be done by their end.
+  its truck can get back on the roads that it took or some of them have been placed.
+- (7) No truck is overloaded, or is loaded before it's back from another trip. After a recorded load,
+  it's only scheduled once it's due back, and only if it had open roads home, unless a crew has
+  recorded it as back or returned all of its bags.
+- (7) No depot loads bags before it has had time to fill them. Its fillings are just what its trips
+  take beyond its filled bags, with the set sand, and can be done by their end.
+
+For a trip that's over, (6) and (7) rely on the load's saved `was_safe`. It's proved that every
+request calls the function that saves it before changing a forecast, a road or a route
+(src/main.stet). That it saves the right answer is only tested.
 
 The proofs start from the rows as they were read, and end before the JSON is written. They assume
 that names are unique, as the database's keys make them. A plan that had no trips and reported every
@@ -114,14 +122,15 @@ site would meet them, and they say nothing of what crews really do.
 - (2, 3) Each depot's stock, each load's counts and each site's placed bags are the sum of their
   entries, and none is negative. A record that changes a depot's stock adds up its entries again,
   and takes about 4 ms when it has 10,000.
-- The quotas hold.
+- The quotas hold, and the first officer has no token but `ADMIN_TOKEN`.
 
 **Only tested:**
-- That the scheduler finds trips at all, reports no site needlessly, and sends no spare bags.
+- That the scheduler finds trips at all, sends no spare bags, and reports no site that its trips
+  protect. It's compared with the best possible plan only for one truck whose trips are all alike.
 - A site's figures other than its need, `unsafe_loads`, the warning on a recorded load,
   `closed_roads`, `expired_forecasts` and `is_at_trip_limit`.
 - That a valid record is accepted, and is booked to the right depot, load and site.
-- Reading the rows, the JSON, roles, retries and crews working at once.
+- Reading the rows, the JSON, roles, ended tokens, retries and crews working at once.
 
 src/plan.tests acts out plans for random districts a minute at a time, with and without recorded
 loads. src/ledger.tests sends random records to the server, and compares it with plain books.
