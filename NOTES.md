@@ -53,6 +53,8 @@
 - While its truck is out, a load is judged by the latest forecast, roads and route. If it's unsafe
   when it's due back, it stays so. If it was safe then and has nothing placed, a changed route or
   news of water during its trip makes it unsafe, but a forecast that begins after its trip doesn't.
+- Recording a truck as back moves no bags, and can't be undone. Any that it brought are returned
+  by their own record.
 - Changing the sand in a bag only affects later filling.
 - Records are never edited. A wrong one is put right by another: a write-off, a receipt, a return or a
   recovery.
