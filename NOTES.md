@@ -1,25 +1,10 @@
 # Notes
 
 ## Open questions
-- **What does a site need when its wall is higher than the bag table goes?** The service doesn't
-  extrapolate. It plans for the table's last row, and always reports the site as short.
-- **May a road be used again once the water falls?** Not under the same forecast. It stays closed
-  until the officer enters a forecast that leaves the high water out.
-- **Should a load be refused if its road will close?** No: a record says what a crew has already
-  done. The load is saved with a warning, and isn't counted toward its site.
-- **Will crews record that a truck is back?** The spec has no such record, but without one a truck
-  that's cut off can't be told from one that got home. So after an unsafe load, the plan does without
-  the truck until they do. The alternative is to assume that it got home, and risk an unreported site.
 - **Are roads open before a forecast begins?** They are if its first level leaves them dry, even if
   that's hours from now. The alternative is to refuse a forecast that doesn't cover the present.
 - **Should a load be refused while its truck is still out?** No: it may have come back early. Both
   loads count, so one that's entered twice hides a shortage until it's returned.
-- **Who goes short when there isn't enough?** No site outranks another. Of the schedules tried, the
-  plan is the one with the fewest missing bags, and then the fewest late ones. On a tie, the site that
-  is flooded or cut off first is served first, even if its wall can't be finished. The
-  alternative is to finish as many walls as possible.
-- **How long does it take to build a wall?** No time is allowed for it. Bags are on time if they're
-  unloaded by when the water reaches the site's own height, whatever wall is already there.
 
 ## Rules that must always hold
 1. Filling a bag always uses one empty bag and the set amount of sand.
@@ -35,10 +20,18 @@
 - Water moves in a straight line between a forecast's levels. Before the first, it's at that level.
 - A wall is as high as the forecast's peak is above the site, even if that peak has passed. No margin
   is added to a wall or a road, so the authority puts its own in the table and the heights.
+- A site whose wall is higher than the bag table goes is planned for the table's last row, and is
+  always reported as short.
+- No time is allowed for building a wall. Bags are on time if they're unloaded by when the water
+  reaches the site's own height, whatever wall is already there.
 - A bag table is refused if a higher wall takes fewer bags.
 - A road closes when the water reaches its height. A truck may leave it in that very minute.
+- A road stays closed when the water falls, until a forecast is entered that leaves the high water out.
 - No trip is scheduled past the end of the forecast for any of its roads.
 - A plan starts at the next whole minute. It isn't saved and reserves nothing: only records move bags.
+- No site outranks another. Of the schedules tried, the plan is the one with the fewest missing bags,
+  and then the fewest late ones. On a tie, the site that is flooded or cut off first is served first,
+  even if its wall can't be finished.
 - A truck serves one site on a trip, and comes back to its own depot by the same roads.
 - A truck that's given another depot is taken to be there as soon as it's free.
 - A truck waits for a full load, unless a part load catches the road, beats the water or saves a trip.
@@ -46,10 +39,12 @@
 - A site that the water has reached is still sent its bags, while a road is open.
 - A recorded load leaves at the next whole minute. Its truck is busy until the round trip's end, unless
   it's recorded as back or all of its bags are returned.
+- A load whose road will close is saved, since a record says what a crew has already done. It's
+  unsafe, and isn't counted toward its site.
 - A load is unsafe too if its route has been deleted, or now joins other places, uses other roads or
   takes longer. So add a detour under a new name.
-- An unsafe load counts toward its site once some of it is placed. Its truck isn't scheduled until
-  it's recorded as back, or all of its bags are returned.
+- An unsafe load counts toward its site once some of it is placed. Crews record its truck as back,
+  and that isn't scheduled until they do, or all of the load's bags are returned.
 - While its truck is out, a load is judged by the latest forecast, roads and route. If it's unsafe
   when it's due back, it stays so. If it was safe then and has nothing placed, a changed route or
   news of water during its trip makes it unsafe, but a forecast that begins after its trip doesn't.
