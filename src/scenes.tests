@@ -2,6 +2,7 @@
 // clock starts on 2027-03-01, just after 09:00 UTC.
 import json
 import keys { FakeKeys }
+import time
 import server/db { Schema }
 import server/scenarios { Reply, TestClient, as_user }
 import server/test_db
@@ -45,6 +46,20 @@ pub fn hourly_forecast(levels: [Int], first_hour: Int = 9) -> Text {
   "\{\"forecast\":[{items.join(",")}]}"
 }
 
+// T is the scene's first whole minute. This is T + `minutes`.
+pub fn t_plus(minutes: Int) -> Moment {
+  (time.parse("2027-03-01T09:01:00Z") else panic("that's a time")) + minutes * 1m
+}
+
+// A gauge's body, from pairs of minutes after T and centimetres.
+pub fn forecast_from_t(levels: [(Int, Int)]) -> Text {
+  items = levels.map(((minutes, cm)) => {
+    json.object().text("at", "{t_plus(minutes)}").int("level_cm", cm).finish()
+  })
+
+  "\{\"forecast\":[{items.join(",")}]}"
+}
+
 pub const usual_standard: Text = `{"sand_kg_per_bag":15,"bag_table":`
   + `[{"wall_cm":25,"bags_per_metre":10},{"wall_cm":50,"bags_per_metre":40}]}`
 
@@ -71,6 +86,15 @@ pub fn crew_with_filled_bags(bags: Int) -> TestClient {
   ann = add_crew("ann")
   body = json.object().int("filled_bags", bags).finish()
   expect ann.post("/depots/tiel/received", body).status() == 201
+  ann
+}
+
+// Enters README.md's district with 900 filled bags, and returns a crew. The site needs 800 bags. A
+// load that leaves at T is unloaded at T+25 and is due back at T+45, and the road closes at T+150.
+pub fn crew_in_example() -> TestClient {
+  ann = crew_with_filled_bags(900)
+  enter("/gauges/waal", forecast_from_t([(0, 100), (240, 340)]))
+  enter("/trucks/daf", usual_truck.replace(":100", ":300"))
   ann
 }
 
