@@ -1,6 +1,8 @@
 import keys
+import random
 import tasks
-import server/scenarios
+import server/scenarios { wait }
+import ./plan { Plan }
 import ./scenes {
   crew_in_example, enter, forecast_from_t, hourly_forecast, officer, test_keys, with_server,
 }
@@ -64,5 +66,36 @@ test "a forecast has to begin by the next whole minute, but may have ended" {
     enter("/gauges/maas", forecast_from_t([(-120, 100), (-60, 340)]))
     expect ann.get("/gauges").int_at("size") == 3
     expect ann.get("/plan").json_at("expired_forecasts") == `["maas"]`
+  })
+}
+
+// Each seed takes about a second, which is too long to try all 256.
+type Seed = u8 where it < 12
+
+test "whatever forecasts are sent, no truck is on a road before its forecast begins" (seed: Seed) {
+  set_time_limit(120s)
+  with_server(() => {
+    ann = crew_in_example()
+    var rng = random.new(u64(seed))
+    for _ in 0..12 {
+      wait(rng.below(200) * 1s)
+      step = [1ms, 20s, 1h, 10_000h][rng.below(4)]
+      begins_at = Clock.now().round_up(1m) + (rng.below(5) - 2) * step
+      forecast = List.filled_by(1 + rng.below(4), i => {
+        Level { at: begins_at + i * 3h, level_cm: 110 * i + rng.below(300) }
+      })
+
+      before = ann.get("/gauges").body
+      reply = officer().put("/gauges/waal", json.encode(GaugeBody { forecast }))
+      shown = json.decode<Plan>(ann.get("/plan").body)
+      saved = json.decode<Forecast>(ann.get("/gauges").json_at("0.forecast"))
+      for trip in shown.trips { expect trip.times.departs_at >= saved[0].at }
+
+      if begins_at <= shown.starts_at {
+        expect reply.status() == 204 and saved == forecast
+      } else {
+        expect reply.status() == 400 and ann.get("/gauges").body == before
+      }
+    }
   })
 }
