@@ -1,8 +1,6 @@
 # Notes
 
 ## Open questions
-- **Are roads open before a forecast begins?** They are if its first level leaves them dry, even if
-  that's hours from now. The alternative is to refuse a forecast that doesn't cover the present.
 - **Should a load be refused while its truck is still out?** No: it may have come back early. Both
   loads count, so one that's entered twice hides a shortage until it's returned.
 
@@ -15,9 +13,11 @@
 6. Every site that will be short is reported.
 7. A plan can be carried out: no truck is overloaded or in two places at once, and no bag is loaded
    before it's filled.
+8. A new forecast never puts a truck on a road before that forecast begins.
 
 ## Other rules
-- Water moves in a straight line between a forecast's levels. Before the first, it's at that level.
+- Water moves in a straight line between a forecast's levels. Before the first, it's at that level,
+  which matters for a forecast that an older version saved.
 - A wall is as high as the forecast's peak is above the site, even if that peak has passed. No margin
   is added to a wall or a road, so the authority puts its own in the table and the heights.
 - A site whose wall is higher than the bag table goes is planned for the table's last row, and is

@@ -64,6 +64,9 @@ Send a record with an `Idempotency-Key` header, so that a retry doesn't count tw
 with an `error`. Lack of stock is a 409, with a `code` such as `not_enough_sand`. `GET /healthz` needs
 no token.
 
+A forecast whose first level is later than the next whole minute gets 400 `forecast_starts_later`, so
+put the present level first. One that begins or ends in the past is accepted.
+
 ## The plan
 
 | Field | What it has |
@@ -125,6 +128,7 @@ site would meet them, and they say nothing of what crews really do.
 - The quotas hold, and the first officer has no token but `ADMIN_TOKEN`.
 
 **Only tested:**
+- (8) That a forecast which begins later is refused.
 - That the scheduler finds trips at all, sends no spare bags, and reports no site that its trips
   protect. It's compared with the best possible plan only for one truck whose trips are all alike.
 - A site's figures other than its need, `unsafe_loads`, the warning on a recorded load,

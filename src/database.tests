@@ -180,3 +180,12 @@ test "an old load is given its route's roads, and its truck is back if it had de
     expect saved.json_at("items.0.is_truck_back") == "false"
   })
 }
+
+test "a forecast that was saved though it begins later is still planned with" {
+  with_server(() => {
+    ann = crew_with_filled_bags(200)
+    expect outcome(["update forecast_level set at = at + interval '1 day'"]) == "saved"
+    expect ann.get("/gauges").text_at("0.forecast.0.at") == "2027-03-02T09:00:00.000Z"
+    expect ann.get("/plan").text_at("trips.0.times.loads_at") == "2027-03-01T09:01:00.000Z"
+  })
+}

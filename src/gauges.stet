@@ -52,6 +52,14 @@ fn list_gauges(_: Worker, edit tx: Tx) -> List<Gauge> {
 data GaugeBody is Json { forecast: Forecast }
 
 fn put_gauge(officer: Officer, edit tx: Tx, name: Name, body: GaugeBody) {
+  // A plan takes the first level for the present, however far off that level is.
+  if body.forecast[0].at > Clock.now().round_up(1m) {
+    fail error.bad_request(
+      "The forecast starts later than the next whole minute. Put the present level first.",
+      code: "forecast_starts_later",
+    )
+  }
+
   loads.settle(edit tx)
   tx.execute(
     "insert into {access.gauges_for(officer)} (name) values ({name}) on conflict do nothing"

@@ -33,7 +33,7 @@ test "a forecast that's empty, out of order or has a time twice is refused" {
 test "two forecasts that are entered at once aren't mixed" {
   with_server(() => {
     enter("/gauges/waal", hourly_forecast([100]))
-    bodies = ["T10", "T11"].map(hour => hourly_forecast([200]).replace("T09", hour))
+    bodies = ["T07", "T08"].map(hour => hourly_forecast([200]).replace("T09", hour))
     _ = tasks.map_index(2, i => enter("/gauges/waal", bodies[i]))
     expect officer().get("/gauges").int_at("0.forecast.size") == 1
   })
