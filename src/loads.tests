@@ -1,8 +1,9 @@
 import keys
 import tasks
-import server/scenarios { wait }
+import server/scenarios { Reply, wait }
 import ./scenes {
-  add_crew, crew_with_filled_bags, enter, load_truck, officer, test_keys, usual_truck, with_server,
+  add_crew, crew_in_example, crew_with_filled_bags, enter, load_truck, officer, t_plus, test_keys,
+  usual_route, usual_truck, with_server,
 }
 
 with scenarios
@@ -85,5 +86,89 @@ test "crews that work at once never get the same bags" {
     moved = tasks.map_index(2, i => crews[i].post(paths[i], `{"bags":100}`).status())
     expect moved.sorted() == [201, 409]
     expect filled_in_depot() + placed_at_site() == 150
+  })
+}
+
+// ## A truck that's still out
+
+fn expect_still_out(reply: Reply, load_id: Int) {
+  expect reply.status() == 409 and reply.text_at("code") == "truck_still_out"
+  expect reply.text_at("error")
+    == "The truck is still out with load {load_id}. If it's back, record it as back first."
+}
+
+test "a load that's entered twice doesn't hide a shortage" {
+  with_server(() => {
+    ann = crew_in_example()
+    enter("/roads/kade", `{"gauge":"waal","height_cm":160}`)
+    enter("/sites/km-12", `{"gauge":"waal","height_cm":300,"length_m":15}`)
+    first = load_truck(ann.with_header("idempotency-key", "a"), 300)
+    retry = load_truck(ann.with_header("idempotency-key", "a"), 300)
+    expect retry.status() == 201 and retry.body == first.body
+    for sender in [ann.with_header("idempotency-key", "b"), ann] {
+      expect_still_out(load_truck(sender, 300), 1)
+    }
+
+    expect ann.get("/loads").int_at("items.size") == 1 and filled_in_depot() == 600
+    shown = ann.get("/plan")
+    expect shown.int_at("short_sites.0.underway_bags") == 300
+    expect shown.int_at("short_sites.0.missing_bags") == 300
+  })
+}
+
+test "an emptied truck can leave again in the minute that it's due back, and no sooner" {
+  with_server(() => {
+    ann = crew_in_example()
+    expect load_truck(ann, 300).status() == 201
+    expect ann.post("/loads/1/placed", `{"bags":300}`).status() == 201
+    wait(44m)
+    expect_still_out(load_truck(ann, 300), 1)
+    wait(1m)
+    expect load_truck(ann, 300).text_at("load.times.departs_at") == "{t_plus(45)}"
+  })
+}
+
+test "returning a load frees its truck only with the last bag" {
+  with_server(() => {
+    ann = crew_in_example()
+    expect load_truck(ann, 300).status() == 201
+    expect ann.post("/loads/1/returned", `{"bags":299}`).status() == 201
+    expect_still_out(load_truck(ann, 300), 1)
+    expect ann.post("/loads/1/returned", `{"bags":1}`).status() == 201
+    expect load_truck(ann, 300).text_at("load.times.departs_at") == "{t_plus(0)}"
+  })
+}
+
+test "a truck with an unsafe load is out until it's recorded as back" {
+  with_server(() => {
+    ann = crew_in_example()
+    enter("/roads/kade", `{"gauge":"waal","height_cm":130}`)
+    expect load_truck(ann, 300).json_at("is_safe") == "false"
+    wait(t_plus(60) - Clock.now())
+    expect_still_out(load_truck(ann, 300), 1)
+    expect ann.post("/loads/1/truck-back", "").status() == 204
+    expect load_truck(ann, 300).json_at("is_safe") == "false"
+  })
+}
+
+test "of ten loads that are recorded for a truck at once, one is saved" {
+  with_server(() => {
+    ann = crew_in_example()
+    replies = tasks.map_index(10, _ => load_truck(ann, 50)).sorted_by(reply => reply.status())
+    expect replies[0].status() == 201
+    for reply in replies[1..] { expect_still_out(reply, replies[0].int_at("load.id")) }
+    expect filled_in_depot() == 850
+  })
+}
+
+test "a truck that's out is refused after its depot and capacity, and before lack of bags" {
+  with_server(() => {
+    ann = crew_with_filled_bags(100)
+    enter("/depots/zetten", `{"fill_bags_per_hour":0}`)
+    enter("/routes/far", usual_route.replace("tiel", "zetten"))
+    expect load_truck(ann, 100).status() == 201
+    expect load_truck(ann, 100, route: "far").text_at("code") == "wrong_depot"
+    expect load_truck(ann, 101).text_at("code") == "over_capacity"
+    expect_still_out(load_truck(ann, 100), 1)
   })
 }
