@@ -1,9 +1,11 @@
 import keys
+import random
 import tasks
 import server/scenarios { Reply, wait }
+import ./plan { Plan }
 import ./scenes {
-  add_crew, crew_in_example, crew_with_filled_bags, enter, load_truck, officer, t_plus, test_keys,
-  usual_route, usual_truck, with_server,
+  add_crew, crew_in_example, crew_with_filled_bags, enter, forecast_from_t, load_truck, officer,
+  t_plus, test_keys, usual_route, usual_truck, with_server,
 }
 
 with scenarios
@@ -171,4 +173,73 @@ test "a truck that's out is refused after its depot and capacity, and before lac
     expect load_truck(ann, 101).text_at("code") == "over_capacity"
     expect_still_out(load_truck(ann, 100), 1)
   })
+}
+
+// Each seed takes a few seconds, which is too long to try all 256.
+type Seed = u8 where it < 16
+
+test "whatever has happened, a truck is given one load if it's home, and none if it's out" (
+  seed: Seed,
+) {
+  set_time_limit(120s)
+  with_server(() => {
+    ann = crew_in_example()
+    enter("/trucks/man", usual_truck)
+    enter("/gauges/lek", forecast_from_t([(0, 100), (2000, 100)]))
+    enter("/roads/dijk", `{"gauge":"lek","height_cm":250}`)
+    enter("/routes/high", usual_route.replace("kade", "dijk"))
+
+    var rng = random.new(u64(seed))
+    for _ in 0..40 {
+      for _ in 0..3 { let_something_happen(edit rng) }
+
+      (truck, route) = (["daf", "man"][rng.below(2)], ["low", "high"][rng.below(2)])
+      out = loads_out_on(truck)
+      replies = tasks.map_index(1 + rng.below(2), _ => load_truck(ann, 2, truck, route))
+      expect replies.count(reply => reply.status() == 201) == if out.is_empty() { 1 } else { 0 }
+      for reply in replies {
+        if reply.status() != 201 { expect_still_out(reply, loads_out_on(truck)[0]) }
+      }
+    }
+  })
+}
+
+// The ids of the loads that keep a truck out, oldest first, going by what the server shows.
+fn loads_out_on(truck: Str) -> List<Int> {
+  shown = json.decode<Plan>(officer().get("/plan").body)
+  out = newest_loads().filter(load => {
+    load.truck == truck
+      and not load.is_truck_back
+      and load.bags_left + load.bags_placed > 0
+      and (load.times.back_at > shown.starts_at or shown.unsafe_loads.has(load))
+  })
+
+  out.map(load => load.id.value).reversed()
+}
+
+fn newest_loads() -> List<Load> {
+  json.decode<List<Load>>(officer().get("/loads").json_at("items"))
+}
+
+fn let_something_happen(edit rng: random.Rng) {
+  match rng.below(10) {
+    0 => {
+      start = (Clock.now() - t_plus(0)) / 1m - 90 * rng.below(2)
+      levels = [(start, 150 + rng.below(120)), (start + 600, 200 + rng.below(200))]
+      enter("/gauges/{["waal", "lek"][rng.below(2)]}", forecast_from_t(levels))
+    }
+    1 => enter("/routes/low", usual_route.replace(":20", ":{19 + rng.below(3)}"))
+    2..=4 => wait([1m, 22m, 44m, 45m][rng.below(4)])
+    else => {
+      recent = newest_loads()
+      load = rng.choice(recent.first_items(4)) else return
+      kind = ["placed", "returned", "truck-back"][rng.below(3)]
+      if kind == "truck-back" {
+        expect officer().post("/loads/{load.id}/truck-back", "").status() == 204
+      } else if load.bags_left > 0 {
+        body = json.object().int("bags", 1 + rng.below(load.bags_left)).finish()
+        expect officer().post("/loads/{load.id}/{kind}", body).status() == 201
+      }
+    }
+  }
 }
