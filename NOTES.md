@@ -1,8 +1,7 @@
 # Notes
 
 ## Open questions
-- **Should a load be refused while its truck is still out?** No: it may have come back early. Both
-  loads count, so one that's entered twice hides a shortage until it's returned.
+None.
 
 ## Rules that must always hold
 1. Filling a bag always uses one empty bag and the set amount of sand.
@@ -14,6 +13,7 @@
 7. A plan can be carried out: no truck is overloaded or in two places at once, and no bag is loaded
    before it's filled.
 8. A new forecast never puts a truck on a road before that forecast begins.
+9. A truck that's still out is never given another load, even when crews record at the same moment.
 
 ## Other rules
 - Water moves in a straight line between a forecast's levels. Before the first, it's at that level,
@@ -39,6 +39,7 @@
 - A site that the water has reached is still sent its bags, while a road is open.
 - A recorded load leaves at the next whole minute. Its truck is busy until the round trip's end, unless
   it's recorded as back or all of its bags are returned.
+- If several loads keep a truck out, `truck_still_out` names the oldest, and each needs its own record.
 - A load whose road will close is saved, since a record says what a crew has already done. It's
   unsafe, and isn't counted toward its site.
 - A load is unsafe too if its route has been deleted, or now joins other places, uses other roads or

@@ -54,7 +54,7 @@ Heights and levels are whole centimetres above NAP. Names are lower-case letters
 | `POST /depots/:name/filled` | Record `bags` as filled |
 | `POST /loads` | Record that a `truck` is leaving by a `route` with `bags`. The reply says whether it `is_safe` |
 | `POST /loads/:id/placed`, `/loads/:id/returned` | Move a load's `bags` into its site's wall, or back to its depot |
-| `POST /loads/:id/truck-back` | Record that a load's truck is at its depot again. That's only needed after an unsafe load |
+| `POST /loads/:id/truck-back` | Record that a load's truck is at its depot again. That's only needed if it's back early, or after an unsafe load |
 | `POST /sites/:name/recovered` | Take bags out of a wall: the `reusable` go to a `depot`, and the rest are `discarded` |
 | `GET /plan` | See what to do from now on |
 | `GET /standard`, `/gauges`, `/depots`, `/sites`, `/roads`, `/routes`, `/trucks` | See what's entered, with stock and placed bags |
@@ -66,6 +66,11 @@ no token.
 
 A forecast whose first level is later than the next whole minute gets 400 `forecast_starts_later`, so
 put the present level first. One that begins or ends in the past is accepted.
+
+A load gets 409 `truck_still_out` if its truck is due back after the load would leave, or if the plan
+is doing without the truck because of an unsafe load. The error gives the earlier load's id. Recording
+the truck as back, or returning all of that load's bags, frees it. `wrong_depot` and `over_capacity`
+come before this refusal, and lack of bags comes after it.
 
 ## The plan
 
@@ -110,6 +115,9 @@ and `make` in src/plan.stet):
   recorded it as back or returned all of its bags.
 - (7) No depot loads bags before it has had time to fill them. Its fillings are just what its trips
   take beyond its filled bags, with the set sand, and can be done by their end.
+- (9) A load is found to keep its truck out just when the truck is due back later or the load is in
+  `unsafe_loads`, unless the truck is recorded as back or all the bags are returned. No request books
+  bags onto a truck without passing the check for such loads in the same transaction (src/main.stet).
 
 For a trip that's over, (6) and (7) rely on the load's saved `was_safe`. It's proved that every
 request calls the function that saves it before changing a forecast, a road or a route
@@ -129,6 +137,8 @@ site would meet them, and they say nothing of what crews really do.
 
 **Only tested:**
 - (8) That a forecast which begins later is refused.
+- (9) That the check reads the right truck's loads and refuses the new one, even when crews record at
+  the same moment.
 - That the scheduler finds trips at all, sends no spare bags, and reports no site that its trips
   protect. It's compared with the best possible plan only for one truck whose trips are all alike.
 - A site's figures other than its need, `unsafe_loads`, the warning on a recorded load,

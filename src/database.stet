@@ -295,5 +295,6 @@ pub Migrations is db.Schema {
         update truck_load set is_truck_back = true where bags_placed > 0 and back_at <= now()
         """,
     ),
+    db.step("index_load_by_truck", "create index load_by_truck on truck_load (truck)"),
   ]
 }

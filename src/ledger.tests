@@ -176,7 +176,10 @@ fn send_record(
       reply = load_truck(officer(), 2 * bags, truck: depot, route: "{depot}-{site}")
       id = if reply.status() == 201 { reply.int_at("load.id") } else { 0 }
       expect_booked(edit books, reply, [(filled, -2 * bags), ("load {id}", 2 * bags)])
-      if id > 0 { sent.push(SentLoad { id, depot, site }) }
+      if id > 0 {
+        sent.push(SentLoad { id, depot, site })
+        expect officer().post("/loads/{id}/truck-back", "").status() == 204
+      }
     }
     :returned | :placed => {
       load = rng.choice(sent) else return

@@ -90,6 +90,12 @@ pub fn Load.is_still_safe(self, closings: Closings, all_routes: [Route]) -> Bool
   was_safe and @is_safe(closings.in_hindsight, all_routes)
 }
 
+// Whether its truck is due back after `now`, or may be stuck. `plan.make` claims to agree.
+pub fn Load.keeps_truck_out(self, now: Moment, closings: Closings, all_routes: [Route]) -> Bool {
+  if @is_truck_back or not @is_active(now) or @has_made_round_trip(now) { return false }
+  @times.back_at > now or not @is_still_safe(closings, all_routes)
+}
+
 // Saves whether each load that has come due back was safe. This is called just before a forecast,
 // a road or a route changes, since what the loads were judged by is then lost.
 pub fn settle(edit tx: Tx) {
@@ -109,12 +115,13 @@ pub fn settle(edit tx: Tx) {
 }
 
 // Those that may still be active.
+fn recent(now: Moment) -> sql.Rows<access.Loads> {
+  access.loads()
+    .where("bags_left > 0 or back_at > {now} or (was_safe is not true and not is_truck_back)")
+}
+
 pub fn read_recent(edit tx: Tx, now: Moment) -> List<Load> {
-  tx.all<Load>("""
-    select * from {access.loads()}
-    where bags_left > 0 or back_at > {now} or (was_safe is not true and not is_truck_back)
-    order by id
-    """)
+  tx.all<Load>("select * from {recent(now)} order by id")
 }
 
 data Filter is http.Query { has_bags_left: Bool? = none }
@@ -141,6 +148,8 @@ fn add_load(caller: Worker, edit tx: Tx, new: NewLoad) -> Created<AddedLoad> {
   }
 
   now = Clock.now().round_up(1m)
+  check_truck_is_home(edit tx, truck.name, now)
+
   drive = travel.drive_time(route.legs)
   times = travel.timetable(truck, drive, loads_at: now - truck.load_minutes * 1m)
   id = row.required(tx.execute_one<Int>("""
@@ -155,13 +164,29 @@ fn add_load(caller: Worker, edit tx: Tx, new: NewLoad) -> Created<AddedLoad> {
 
   _ = ledger.record(edit tx, caller.id, place_of(edit tx, id), :loaded(new.bags))
   load = row.required(tx.find<Load>(access.loads(), id))
-  open = open_roads_of(edit tx, route)
+  open = closings_of(edit tx, [route]).ahead
   Created(AddedLoad { load, is_safe: load.is_safe(open, [route]) })
 }
 
-fn open_roads_of(edit tx: Tx, route: Route) -> OpenRoads {
-  used = roads.read_some(edit tx, route.roads())
-  travel.open_roads(used, gauges.read_some_forecasts(edit tx, used.map(road => road.gauge)))
+fn check_truck_is_home(edit tx: Tx, truck: Name, now: Moment) {
+  earlier = tx.all<Load>(
+    "select * from {recent(now)} where truck = {truck} and not is_truck_back order by id"
+  )
+  if earlier.is_empty() { return }
+
+  taken = routes.read_some(edit tx, earlier.map(load => load.route))
+  closings = closings_of(edit tx, taken)
+  if earlier.first_where(load => load.keeps_truck_out(now, closings, taken)) is some(out) {
+    fail error.conflict(
+      "The truck is still out with load {out.id.value}. If it's back, record it as back first.",
+      code: "truck_still_out",
+    )
+  }
+}
+
+fn closings_of(edit tx: Tx, taken: [Route]) -> Closings {
+  used = roads.read_some(edit tx, Set.of(taken.flat_map(route => route.roads())).keys())
+  travel.closings(used, gauges.read_some_forecasts(edit tx, used.map(road => road.gauge)))
 }
 
 fn place_of(edit tx: Tx, id: Int) -> Place {

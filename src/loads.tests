@@ -5,7 +5,7 @@ import server/scenarios { Reply, wait }
 import ./plan { Plan }
 import ./scenes {
   add_crew, crew_in_example, crew_with_filled_bags, enter, forecast_from_t, load_truck, officer,
-  t_plus, test_keys, usual_route, usual_truck, with_server,
+  t_plus, test_keys, two_trucks, usual_route, usual_truck, with_server,
 }
 
 with scenarios
@@ -43,6 +43,7 @@ test "placed bags can't be loaded, returned or placed again" {
     expect load_truck(ann, 100).status() == 201
     expect ann.post("/loads/1/placed", `{"bags":100}`).status() == 201
 
+    expect ann.post("/loads/1/truck-back", "").status() == 204
     expect load_truck(ann, 1).text_at("code") == "not_enough_filled_bags"
     for path in ["/loads/1/placed", "/loads/1/returned"] {
       expect ann.post(path, `{"bags":1}`).text_at("code") == "not_enough_loaded_bags"
@@ -69,10 +70,11 @@ test "a load has to fit a known truck, on a route from its depot" {
 test "a load that can get there but not back is saved, with a warning" {
   with_server(() => {
     ann = crew_with_filled_bags(200)
+    enter("/trucks/man", usual_truck)
     wait(134m)  // It leaves at 11:15, and is back just as the road closes.
     expect load_truck(ann, 100).json_at("is_safe") == "true"
     wait(1m)
-    expect load_truck(ann, 100).json_at("is_safe") == "false"
+    expect load_truck(ann, 100, truck: "man").json_at("is_safe") == "false"
     expect filled_in_depot() == 0
   })
 }
@@ -80,7 +82,8 @@ test "a load that can get there but not back is saved, with a warning" {
 test "crews that work at once never get the same bags" {
   with_server(() => {
     crews = [crew_with_filled_bags(150), add_crew("bo")]
-    loaded = tasks.map_index(2, i => load_truck(crews[i], 100).status())
+    fleet = two_trucks()
+    loaded = tasks.map_index(2, i => load_truck(crews[i], 100, fleet[i]).status())
     expect loaded.sorted() == [201, 409]
 
     id = officer().get("/loads").int_at("items.0.id")
@@ -184,7 +187,7 @@ test "whatever has happened, a truck is given one load if it's home, and none if
   set_time_limit(120s)
   with_server(() => {
     ann = crew_in_example()
-    enter("/trucks/man", usual_truck)
+    fleet = two_trucks()
     enter("/gauges/lek", forecast_from_t([(0, 100), (2000, 100)]))
     enter("/roads/dijk", `{"gauge":"lek","height_cm":250}`)
     enter("/routes/high", usual_route.replace("kade", "dijk"))
@@ -193,7 +196,8 @@ test "whatever has happened, a truck is given one load if it's home, and none if
     for _ in 0..40 {
       for _ in 0..3 { let_something_happen(edit rng) }
 
-      (truck, route) = (["daf", "man"][rng.below(2)], ["low", "high"][rng.below(2)])
+      truck = fleet[rng.below(2)]
+      route = ["low", "high"][rng.below(2)]
       out = loads_out_on(truck)
       replies = tasks.map_index(1 + rng.below(2), _ => load_truck(ann, 2, truck, route))
       expect replies.count(reply => reply.status() == 201) == if out.is_empty() { 1 } else { 0 }

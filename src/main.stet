@@ -29,6 +29,11 @@ claim before access.roads_for(_) inside db.change { loads.settle returned _ }
 claim before access.routes_for(_) inside db.change { loads.settle returned _ }
 claim before access.legs_for(_) inside db.change { loads.settle returned _ }
 
+// No bags are loaded unless a truck was found to be home in the same transaction.
+claim before ledger.record(_, _, _, movement) inside db.change {
+  if movement is :loaded(_) { loads.check_truck_is_home returned _ }
+}
+
 fn add_routes(edit router: http.Router<Login>) {
   accounts.add_routes(edit router)
   depots.add_routes(edit router)

@@ -75,6 +75,15 @@ pub fn make(situation: Situation, max_trips: Size = 10_000) -> Plan {
     situation.is_home(trip.truck, trip.times.loads_at, situation.closings())
   }
 
+  // A load stops its truck from being given another just if that's due back later, or the plan does
+  // without it. Recording it as back, or returning all the bags, frees it.
+  claim every load in situation.loads {
+    load.keeps_truck_out(situation.now, situation.closings(), situation.routes)
+      == (not load.is_truck_back
+        and load.bags_left + load.bags_placed > 0
+        and (load.times.back_at > situation.now or result.unsafe_loads.has(load)))
+  }
+
   // Trips only take what's in the depots, so never a bag that's loaded or placed.
   claim schedule.is_within_stock(situation.depots, situation.standard.sand_kg_per_bag, result.trips)
 
@@ -139,6 +148,7 @@ data Underway { counted: List<Load>, unsafe: List<Load> }
 fn sort_out_loads(situation: Situation, closings: Closings) -> Underway {
   claim bring_no_more(result.counted, situation.loads_that_get_through(closings))
   claim every load in situation.loads { result.has_sorted(load, situation, closings) }
+  claim result.unsafe == situation.loads.filter(load => situation.warns_of(load, closings))
 
   var underway = Underway { counted: [], unsafe: [] }
   for at, load in situation.loads {
@@ -147,6 +157,8 @@ fn sort_out_loads(situation: Situation, closings: Closings) -> Underway {
       situation.loads[..at].filter(each => situation.gets_through(each, closings)),
     )
     invariant every each in situation.loads[..at] { underway.has_sorted(each, situation, closings) }
+    invariant underway.unsafe
+      == situation.loads[..at].filter(each => situation.warns_of(each, closings))
 
     if not load.is_active(situation.now) { continue }
     is_safe = load.is_still_safe(closings, situation.routes)
@@ -315,6 +327,12 @@ spec fn Situation.stays_dry(self, load: Load, closings: Closings) -> Bool {
 
 spec fn Situation.loads_that_get_through(self, closings: Closings) -> [Load] {
   @loads.filter(load => @gets_through(load, closings))
+}
+
+spec fn Situation.warns_of(self, load: Load, closings: Closings) -> Bool {
+  load.is_active(@now)
+    and not load.has_made_round_trip(@now)
+    and not load.is_still_safe(closings, @routes)
 }
 
 spec fn Underway.has_sorted(self, load: Load, situation: Situation, closings: Closings) -> Bool {

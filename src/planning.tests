@@ -5,7 +5,7 @@ import tasks
 import server/scenarios { wait }
 import ./scenes {
   crew_with_filled_bags, enter, enter_district, hourly_forecast, load_truck, officer, test_keys,
-  usual_route, with_server,
+  two_trucks, usual_route, usual_truck, with_server,
 }
 
 with scenarios
@@ -98,7 +98,9 @@ test "a load isn't counted on once its route turns out to take longer" {
     ann = crew_with_filled_bags(200)
     enter("/roads/kade", `{"gauge":"waal","height_cm":400}`)
     enter("/gauges/waal", hourly_forecast([100, 300, 320, 320, 320, 320]))
-    for _ in 0..2 { expect load_truck(ann, 100).json_at("is_safe") == "true" }
+    for truck in two_trucks() {
+      expect load_truck(ann, 100, truck).json_at("is_safe") == "true"
+    }
 
     enter("/routes/low", usual_route.replace(":20", ":19"))
     expect ann.get("/plan").int_at("short_sites.size") == 0
@@ -113,7 +115,7 @@ test "a load isn't counted on once its route turns out to take longer" {
 test "bags on the ground still count once their truck is home, until the water comes" {
   with_server(() => {
     ann = crew_with_filled_bags(200)
-    for _ in 0..2 { expect load_truck(ann, 100).status() == 201 }
+    for truck in two_trucks() { expect load_truck(ann, 100, truck).status() == 201 }
     wait(239m)  // The plan starts at 13:00, just as the water reaches the site.
     expect ann.get("/plan").int_at("short_sites.size") == 0
     wait(1m)
@@ -143,7 +145,9 @@ test "a truck that left by a closing road isn't saved by moving its route to ano
   with_server(() => {
     ann = crew_with_filled_bags(200)
     enter("/roads/kade", `{"gauge":"waal","height_cm":105}`)
-    for _ in 0..2 { expect load_truck(ann, 100).json_at("is_safe") == "false" }
+    for truck in two_trucks() {
+      expect load_truck(ann, 100, truck).json_at("is_safe") == "false"
+    }
 
     enter("/roads/dijk", `{"gauge":"waal","height_cm":400}`)
     enter("/routes/low", usual_route.replace("kade", "dijk"))
@@ -156,7 +160,9 @@ test "a truck that drove into the water isn't counted on because the water has s
   with_server(() => {
     ann = crew_with_filled_bags(200)
     enter("/gauges/waal", hourly_forecast([249, 290, 200, 250, 300, 320]))
-    for _ in 0..2 { expect load_truck(ann, 100).json_at("is_safe") == "false" }
+    for truck in two_trucks() {
+      expect load_truck(ann, 100, truck).json_at("is_safe") == "false"
+    }
 
     wait(2h)
     enter("/gauges/waal", hourly_forecast([200, 250, 300, 320], first_hour: 11))
@@ -202,7 +208,8 @@ test "leaving the past out of a forecast changes nothing about the trips that ar
     levels = List.filled_by(10, _ => 150 + rng.below(140))
     enter("/gauges/waal", hourly_forecast(levels))
     for hour in 1..9 {
-      id = load_truck(ann, 1 + rng.below(100)).int_at("load.id")
+      enter("/trucks/t{hour}", usual_truck)
+      id = load_truck(ann, 1 + rng.below(100), "t{hour}").int_at("load.id")
       if rng.below(3) == 0 {
         expect ann.post("/loads/{id}/placed", `{"bags":1}`).status() == 201
       }

@@ -42,9 +42,19 @@ pub fn named(edit tx: Tx, name: Name) -> Route {
 }
 
 pub fn read_all(edit tx: Tx) -> List<Route> {
-  leg_rows = tx.all<LegRow>("select * from {access.legs()} order by route, position")
+  rows = tx.all<RouteRow>("select * from {access.routes()} order by name")
+  with_legs(rows, tx.all<LegRow>("select * from {access.legs()} order by route, position"))
+}
+
+pub fn read_some(edit tx: Tx, names: [Name]) -> List<Route> {
+  rows = tx.all<RouteRow>("select * from {access.routes()} where name = any({names})")
+  legs = access.legs().where("route = any({names})")
+  with_legs(rows, tx.all<LegRow>("select * from {legs} order by route, position"))
+}
+
+fn with_legs(rows: [RouteRow], leg_rows: [LegRow]) -> List<Route> {
   legs_by_route = leg_rows.group_by(row => row.route)
-  tx.all<RouteRow>("select * from {access.routes()} order by name").map(row => {
+  rows.map(row => {
     legs = legs_by_route.get(row.name) else panic("a route is saved with its legs")
     Route { name: row.name, depot: row.depot, site: row.site, legs: legs.map(each => each.leg) }
   })

@@ -98,6 +98,12 @@ pub fn crew_in_example() -> TestClient {
   ann
 }
 
+// Enters a second truck like daf, and returns both names.
+pub fn two_trucks() -> List<Text> {
+  enter("/trucks/man", usual_truck)
+  ["daf", "man"]
+}
+
 pub fn load_truck(crew: TestClient, bags: Int, truck: Str = "daf", route: Str = "low") -> Reply {
   crew.post(
     "/loads",
