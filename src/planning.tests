@@ -2,10 +2,10 @@ import json
 import keys
 import random
 import tasks
-import server/scenarios { wait }
+import server/scenarios { TestClient, wait }
 import ./scenes {
-  crew_with_filled_bags, enter, enter_district, hourly_forecast, load_truck, officer, test_keys,
-  two_trucks, usual_route, usual_truck, with_server,
+  crew_in_example, crew_with_filled_bags, enter, enter_district, hourly_forecast, load_truck,
+  officer, t_plus, test_keys, two_trucks, usual_route, usual_truck, with_server,
 }
 
 with scenarios
@@ -285,5 +285,46 @@ test "a load is settled once, and loses no record, if officers and crews act at 
 
     expect json.decode<loads.Load>(ann.get("/loads").json_at("items.0"))
       is loads.Load { was_safe: some(false), bags_placed: 40, is_truck_back: true, .. }
+  })
+}
+
+// ## A truck that turned round
+
+// The site needs 200 bags, and load 1 leaves with them at T.
+fn crew_with_the_only_load() -> TestClient {
+  ann = crew_in_example()
+  enter("/sites/km-12", `{"gauge":"waal","height_cm":300,"length_m":5}`)
+  expect load_truck(ann, 200).text_at("load.times.unloaded_at") == "{t_plus(25)}"
+  ann
+}
+
+test "a load whose truck came straight back isn't counted on until some of it is placed" {
+  with_server(() => {
+    ann = crew_with_the_only_load()
+    for delay in [0s, t_plus(30) - Clock.now()] {
+      wait(delay)
+      expect ann.post("/loads/1/truck-back", "").status() == 204
+      expect standing_of_loads() == (0, ["1"])
+      shown = ann.get("/plan")
+      expect shown.int_at("sites.0.scheduled_bags") == 200
+      expect shown.text_at("trips.0.truck") == "daf"
+      expect ann.get("/depots").int_at("0.stock.filled_bags") == 700
+    }
+
+    expect ann.post("/loads/1/placed", `{"bags":50}`).status() == 201
+    expect standing_of_loads() == (150, [])
+    after = ann.get("/plan")
+    expect after.int_at("sites.0.placed_bags") == 50 and after.int_at("sites.0.scheduled_bags") == 0
+  })
+}
+
+test "a load still counts if its truck had time to unload before it was recorded as back" {
+  with_server(() => {
+    ann = crew_with_the_only_load()
+    wait(t_plus(30) - Clock.now())
+    expect ann.post("/loads/1/truck-back", "").status() == 204
+    expect standing_of_loads() == (200, [])
+    expect ann.get("/plan").int_at("sites.0.scheduled_bags") == 0
+    expect load_truck(ann, 200).status() == 201
   })
 }
