@@ -296,5 +296,6 @@ pub Migrations is db.Schema {
         """,
     ),
     db.step("index_load_by_truck", "create index load_by_truck on truck_load (truck)"),
+    db.step("add_load_truck_back_at", "alter table truck_load add truck_back_at timestamptz"),
   ]
 }

@@ -39,6 +39,7 @@ pub data Load {
   times: Timetable,
   was_safe: Bool? = none,       // By what was known when it was due back. See `settle`.
   is_truck_back: Bool = false,  // A crew has said so.
+  truck_back_at: Moment? = none,  // When they first did. Older versions didn't save this.
 }
 
 pub Load is Json
@@ -203,5 +204,10 @@ fn return_bags(caller: Worker, edit tx: Tx, id: Int, body: BagsBody) -> Created<
 }
 
 fn record_truck_back(_: Worker, edit tx: Tx, id: Int) {
-  tx.must_change("update {access.loads_for_crew()} set is_truck_back = true where id = {id}")
+  tx.must_change("""
+    update {access.loads_for_crew()}
+    set is_truck_back = true,
+      truck_back_at = case when is_truck_back then truck_back_at else {Clock.now()} end
+    where id = {id}
+    """)
 }

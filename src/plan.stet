@@ -316,8 +316,12 @@ spec fn Situation.is_home(self, truck: Str, time: Moment, closings: Closings) ->
   }
 }
 
+// Its bags have been seen at the site, or else its truck stays dry and is away until it has
+// unloaded.
 spec fn Situation.gets_through(self, load: Load, closings: Closings) -> Bool {
-  load.bags_placed > 0 or @stays_dry(load, closings)
+  load.bags_placed > 0
+    or (@stays_dry(load, closings)
+      and if load.truck_back_at is some(time) { load.times.unloaded_at <= time })
 }
 
 spec fn Situation.stays_dry(self, load: Load, closings: Closings) -> Bool {

@@ -164,7 +164,7 @@ test "the random districts keep the planner busy, and sometimes defeat it" {
 }
 
 test "the districts at work have every kind of load, and their trucks go out again" {
-  var safe = 0, stuck = 0, got_through = 0, returned = 0, awaited = 0
+  var safe = 0, stuck = 0, got_through = 0, turned_round = 0, returned = 0, awaited = 0
   for seed in 0..200 {
     situation = district_at_work(u64(seed))
     rehearse(situation)
@@ -172,10 +172,12 @@ test "the districts at work have every kind of load, and their trucks go out aga
     for load in situation.loads {
       if load.bags_left + load.bags_placed == 0 {
         returned += 1
-      } else if gets_home(situation, load) {
+      } else if delivers(situation, load) {
         safe += 1
       } else if load.bags_placed > 0 {
         got_through += 1
+      } else if gets_home(situation, load) {
+        turned_round += 1
       } else {
         stuck += 1
       }
@@ -186,7 +188,7 @@ test "the districts at work have every kind of load, and their trucks go out aga
     }
   }
 
-  for count in [safe, stuck, got_through, returned, awaited] { expect count >= 20 }
+  for count in [safe, stuck, got_through, turned_round, returned, awaited] { expect count >= 20 }
 }
 
 fn random_district(seed: u64) -> Situation {
@@ -281,7 +283,12 @@ fn district_at_work(seed: u64) -> Situation {
   }
 
   for edit load in situation.loads {
-    load.is_truck_back = rng.below(6) == 0
+    load.is_truck_back = rng.below(4) == 0
+    if load.is_truck_back and rng.below(4) > 0 {
+      offset = [-10m, -1us, 0s, 10m][rng.below(4)]
+      load.truck_back_at = min(load.times.unloaded_at + offset, situation.now)
+    }
+
     if load.times.back_at <= situation.now and rng.below(2) == 0 {
       load.was_safe = rng.below(3) > 0
     }
@@ -353,16 +360,21 @@ fn gets_home(situation: Situation, load: Load) -> Bool {
   })
 }
 
+fn delivers(situation: Situation, load: Load) -> Bool {
+  home_at = load.truck_back_at else load.times.back_at
+  home_at >= load.times.unloaded_at and gets_home(situation, load)
+}
+
 fn loads_to_count_on(situation: Situation, site: Name) -> List<Load> {
   situation.loads.filter(
-    load => load.site == site and (load.bags_placed > 0 or gets_home(situation, load))
+    load => load.site == site and (load.bags_placed > 0 or delivers(situation, load))
   )
 }
 
 fn rehearse_load(situation: Situation, load: Load, made: Plan) {
   is_returned = load.bags_left + load.bags_placed == 0
   is_over = is_returned or (load.bags_placed > 0 and (load.was_safe == true or load.is_truck_back))
-  is_in_danger = not is_over and not gets_home(situation, load)
+  is_in_danger = not is_over and not delivers(situation, load)
   expect made.unsafe_loads.any(each => each.id == load.id) == is_in_danger
 
   for trip in made.trips.filter(each => each.truck == load.truck and not load.is_truck_back) {
