@@ -50,7 +50,8 @@ None.
   when it's due back, it stays so. If it was safe then and has nothing placed, a changed route or
   news of water during its trip makes it unsafe, but a forecast that begins after its trip doesn't.
 - Recording a truck as back moves no bags, and can't be undone. Any that it brought are returned
-  by their own record.
+  by their own record. Only the first such record counts, and its time isn't rounded to a minute.
+- A truck that an older version recorded as back has no such time, and isn't taken to have turned round.
 - Changing the sand in a bag only affects later filling.
 - Records are never edited. A wrong one is put right by another: a write-off, a receipt, a return or a
   recovery.

@@ -77,12 +77,18 @@ come before this refusal, and lack of bags comes after it.
 | Field | What it has |
 |-|-|
 | `short_sites` | Each site that has `missing_bags`, has `late_bags`, or whose wall `is_beyond_table` |
-| `unsafe_loads` | Loads that have left, on roads that don't stay open for the round trip. Their trucks aren't scheduled until they're recorded as back |
+| `unsafe_loads` | Loads that have left, on roads that don't stay open for the round trip, or whose truck turned round. Their trucks aren't scheduled until they're recorded as back |
 | `expired_forecasts` | Gauges whose forecast has ended, and needs renewing |
 | `sites` | For every site: `wall_cm`, `needed_bags`, how many are placed, underway and scheduled, and `needed_by`. That's when the water reaches it, or else when the forecast ends, or null if the water is there from the start. Bags that come after it are late |
 | `closed_roads`, `roads_open_until` | The roads that start out under water, and until when the others may be used |
 | `fillings`, `trips` | What each depot fills and by when, and each truck's trips in order of loading |
 | `is_at_trip_limit` | Whether it stopped at 10,000 trips. What's left is then reported as missing |
+
+A truck has turned round if it's first recorded as back (the load's `truck_back_at`) before the load's
+`unloaded_at`. The truck is free, but the load is unsafe and doesn't count toward its site, until some
+of it is placed or all of it is returned. **If the truck is first recorded as back at `unloaded_at` or
+later, nobody can tell whether it turned round.** The load then counts as usual, and can hide a
+shortage until the bags that came back are recorded as returned.
 
 The scheduler tries a few orders of the sites, and may miss the best possible plan. There can be 100
 gauges of 1,000 levels, 100 depots, 1,000 sites, 2,000 roads, 500 trucks, and 5,000 routes of 50 legs,
@@ -109,7 +115,8 @@ and `make` in src/plan.stet):
 - (6) If a site isn't reported as short, either the forecast water never gets over it, or the table
   has a high enough wall and the site has that wall's bags. They're placed already, or are unloaded
   by the time that the water reaches it. A recorded load's bags count only until then, and only if
-  its truck can get back on the roads that it took or some of them have been placed.
+  some of them have been placed, or else its truck can get back on the roads that it took and has no
+  `truck_back_at` before it was to be unloaded.
 - (7) No truck is overloaded, or is loaded before it's back from another trip. After a recorded load,
   it's only scheduled once it's due back, and only if it had open roads home, unless a crew has
   recorded it as back or returned all of its bags.
@@ -121,7 +128,7 @@ and `make` in src/plan.stet):
 
 For a trip that's over, (6) and (7) rely on the load's saved `was_safe`. It's proved that every
 request calls the function that saves it before changing a forecast, a road or a route
-(src/main.stet). That it saves the right answer is only tested.
+(src/main.stet). That it saves the right answer is only tested, and so is the saving of `truck_back_at`.
 
 The proofs start from the rows as they were read, and end before the JSON is written. They assume
 that names are unique, as the database's keys make them. A plan that had no trips and reported every

@@ -5,7 +5,9 @@ import server/scenarios
 import server/test_db
 import ./ledger { Place }
 import ./main
-import ./scenes { crew_with_filled_bags, enter, load_truck, officer, test_keys, with_server }
+import ./scenes {
+  crew_with_filled_bags, enter, enter_district, load_truck, officer, test_keys, with_server,
+}
 import ./stock { Change }
 
 with scenarios
@@ -187,5 +189,34 @@ test "a forecast that was saved though it begins later is still planned with" {
     expect outcome(["update forecast_level set at = at + interval '1 day'"]) == "saved"
     expect ann.get("/gauges").text_at("0.forecast.0.at") == "2027-03-02T09:00:00.000Z"
     expect ann.get("/plan").text_at("trips.0.times.loads_at") == "2027-03-01T09:01:00.000Z"
+  })
+}
+
+test "old loads that share a truck, or whose truck was back at an unknown time, still count" {
+  inserts: Sql = """
+    insert into depot values ('tiel', 0, 0, 0, 0);
+    insert into gauge values ('waal');
+    insert into site values ('km-12', 'waal', 300, 20, 0);
+    with saved as (
+      insert into truck_load
+      select id, 'daf', 'low', 'tiel', 'km-12', 50, 50, 0, now(), now(), now() + interval '2h',
+        now() + interval '2h', now() + interval '3h', array['kade'], null, id = 1
+      from generate_series(1, 3) id)
+    insert into ledger_entry (kind, depot, site, load_id,
+      empty_bags, sand_kg, filled_bags, loaded_bags, placed_bags, recorded_by)
+    select 'loaded', 'tiel', 'km-12', id, 0, 0, -50, 50, 0, 1 from generate_series(1, 3) id
+    union all select 'received', 'tiel', null, null, 0, 0, 150, 0, 0, 1
+    """
+
+  steps_before_the_time = Migrations.steps[..29]
+  test_db.run(main.main, steps_before_the_time, inserts: [inserts], () => {
+    enter_district()
+    expect officer().post("/loads/1/truck-back", "").status() == 204
+    expect officer().get("/plan").int_at("sites.0.underway_bags") == 150
+    expect load_truck(officer(), 1).text_at("error").contains("with load 2.")
+
+    expect officer().post("/loads/2/truck-back", "").status() == 204
+    expect officer().get("/plan").int_at("sites.0.underway_bags") == 100
+    expect load_truck(officer(), 1).text_at("error").contains("with load 3.")
   })
 }

@@ -37,8 +37,8 @@ pub data Load {
   bags_left: Amount,
   bags_placed: Amount,
   times: Timetable,
-  was_safe: Bool? = none,       // By what was known when it was due back. See `settle`.
-  is_truck_back: Bool = false,  // A crew has said so.
+  was_safe: Bool? = none,         // By what was known when it was due back. See `settle`.
+  is_truck_back: Bool = false,    // A crew has said so.
   truck_back_at: Moment? = none,  // When they first did. Older versions didn't save this.
 }
 
@@ -57,10 +57,13 @@ pub fn Load.has_made_round_trip(self, now: Moment) -> Bool {
   @bags_placed > 0 and (@is_truck_back or (@was_safe == true and @times.back_at <= now))
 }
 
-// Whether its roads stay open for the round trip. A load whose route has since been deleted, or now
-// joins other places, uses other roads or takes longer, isn't known to be safe.
+// Whether its roads stay open for the round trip, and its truck didn't turn round on the way. A
+// load whose route has since been deleted, or now joins other places, uses other roads or takes
+// longer, isn't known to be safe.
 pub fn Load.is_safe(self, open: OpenRoads, all_routes: [Route]) -> Bool {
   claim if result { @can_get_back(open, all_routes) }
+
+  if @truck_back_at is some(time) and time < @times.unloaded_at { return false }
 
   route = all_routes.first_where(each => each.name == @route) else return false
   route.depot == @depot

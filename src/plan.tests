@@ -283,8 +283,8 @@ fn district_at_work(seed: u64) -> Situation {
   }
 
   for edit load in situation.loads {
-    load.is_truck_back = rng.below(4) == 0
-    if load.is_truck_back and rng.below(4) > 0 {
+    load.is_truck_back = rng.below(3) == 0
+    if load.is_truck_back and rng.below(6) > 0 {
       offset = [-10m, -1us, 0s, 10m][rng.below(4)]
       load.truck_back_at = min(load.times.unloaded_at + offset, situation.now)
     }

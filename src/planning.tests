@@ -4,8 +4,8 @@ import random
 import tasks
 import server/scenarios { TestClient, wait }
 import ./scenes {
-  crew_in_example, crew_with_filled_bags, enter, enter_district, hourly_forecast, load_truck,
-  officer, t_plus, test_keys, two_trucks, usual_route, usual_truck, with_server,
+  crew_in_example, crew_with_filled_bags, enter, enter_district, forecast_from_t, hourly_forecast,
+  load_truck, officer, t_plus, test_keys, two_trucks, usual_route, usual_truck, with_server,
 }
 
 with scenarios
@@ -326,5 +326,35 @@ test "a load still counts if its truck had time to unload before it was recorded
     expect standing_of_loads() == (200, [])
     expect ann.get("/plan").int_at("sites.0.scheduled_bags") == 0
     expect load_truck(ann, 200).status() == 201
+  })
+}
+
+test "a truck turned round if it's back a second before it would have unloaded, even once settled" {
+  with_server(() => {
+    ann = crew_with_the_only_load()
+    early = each(1s, 0s)
+    standing: (Int, List<Text>) = if early > 0s { (0, ["1"]) } else { (200, []) }
+    wait(t_plus(25) - early - Clock.now())
+    expect ann.post("/loads/1/truck-back", "").status() == 204
+    expect standing_of_loads() == standing
+
+    wait(1h)
+    enter("/gauges/waal", forecast_from_t([(60, 100), (240, 340)]))
+    expect standing_of_loads() == standing
+  })
+}
+
+test "a truck that turned round is free, and its load is listed until the last bag is returned" {
+  with_server(() => {
+    ann = crew_with_the_only_load()
+    expect officer().post("/depots/tiel/written-off", `{"filled_bags":700}`).status() == 201
+    expect ann.post("/loads/1/truck-back", "").status() == 204
+    expect ann.get("/plan").int_at("short_sites.0.missing_bags") == 200
+
+    expect ann.post("/loads/1/returned", `{"bags":199}`).status() == 201
+    expect load_truck(ann, 199).json_at("is_safe") == "true"
+    expect standing_of_loads() == (199, ["1"])
+    expect ann.post("/loads/1/returned", `{"bags":1}`).status() == 201
+    expect standing_of_loads() == (199, [])
   })
 }
