@@ -152,7 +152,14 @@ fn add_load(caller: Worker, edit tx: Tx, new: NewLoad) -> Created<AddedLoad> {
   }
 
   now = Clock.now().round_up(1m)
-  check_truck_is_home(edit tx, truck.name, now)
+  earlier = tx.all<Load>(
+    "select * from {recent(now)} where truck = {truck.name} and not is_truck_back order by id"
+  )
+
+  // The same closings judge those loads and the new one, since forecasts can be long to read.
+  taken = routes.read_some(edit tx, earlier.map(load => load.route) + [route.name])
+  closings = closings_of(edit tx, taken)
+  check_truck_is_home(earlier, now, closings, taken)
 
   drive = travel.drive_time(route.legs)
   times = travel.timetable(truck, drive, loads_at: now - truck.load_minutes * 1m)
@@ -168,18 +175,10 @@ fn add_load(caller: Worker, edit tx: Tx, new: NewLoad) -> Created<AddedLoad> {
 
   _ = ledger.record(edit tx, caller.id, place_of(edit tx, id), :loaded(new.bags))
   load = row.required(tx.find<Load>(access.loads(), id))
-  open = closings_of(edit tx, [route]).ahead
-  Created(AddedLoad { load, is_safe: load.is_safe(open, [route]) })
+  Created(AddedLoad { load, is_safe: load.is_safe(closings.ahead, [route]) })
 }
 
-fn check_truck_is_home(edit tx: Tx, truck: Name, now: Moment) {
-  earlier = tx.all<Load>(
-    "select * from {recent(now)} where truck = {truck} and not is_truck_back order by id"
-  )
-  if earlier.is_empty() { return }
-
-  taken = routes.read_some(edit tx, earlier.map(load => load.route))
-  closings = closings_of(edit tx, taken)
+fn check_truck_is_home(earlier: [Load], now: Moment, closings: Closings, taken: [Route]) {
   if earlier.first_where(load => load.keeps_truck_out(now, closings, taken)) is some(out) {
     fail error.conflict(
       "The truck is still out with load {out.id.value}. If it's back, record it as back first.",
