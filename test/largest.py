@@ -103,6 +103,18 @@ def work_at_once():
     assert stock == {"empty_bags": 10**12 - 6400, "sand_kg": 10**12 - 96_000, "filled_bags": 0}
 
 
+def load_one_truck_at_once():
+    """Sixteen crews record the same load, and the one that's saved is then returned."""
+    expect(201, "POST", "/depots/depot-0/received", {"filled_bags": 16})
+    load = {"truck": "truck-499", "route": "route-4999", "bags": 1}
+    with ThreadPoolExecutor(16) as crews:
+        replies = list(crews.map(lambda _: call("POST", "/loads", load), range(16)))
+    assert sum(status == 409 and "truck_still_out" in reply for status, reply in replies) == 15
+    [load_id] = [reply["load"]["id"] for status, reply in replies if status == 201]
+    expect(201, "POST", f"/loads/{load_id}/returned", {"bags": 1})
+    expect(201, "POST", "/depots/depot-0/written-off", {"filled_bags": 16})
+
+
 def timed_plan():
     started = time.monotonic()
     plan = expect(200, "GET", "/plan")
@@ -136,5 +148,6 @@ def largest_district():
 if __name__ == "__main__":
     with largest_district():
         work_at_once()
+        load_one_truck_at_once()
         check_plan(1_000_000)
         check_plan(2000)  # Trucks that wait for bags are much more work to choose among.
