@@ -1,7 +1,10 @@
 # Notes
 
 ## Open questions
-None.
+- **Should a forecast that's renewed during a trip be able to make an unsafe load safe?** It can. If a
+  truck left by a flooded road, and a forecast without that high water is entered before it's due
+  back, its load counts again and its site may go unreported. The alternative is that a load stays
+  unsafe once its truck was due to meet water.
 
 ## Rules that must always hold
 1. Filling a bag always uses one empty bag and the set amount of sand.
@@ -44,13 +47,14 @@ None.
   unsafe, and isn't counted toward its site.
 - A load is unsafe too if its route has been deleted, or now joins other places, uses other roads or
   takes longer. So add a detour under a new name.
-- An unsafe load counts toward its site once some of it is placed. Crews record its truck as back,
-  and that isn't scheduled until they do, or all of the load's bags are returned.
+- An unsafe load counts toward its site once some of it is placed. Crews record its truck as back.
+  The truck isn't scheduled until they do, or until all of the load's bags are returned.
 - While its truck is out, a load is judged by the latest forecast, roads and route. If it's unsafe
   when it's due back, it stays so. If it was safe then and has nothing placed, a changed route or
   news of water during its trip makes it unsafe, but a forecast that begins after its trip doesn't.
 - Recording a truck as back moves no bags, and can't be undone. Any that it brought are returned
-  by their own record. Only the first such record counts, and its time isn't rounded to a minute.
+  by their own record.
+- A truck is back from the moment that's first recorded, which isn't rounded to a minute.
 - A truck that an older version recorded as back has no such time, and isn't taken to have turned round.
 - Changing the sand in a bag only affects later filling.
 - Records are never edited. A wrong one is put right by another: a write-off, a receipt, a return or a

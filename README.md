@@ -77,7 +77,7 @@ come before this refusal, and lack of bags comes after it.
 | Field | What it has |
 |-|-|
 | `short_sites` | Each site that has `missing_bags`, has `late_bags`, or whose wall `is_beyond_table` |
-| `unsafe_loads` | Loads that have left, on roads that don't stay open for the round trip, or whose truck turned round. Their trucks aren't scheduled until they're recorded as back |
+| `unsafe_loads` | Loads that have left, on roads that don't stay open for the round trip, or whose truck turned round. A truck that has one isn't scheduled until it's recorded as back |
 | `expired_forecasts` | Gauges whose forecast has ended, and needs renewing |
 | `sites` | For every site: `wall_cm`, `needed_bags`, how many are placed, underway and scheduled, and `needed_by`. That's when the water reaches it, or else when the forecast ends, or null if the water is there from the start. Bags that come after it are late |
 | `closed_roads`, `roads_open_until` | The roads that start out under water, and until when the others may be used |
