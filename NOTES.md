@@ -1,10 +1,9 @@
 # Notes
 
 ## Open questions
-- **Should a forecast that's renewed during a trip be able to make an unsafe load safe?** It can. If a
-  truck left by a flooded road, and a forecast without that high water is entered before it's due
-  back, its load counts again and its site may go unreported. The alternative is that a load stays
-  unsafe once its truck was due to meet water.
+- **Should a site be sent more bags when a recorded load will come too late?** It isn't, since no site
+  is sent bags that are on their way. So a wall can be reported as late although spare bags from a
+  nearer depot would have been in time.
 
 ## Rules that must always hold
 1. Filling a bag always uses one empty bag and the set amount of sand.
@@ -17,6 +16,10 @@
    before it's filled.
 8. A new forecast never puts a truck on a road before that forecast begins.
 9. A truck that's still out is never given another load, even when crews record at the same moment.
+10. A site that needs a wall, and isn't reported as short, can have all of it placed at its crew's
+    rate by the time that the water reaches it.
+11. Less important sites never cost more important walls. In walls in time and walls finished, the
+    sites down to any priority do at least as well as if the less important ones weren't there.
 
 ## Other rules
 - Water moves in a straight line between a forecast's levels. Before the first, it's at that level,
@@ -25,19 +28,20 @@
   is added to a wall or a road, so the authority puts its own in the table and the heights.
 - A site whose wall is higher than the bag table goes is planned for the table's last row, and is
   always reported as short.
-- No time is allowed for building a wall. Bags are on time if they're unloaded by when the water
-  reaches the site's own height, whatever wall is already there.
+- Bags are on time if they're placed by when the water reaches the site's own height, whatever wall
+  is already there. A crew is taken to work on after that, so a late wall has a `finished_at` too.
+- Work that isn't recorded isn't counted: each plan has the crew start afresh on the bags that are left.
 - A bag table is refused if a higher wall takes fewer bags.
 - A road closes when the water reaches its height. A truck may leave it in that very minute.
 - A road stays closed when the water falls, until a forecast is entered that leaves the high water out.
 - No trip is scheduled past the end of the forecast for any of its roads.
 - A plan starts at the next whole minute. It isn't saved and reserves nothing: only records move bags.
-- No site outranks another. Of the schedules tried, the plan is the one with the fewest missing bags,
-  and then the fewest late ones. On a tie, the site that is flooded or cut off first is served first,
-  even if its wall can't be finished.
+- Of the schedules tried, the plan is the one with the most walls in time and then finished, a
+  priority at a time. Missing and late bags only decide after that, as README.md lists.
 - A truck serves one site on a trip, and comes back to its own depot by the same roads.
 - A truck that's given another depot is taken to be there as soon as it's free.
-- A truck waits for a full load, unless a part load catches the road, beats the water or saves a trip.
+- A truck waits for a full load, unless a part load catches the road, gets bags placed before the
+  water, saves a trip, or is all that other walls can spare.
 - Bags are only filled in depots, and nothing is scheduled from one depot to another.
 - A site that the water has reached is still sent its bags, while a road is open.
 - A recorded load leaves at the next whole minute. Its truck is busy until the round trip's end, unless
@@ -49,9 +53,11 @@
   takes longer. So add a detour under a new name.
 - An unsafe load counts toward its site once some of it is placed. Crews record its truck as back.
   The truck isn't scheduled until they do, or until all of the load's bags are returned.
-- While its truck is out, a load is judged by the latest forecast, roads and route. If it's unsafe
-  when it's due back, it stays so. If it was safe then and has nothing placed, a changed route or
-  news of water during its trip makes it unsafe, but a forecast that begins after its trip doesn't.
+- While its truck is out, a load is judged by the latest forecast, roads and route. So a new forecast
+  can make an unsafe load safe, since it may correct a mistyped one.
+- If a load is unsafe when it's due back, it stays so. If it was safe then and has nothing placed, a
+  changed route or news of water during its trip makes it unsafe, but a forecast that begins after
+  its trip doesn't.
 - Recording a truck as back moves no bags, and can't be undone. Any that it brought are returned
   by their own record.
 - A truck is back from the moment that's first recorded, which isn't rounded to a minute.
