@@ -90,6 +90,10 @@ of it is placed or all of it is returned. **If the truck is first recorded as ba
 later, nobody can tell whether it turned round.** The load then counts as usual, and can hide a
 shortage until the bags that came back are recorded as returned.
 
+A truck that's out is judged by the latest forecast, since that may correct a mistyped one. **So if it
+really left by a flooded road, a forecast without that high water makes its load count again,** and
+its site may go unreported. Keep past high water in the forecast until such a truck is due back.
+
 The scheduler tries a few orders of the sites, and may miss the best possible plan. There can be 100
 gauges of 1,000 levels, 100 depots, 1,000 sites, 2,000 roads, 500 trucks, and 5,000 routes of 50 legs,
 with 10 to a site. It tries fewer orders when each is much work, so the hardest plan that

@@ -171,6 +171,19 @@ test "a truck that drove into the water isn't counted on because the water has s
   })
 }
 
+test "a truck that's still out is judged by a forecast that corrects the last" {
+  with_server(() => {
+    ann = crew_with_filled_bags(200)
+    enter("/gauges/waal", hourly_forecast([260, 150, 200, 250, 300, 320]))
+    expect load_truck(ann, 100).json_at("is_safe") == "false"
+    expect standing_of_loads() == (0, ["1"])
+
+    wait(10m)
+    enter("/gauges/waal", forecast_from_t([(10, 100), (300, 320)]))
+    expect standing_of_loads() == (100, [])
+  })
+}
+
 test "a truck that got home isn't given up because its road has since flooded" {
   with_server(() => {
     ann = crew_with_filled_bags(200)
