@@ -297,5 +297,13 @@ pub Migrations is db.Schema {
     ),
     db.step("index_load_by_truck", "create index load_by_truck on truck_load (truck)"),
     db.step("add_load_truck_back_at", "alter table truck_load add truck_back_at timestamptz"),
+    db.step(
+      "add_site_priority_and_rate",
+      """
+        alter table site
+          add priority bigint not null default 2 check (priority between 1 and 3),
+          add place_bags_per_hour bigint check (place_bags_per_hour between 1 and 1000000)
+        """,
+    ),
   ]
 }

@@ -220,3 +220,16 @@ test "old loads that share a truck, or whose truck was back at an unknown time, 
     expect load_truck(officer(), 1).text_at("error").contains("with load 3.")
   })
 }
+
+test "an old site has priority 2, and its wall takes no time to build" {
+  inserts: Sql = """
+    insert into gauge values ('waal');
+    insert into site values ('km-12', 'waal', 300, 20, 0)
+    """
+
+  steps_before_priorities = Migrations.steps[..31]
+  test_db.run(main.main, steps_before_priorities, inserts: [inserts], () => {
+    shown = officer().get("/sites")
+    expect shown.int_at("0.priority") == 2 and shown.json_at("0.place_bags_per_hour") == "null"
+  })
+}

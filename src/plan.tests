@@ -7,6 +7,16 @@ import ./units { Amount, Elevation }
 
 // The site needs 200 bags by minute 240. A round trip takes 55 minutes, and the road closes at 180.
 fn district() -> Situation {
+  site = Site {
+    name: "km-12",
+    gauge: "waal",
+    height_cm: 300,
+    length_m: 20,
+    priority: 2,
+    place_bags_per_hour: none,
+    placed_bags: 0,
+  }
+
   Situation {
     now: minute(0),
     standard: Standard {
@@ -15,7 +25,7 @@ fn district() -> Situation {
     },
     forecasts: Map.of_pairs([("waal", hourly([100, 150, 200, 250, 300, 320]))]),
     depots: [a_depot("tiel", Stock { filled_bags: 1000 })],
-    sites: [Site { name: "km-12", gauge: "waal", height_cm: 300, length_m: 20, placed_bags: 0 }],
+    sites: [site],
     roads: [Road { name: "low", gauge: "waal", height_cm: 250 }],
     routes: [a_route("low", "tiel", "km-12")],
     trucks: [a_truck("daf", "tiel").truck],
@@ -225,6 +235,8 @@ fn random_district(seed: u64) -> Situation {
     gauge: "g{rng.below(2)}",
     height_cm: 40 + rng.below(190),
     length_m: 1 + rng.below(40),
+    priority: 2,
+    place_bags_per_hour: none,
     placed_bags: rng.below(40),
   })
 

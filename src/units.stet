@@ -10,6 +10,10 @@ fn is_name(text: Str) -> Bool {
 }
 
 pub type BagsPerHour = Int where 0 <= it <= 1_000_000
+pub type PlacingRate = Int where 1 <= it <= 1_000_000  // In bags an hour.
+
+// 1 is the most important.
+pub type Priority = Int where 1 <= it <= 3
 
 // A height in centimetres above NAP, the Dutch datum. Much of the country is below it.
 pub type Elevation = Int where -100_000 <= it <= 100_000
