@@ -31,6 +31,7 @@
 - Bags are on time if they're placed by when the water reaches the site's own height, whatever wall
   is already there. A crew is taken to work on after that, so a late wall has a `finished_at` too.
 - Work that isn't recorded isn't counted: each plan has the crew start afresh on the bags that are left.
+- A `finished_at` past the year 20237, where the clock ends, is shown as that end.
 - A bag table is refused if a higher wall takes fewer bags.
 - A road closes when the water reaches its height. A truck may leave it in that very minute.
 - A road stays closed when the water falls, until a forecast is entered that leaves the high water out.

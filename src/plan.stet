@@ -1,16 +1,17 @@
 // The plan: what to fill and to drive from now on, and which sites will be short even so.
 import json { Json }
+import ./building { Delivery }
 import ./depots { Depot }
 import ./loads { Load }
 import ./need
 import ./roads { Road }
 import ./routes { Route }
-import ./schedule { Demand, Means, is_late }
+import ./schedule { Demand, Means }
 import ./sites { Site }
 import ./standard { Standard }
 import ./travel { Closings, OpenRoads }
 import ./trucks { Truck }
-import ./units { Name }
+import ./units { Name, Priority }
 import ./water { Forecast }
 import ./yard { Filling, FreeTruck, Trip }
 
@@ -30,6 +31,7 @@ pub data Situation {
 // How a site will fare if the plan is followed. README.md explains the fields of this and of Plan.
 pub data Outlook {
   site: Name,
+  priority: Priority,
   wall_cm: Int,
   is_beyond_table: Bool,
   needed_bags: Int,
@@ -39,6 +41,7 @@ pub data Outlook {
   scheduled_bags: Int,
   missing_bags: Int,
   late_bags: Int,
+  finished_at: Moment?,
 }
 
 pub Outlook is Json { writes_null = true }
@@ -104,7 +107,7 @@ pub fn make(situation: Situation, max_trips: Size = 10_000) -> Plan {
         == need.for_spot(situation.standard.bag_table, forecast, site.height_cm, site.length_m).bags
   }
 
-  // A site that isn't reported has the bags for a high enough wall before the water comes.
+  // A site that isn't reported can have a high enough wall built before the water comes.
   claim every i, site in situation.sites {
     coming = situation.loads_that_get_through(situation.closings())
     result.short_sites.has(result.sites[i])
@@ -195,31 +198,19 @@ fn outlook(situation: Situation, site: Site, counted: [Load], trips: [Trip]) -> 
 
   wall = situation.need_at(site)
   needed_by = water.dry_until(situation.forecast_at(site), site.height_cm)
-  own_loads = counted.filter(load => load.site == site.name)
-  own_trips = trips.filter(trip => trip.site == site.name)
-  underway_bags = own_loads.sum(load => load.bags_left)
-  scheduled_bags = own_trips.sum(trip => trip.bags)
+  underway = deliveries_of_loads(counted, site.name, situation.now)
+  scheduled = deliveries_of_trips(trips, site.name)
+  underway_bags = underway.sum(delivery => delivery.bags)
+  scheduled_bags = scheduled.sum(delivery => delivery.bags)
 
-  // Bags that came in time are still late if the water arrives while they lie beside the wall.
-  timely_loads = own_loads.filter(load => {
-    not is_late(max(load.times.unloaded_at, situation.now), needed_by)
-  })
-
-  timely_trips = own_trips.filter(trip => not is_late(trip.times.unloaded_at, needed_by))
-  timely_bags = timely_loads.sum(load => load.bags_left) + timely_trips.sum(trip => trip.bags)
-  prove timely_trips.sum(trip => trip.bags)
-    == if needed_by is some(time) { in_trips(trips, site.name, time) } else { 0 }
-  prove timely_loads.sum(load => load.bags_left)
-    == if needed_by is some(time) and situation.now <= time {
-      in_loads(counted, site.name, time)
-    } else {
-      0
-    }
-
+  deliveries = underway + scheduled
+  rate = site.place_bags_per_hour
+  timely_bags = if needed_by is some(time) { building.placed_by(deliveries, rate, time) } else { 0 }
   unplaced_bags = wall.bags - site.placed_bags
   missing_bags = max(unplaced_bags - underway_bags - scheduled_bags, 0)
   Outlook {
     site: site.name,
+    priority: site.priority,
     wall_cm: wall.wall_cm,
     is_beyond_table: wall.is_beyond_table,
     needed_bags: wall.bags,
@@ -229,7 +220,31 @@ fn outlook(situation: Situation, site: Site, counted: [Load], trips: [Trip]) -> 
     scheduled_bags,
     missing_bags,
     late_bags: max(unplaced_bags - timely_bags, 0) - missing_bags,
+    finished_at: building.finished_at(deliveries, rate, unplaced_bags),
   }
+}
+
+// Bags that lie beside the wall have yet to be placed, however long ago they came.
+fn deliveries_of_loads(counted: [Load], site: Name, now: Moment) -> List<Delivery> {
+  claim every time: Moment {
+    building.bags_by(result, time) == if now <= time { in_loads(counted, site, time) } else { 0 }
+  }
+
+  counted.filter_map(load => {
+    if load.site != site { return none }
+    Delivery { at: max(load.times.unloaded_at, now), bags: load.bags_left }
+  })
+}
+
+fn deliveries_of_trips(trips: [Trip], site: Name) -> List<Delivery> {
+  claim every time: Moment {
+    building.bags_by(result, time) == in_trips(trips, site, time)
+  }
+
+  trips.filter_map(trip => {
+    if trip.site != site { return none }
+    Delivery { at: trip.times.unloaded_at, bags: trip.bags }
+  })
 }
 
 fn Outlook.demand(self) -> Demand? {
@@ -253,8 +268,8 @@ fn Situation.expired_forecasts(self) -> List<Text> {
   @forecasts.filter((_, forecast) => forecast.all(level => level.at <= @now)).keys()
 }
 
-// For each forecast level above the site, the table has a wall that reaches it, and the site has
-// that wall's bags. They're placed already, or are delivered while it's still dry.
+// For each forecast level above the site, the table has a wall that reaches it. That wall's bags
+// are placed already, or the rest can be while the site is still dry.
 spec fn Situation.is_protected(
   self,
   site: Site,
@@ -263,19 +278,39 @@ spec fn Situation.is_protected(
   trips: [Trip],
 ) -> Bool {
   forecast = @forecasts.get(site.gauge) else return false
-  var bags: Int = site.placed_bags
-  if by_time is some(time) and water.is_dry_through(forecast, site.height_cm, time) {
-    bags += in_trips(trips, site.name, time)
-
-    // A load's bags have yet to be placed, so they're no help once that time has passed.
-    if @now <= time { bags += in_loads(coming, site.name, time) }
-  }
-
   every level in forecast {
     level.level_cm <= site.height_cm or any row in @standard.bag_table {
-      site.height_cm + row.wall_cm >= level.level_cm and bags >= row.bags_per_metre * site.length_m
+      unplaced = row.bags_per_metre * site.length_m - site.placed_bags
+      site.height_cm + row.wall_cm >= level.level_cm
+        and (unplaced <= 0
+          or (by_time is some(time)
+            and water.is_dry_through(forecast, site.height_cm, time)
+            and @can_build(site, unplaced, time, coming, trips)))
     }
   }
+}
+
+// The bags have come by `time`. At every moment before that, the crew has enough time left for
+// those that are still to come.
+spec fn Situation.can_build(
+  self,
+  site: Site,
+  bags: Int,
+  time: Moment,
+  coming: [Load],
+  trips: [Trip],
+) -> Bool {
+  bags <= @has_had(site.name, time, coming, trips) and every from: Moment {
+    to_come = bags - @has_had(site.name, from, coming, trips)
+    if from <= time {
+      building.can_place(site.place_bags_per_hour, to_come, from, time)
+    }
+  }
+}
+
+// A load's bags have yet to be placed, so they're no help before the plan starts.
+spec fn Situation.has_had(self, site: Str, time: Moment, coming: [Load], trips: [Trip]) -> Int {
+  in_trips(trips, site, time) + if @now <= time { in_loads(coming, site, time) } else { 0 }
 }
 
 spec fn in_trips(trips: [Trip], site: Str, by_time: Moment) -> Int {

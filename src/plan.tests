@@ -150,10 +150,7 @@ fn rehearse(situation: Situation) {
     rehearse_depot(depot, situation.standard.sand_kg_per_bag, made)
   }
 
-  for site in situation.sites {
-    expect made.short_sites.any(short => short.site == site.name)
-      == not holds(situation, site, made.trips)
-  }
+  for i, site in situation.sites { rehearse_wall(situation, site, made.sites[i], made) }
 
   // No site is sent bags that it has already, or that are on their way.
   for shown in made.sites {
@@ -235,8 +232,8 @@ fn random_district(seed: u64) -> Situation {
     gauge: "g{rng.below(2)}",
     height_cm: 40 + rng.below(190),
     length_m: 1 + rng.below(40),
-    priority: 2,
-    place_bags_per_hour: none,
+    priority: 1 + rng.below(3),
+    place_bags_per_hour: if rng.below(2) == 0 { none } else { 1 + rng.below(150) },
     placed_bags: rng.below(40),
   })
 
@@ -421,19 +418,65 @@ fn rehearse_depot(depot: Depot, sand_kg_per_bag: Int, made: Plan) {
   expect to_fill == max(loaded - depot.stock.filled_bags, 0)
 }
 
-// Whether the site has the bags for a high enough wall before the water comes.
-fn holds(situation: Situation, site: Site, trips: [Trip]) -> Bool {
+// The bags that a site's crew is handed in one minute.
+fn handed_over(situation: Situation, coming: [Load], trips: [Trip], time: Moment) -> Int {
+  trips.sum(trip => if trip.times.unloaded_at == time { trip.bags } else { 0 })
+    + coming.sum(load => {
+      if max(load.times.unloaded_at, situation.now) == time { load.bags_left } else { 0 }
+    })
+}
+
+// The bags in the wall at each minute from the plan's start, until the crew has no more to wait
+// for. Work is in sixtieths of a bag.
+fn wall_by_minute(situation: Situation, site: Site, all_trips: [Trip]) -> List<Int> {
+  coming = loads_to_count_on(situation, site.name)
+  trips = all_trips.filter(each => each.site == site.name)
+  all_work = 60 * (coming.sum(load => load.bags_left) + trips.sum(trip => trip.bags))
+  var wall = List<Int>(), done = 0, waiting = 0
+  while done < all_work {
+    work = min(waiting, site.place_bags_per_hour else 0)
+    done += work
+    waiting += 60 * handed_over(situation, coming, trips, situation.now + wall.size * 1m) - work
+    if site.place_bags_per_hour is none { done += replace(edit waiting, 0) }
+    wall.push(site.placed_bags + done / 60)
+  }
+
+  wall
+}
+
+fn bags_before_the_water(situation: Situation, site: Site, wall: [Int]) -> Int {
+  var bags: Int = site.placed_bags
+  for i, in_wall in wall {
+    if was_flooded(situation.forecasts[site.gauge], site.height_cm, situation.now + i * 1m) {
+      break
+    }
+
+    bags = in_wall
+  }
+
+  bags
+}
+
+fn rehearse_wall(situation: Situation, site: Site, shown: Outlook, made: Plan) {
+  is_reported = made.short_sites.any(short => short.site == site.name)
+  if situation.forecasts[site.gauge].all(level => level.level_cm <= site.height_cm) {
+    expect not is_reported and shown.finished_at is none
+    return
+  }
+
+  wall = wall_by_minute(situation, site, made.trips)
+  timely = bags_before_the_water(situation, site, wall)
+  expect is_reported == not holds(situation, site, timely)
+  expect shown.late_bags + shown.missing_bags == max(shown.needed_bags - timely, 0)
+
+  done = wall.find_where(bags => site.placed_bags < shown.needed_bags <= bags)
+  expect shown.finished_at == done.map(minutes => situation.now + minutes * 1m)
+}
+
+// Whether these bags make a high enough wall.
+fn holds(situation: Situation, site: Site, bags: Int) -> Bool {
   forecast = situation.forecasts[site.gauge]
-  var bags: Int = site.placed_bags, top_cm: Int = site.height_cm
-  for trip in trips.filter(each => each.site == site.name) {
-    if not was_flooded(forecast, site.height_cm, trip.times.unloaded_at) { bags += trip.bags }
-  }
-
-  for load in loads_to_count_on(situation, site.name) {
-    placed_at = max(load.times.unloaded_at, situation.now)
-    if not was_flooded(forecast, site.height_cm, placed_at) { bags += load.bags_left }
-  }
-
+  var top_cm: Int = site.height_cm
   for row in situation.standard.bag_table {
     if bags >= row.bags_per_metre * site.length_m { top_cm = site.height_cm + row.wall_cm }
   }

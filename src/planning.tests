@@ -1,11 +1,12 @@
-import json
+import json { Json }
 import keys
 import random
 import tasks
 import server/scenarios { TestClient, wait }
 import ./scenes {
   crew_in_example, crew_with_filled_bags, enter, enter_district, forecast_from_t, hourly_forecast,
-  load_truck, officer, t_plus, test_keys, two_trucks, usual_route, usual_truck, with_server,
+  load_truck, officer, t_plus, test_keys, two_trucks, usual_route, usual_standard, usual_truck,
+  with_server,
 }
 
 with scenarios
@@ -369,5 +370,99 @@ test "a truck that turned round is free, and its load is listed until the last b
     expect standing_of_loads() == (199, ["1"])
     expect ann.post("/loads/1/returned", `{"bags":1}`).status() == 201
     expect standing_of_loads() == (199, [])
+  })
+}
+
+// ## Building takes time
+
+// There are no sites yet. The truck carries 300 bags, and kade closes at T+300.
+fn enter_long_rise(filled_bags: Int = 5000) {
+  enter("/standard", usual_standard)
+  enter("/gauges/waal", forecast_from_t([(0, 100), (480, 340)]))
+  enter("/depots/tiel", `{"fill_bags_per_hour":600}`)
+  enter("/roads/kade", `{"gauge":"waal","height_cm":250}`)
+  enter("/trucks/daf", usual_truck.replace(":100", ":300"))
+  body = json.object().int("filled_bags", filled_bags).finish()
+  expect officer().post("/depots/tiel/received", body).status() == 201
+}
+
+// At 300 cm, a site needs 40 bags a metre by T+400.
+data Spot is Json {
+  length_m: Int,
+  gauge: Text = "waal",
+  height_cm: Int = 300,
+  priority: Int? = none,
+  place_bags_per_hour: Int? = none,
+}
+
+// Enters a site, and a route of the same name.
+fn enter_site(name: Str, spot: Spot, minutes: Int = 20, road: Str = "kade") {
+  enter("/sites/{name}", json.encode(spot))
+  route = usual_route.replace("km-12", name).replace("kade", road).replace(":20", ":{minutes}")
+  enter("/routes/{name}", route)
+}
+
+// What the plan says of a site. `finished` is in minutes after T.
+data Fate {
+  scheduled: Int = 0,
+  missing: Int = 0,
+  late: Int = 0,
+  finished: Int? = none,
+  is_short: Bool,
+}
+
+fn fate_of(name: Str) -> Fate {
+  made = json.decode<Plan>(officer().get("/plan").body)
+  shown = made.sites.first_where(each => each.site == name) else panic("no site")
+  Fate {
+    scheduled: shown.scheduled_bags,
+    missing: shown.missing_bags,
+    late: shown.late_bags,
+    finished: shown.finished_at.map(time => (time - t_plus(0)) / 1m),
+    is_short: made.short_sites.has(shown),
+  }
+}
+
+test "a wall is finished when its crew has placed the last bag" {
+  with_server(() => {
+    enter_long_rise()
+    cases: List<(Int?, Int, Int)> = [(none, 145, 0), (600, 165, 0), (132, 399, 0), (131, 402, 4)]
+    for (rate, finished, late) in cases {
+      enter_site("town", Spot { length_m: 20, place_bags_per_hour: rate })
+      expect fate_of("town") == Fate { scheduled: 800, late, finished, is_short: late > 0 }
+    }
+  })
+}
+
+test "a recorded load takes time to place, until it's recorded as placed" {
+  with_server(() => {
+    enter_long_rise()
+    enter_site("low", Spot { length_m: 5, place_bags_per_hour: 30, priority: 3 })
+    expect load_truck(officer(), 200).text_at("load.times.unloaded_at") == "{t_plus(25)}"
+    expect fate_of("low") == Fate { late: 13, finished: 425, is_short: true }
+
+    expect officer().post("/loads/1/placed", `{"bags":20}`).status() == 201
+    expect fate_of("low") == Fate { finished: 385, is_short: false }
+
+    expect officer().post("/loads/1/placed", `{"bags":180}`).status() == 201
+    expect fate_of("low") == Fate { is_short: false }
+    shown = officer().get("/plan")
+    expect shown.json_at("sites.0.finished_at") == "null" and shown.int_at("sites.0.priority") == 3
+  })
+}
+
+test "a wall that would take a million years is reported as late" {
+  with_server(() => {
+    enter_long_rise(10_000_000_000)
+    enter("/standard", usual_standard.replace(":40", ":100000"))
+    enter(
+      "/trucks/daf",
+      usual_truck.replace(":10,", ":1,").replace(":5", ":1").replace(":100", ":100000000"),
+    )
+    enter("/roads/kade", `{"gauge":"waal","height_cm":400}`)
+    enter_site("vast", Spot { length_m: 100_000, place_bags_per_hour: 1 }, minutes: 1)
+    shown = officer().get("/plan")
+    expect shown.int_at("short_sites.0.late_bags") == 10_000_000_000 - 6
+    expect shown.text_at("short_sites.0.finished_at").starts_with("+020237")
   })
 }
