@@ -1,10 +1,12 @@
-// Shares the depots' bags and trucks among the sites. It serves one site at a time, always by the
-// trip that gets there first. No one order of sites is always best, so it tries a few.
+// Shares the depots' bags and trucks among the sites. A search chooses the trips, and they're
+// booked here, so what's claimed of a schedule holds whatever the search does.
 import ./depots { Depot }
+import ./draft { Choice, Job, Lane }
 import ./routes { Route }
+import ./search
 import ./travel { OpenRoads }
 import ./units { KgPerBag, Name }
-import ./yard { Filling, FreeTruck, Offer, Trip, Window, Yard }
+import ./yard { Filling, FreeTruck, Trip, Window, Yard }
 
 pub data Means {
   now: Moment,
@@ -20,27 +22,6 @@ pub data Demand { site: Name, bags: Int, needed_by: Moment? }
 
 pub data Schedule { fillings: List<Filling>, trips: List<Trip> }
 
-// Which sites are served first.
-type Priority = first_deadline | first_cut_off | fewest_depots
-
-// A truck always takes a part load rather than miss the road. It may also take one to get there
-// before the water, or to leave time for one more round trip. `late_trips_last` is like
-// `beat_the_water`, but no site gets a late trip until all have had their timely ones.
-type Haste = beat_the_water | late_trips_last | wait_for_full_loads | keep_every_trip
-
-// A route that can still be driven.
-data Lane { route_index: Size, depot_index: Size, window: Window }
-
-data Job { demand: Demand, lanes: List<Lane> }
-data Turn { job_index: Size, may_be_late: Bool }
-data Choice { lane: Lane, truck_index: Size, offer: Offer }
-data Attempt { schedule: Schedule, missing_bags: Int, late_bags: Int, effort: Int }
-
-// Each trip is chosen from every truck on every lane, and the effort counts those pairs. No attempt
-// is begun past this much, which takes a few seconds and is the most that one attempt can need.
-const max_effort = 50_000_000
-
-// Returns the attempt that leaves the fewest bags missing, and then the fewest late.
 pub fn make(means: Means, demands: [Demand], max_trips: Size) -> Schedule {
   claim keeps_dry(means.open, means.routes, result.trips)
   claim uses_free_trucks(means, result.trips)
@@ -50,27 +31,10 @@ pub fn make(means: Means, demands: [Demand], max_trips: Size) -> Schedule {
   claim fills_what_it_loads(means.depots, means.sand_kg_per_bag, means.now, result)
 
   jobs = demands.map(demand => Job { demand, lanes: lanes_to(means, demand.site) })
-  var best: Attempt? = none, effort = 0
-  for priority in Priority.all {
-    in_order = jobs.sorted_by(job => job.rank(priority, means.now))
-    for haste in Haste.all {
-      if effort > max_effort { break }
-      next = attempt(means, in_order, haste, max_trips)
-      effort += next.effort
-      if next.shortfall() == (0, 0) { return next.schedule }
-      if best is some(earlier) and earlier.shortfall() <= next.shortfall() { continue }
-      best = next
-    }
-  }
-
-  best?.schedule else panic("there's always an attempt")
+  book(means, search.best_choices(means, jobs, max_trips))
 }
 
-fn Attempt.shortfall(self) -> (Int, Int) { (@missing_bags, @late_bags) }
-
 fn lanes_to(means: Means, site: Name) -> List<Lane> {
-  claim every lane in result { starts_at_its_depot(means, lane) }
-
   var lanes = List<Lane>()
   for route_index, route in means.routes {
     if route.site != site { continue }
@@ -84,68 +48,35 @@ fn lanes_to(means: Means, site: Name) -> List<Lane> {
   lanes
 }
 
-// The lowest is served first.
-fn Job.rank(self, priority: Priority, now: Moment) -> (Int, Moment) {
-  cut_off = @lanes.map(lane => lane.window.unload_by).max() else now
-  deadline = min(cut_off, @demand.needed_by else now)
-  match priority {
-    :first_deadline => (0, deadline)
-    :first_cut_off => (0, cut_off)
-    :fewest_depots => (Set.of(@lanes.map(lane => lane.depot_index)).size, deadline)
-  }
-}
-
-fn attempt(means: Means, jobs: [Job], haste: Haste, max_trips: Size) -> Attempt {
-  proved require every job in jobs {
-    every lane in job.lanes { starts_at_its_depot(means, lane) }
-  }
-
-  claim keeps_dry(means.open, means.routes, result.schedule.trips)
-  claim uses_free_trucks(means, result.schedule.trips)
-  claim if means.has_own_names() { never_overlap(result.schedule.trips) }
-  claim is_within_stock(means.depots, means.sand_kg_per_bag, result.schedule.trips)
-  claim waits_for_filling(means.depots, means.now, result.schedule.trips)
-  claim fills_what_it_loads(means.depots, means.sand_kg_per_bag, means.now, result.schedule)
+fn book(means: Means, choices: [Choice]) -> Schedule {
+  claim keeps_dry(means.open, means.routes, result.trips)
+  claim uses_free_trucks(means, result.trips)
+  claim if means.has_own_names() { never_overlap(result.trips) }
+  claim is_within_stock(means.depots, means.sand_kg_per_bag, result.trips)
+  claim waits_for_filling(means.depots, means.now, result.trips)
+  claim fills_what_it_loads(means.depots, means.sand_kg_per_bag, means.now, result)
 
   var yards = means.depots.map(depot => Yard(depot, means.sand_kg_per_bag, means.trucks, means.now))
-  var trips = List<Trip>(), late_bags = 0, effort = 0
-  var wanted = jobs.map(job => job.demand.bags)
-  for turn in turns(jobs.size, haste) {
+  var trips = List<Trip>()
+  for choice in choices {
     invariant are_booked(means, yards, trips)
+    invariant keeps_dry(means.open, means.routes, trips)
+    invariant uses_free_trucks(means, trips)
     invariant waits_for_filling(means.depots, means.now, trips)
     invariant if means.has_own_names() { never_overlap(trips) and keep_trucks_busy(yards, trips) }
 
-    job = jobs[turn.job_index]
-    while trips.size < max_trips {
-      invariant are_booked(means, yards, trips)
-      invariant keeps_dry(means.open, means.routes, trips)
-      invariant uses_free_trucks(means, trips)
-      invariant waits_for_filling(means.depots, means.now, trips)
-      invariant if means.has_own_names() { never_overlap(trips) and keep_trucks_busy(yards, trips) }
+    Lane { route_index, depot_index, window } = choice.lane
+    route = means.routes[route_index]
+    if route.depot != means.depots[depot_index].name { panic("a lane starts at its route's depot") }
 
-      bags = wanted[turn.job_index]
-      choice = choose(yards, job, bags, haste, turn.may_be_late) else break
-      Lane { route_index, depot_index, window } = choice.lane
-      route = means.routes[route_index]
-      trip = yards[depot_index].book(choice.truck_index, means.open, route, window.unload_by, bags)
-        else panic("what a truck offers can be booked")
-
-      effort += job.lanes.sum(lane => yards[lane.depot_index].fleet.size)
-      wanted[turn.job_index] -= trip.bags
-      if is_late(trip.times.unloaded_at, job.demand.needed_by) { late_bags += trip.bags }
-      trips.push(trip)
-    }
+    bags = choice.offer.bags
+    trip = yards[depot_index].book(choice.truck_index, means.open, route, window.unload_by, bags)
+      else panic("what a truck offers can be booked")
+    trips.push(trip)
   }
 
   trips.sort_by(trip => trip.times.loads_at)
-  schedule = Schedule { fillings: fillings_of(yards), trips }
-  Attempt { schedule, missing_bags: wanted.sum(), late_bags, effort }
-}
-
-fn turns(job_count: Size, haste: Haste) -> List<Turn> {
-  last_round = List.filled_by(job_count, job_index => Turn { job_index, may_be_late: true })
-  if haste is not :late_trips_last { return last_round }
-  last_round.map(turn => Turn { ..turn, may_be_late: false }) + last_round
+  Schedule { fillings: fillings_of(yards), trips }
 }
 
 fn fillings_of(yards: [Yard]) -> List<Filling> {
@@ -164,65 +95,6 @@ fn fillings_of(yards: [Yard]) -> List<Filling> {
 
   fillings
 }
-
-pub fn is_late(unloaded_at: Moment, needed_by: Moment?) -> Bool {
-  unloaded_at > (needed_by else return true)
-}
-
-fn choose(yards: [Yard], job: Job, wanted: Int, haste: Haste, may_be_late: Bool) -> Choice? {
-  if haste is :beat_the_water | :late_trips_last
-      and job.demand.needed_by is some(time)
-      and soonest(yards, job.lanes, wanted, haste, time) is some(choice) {
-    return choice
-  }
-
-  if not may_be_late { return none }
-  soonest(yards, job.lanes, wanted, haste, unload_by: none)
-}
-
-// Returns the trip that's unloaded first, and of those the fullest.
-fn soonest(yards: [Yard], lanes: [Lane], wanted: Int, haste: Haste, unload_by: Moment?) -> Choice? {
-  claim if result is some(choice) {
-    any lane in lanes {
-      lane.route_index == choice.lane.route_index and lane.depot_index == choice.lane.depot_index
-    }
-  }
-
-  var best: Choice? = none
-  for whole_lane in lanes {
-    var lane = whole_lane
-    if unload_by is some(time) { lane.window.unload_by = min(lane.window.unload_by, time) }
-    source = yards[lane.depot_index]
-    for truck_index in 0..source.fleet.size {
-      // Most trucks are too late to be the best, and that's much cheaper to see than their offer.
-      earliest = source.soonest_trip(truck_index, lane.window.drive).unloaded_at
-      if earliest > lane.window.unload_by { continue }
-      if best is some(earlier) and earliest > earlier.offer.times.unloaded_at { continue }
-
-      next = choice_for(source, truck_index, lane, wanted, haste) else continue
-      if best is some(earlier) and rank_of(earlier.offer) <= rank_of(next.offer) { continue }
-      best = next
-    }
-  }
-
-  best
-}
-
-// The truck has to have time for at least one trip in the lane's window.
-fn choice_for(source: Yard, truck_index: Size, lane: Lane, wanted: Int, haste: Haste) -> Choice? {
-  if haste is :keep_every_trip {
-    trip = source.soonest_trip(truck_index, lane.window.drive)
-    spare_time = (lane.window.unload_by - trip.unloaded_at) % (trip.back_at - trip.loads_at)
-    window = Window { ..lane.window, unload_by: trip.unloaded_at + spare_time }
-    if source.offer(truck_index, window, wanted) is some(offer) {
-      return Choice { lane: Lane { ..lane, window }, truck_index, offer }
-    }
-  }
-
-  Choice { lane, truck_index, offer: try source.offer(truck_index, lane.window, wanted) }
-}
-
-fn rank_of(offer: Offer) -> (Moment, Int) { (offer.times.unloaded_at, -offer.bags) }
 
 // Each trip follows its route, so no truck is on a road after that closes.
 pub spec fn keeps_dry(open: OpenRoads, all_routes: [Route], trips: [Trip]) -> Bool {
@@ -322,12 +194,6 @@ spec fn covers_bookings(fillings: [Filling], yards: [Yard], count: Int) -> Bool 
     filled_at(fillings, source.depot.name)
       == if i < count { max(source.booked_bags - source.depot.stock.filled_bags, 0) } else { 0 }
   }
-}
-
-spec fn starts_at_its_depot(means: Means, lane: Lane) -> Bool {
-  lane.route_index < means.routes.size
-    and lane.depot_index < means.depots.size
-    and means.routes[lane.route_index].depot == means.depots[lane.depot_index].name
 }
 
 // The database's keys see to this.

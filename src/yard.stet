@@ -105,6 +105,14 @@ pub fn Yard.offer(self, truck_index: Size, window: Window, wanted: Int) -> Offer
   Offer { bags, times: travel.timetable(truck, window.drive, loads_at) }
 }
 
+// Sets aside the truck and the bags of an offer.
+pub fn Yard.reserve(edit self, truck_index: Size, window: Window, wanted: Int) -> Offer? {
+  offer = try @offer(truck_index, window, wanted)
+  @booked_bags += offer.bags
+  @fleet[truck_index].free_at = offer.times.back_at
+  offer
+}
+
 // Books what the truck offers by `unload_by`, or by when the roads allow, if that's sooner.
 pub fn Yard.book(
   edit self,
@@ -134,14 +142,12 @@ pub fn Yard.book(
 
   last = try travel.last_start_back(open, route.legs, @start)
   window = Window { drive: travel.drive_time(route.legs), unload_by: min(unload_by, last) }
-  Offer { bags, times } = try @offer(truck_index, window, wanted)
+  Offer { bags, times } = try @reserve(truck_index, window, wanted)
   truck = @fleet[truck_index].truck
 
   // The window only looks at the way back, and this is why that covers the way out too.
   proof travel.starting_back_in_time_is_enough(open, truck, route.legs, times.loads_at, last)
 
-  @booked_bags += bags
-  @fleet[truck_index].free_at = times.back_at
   Trip { truck: truck.name, route: route.name, depot: @depot.name, site: route.site, bags, times }
 }
 
