@@ -60,6 +60,25 @@ pub fn finished_at(deliveries: [Delivery], rate: PlacingRate?, bags: Int) -> Mom
   if left > 0 { none } else { done }
 }
 
+// One delivery for each minute that has any, in order.
+pub fn merged(deliveries: [Delivery]) -> List<Delivery> {
+  by_minute = deliveries.sorted_by(each => each.at).group_by(each => each.at)
+  by_minute.map((at, group) => Delivery { at, bags: group.sum(each => each.bags) })
+}
+
+// When the first of some more bags has to come, for the crew to place them by `time` as well as the
+// others, which are in order.
+pub fn last_call(others: [Delivery], rate: PlacingRate?, bags: Int, time: Moment) -> Moment {
+  var left = bags, last = time - time_to_place(rate, bags)
+  for other in reverse others {
+    left += other.bags
+    start = time - time_to_place(rate, left)
+    if start < other.at { last = start }
+  }
+
+  last
+}
+
 fn time_to_place(rate: PlacingRate?, bags: Int) -> Duration {
   (bags * 60).ceil_div(rate else return 0m) * 1m
 }

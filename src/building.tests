@@ -25,3 +25,9 @@ test "spare bags don't hold up the finish, and there's none if bags are missing 
   expect finished_at(deliveries, 60, 7) == minute(7)
   expect finished_at(deliveries, 60, each(-1, 0, 21)) is none
 }
+
+test "more bags have to come before a load that leaves the crew no time for them" {
+  expect last_call([], none, 30, minute(100)) == minute(100)
+  expect last_call([bags_at(20, 50)], 60, 30, minute(100)) == minute(70)
+  expect last_call([bags_at(20, 51)], 60, 30, minute(100)) == minute(50)
+}

@@ -1,15 +1,23 @@
 // A schedule that's being tried out. Sites are served in turns, always by the trip that gets there
 // first.
+import ./building { Delivery }
 import ./schedule { Demand, Means }
-import ./yard { FreeTruck, Offer, Window, Yard }
+import ./yard { Offer, Window, Yard }
 
 // A route that can still be driven.
 pub data Lane { route_index: Size, depot_index: Size, window: Window }
 
+// Its lanes are in order, the shortest first.
 pub data Job { demand: Demand, lanes: List<Lane> }
 
-// What a turn brings: the bags that can come before the water, or all that can come.
-pub type Goal = timely_bags | any_bags
+// A turn for a wall brings nothing unless it gets the wall in time, or finished. The others bring
+// what they can: the bags that come before the water, or all that can come.
+pub table Goal | is_for_wall: Bool {
+  in_time      | true
+  finished     | true
+  timely_bags  | false
+  any_bags     | false
+}
 
 // A truck always takes a part load rather than miss the road or the turn's goal. It may also take
 // one to leave time for one more round trip. While trucks wait for bags, one that's further back in
@@ -17,13 +25,29 @@ pub type Goal = timely_bags | any_bags
 pub table Haste       | trucks_compared: Size {
   wait_for_full_loads | 8
   keep_every_trip     | 8
+  first_truck         | 1
 }
 
 pub data Turn { job_index: Size, goal: Goal, haste: Haste = :wait_for_full_loads }
 
 pub data Choice { lane: Lane, truck_index: Size, offer: Offer }
 
-pub data Attempt { choices: List<Choice>, missing_bags: Int, late_bags: Int }
+// What a site is left short of.
+pub data Shortfall { missing_bags: Int, late_bags: Int }
+
+// `walls` counts those that aren't in time and those that aren't finished, for each priority in
+// turn. `bags` has those missing at each priority, and then the late ones. So the lower is the
+// better.
+pub data Score { walls: [Int; 6], bags: [Int; 4] }
+pub Score is Ordered
+
+pub data Attempt {
+  turns: List<Turn>,  // Serving just these again gives the same trips.
+  choices: List<Choice>,
+  shortfalls: List<Shortfall>,
+  score: Score,
+  truck_time: Duration,
+}
 
 // A truck's place in its depot's queue, which is the same for every lane: when it could have loaded
 // and unloaded, and then the largest first.
@@ -38,6 +62,8 @@ fn place_of(source: Yard, truck_index: Size) -> Place {
   }
 }
 
+data Reservation { choice: Choice, was_free_at: Moment }
+
 // Effort is counted in looks at one truck on one lane. Any other step counts as this many.
 const step_effort = 8
 
@@ -45,9 +71,11 @@ pub type Draft {
   yards: List<Yard>,
   queues: List<List<Place>>,
   max_trips: Size,
-  choices: List<Choice> = [],
+  largest_load: Int,
+  turns: List<Turn> = [],
+  reserved: List<Reservation> = [],
   wanted: List<Int>,
-  late_bags: Int = 0,
+  deliveries: List<List<Delivery>>,
   pub readonly effort: Int,
 }
 
@@ -59,47 +87,140 @@ pub fn Draft.new(means: Means, jobs: [Job], max_trips: Size) -> Draft {
     ),
     yards,
     max_trips,
+    largest_load: means.trucks.map(free => free.truck.capacity_bags).max() else 0,
     wanted: jobs.map(job => job.demand.bags),
-    effort: step_effort * (means.depots.size + means.trucks.size + jobs.size),
+    deliveries: jobs.map(job => job.demand.underway),
+    effort: step_effort
+      * (means.depots.size + means.trucks.size + jobs.sum(job => 1 + job.demand.underway.size)),
   }
 }
 
 pub fn Draft.serve(edit self, job: Job, turn: Turn) {
   @effort += step_effort
-  while @wanted[turn.job_index] > 0 and @choices.size < @max_trips {
-    unload_by: Moment? = match turn.goal {
-      :timely_bags => job.demand.needed_by else break
-      :any_bags => none
+  if turn.goal.is_for_wall and not @has_a_chance(job, turn) { return }
+
+  earlier_trips = @reserved.size
+  while @wanted[turn.job_index] > 0 and @reserved.size < @max_trips {
+    @reserve(turn.job_index, @next_trip(job, turn, @wanted[turn.job_index]) else break)
+  }
+
+  if @has_met(job, turn) { return @turns.push(turn) }
+  while @reserved.size > earlier_trips { @release_last(turn.job_index) }
+}
+
+// Whether a turn for a wall is worth trying. This only rules out one that needs no more bags, or
+// more than its depots and their trucks could bring.
+pub fn Draft.has_a_chance(edit self, job: Job, turn: Turn) -> Bool {
+  wanted = @wanted[turn.job_index]
+  if wanted == 0 or wanted > (@max_trips - @reserved.size) * @largest_load { return false }
+
+  var bags = 0
+  for i, lane in job.lanes {
+    if job.lanes[..i].any(each => each.depot_index == lane.depot_index) { continue }
+
+    // This is the depot's shortest lane, and is taken to be open for as long as any.
+    var window = lane.window
+    for other in job.lanes {
+      if other.depot_index == lane.depot_index {
+        window.unload_by = max(window.unload_by, other.window.unload_by)
+      }
     }
 
-    choice = @soonest(job.lanes, @wanted[turn.job_index], turn.haste, unload_by) else break
-    @reserve(choice)
-    Offer { bags, times } = choice.offer
-    @wanted[turn.job_index] -= bags
-    if is_late(times.unloaded_at, job.demand.needed_by) { @late_bags += bags }
+    ready = @yards[lane.depot_index].unbooked_by(window.unload_by)
+    if turn.goal is :in_time {
+      window.unload_by = min(window.unload_by, job.demand.needed_by else return false)
+    }
+
+    bags += @could_carry(lane.depot_index, window, min(ready, wanted - bags))
   }
+
+  bags == wanted
 }
 
-fn is_late(unloaded_at: Moment, needed_by: Moment?) -> Bool {
-  unloaded_at > (needed_by else return true)
+// How many of these bags a depot's trucks have room and time for, if they never wait.
+fn Draft.could_carry(edit self, depot_index: Size, window: Window, bags: Int) -> Int {
+  var room = 0
+  for place in @queues[depot_index] {
+    @effort += 1
+    trip = @yards[depot_index].soonest_trip(place.truck_index, window.drive)
+    if room >= bags or trip.unloaded_at > window.unload_by { break }
+    trips = 1 + (window.unload_by - trip.unloaded_at) / (trip.back_at - trip.loads_at)
+    room += trips * -place.smallness
+  }
+
+  min(room, bags)
 }
 
-pub fn Draft.finish(take self) -> Attempt {
-  Attempt { choices: @choices, missing_bags: @wanted.sum(), late_bags: @late_bags }
+fn Draft.next_trip(edit self, job: Job, turn: Turn, wanted: Int) -> Choice? {
+  demand = job.demand
+  unload_by: Moment? = match turn.goal {
+    :in_time => {
+      @effort += demand.underway.size
+      building.last_call(demand.underway, demand.rate, wanted, try demand.needed_by)
+    }
+    :timely_bags => some(try demand.needed_by)
+    :finished | :any_bags => none
+  }
+
+  @soonest(job.lanes, wanted, turn.haste, unload_by)
 }
 
-fn Draft.reserve(edit self, choice: Choice) {
+fn Draft.has_met(self, job: Job, turn: Turn) -> Bool {
+  if not turn.goal.is_for_wall { return true }
+  @wanted[turn.job_index] == 0
+    and (turn.goal is :finished or @late_bags(turn.job_index, job.demand) == 0)
+}
+
+fn Draft.late_bags(self, job_index: Size, demand: Demand) -> Int {
+  deliveries = @deliveries[job_index]
+  timely = demand.needed_by.map(time => building.placed_by(deliveries, demand.rate, time)) else 0
+  deliveries.sum(delivery => delivery.bags) - timely
+}
+
+pub fn Draft.finish(take self, jobs: [Job]) -> Attempt {
+  var shortfalls = List<Shortfall>(), score = Score { walls: [0; 6], bags: [0; 4] }
+  for i, job in jobs {
+    (missing_bags, late_bags) = (@wanted[i], @late_bags(i, job.demand))
+    shortfalls.push(Shortfall { missing_bags, late_bags })
+    level = job.demand.priority - 1
+    if missing_bags + late_bags > 0 { score.walls[2 * level] += 1 }
+    if missing_bags > 0 { score.walls[2 * level + 1] += 1 }
+    score.bags[level] += missing_bags
+    score.bags[3] += late_bags
+  }
+
+  choices = @reserved.map(each => each.choice)
+  minutes = choices.sum(each => (each.offer.times.back_at - each.offer.times.loads_at) / 1m)
+  Attempt { turns: @turns, choices, shortfalls, score, truck_time: minutes * 1m }
+}
+
+fn Draft.reserve(edit self, job_index: Size, choice: Choice) {
   Choice { lane, truck_index, offer } = choice
-  _ = @yards[lane.depot_index].reserve(truck_index, lane.window, offer.bags)
+  edit source = @yards[lane.depot_index]
+  @reserved.push(Reservation { choice, was_free_at: source.fleet[truck_index].free_at })
+  place = place_of(source, truck_index)
+  _ = source.reserve(truck_index, lane.window, offer.bags)
     else panic("what a truck offers can be reserved")
-  @requeue(lane.depot_index, truck_index)
-  @choices.push(choice)
+  @requeue(lane.depot_index, place)
+  @wanted[job_index] -= offer.bags
+  @deliveries[job_index].push(Delivery { at: offer.times.unloaded_at, bags: offer.bags })
 }
 
-fn Draft.requeue(edit self, depot_index: Size, truck_index: Size) {
-  place = place_of(@yards[depot_index], truck_index)
+fn Draft.release_last(edit self, job_index: Size) {
+  last = @reserved.pop() else panic("a trip was reserved")
+  Choice { lane, truck_index, offer } = last.choice
+  edit source = @yards[lane.depot_index]
+  place = place_of(source, truck_index)
+  source.release(truck_index, offer.bags, last.was_free_at)
+  @requeue(lane.depot_index, place)
+  @wanted[job_index] += offer.bags
+  _ = @deliveries[job_index].pop()
+}
+
+fn Draft.requeue(edit self, depot_index: Size, former: Place) {
+  place = place_of(@yards[depot_index], former.truck_index)
   edit queue = @queues[depot_index]
-  queue.remove(queue.find_where(each => each.truck_index == truck_index) else panic("it's queued"))
+  queue.remove(queue.partition_point(each => each < former))
   queue.insert(queue.partition_point(each => each < place), place)
   @effort += step_effort
 }

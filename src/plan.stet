@@ -126,8 +126,7 @@ pub fn make(situation: Situation, max_trips: Size = 10_000) -> Plan {
     open,
   }
 
-  demands =
-    situation.sites.filter_map(site => outlook(situation, site, underway.counted, []).demand())
+  demands = situation.sites.filter_map(site => demand(situation, site, underway.counted))
   made = schedule.make(means, demands, max_trips)
   outlooks = situation.sites.map(site => outlook(situation, site, underway.counted, made.trips))
   Plan {
@@ -247,9 +246,17 @@ fn deliveries_of_trips(trips: [Trip], site: Name) -> List<Delivery> {
   })
 }
 
-fn Outlook.demand(self) -> Demand? {
-  if @missing_bags == 0 { return none }
-  Demand { site: @site, bags: @missing_bags, needed_by: @needed_by }
+fn demand(situation: Situation, site: Site, counted: [Load]) -> Demand? {
+  unaided = outlook(situation, site, counted, [])
+  if unaided.missing_bags == 0 { return none }
+  Demand {
+    site: site.name,
+    bags: unaided.missing_bags,
+    needed_by: unaided.needed_by,
+    priority: site.priority,
+    rate: site.place_bags_per_hour,
+    underway: building.merged(deliveries_of_loads(counted, site.name, situation.now)),
+  }
 }
 
 fn Outlook.is_short(self) -> Bool { @missing_bags > 0 or @late_bags > 0 or @is_beyond_table }

@@ -198,7 +198,29 @@ test "the districts at work have every kind of load, and their trucks go out aga
   for count in [safe, stuck, got_through, turned_round, returned, awaited] { expect count >= 20 }
 }
 
-fn random_district(seed: u64) -> Situation {
+test "less important sites never cost more important walls" (seed: u64) {
+  situation = each(random_district(seed, site_count: 9), district_at_work(seed))
+  max_trips = each(10, 10_000)
+  for_all = make(situation, max_trips)
+  for down_to in 1..=2 {
+    alone = Situation {
+      ..situation,
+      sites: situation.sites.filter(site => site.priority <= down_to),
+    }
+
+    expect walls(for_all, down_to) >= walls(make(alone, max_trips), down_to)
+  }
+}
+
+// For each priority, the walls that are in time and those that are finished.
+fn walls(made: Plan, down_to: Int) -> List<(Int, Int)> {
+  List.filled_by(down_to, i => {
+    finished = made.sites.filter(site => site.priority == i + 1 and site.missing_bags == 0)
+    (finished.count(site => site.late_bags == 0), finished.size)
+  })
+}
+
+fn random_district(seed: u64, site_count: Size = 3) -> Situation {
   var rng = random.new(seed), situation = district()
   situation.now = minute(rng.below(30))
   situation.standard.bag_table = [
@@ -227,7 +249,7 @@ fn random_district(seed: u64) -> Situation {
     unload_minutes: 1 + rng.below(15),
   })
 
-  situation.sites = List.filled_by(3, i => Site {
+  situation.sites = List.filled_by(site_count, i => Site {
     name: "s{i}",
     gauge: "g{rng.below(2)}",
     height_cm: 40 + rng.below(190),
@@ -243,10 +265,10 @@ fn random_district(seed: u64) -> Situation {
     height_cm: 30 + rng.below(250),
   })
 
-  situation.routes = List.filled_by(6, i => Route {
+  situation.routes = List.filled_by(2 * site_count, i => Route {
     name: "route{i}",
     depot: "d{rng.below(2)}",
-    site: "s{rng.below(3)}",
+    site: "s{rng.below(site_count)}",
     legs: List.filled_by(1 + i % 3, _ => routes.Leg {
       road: "r{rng.below(5)}",
       minutes: 1 + rng.below(20),

@@ -1,11 +1,12 @@
 // Shares the depots' bags and trucks among the sites. A search chooses the trips, and they're
 // booked here, so what's claimed of a schedule holds whatever the search does.
+import ./building { Delivery }
 import ./depots { Depot }
 import ./draft { Choice, Job, Lane }
 import ./routes { Route }
 import ./search
 import ./travel { OpenRoads }
-import ./units { KgPerBag, Name }
+import ./units { KgPerBag, Name, PlacingRate, Priority }
 import ./yard { Filling, FreeTruck, Trip, Window, Yard }
 
 pub data Means {
@@ -18,7 +19,14 @@ pub data Means {
 }
 
 // The bags that a site lacks, and when the water reaches it. That's none if it's already there.
-pub data Demand { site: Name, bags: Int, needed_by: Moment? }
+pub data Demand {
+  site: Name,
+  bags: Int,
+  needed_by: Moment?,
+  priority: Priority = 2,
+  rate: PlacingRate? = none,
+  underway: List<Delivery> = [],  // Its crew has these to place as well.
+}
 
 pub data Schedule { fillings: List<Filling>, trips: List<Trip> }
 
@@ -45,7 +53,7 @@ fn lanes_to(means: Means, site: Name) -> List<Lane> {
     lanes.push(Lane { route_index, depot_index, window })
   }
 
-  lanes
+  lanes.sorted_by(lane => lane.window.drive)
 }
 
 fn book(means: Means, choices: [Choice]) -> Schedule {

@@ -84,7 +84,7 @@ test "bags that would come too late for one site don't hold up another that can 
     == ["100 by west at 0", "100 by east at 55"]
 }
 
-test "if the trips are alike and the roads stay open, as many are on time as can be" (seed: u64) {
+test "if the trips are alike, as many are on time as can be, unless a wall gains" (seed: u64) {
   var rng = random.new(seed), means = one_truck(0, 0)
   in_stock = rng.below(20)
   means.depots = [a_depot("tiel", Stock { filled_bags: 100 * in_stock })]
@@ -108,9 +108,56 @@ test "if the trips are alike and the roads stay open, as many are on time as can
 
   trips = make(means, demands, 100).trips
   expect trips.size == min(in_stock, demands.sum(each => each.bags) / 100)
-  expect most_on_time == trips.count(trip => demands.any(each => {
-    each.site == trip.site and each.needed_by is some(time) and trip.times.unloaded_at <= time
-  }))
+
+  // Serving the first deadline first has the most trips on time, and pays no heed to walls.
+  var by_deadline = List<Name>(), late = List<Name>()
+  for demand in demands.sorted_by(each => (each.needed_by else minute(0), each.bags)) {
+    for _ in 0..demand.bags / 100 {
+      edit next = if is_on_time(demand, by_deadline.size) { by_deadline } else { late }
+      next.push(demand.site)
+    }
+  }
+
+  plain = merit(demands, (by_deadline + late).first_items(in_stock))
+  expect plain.2 == most_on_time and merit(demands, trips.map(trip => trip.site)) >= plain
+  for i, trip in trips {
+    expect trip.bags == 100 and trip.times.unloaded_at == minute(35 + 55 * i)
+  }
+}
+
+fn is_on_time(demand: Demand, trip_index: Int) -> Bool {
+  demand.needed_by is some(time) and minute(35 + 55 * trip_index) <= time
+}
+
+// The walls in time, the walls finished and the trips on time, if full loads go to these sites.
+fn merit(demands: [Demand], served: [Name]) -> (Int, Int, Int) {
+  var in_time = 0, finished = 0, on_time = 0
+  for demand in demands {
+    own = List.filled_by(served.size, i => i).filter(i => served[i] == demand.site)
+    timely = own.count(i => is_on_time(demand, i))
+    if 100 * timely == demand.bags { in_time += 1 }
+    if 100 * own.size == demand.bags { finished += 1 }
+    on_time += timely
+  }
+
+  (in_time, finished, on_time)
+}
+
+test "a part load goes early if the crew needs the time" {
+  var means = one_truck(900, 0)
+  means.depots = [a_depot("tiel", Stock { empty_bags: 100, sand_kg: 1500 }, 60)]
+  expect outline(means, [Demand { ..wants("east", 100, 275), rate: 30 }])
+    == ["40 by east at 40", "60 by east at 100"]
+}
+
+test "a wall that fails late in its turn leaves its bags and its truck for the next" {
+  slow = Demand {
+    ..wants("east", 900, 500),
+    rate: 200,
+    underway: [Delivery { at: minute(501), bags: 1 }],
+  }
+
+  expect outline(one_truck(2000, 2000), [slow, wants("west", 1000, 530)])[0] == "100 by west at 0"
 }
 
 test "a schedule stops at the most trips that it may have" {

@@ -1,46 +1,136 @@
-// Looks for the best order in which to serve the sites. No one order is always best, so it tries a
-// few.
-import ./draft { Attempt, Choice, Draft, Job, Turn }
+// Looks for the best turns in which to serve the sites. It takes them in a priority at a time, and
+// each stage starts from the last one's walls. A stage knows nothing of less important sites, not
+// even by the effort that it may spend, and so they can't cost a more important wall.
+import ./draft { Attempt, Choice, Draft, Goal, Haste, Job, Turn }
 import ./schedule { Means }
 
 // Which sites are served first.
-type Ranking = first_deadline | first_cut_off | fewest_depots
+type Ranking = first_deadline | fewest_bags | nearest | first_cut_off | fewest_depots
 
-// No attempt is begun past this much effort, which takes a few seconds.
-const max_effort = 50_000_000
+// What a stage may spend on attempts that it could do without: this on walls, and half on spare
+// bags.
+const max_effort = 20_000_000
 
-// Returns the trips that leave the fewest bags missing, and then the fewest late.
-pub fn best_choices(means: Means, jobs: [Job], max_trips: Size) -> List<Choice> {
+pub fn best_choices(means: Means, all_jobs: [Job], max_trips: Size) -> List<Choice> {
+  by_priority = all_jobs.sorted_by(job => job.demand.priority)
+  var kept = List<Turn>(), choices = List<Choice>(), count = 0
+  for group in by_priority.chunks_by(job => job.demand.priority) {
+    var stage = Stage(means, by_priority[..count + group.size], max_trips, kept)
+    stage.choose_walls(first_new: count)
+    stage.share_the_rest()
+    kept = stage.turns_to_keep()
+    choices = stage.best.choices
+    count += group.size
+  }
+
+  choices
+}
+
+type Stage {
+  now: Moment,
+  jobs: [Job],
+  empty: Draft,
+  hopes: List<Turn>,  // The turns for walls that would have a chance if they came first.
+  best: Attempt,
+  leanest: Attempt,  // It does as well in walls, and leaves the most truck time for more.
+  effort_left: Int = max_effort,
+}
+
+fn Stage.new(means: Means, jobs: [Job], max_trips: Size, kept: [Turn]) -> Stage {
   empty = Draft(means, jobs, max_trips)
-  turns = List.filled_by(jobs.size, job_index => Turn { job_index, goal: :any_bags })
-  var best: Attempt? = none, effort = 0
-  for ranking in Ranking.all {
-    in_order = turns.sorted_by(turn => rank(jobs[turn.job_index], ranking, means.now))
-    for way in ways_to_share(in_order) {
-      if effort > max_effort { break }
-      var tried = copy empty
-      for turn in way { tried.serve(jobs[turn.job_index], turn) }
-      effort += tried.effort
-      next = tried.finish()
-      if shortfall(next) == (0, 0) { return next.choices }
-      if best is some(earlier) and shortfall(earlier) <= shortfall(next) { continue }
-      best = next
+  var first = copy empty, hopes = List<Turn>()
+  for job_index, job in jobs {
+    for goal in [Goal.in_time, Goal.finished] {
+      turn = Turn { job_index, goal, haste: :first_truck }
+      if first.has_a_chance(job, turn) { hopes.push(turn) }
     }
   }
 
-  best?.choices else panic("there's always an attempt")
+  for turn in kept { first.serve(jobs[turn.job_index], turn) }
+  best = first.finish(jobs)
+  Stage { now: means.now, jobs, empty, hopes, best, leanest: best }
 }
 
-fn shortfall(attempt: Attempt) -> (Int, Int) { (attempt.missing_bags, attempt.late_bags) }
+// Makes an attempt, however much effort it takes.
+fn Stage.insist_on(edit self, turns: [Turn]) -> Attempt {
+  var tried = copy @empty
+  for turn in turns { tried.serve(@jobs[turn.job_index], turn) }
+  @judge(tried)
+}
 
-// The lowest is served first.
-fn rank(job: Job, ranking: Ranking, now: Moment) -> (Int, Moment) {
-  cut_off = job.lanes.map(lane => lane.window.unload_by).max() else now
-  deadline = min(cut_off, job.demand.needed_by else now)
-  match ranking {
-    :first_deadline => (0, deadline)
-    :first_cut_off => (0, cut_off)
-    :fewest_depots => (Set.of(job.lanes.map(lane => lane.depot_index)).size, deadline)
+// Makes an attempt, unless there's nothing to gain or the effort runs out.
+fn Stage.consider(edit self, turns: [Turn]) -> Attempt? {
+  if @is_over() { return none }
+
+  var tried = copy @empty
+  for turn in turns {
+    if tried.effort > @effort_left { break }
+    tried.serve(@jobs[turn.job_index], turn)
+  }
+
+  @effort_left -= tried.effort
+  if @effort_left < 0 { none } else { @judge(tried) }
+}
+
+fn Stage.is_over(self) -> Bool { @effort_left <= 0 or @best.score.bags == [0; 4] }
+
+fn Stage.judge(edit self, take tried: Draft) -> Attempt {
+  next = tried.finish(@jobs)
+  if next.score < @best.score { @best = next }
+  if (next.score.walls, next.truck_time) < (@leanest.score.walls, @leanest.truck_time) {
+    @leanest = next
+  }
+
+  next
+}
+
+// ## Walls
+
+fn Stage.choose_walls(edit self, first_new: Size) {
+  kept = copy @leanest.turns
+  new = @hopes.filter(turn => turn.job_index >= first_new)
+
+  // Every wall gets a try, however many before it fail.
+  _ = @insist_on(kept + @in_order(new, :first_deadline))
+
+  for ranking in Ranking.all {
+    _ = @consider(copy kept + in_every_haste(@in_order(new, ranking)))
+    if kept.is_empty() { continue }
+
+    // Less important walls may fit in between, or suit another choice of the important ones.
+    mixed =
+      (kept + new.filter(turn => turn.goal is :in_time)).sorted_by(turn => @rank(turn, ranking))
+    _ = @consider(in_every_haste(mixed + @in_order(@hopes, ranking)))
+    _ = @consider(in_every_haste(@in_order(@hopes, ranking)))
+  }
+}
+
+// The first of each that succeeds leaves the others nothing to do.
+fn in_every_haste(turns: [Turn]) -> List<Turn> {
+  turns.flat_map(turn => Haste.all.map(haste => Turn { ..turn, haste }))
+}
+
+// The next stage's walls come before this one's spare bags.
+fn Stage.turns_to_keep(edit self) -> List<Turn> {
+  _ = @insist_on(
+    @leanest.turns.filter(turn => @leanest.shortfalls[turn.job_index].missing_bags == 0)
+  )
+  @leanest.turns
+}
+
+// ## Spare bags
+
+fn Stage.share_the_rest(edit self) {
+  @effort_left = max_effort / 2
+  walls = copy @best.turns
+  everyone = List.filled_by(@jobs.size, job_index => Turn { job_index, goal: :any_bags })
+  _ = @insist_on(walls + @in_order(everyone, :first_deadline))
+
+  for ranking in Ranking.all {
+    for way in ways_to_share(@in_order(everyone, ranking)) {
+      _ = @consider(copy walls + way)
+      if not walls.is_empty() { _ = @consider(way) }
+    }
   }
 }
 
@@ -53,4 +143,27 @@ fn ways_to_share(turns: [Turn]) -> List<List<Turn>> {
     turns,
     turns.map(turn => Turn { ..turn, haste: :keep_every_trip }),
   ]
+}
+
+// ## Orders
+
+// The most important come first, and of those the turns for walls in time.
+fn Stage.in_order(self, turns: [Turn], ranking: Ranking) -> List<Turn> {
+  turns.sorted_by(
+    turn => (@jobs[turn.job_index].demand.priority, Int(turn.goal), @rank(turn, ranking))
+  )
+}
+
+// The lowest is served first.
+fn Stage.rank(self, turn: Turn, ranking: Ranking) -> (Int, Moment, Int) {
+  Job { demand, lanes } = @jobs[turn.job_index]
+  cut_off = lanes.map(lane => lane.window.unload_by).max() else @now
+  deadline = if turn.goal is :finished { cut_off } else { min(cut_off, demand.needed_by else @now) }
+  match ranking {
+    :first_deadline => (0, deadline, demand.bags)
+    :fewest_bags => (demand.bags, deadline, 0)
+    :nearest => ((lanes.first()?.window.drive else 0m) / 1m, deadline, demand.bags)
+    :first_cut_off => (0, cut_off, demand.bags)
+    :fewest_depots => (Set.of(lanes.map(lane => lane.depot_index)).size, deadline, demand.bags)
+  }
 }

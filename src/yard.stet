@@ -113,6 +113,17 @@ pub fn Yard.reserve(edit self, truck_index: Size, window: Window, wanted: Int) -
   offer
 }
 
+// Undoes the last reservation, whose truck was free at `free_at`.
+pub fn Yard.release(edit self, truck_index: Size, bags: Bags, free_at: Moment) {
+  require bags <= @booked_bags
+
+  @booked_bags -= bags
+  @fleet[truck_index].free_at = free_at
+}
+
+// How many more bags it can have ready by then.
+pub fn Yard.unbooked_by(self, time: Moment) -> Int { max(@ready_by(time) - @booked_bags, 0) }
+
 // Books what the truck offers by `unload_by`, or by when the roads allow, if that's sooner.
 pub fn Yard.book(
   edit self,
