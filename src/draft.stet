@@ -41,6 +41,8 @@ pub data Shortfall { missing_bags: Int, late_bags: Int }
 pub data Score { walls: [Int; 6], bags: [Int; 4] }
 pub Score is Ordered
 
+pub fn Score.is_perfect(self) -> Bool { @bags == [0; 4] }
+
 pub data Attempt {
   turns: List<Turn>,  // Serving just these again gives the same trips.
   choices: List<Choice>,

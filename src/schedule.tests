@@ -163,3 +163,116 @@ test "a wall that fails late in its turn leaves its bags and its truck for the n
 test "a schedule stops at the most trips that it may have" {
   expect outline(one_truck(5000, 0), [wants("east", 1000, 5000)], max_trips: 3).size == 3
 }
+
+// ## One site after another
+// This tries every such plan, from the ticket's words. It calls none of the scheduler.
+
+// A site has one or two routes, and may have a load underway.
+fn one_truck_district(seed: u64, site_count: Size) -> (Means, List<Demand>) {
+  var rng = random.new(seed), means = one_truck(0, 0)
+  span = 140 * site_count
+  means.depots = [a_depot("tiel", Stock { filled_bags: rng.below(250 * site_count) })]
+  means.trucks[0].free_at = minute(rng.below(20))
+  demands = List.filled_by(site_count, i => Demand {
+    site: "s{i}",
+    bags: 1 + rng.below(300),
+    needed_by: if rng.below(10) == 0 { none } else { minute(rng.below(span)) + rng.below(2) * 30s },
+    priority: 1 + rng.below(3),
+    rate: if rng.below(2) == 0 { none } else { 20 + rng.below(150) },
+    underway: List.filled_by(rng.below(3) / 2, _ => Delivery {
+      at: minute(rng.below(150)),
+      bags: 1 + rng.below(100),
+    }),
+  })
+
+  for demand in demands {
+    for i in 0..=rng.below(2) {
+      name: Name = "{demand.site}-{i}"
+      means.routes.push(a_route(name, "tiel", demand.site, minutes: 1 + rng.below(50)))
+      means.open[name] = minute(rng.below(span))
+    }
+  }
+
+  (means, demands)
+}
+
+// For each priority, the walls that are in time and those that are finished.
+type Walls = [Int; 6]
+
+fn count_wall(edit walls: Walls, demand: Demand, brought: [Delivery]) {
+  if brought.sum(each => each.bags) < demand.bags { return }
+  walls[2 * demand.priority - 1] += 1
+
+  // The time at which the crew is done, in minutes multiplied by its rate.
+  rate = demand.rate else 1
+  var done = 0
+  for delivery in (demand.underway + brought).sorted_by(each => each.at) {
+    done = max(done, (delivery.at - minute(0)) / 1m * rate)
+    if demand.rate is not none { done += 60 * delivery.bags }
+  }
+
+  if demand.needed_by is some(time) and minute(done.ceil_div(rate)) <= time {
+    walls[2 * demand.priority - 2] += 1
+  }
+}
+
+fn walls_of(means: Means, demands: [Demand]) -> Walls {
+  trips = make(means, demands, 10_000).trips
+  var walls = [0; 6]
+  for demand in demands {
+    own = trips.filter(trip => trip.site == demand.site)
+    count_wall(edit walls, demand, own.map(trip => Delivery {
+      at: trip.times.unloaded_at,
+      bags: trip.bags,
+    }))
+  }
+
+  walls
+}
+
+fn best_walls(
+  means: Means,
+  demands: [Demand],
+  start: Moment,
+  in_stock: Int,
+  walls: Walls,
+) -> Walls {
+  var best = walls
+  for demand in demands.filter(each => each.bags <= in_stock) {
+    var time = start, brought = List<Delivery>(), with_it = walls
+    for sent in 0..demand.bags by 100 {
+      drives = means.routes.filter_map(route => {
+        drive = route.legs[0].minutes * 1m
+        if route.site != demand.site or time + 15m + drive * 2 > means.open[route.name] {
+          return none
+        }
+
+        drive
+      })
+
+      drive = drives.min() else break
+      brought.push(Delivery { at: time + 15m + drive, bags: min(demand.bags - sent, 100) })
+      time += 15m + drive * 2
+    }
+
+    count_wall(edit with_it, demand, brought)
+    if with_it == walls { continue }
+    others = demands.filter(each => each.site != demand.site)
+    with_others = best_walls(means, others, time, in_stock - demand.bags, with_it)
+    if with_others > best { best = with_others }
+  }
+
+  best
+}
+
+fn is_unbeaten(seed: u64, site_count: Size) -> Bool {
+  (means, demands) = one_truck_district(seed, site_count)
+  in_stock = means.depots[0].stock.filled_bags
+  walls_of(means, demands) >= best_walls(means, demands, means.trucks[0].free_at, in_stock, [0; 6])
+}
+
+test "with one truck and five sites, no plan that serves one after another has better walls" (
+  seed: u64,
+) {
+  expect is_unbeaten(seed, each(2, 5))
+}

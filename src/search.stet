@@ -11,6 +11,8 @@ type Ranking = first_deadline | fewest_bags | nearest | first_cut_off | fewest_d
 // bags.
 const max_effort = 20_000_000
 
+const max_walls_for_every_order = 5
+
 pub fn best_choices(means: Means, all_jobs: [Job], max_trips: Size) -> List<Choice> {
   by_priority = all_jobs.sorted_by(job => job.demand.priority)
   var kept = List<Turn>(), choices = List<Choice>(), count = 0
@@ -33,7 +35,7 @@ type Stage {
   hopes: List<Turn>,  // The turns for walls that would have a chance if they came first.
   best: Attempt,
   leanest: Attempt,  // It does as well in walls, and leaves the most truck time for more.
-  effort_left: Int = max_effort,
+  effort_left: Int = 0,
 }
 
 fn Stage.new(means: Means, jobs: [Job], max_trips: Size, kept: [Turn]) -> Stage {
@@ -55,6 +57,7 @@ fn Stage.new(means: Means, jobs: [Job], max_trips: Size, kept: [Turn]) -> Stage 
 fn Stage.insist_on(edit self, turns: [Turn]) -> Attempt {
   var tried = copy @empty
   for turn in turns { tried.serve(@jobs[turn.job_index], turn) }
+  @effort_left -= tried.effort
   @judge(tried)
 }
 
@@ -72,7 +75,7 @@ fn Stage.consider(edit self, turns: [Turn]) -> Attempt? {
   if @effort_left < 0 { none } else { @judge(tried) }
 }
 
-fn Stage.is_over(self) -> Bool { @effort_left <= 0 or @best.score.bags == [0; 4] }
+fn Stage.is_over(self) -> Bool { @effort_left <= 0 or @best.score.is_perfect() }
 
 fn Stage.judge(edit self, take tried: Draft) -> Attempt {
   next = tried.finish(@jobs)
@@ -93,6 +96,7 @@ fn Stage.choose_walls(edit self, first_new: Size) {
   // Every wall gets a try, however many before it fail.
   _ = @insist_on(kept + @in_order(new, :first_deadline))
 
+  @effort_left = max_effort
   for ranking in Ranking.all {
     _ = @consider(copy kept + in_every_haste(@in_order(new, ranking)))
     if kept.is_empty() { continue }
@@ -102,6 +106,23 @@ fn Stage.choose_walls(edit self, first_new: Size) {
       (kept + new.filter(turn => turn.goal is :in_time)).sorted_by(turn => @rank(turn, ranking))
     _ = @consider(in_every_haste(mixed + @in_order(@hopes, ranking)))
     _ = @consider(in_every_haste(@in_order(@hopes, ranking)))
+  }
+
+  if @hopes.count(turn => turn.goal is :finished) <= max_walls_for_every_order {
+    @try_every_order([], @hopes)
+  }
+}
+
+// With one truck and filled bags, a site is best served by full loads on the shortest open route.
+// So no plan that serves sites one after another then has better walls than one of these.
+fn Stage.try_every_order(edit self, served: [Turn], rest: [Turn]) {
+  for own in rest.chunks_by(turn => turn.job_index) {
+    if @best.score.is_perfect() { return }
+
+    next = @insist_on(copy served + if @is_over() { copy own } else { in_every_haste(own) })
+    if next.turns.size > served.size {
+      @try_every_order(next.turns, rest.filter(turn => not own.has(turn)))
+    }
   }
 }
 
