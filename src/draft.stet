@@ -35,6 +35,10 @@ pub data Choice { lane: Lane, truck_index: Size, offer: Offer }
 // What a site is left short of.
 pub data Shortfall { missing_bags: Int, late_bags: Int }
 
+fn Shortfall.meets(self, goal: Goal) -> Bool {
+  @missing_bags == 0 and (goal is :finished or @late_bags == 0)
+}
+
 // `walls` counts those that aren't in time and those that aren't finished, for each priority in
 // turn. `bags` has those missing at each priority, and then the late ones. So the lower is the
 // better.
@@ -50,6 +54,11 @@ pub data Attempt {
   score: Score,
   truck_time: Duration,
 }
+
+// The lower has better walls, or else takes less of the trucks' time.
+pub fn Attempt.leanness(self) -> ([Int; 6], Duration) { (@score.walls, @truck_time) }
+
+pub fn Attempt.meets(self, turn: Turn) -> Bool { @shortfalls[turn.job_index].meets(turn.goal) }
 
 // A truck's place in its depot's queue, which is the same for every lane: when it could have loaded
 // and unloaded, and then the largest first.
@@ -98,7 +107,7 @@ pub fn Draft.new(means: Means, jobs: [Job], max_trips: Size) -> Draft {
 }
 
 pub fn Draft.serve(edit self, job: Job, turn: Turn) {
-  @effort += step_effort
+  @effort += 1
   if turn.goal.is_for_wall and not @has_a_chance(job, turn) { return }
 
   earlier_trips = @reserved.size
@@ -106,7 +115,10 @@ pub fn Draft.serve(edit self, job: Job, turn: Turn) {
     @reserve(turn.job_index, @next_trip(job, turn, @wanted[turn.job_index]) else break)
   }
 
-  if @has_met(job, turn) { return @turns.push(turn) }
+  if not turn.goal.is_for_wall or @shortfall(turn.job_index, job.demand).meets(turn.goal) {
+    return @turns.push(turn)
+  }
+
   while @reserved.size > earlier_trips { @release_last(turn.job_index) }
 }
 
@@ -116,6 +128,7 @@ pub fn Draft.has_a_chance(edit self, job: Job, turn: Turn) -> Bool {
   wanted = @wanted[turn.job_index]
   if wanted == 0 or wanted > (@max_trips - @reserved.size) * @largest_load { return false }
 
+  @effort += step_effort + job.lanes.size
   var bags = 0
   for i, lane in job.lanes {
     if job.lanes[..i].any(each => each.depot_index == lane.depot_index) { continue }
@@ -167,22 +180,19 @@ fn Draft.next_trip(edit self, job: Job, turn: Turn, wanted: Int) -> Choice? {
   @soonest(job.lanes, wanted, turn.haste, unload_by)
 }
 
-fn Draft.has_met(self, job: Job, turn: Turn) -> Bool {
-  if not turn.goal.is_for_wall { return true }
-  @wanted[turn.job_index] == 0
-    and (turn.goal is :finished or @late_bags(turn.job_index, job.demand) == 0)
-}
-
-fn Draft.late_bags(self, job_index: Size, demand: Demand) -> Int {
+fn Draft.shortfall(self, job_index: Size, demand: Demand) -> Shortfall {
   deliveries = @deliveries[job_index]
   timely = demand.needed_by.map(time => building.placed_by(deliveries, demand.rate, time)) else 0
-  deliveries.sum(delivery => delivery.bags) - timely
+  Shortfall {
+    missing_bags: @wanted[job_index],
+    late_bags: deliveries.sum(each => each.bags) - timely,
+  }
 }
 
 pub fn Draft.finish(take self, jobs: [Job]) -> Attempt {
   var shortfalls = List<Shortfall>(), score = Score { walls: [0; 6], bags: [0; 4] }
   for i, job in jobs {
-    (missing_bags, late_bags) = (@wanted[i], @late_bags(i, job.demand))
+    Shortfall { missing_bags, late_bags } = @shortfall(i, job.demand)
     shortfalls.push(Shortfall { missing_bags, late_bags })
     level = job.demand.priority - 1
     if missing_bags + late_bags > 0 { score.walls[2 * level] += 1 }

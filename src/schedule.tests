@@ -276,3 +276,36 @@ test "with one truck and five sites, no plan that serves one after another has b
 ) {
   expect is_unbeaten(seed, each(2, 5))
 }
+
+// ## Larger districts
+
+test "at each of many depots, a less important site goes first just if that costs no wall" {
+  var means = Means { ..one_truck(0, 0), depots: [], trucks: [], routes: [] }
+  var demands = List<Demand>()
+  for i in 0..12 {
+    means.depots.push(a_depot("d{i}", Stock { filled_bags: 1000 }))
+    means.trucks.push(a_truck("t{i}", "d{i}"))
+    town = Demand { ..wants("town{i}", 400 + i % 2 * 100, 400), priority: 1 }
+    polder = Demand { ..wants("polder{i}", 100, 400), priority: 3 }
+    for (demand, closes) in [(town, 300), (polder, 60)] {
+      means.routes.push(a_route(demand.site, "d{i}", demand.site))
+      means.open[demand.site] = minute(closes)
+      demands.push(demand)
+    }
+  }
+
+  expect walls_of(means, demands) == [12, 12, 0, 0, 6, 6]
+}
+
+test "among many walls that can't be finished, the one that can gets its bags" {
+  var means = one_truck(2000, 0)
+  var demands: List<Demand> = [Demand { ..wants("east", 950, 2000), priority: each(1, 3) }]
+  for i in 0..40 {
+    demands.push(Demand { ..wants("s{i}", 501, 400), priority: 1 })
+    means.routes.push(a_route("s{i}", "tiel", "s{i}"))
+    means.open["s{i}"] = minute(300)
+  }
+
+  trips = make(means, demands, 100).trips
+  expect trips.filter(trip => trip.site == "east").sum(trip => trip.bags) == 950
+}

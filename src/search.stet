@@ -1,16 +1,24 @@
 // Looks for the best turns in which to serve the sites. It takes them in a priority at a time, and
 // each stage starts from the last one's walls. A stage knows nothing of less important sites, not
 // even by the effort that it may spend, and so they can't cost a more important wall.
+import ./building
 import ./draft { Attempt, Choice, Draft, Goal, Haste, Job, Turn }
 import ./schedule { Means }
 
 // Which sites are served first.
-type Ranking = first_deadline | fewest_bags | nearest | first_cut_off | fewest_depots
+type Ranking =
+  | first_deadline
+  | first_to_build
+  | fewest_bags
+  | nearest
+  | first_cut_off
+  | fewest_depots
 
 // What a stage may spend on attempts that it could do without: this on walls, and half on spare
 // bags.
 const max_effort = 20_000_000
 
+// Every order of this many walls is tried, whatever the effort.
 const max_walls_for_every_order = 5
 
 pub fn best_choices(means: Means, all_jobs: [Job], max_trips: Size) -> List<Choice> {
@@ -80,10 +88,7 @@ fn Stage.is_over(self) -> Bool { @effort_left <= 0 or @best.score.is_perfect() }
 fn Stage.judge(edit self, take tried: Draft) -> Attempt {
   next = tried.finish(@jobs)
   if next.score < @best.score { @best = next }
-  if (next.score.walls, next.truck_time) < (@leanest.score.walls, @leanest.truck_time) {
-    @leanest = next
-  }
-
+  if next.leanness() < @leanest.leanness() { @leanest = next }
   next
 }
 
@@ -108,6 +113,13 @@ fn Stage.choose_walls(edit self, first_new: Size) {
     _ = @consider(in_every_haste(@in_order(@hopes, ranking)))
   }
 
+  // A wall that takes the place of a more costly one may leave room for another.
+  loop {
+    before = @leanest.leanness()
+    @squeeze_in(copy @hopes)
+    if @leanest.leanness() == before { break }
+  }
+
   if @hopes.count(turn => turn.goal is :finished) <= max_walls_for_every_order {
     @try_every_order([], @hopes)
   }
@@ -121,9 +133,21 @@ fn Stage.try_every_order(edit self, served: [Turn], rest: [Turn]) {
 
     next = @insist_on(copy served + if @is_over() { copy own } else { in_every_haste(own) })
     if next.turns.size > served.size {
+      // allow(may-not-terminate): each call has one site fewer in `rest`.
       @try_every_order(next.turns, rest.filter(turn => not own.has(turn)))
     }
   }
+}
+
+// Returns whether a later place is worth trying.
+fn Stage.try_wall_at(edit self, turn: Turn, at: Size) -> Bool {
+  if at > @leanest.turns.size or @leanest.meets(turn) { return false }
+  if not @is_new_place(turn, @leanest.turns[..at]) { return true }
+
+  // The walls that it makes late may still be finished.
+  pushed_back = @leanest.turns[at..]
+  rest = [turn] + pushed_back + pushed_back.map(each => Turn { ..each, goal: :finished })
+  @consider(@leanest.turns[..at] + in_every_haste(rest)) is some(next) and next.meets(turn)
 }
 
 // The first of each that succeeds leaves the others nothing to do.
@@ -168,6 +192,24 @@ fn ways_to_share(turns: [Turn]) -> List<List<Turn>> {
 
 // ## Orders
 
+// Tries each turn at each place among those that there are, from the front.
+fn Stage.squeeze_in(edit self, take turns: List<Turn>) {
+  var at = 0
+  while not turns.is_empty() and not @is_over() {
+    @effort_left -= turns.sum(turn => 1 + @jobs[turn.job_index].lanes.size)
+    turns.retain(turn => @try_wall_at(turn, at))
+    at += 1
+  }
+}
+
+// A turn that shares no depot with the one before it would do the same a place earlier.
+fn Stage.is_new_place(self, turn: Turn, earlier: [Turn]) -> Bool {
+  last = earlier.last() else return true
+  @jobs[turn.job_index].lanes.any(lane => {
+    @jobs[last.job_index].lanes.any(other => other.depot_index == lane.depot_index)
+  })
+}
+
 // The most important come first, and of those the turns for walls in time.
 fn Stage.in_order(self, turns: [Turn], ranking: Ranking) -> List<Turn> {
   turns.sorted_by(
@@ -182,6 +224,11 @@ fn Stage.rank(self, turn: Turn, ranking: Ranking) -> (Int, Moment, Int) {
   deadline = if turn.goal is :finished { cut_off } else { min(cut_off, demand.needed_by else @now) }
   match ranking {
     :first_deadline => (0, deadline, demand.bags)
+    :first_to_build => {
+      start =
+        building.last_call(demand.underway, demand.rate, demand.bags, demand.needed_by else @now)
+      (0, if turn.goal is :finished { cut_off } else { min(cut_off, start) }, demand.bags)
+    }
     :fewest_bags => (demand.bags, deadline, 0)
     :nearest => ((lanes.first()?.window.drive else 0m) / 1m, deadline, demand.bags)
     :first_cut_off => (0, cut_off, demand.bags)
