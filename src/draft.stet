@@ -28,7 +28,12 @@ pub table Haste       | trucks_compared: Size {
   first_truck         | 1
 }
 
-pub data Turn { job_index: Size, goal: Goal, haste: Haste = :wait_for_full_loads }
+pub data Turn {
+  job_index: Size,
+  goal: Goal,
+  haste: Haste = :wait_for_full_loads,
+  max_bags: Int? = none,
+}
 
 pub data Choice { lane: Lane, truck_index: Size, offer: Offer }
 
@@ -111,8 +116,12 @@ pub fn Draft.serve(edit self, job: Job, turn: Turn) {
   if turn.goal.is_for_wall and not @has_a_chance(job, turn) { return }
 
   earlier_trips = @reserved.size
-  while @wanted[turn.job_index] > 0 and @reserved.size < @max_trips {
-    @reserve(turn.job_index, @next_trip(job, turn, @wanted[turn.job_index]) else break)
+  var bags = @wanted[turn.job_index]
+  if turn.max_bags is some(most) { bags = min(bags, most) }
+  while bags > 0 and @reserved.size < @max_trips {
+    choice = @next_trip(job, turn, bags) else break
+    @reserve(turn.job_index, choice)
+    bags -= choice.offer.bags
   }
 
   if not turn.goal.is_for_wall or @shortfall(turn.job_index, job.demand).meets(turn.goal) {

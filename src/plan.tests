@@ -133,7 +133,7 @@ test "what the limit on trips leaves out is reported as missing" {
 // These act out a plan a minute at a time, from the spec's words. They call none of the planner.
 
 test "a plan can be carried out, and reports just the sites that it leaves short" (seed: u64) {
-  rehearse(random_district(seed))
+  rehearse(random_district(seed, site_count: each(3, 9)))
 }
 
 test "a plan can be carried out around the loads that are underway" (seed: u64) {
@@ -158,6 +158,31 @@ fn rehearse(situation: Situation) {
       == loads_to_count_on(situation, shown.site).sum(load => load.bags_left)
     expect shown.scheduled_bags + shown.missing_bags
       == max(shown.needed_bags - shown.placed_bags - shown.underway_bags, 0)
+  }
+}
+
+test "no truck could add a trip with a spare bag for a wall that lacks it" (seed: u64) {
+  situation = random_district(seed, site_count: each(3, 9))
+  made = make(situation)
+  for depot in situation.depots {
+    Stock { empty_bags, sand_kg, filled_bags } = depot.stock
+    sent = made.trips.filter(trip => trip.depot == depot.name)
+    to_fill = max(sent.sum(trip => trip.bags) + 1 - filled_bags, 0)
+    if to_fill > min(empty_bags, sand_kg / 15) or (to_fill > 0 and depot.fill_bags_per_hour == 0) {
+      continue
+    }
+
+    filling = if to_fill == 0 { 0m } else { (60 * to_fill).ceil_div(depot.fill_bags_per_hour) * 1m }
+    for truck in situation.trucks.filter(each => each.depot == depot.name) {
+      free_at = sent.last_where(trip => trip.truck == truck.name)?.times.back_at else situation.now
+      for route in situation.routes.filter(each => each.depot == depot.name) {
+        if made.sites.any(site => site.site == route.site and site.missing_bags == 0) { continue }
+        loads_at = max(free_at, situation.now + filling)
+        times = travel.timetable(truck, travel.drive_time(route.legs), loads_at)
+        expect times.back_at > minute(420)
+          or drive_along(situation, route.legs.reversed(), times.unloaded_at) is none
+      }
+    }
   }
 }
 

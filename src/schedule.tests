@@ -160,6 +160,22 @@ test "a wall that fails late in its turn leaves its bags and its truck for the n
   expect outline(one_truck(2000, 2000), [slow, wants("west", 1000, 530)])[0] == "100 by west at 0"
 }
 
+test "a wall that can't be finished gets the truck time that another can spare" {
+  expect outline(one_truck(170, 900), [wants("east", 500, 400), wants("west", 200, 200)])
+    == ["100 by east at 0", "100 by east at 55", "100 by west at 110", "100 by west at 165"]
+}
+
+test "a wall that can't be finished gets the spare bags before its road closes" {
+  lines = outline(one_truck(170, 900), [wants("east", 500, 400), wants("west", 870, 900)])
+  expect lines[..3] == ["100 by east at 0", "30 by east at 55", "100 by west at 110"]
+}
+
+test "spare bags go to the most important of the walls that can't be finished" {
+  demands = [wants("east", 2000, 100), Demand { ..wants("west", 2000, 900), priority: 1 }]
+  trips = make(one_truck(900, 900), demands, 100).trips
+  expect trips.size == 10 and trips.all(trip => trip.site == "west")
+}
+
 test "a schedule stops at the most trips that it may have" {
   expect outline(one_truck(5000, 0), [wants("east", 1000, 5000)], max_trips: 3).size == 3
 }
@@ -308,4 +324,5 @@ test "among many walls that can't be finished, the one that can gets its bags" {
 
   trips = make(means, demands, 100).trips
   expect trips.filter(trip => trip.site == "east").sum(trip => trip.bags) == 950
+  expect trips.sum(trip => trip.bags) == 1000
 }

@@ -28,8 +28,8 @@ pub fn best_choices(means: Means, all_jobs: [Job], max_trips: Size) -> List<Choi
     var stage = Stage(means, by_priority[..count + group.size], max_trips, kept)
     stage.choose_walls(first_new: count)
     stage.share_the_rest()
-    kept = stage.turns_to_keep()
     choices = stage.best.choices
+    kept = stage.turns_to_keep()
     count += group.size
   }
 
@@ -61,16 +61,18 @@ fn Stage.new(means: Means, jobs: [Job], max_trips: Size, kept: [Turn]) -> Stage 
   Stage { now: means.now, jobs, empty, hopes, best, leanest: best }
 }
 
-// Makes an attempt, however much effort it takes.
+// Makes an attempt and judges it, however much effort that takes.
 fn Stage.insist_on(edit self, turns: [Turn]) -> Attempt {
   var tried = copy @empty
   for turn in turns { tried.serve(@jobs[turn.job_index], turn) }
   @effort_left -= tried.effort
-  @judge(tried)
+  @judge(tried.finish(@jobs))
 }
 
-// Makes an attempt, unless there's nothing to gain or the effort runs out.
-fn Stage.consider(edit self, turns: [Turn]) -> Attempt? {
+fn Stage.consider(edit self, turns: [Turn]) -> Attempt? { @judge(try @attempt(turns)) }
+
+// Returns none if there's nothing to gain, or the effort runs out.
+fn Stage.attempt(edit self, turns: [Turn]) -> Attempt? {
   if @is_over() { return none }
 
   var tried = copy @empty
@@ -80,14 +82,13 @@ fn Stage.consider(edit self, turns: [Turn]) -> Attempt? {
   }
 
   @effort_left -= tried.effort
-  if @effort_left < 0 { none } else { @judge(tried) }
+  if @effort_left < 0 { none } else { tried.finish(@jobs) }
 }
 
 fn Stage.is_over(self) -> Bool { @effort_left <= 0 or @best.score.is_perfect() }
 
-fn Stage.judge(edit self, take tried: Draft) -> Attempt {
-  next = tried.finish(@jobs)
-  if next.score < @best.score { @best = next }
+fn Stage.judge(edit self, take next: Attempt) -> Attempt {
+  if (next.score, next.choices.size) < (@best.score, @best.choices.size) { @best = next }
   if next.leanness() < @leanest.leanness() { @leanest = next }
   next
 }
@@ -169,7 +170,7 @@ fn Stage.share_the_rest(edit self) {
   @effort_left = max_effort / 2
   walls = copy @best.turns
   everyone = List.filled_by(@jobs.size, job_index => Turn { job_index, goal: :any_bags })
-  _ = @insist_on(walls + @in_order(everyone, :first_deadline))
+  @best = @insist_on(walls + @in_order(everyone, :first_deadline))
 
   for ranking in Ranking.all {
     for way in ways_to_share(@in_order(everyone, ranking)) {
@@ -177,6 +178,38 @@ fn Stage.share_the_rest(edit self) {
       if not walls.is_empty() { _ = @consider(way) }
     }
   }
+
+  // A site's road may close, or its water come, before the walls are done.
+  @squeeze_in(@in_order(everyone, :first_deadline))
+}
+
+// Tries the turn with as many bags as the later walls can spare. Returns whether a later place is
+// worth trying.
+fn Stage.try_bags_at(edit self, turn: Turn, at: Size) -> Bool {
+  if at >= @best.turns.size or @best.meets(turn) { return false }
+  if not @is_new_place(turn, @best.turns[..at]) { return true }
+
+  var turns = copy @best.turns, fullest: Attempt? = none
+  turns.insert(at, turn)
+  var bags = @jobs[turn.job_index].demand.bags, fit = 0, too_many = bags + 1
+  while bags > fit {
+    turns[at].max_bags = bags
+    next = @attempt(turns) else break
+    keeps_walls = next.turns.size == turns.size and next.score.walls <= @best.score.walls
+    is_better_wall = next.shortfalls[turn.job_index].missing_bags == 0 and next.score < @best.score
+    if keeps_walls or is_better_wall {
+      fit = bags
+      fullest = next
+    } else {
+      too_many = bags
+    }
+
+    // Often not even one bag can be spared, so that's tried before halving.
+    bags = if fit == 0 { min(1, too_many - 1) } else { (fit + too_many) / 2 }
+  }
+
+  if fullest is some(next) { _ = @judge(next) }
+  true
 }
 
 // In the first two, part loads beat the water. In the second, no site gets a late trip until all
@@ -197,7 +230,10 @@ fn Stage.squeeze_in(edit self, take turns: List<Turn>) {
   var at = 0
   while not turns.is_empty() and not @is_over() {
     @effort_left -= turns.sum(turn => 1 + @jobs[turn.job_index].lanes.size)
-    turns.retain(turn => @try_wall_at(turn, at))
+    turns.retain(turn => {
+      if turn.goal.is_for_wall { @try_wall_at(turn, at) } else { @try_bags_at(turn, at) }
+    })
+
     at += 1
   }
 }
