@@ -1,5 +1,5 @@
 #!/usr/bin/env python3
-"""Times the plans of random districts that fill every quota. After `stet build`, run:
+"""Times the plans of random and of hard districts that fill every quota. After `stet build`, run:
 
     PROGRAM=tmp/main PORT=8091 URL=http://127.0.0.1:8091 kit/bin/with-database slow/plan_times.py
 """
@@ -10,18 +10,53 @@ from pathlib import Path
 sys.path.insert(0, str(Path(__file__).parent.parent / "test"))
 from largest import expect, largest_district, run_sql, timed_plan
 
-with largest_district():
-    expect(201, "POST", "/depots/depot-0/received", {"empty_bags": 10**12, "sand_kg": 10**12})
+
+def time_random_districts():
     for seed in range(24):
         choose = random.Random(seed).choice
         rate = choose([500, 2000, 20_000, 1_000_000])
-        expect(204, "PUT", "/depots/depot-0", {"fill_bags_per_hour": rate})
+        depots = choose([1, 1, 10, 100])
         run_sql(f"""
             do $$ begin perform setseed({seed / 100}); end $$;
+            update depot set fill_bags_per_hour = {rate};
             update truck set capacity_bags = {choose([1, 100])} + random() * {choose([0, 500])},
-              depot = case when random() < {choose([0.3, 1, 1])} then 'depot-0' else 'depot-1' end;
+              depot = 'depot-' || floor(random() * {depots * choose([3, 1, 1])})::int % 100;
+            update route set depot = 'depot-' || floor(random() * {depots});
             update site set height_cm = random() * {choose([5, 990])},
-              length_m = {choose([1, 100, 100_000])};
+              length_m = {choose([1, 100, 100_000])}, priority = 1 + floor(random() * 3),
+              place_bags_per_hour = {choose(["null", "1 + random() * 1000"])};
             update road set height_cm = 990 - random() * {choose([0, 900])}
             """)
         timed_plan()
+
+
+def time_hard_districts():
+    """One huge, slow truck makes every wall look possible, and most fail at the limit on trips."""
+    table = [{"wall_cm": 10_000, "bags_per_metre": 100}]
+    expect(204, "PUT", "/standard", {"sand_kg_per_bag": 15, "bag_table": table})
+    for sites, depots, length_m in [(500, 10, 10_001), (1000, 5, 10_001), (1000, 1, 5001), (1000, 100, 11)]:
+        run_sql(f"""
+            update depot set fill_bags_per_hour = 2000;
+            update road set height_cm = 990;
+            update truck set capacity_bags = 100, depot = 'depot-' || substr(name, 7)::int % {depots};
+            update truck set capacity_bags = 100000000, depot = 'depot-99' where name = 'truck-499';
+            update route set depot = 'depot-' || substr(name, 7)::int % {depots},
+              site = 'site-' || substr(name, 7)::int / {5000 // sites};
+            update site set height_cm = 980, length_m = {length_m}, place_bags_per_hour = 1000000
+            """)
+        timed_plan()
+
+    # Five walls, of which any four fit within the limit on trips, are tried in every order.
+    run_sql("""
+        update route set site = 'site-' || substr(name, 7)::int / 10;
+        update site set length_m = 2400, height_cm = case when name ~ '-[0-4]$' then 980 else 2000 end
+        """)
+    timed_plan()
+
+
+with largest_district():
+    for depot in range(100):
+        stock = {"empty_bags": 10**12, "sand_kg": 10**12}
+        expect(201, "POST", f"/depots/depot-{depot}/received", stock)
+    time_random_districts()
+    time_hard_districts()

@@ -2,13 +2,21 @@
 // first.
 import ./building { Delivery }
 import ./schedule { Demand, Means }
-import ./yard { Offer, Window, Yard }
+import ./yard { FreeTruck, Offer, Window, Yard }
 
 // A route that can still be driven.
 pub data Lane { route_index: Size, depot_index: Size, window: Window }
 
-// Its lanes are in order, the shortest first.
-pub data Job { demand: Demand, lanes: List<Lane> }
+// Its lanes are in order, the shortest first, and start at these depots.
+pub data Job { demand: Demand, lanes: List<Lane>, depot_indexes: List<Size> }
+
+pub fn Job.new(demand: Demand, lanes: [Lane]) -> Job {
+  Job {
+    demand,
+    lanes: lanes.sorted_by(lane => lane.window.drive),
+    depot_indexes: Set.of(lanes.map(lane => lane.depot_index)).keys(),
+  }
+}
 
 // A turn for a wall brings nothing unless it gets the wall in time, or finished. The others bring
 // what they can: the bags that come before the water, or all that can come.
@@ -78,7 +86,7 @@ fn place_of(source: Yard, truck_index: Size) -> Place {
   }
 }
 
-data Reservation { choice: Choice, was_free_at: Moment }
+data Reservation { choice: Choice, was_free_at: Moment, unused_room: Int }
 
 // Effort is counted in looks at one truck on one lane. Any other step counts as this many.
 const step_effort = 8
@@ -92,6 +100,7 @@ pub type Draft {
   reserved: List<Reservation> = [],
   wanted: List<Int>,
   deliveries: List<List<Delivery>>,
+  out_of_trips: Set<(Size, Haste)> = Set(),
   pub readonly effort: Int,
 }
 
@@ -113,9 +122,16 @@ pub fn Draft.new(means: Means, jobs: [Job], max_trips: Size) -> Draft {
 
 pub fn Draft.serve(edit self, job: Job, turn: Turn) {
   @effort += 1
-  if turn.goal.is_for_wall and not @has_a_chance(job, turn) { return }
+  if not turn.goal.is_for_wall {
+    @send(job, turn)
+  } else if not @has_a_chance(job, turn) or not @send_whole_wall(job, turn) {
+    return
+  }
 
-  earlier_trips = @reserved.size
+  @turns.push(turn)
+}
+
+fn Draft.send(edit self, job: Job, turn: Turn) {
   var bags = @wanted[turn.job_index]
   if turn.max_bags is some(most) { bags = min(bags, most) }
   while bags > 0 and @reserved.size < @max_trips {
@@ -123,39 +139,57 @@ pub fn Draft.serve(edit self, job: Job, turn: Turn) {
     @reserve(turn.job_index, choice)
     bags -= choice.offer.bags
   }
-
-  if not turn.goal.is_for_wall or @shortfall(turn.job_index, job.demand).meets(turn.goal) {
-    return @turns.push(turn)
-  }
-
-  while @reserved.size > earlier_trips { @release_last(turn.job_index) }
 }
 
-// Whether a turn for a wall is worth trying. This only rules out one that needs no more bags, or
-// more than its depots and their trucks could bring.
+// Returns whether it met the turn's goal. If it didn't, its trips are taken back.
+fn Draft.send_whole_wall(edit self, job: Job, turn: Turn) -> Bool {
+  earlier_trips = @reserved.size
+  deliveries = copy @deliveries[turn.job_index]
+  queues = job.depot_indexes.map(index => (index, copy @queues[index]))
+  @send(job, turn)
+  missing_bags = @wanted[turn.job_index]
+  if missing_bags == 0 and @shortfall(turn.job_index, job.demand).meets(turn.goal) { return true }
+
+  // If even full loads would run out of trips, a later deadline is no help, and is slow to try.
+  if @reserved.size == @max_trips
+      and missing_bags > @reserved[earlier_trips..].sum(each => each.unused_room) {
+    @out_of_trips.add((turn.job_index, turn.haste))
+  }
+
+  for last in reverse @reserved.split_off(earlier_trips) {
+    Choice { lane, truck_index, offer } = last.choice
+    @yards[lane.depot_index].release(truck_index, offer.bags, last.was_free_at)
+    @wanted[turn.job_index] += offer.bags
+  }
+
+  for (index, queue) in take queues { @queues[index] = queue }
+  @deliveries[turn.job_index] = deliveries
+  false
+}
+
+// Whether a turn for a wall is worth trying. This rules out one that needs no more bags, or more
+// than its depots and their trucks could bring within the limit on trips.
 pub fn Draft.has_a_chance(edit self, job: Job, turn: Turn) -> Bool {
   wanted = @wanted[turn.job_index]
   if wanted == 0 or wanted > (@max_trips - @reserved.size) * @largest_load { return false }
+  if @out_of_trips.has((turn.job_index, turn.haste)) { return false }
 
   @effort += step_effort + job.lanes.size
   var bags = 0
-  for i, lane in job.lanes {
-    if job.lanes[..i].any(each => each.depot_index == lane.depot_index) { continue }
-
-    // This is the depot's shortest lane, and is taken to be open for as long as any.
-    var window = lane.window
-    for other in job.lanes {
-      if other.depot_index == lane.depot_index {
-        window.unload_by = max(window.unload_by, other.window.unload_by)
-      }
+  for depot_index in job.depot_indexes {
+    // The depot's shortest lane is taken to be open for as long as any.
+    own = job.lanes.filter(lane => lane.depot_index == depot_index)
+    var window = copy own[0].window
+    for lane in own {
+      window.unload_by = max(window.unload_by, lane.window.unload_by)
     }
 
-    ready = @yards[lane.depot_index].unbooked_by(window.unload_by)
     if turn.goal is :in_time {
       window.unload_by = min(window.unload_by, job.demand.needed_by else return false)
     }
 
-    bags += @could_carry(lane.depot_index, window, min(ready, wanted - bags))
+    ready = @yards[depot_index].unbooked_by(window.unload_by)
+    bags += @could_carry(depot_index, window, min(ready, wanted - bags))
   }
 
   bags == wanted
@@ -218,24 +252,16 @@ pub fn Draft.finish(take self, jobs: [Job]) -> Attempt {
 fn Draft.reserve(edit self, job_index: Size, choice: Choice) {
   Choice { lane, truck_index, offer } = choice
   edit source = @yards[lane.depot_index]
-  @reserved.push(Reservation { choice, was_free_at: source.fleet[truck_index].free_at })
+  FreeTruck { truck, free_at } = source.fleet[truck_index]
+  unused_room = truck.capacity_bags - offer.bags
+  @reserved.push(Reservation { choice, was_free_at: free_at, unused_room })
+
   place = place_of(source, truck_index)
   _ = source.reserve(truck_index, lane.window, offer.bags)
     else panic("what a truck offers can be reserved")
   @requeue(lane.depot_index, place)
   @wanted[job_index] -= offer.bags
   @deliveries[job_index].push(Delivery { at: offer.times.unloaded_at, bags: offer.bags })
-}
-
-fn Draft.release_last(edit self, job_index: Size) {
-  last = @reserved.pop() else panic("a trip was reserved")
-  Choice { lane, truck_index, offer } = last.choice
-  edit source = @yards[lane.depot_index]
-  place = place_of(source, truck_index)
-  source.release(truck_index, offer.bags, last.was_free_at)
-  @requeue(lane.depot_index, place)
-  @wanted[job_index] += offer.bags
-  _ = @deliveries[job_index].pop()
 }
 
 fn Draft.requeue(edit self, depot_index: Size, former: Place) {

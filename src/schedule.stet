@@ -38,7 +38,7 @@ pub fn make(means: Means, demands: [Demand], max_trips: Size) -> Schedule {
   claim waits_for_filling(means.depots, means.now, result.trips)
   claim fills_what_it_loads(means.depots, means.sand_kg_per_bag, means.now, result)
 
-  jobs = demands.map(demand => Job { demand, lanes: lanes_to(means, demand.site) })
+  jobs = demands.map(demand => Job(demand, lanes_to(means, demand.site)))
   book(means, search.best_choices(means, jobs, max_trips))
 }
 
@@ -53,7 +53,7 @@ fn lanes_to(means: Means, site: Name) -> List<Lane> {
     lanes.push(Lane { route_index, depot_index, window })
   }
 
-  lanes.sorted_by(lane => lane.window.drive)
+  lanes
 }
 
 fn book(means: Means, choices: [Choice]) -> Schedule {

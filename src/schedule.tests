@@ -180,6 +180,14 @@ test "a schedule stops at the most trips that it may have" {
   expect outline(one_truck(5000, 0), [wants("east", 1000, 5000)], max_trips: 3).size == 3
 }
 
+test "a wall that would need too many trips is passed over" {
+  var means = one_truck(5000, 5000)
+  means.trucks.push(FreeTruck { ..a_truck("huge", "tiel"), free_at: minute(1000) })
+  means.trucks[1].truck.capacity_bags = 1000
+  expect outline(means, [wants("east", 400, 2000), wants("west", 200, 3000)], max_trips: 3)
+    == ["100 by west at 0", "100 by west at 55", "100 by east at 110"]
+}
+
 // ## One site after another
 // This tries every such plan, from the ticket's words. It calls none of the scheduler.
 

@@ -16,7 +16,7 @@ type Ranking =
 
 // What a stage may spend on attempts that it could do without: this on walls, and half on spare
 // bags.
-const max_effort = 20_000_000
+const max_effort = 12_000_000
 
 // Every order of this many walls is tried, whatever the effort.
 const max_walls_for_every_order = 5
@@ -241,9 +241,7 @@ fn Stage.squeeze_in(edit self, take turns: List<Turn>) {
 // A turn that shares no depot with the one before it would do the same a place earlier.
 fn Stage.is_new_place(self, turn: Turn, earlier: [Turn]) -> Bool {
   last = earlier.last() else return true
-  @jobs[turn.job_index].lanes.any(lane => {
-    @jobs[last.job_index].lanes.any(other => other.depot_index == lane.depot_index)
-  })
+  @jobs[turn.job_index].depot_indexes.any(index => @jobs[last.job_index].depot_indexes.has(index))
 }
 
 // The most important come first, and of those the turns for walls in time.
@@ -255,7 +253,7 @@ fn Stage.in_order(self, turns: [Turn], ranking: Ranking) -> List<Turn> {
 
 // The lowest is served first.
 fn Stage.rank(self, turn: Turn, ranking: Ranking) -> (Int, Moment, Int) {
-  Job { demand, lanes } = @jobs[turn.job_index]
+  Job { demand, lanes, depot_indexes } = @jobs[turn.job_index]
   cut_off = lanes.map(lane => lane.window.unload_by).max() else @now
   deadline = if turn.goal is :finished { cut_off } else { min(cut_off, demand.needed_by else @now) }
   match ranking {
@@ -268,6 +266,6 @@ fn Stage.rank(self, turn: Turn, ranking: Ranking) -> (Int, Moment, Int) {
     :fewest_bags => (demand.bags, deadline, 0)
     :nearest => ((lanes.first()?.window.drive else 0m) / 1m, deadline, demand.bags)
     :first_cut_off => (0, cut_off, demand.bags)
-    :fewest_depots => (Set.of(lanes.map(lane => lane.depot_index)).size, deadline, demand.bags)
+    :fewest_depots => (depot_indexes.size, deadline, demand.bags)
   }
 }

@@ -122,7 +122,9 @@ pub fn Yard.release(edit self, truck_index: Size, bags: Bags, free_at: Moment) {
 }
 
 // How many more bags it can have ready by then.
-pub fn Yard.unbooked_by(self, time: Moment) -> Int { max(@ready_by(time) - @booked_bags, 0) }
+pub fn Yard.unbooked_by(self, time: Moment) -> Int {
+  if time < @start { 0 } else { max(@ready_by(time) - @booked_bags, 0) }
+}
 
 // Books what the truck offers by `unload_by`, or by when the roads allow, if that's sooner.
 pub fn Yard.book(

@@ -120,17 +120,31 @@ def timed_plan():
     plan = expect(200, "GET", "/plan")
     seconds = time.monotonic() - started
     print(f"a plan of {len(plan['trips'])} trips took {seconds:.1f} s", flush=True)
-    assert seconds < 20, "that's too near a request's limit of 30 s"
+    assert seconds <= 10, "a plan may take ten seconds at most"
     return plan
 
 
-def check_plan(fill_bags_per_hour):
+def check_plan(fill_bags_per_hour, is_at_trip_limit):
     expect(204, "PUT", "/depots/depot-0", {"fill_bags_per_hour": fill_bags_per_hour})
     plan = timed_plan()
-    assert plan["is_at_trip_limit"] and len(plan["trips"]) == 10_000
+    assert plan["is_at_trip_limit"] == (len(plan["trips"]) == 10_000) == is_at_trip_limit
+    if not is_at_trip_limit:
+        # It sends all that can be filled until the last loading, which is just after hour 988.
+        assert sum(trip["bags"] for trip in plan["trips"]) >= 987 * fill_bags_per_hour
     assert len(plan["short_sites"]) == 1000
     assert sum(site["placed_bags"] for site in plan["sites"]) == 64 * 60
     assert sum(site["underway_bags"] for site in plan["sites"]) == 64 * 40
+
+
+def check_passing_over():
+    """Only the last and least important wall can be finished. The rest run out of trips."""
+    expect(204, "PUT", "/depots/depot-0", {"fill_bags_per_hour": 1_000_000})
+    run_sql("update site set length_m = 100, priority = 1 + height_cm % 2")
+    site = {"gauge": "gauge-0", "height_cm": 900, "length_m": 100, "priority": 3}
+    expect(204, "PUT", "/sites/site-99", {**site, "place_bags_per_hour": 2000})
+    plan = timed_plan()
+    assert plan["is_at_trip_limit"] and len(plan["short_sites"]) == 999
+    assert [site["site"] for site in plan["sites"] if site["finished_at"]] == ["site-99"]
 
 
 @contextmanager
@@ -149,5 +163,7 @@ if __name__ == "__main__":
     with largest_district():
         work_at_once()
         load_one_truck_at_once()
-        check_plan(1_000_000)
-        check_plan(2000)  # Trucks that wait for bags are much more work to choose among.
+        check_plan(1_000_000, is_at_trip_limit=True)
+        # Trucks that wait for bags are much more work to choose among.
+        check_plan(2000, is_at_trip_limit=False)
+        check_passing_over()
