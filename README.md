@@ -3,6 +3,7 @@
 An HTTP service on Postgres that follows empty bags, sand and filled bags to the weak spots of a
 dike. From the forecast and the authority's bag table it works out each site's need, schedules
 filling and truck trips before the water closes the roads, and reports every site that will be short.
+It finishes as many walls as it can before the water, the most important first.
 
 ## Running it
 
@@ -64,6 +65,9 @@ Send a record with an `Idempotency-Key` header, so that a retry doesn't count tw
 with an `error`. Lack of stock is a 409, with a `code` such as `not_enough_sand`. `GET /healthz` needs
 no token.
 
+A site may have a `priority` of 1 (the most important), 2 (the default) or 3, and a
+`place_bags_per_hour` of 1 to 1,000,000. Without a rate, building takes no time. A `PUT` replaces both.
+
 A forecast whose first level is later than the next whole minute gets 400 `forecast_starts_later`, so
 put the present level first. One that begins or ends in the past is accepted.
 
@@ -79,7 +83,7 @@ come before this refusal, and lack of bags comes after it.
 | `short_sites` | Each site that has `missing_bags`, has `late_bags`, or whose wall `is_beyond_table` |
 | `unsafe_loads` | Loads that have left, on roads that don't stay open for the round trip, or whose truck turned round. A truck that has one isn't scheduled until it's recorded as back |
 | `expired_forecasts` | Gauges whose forecast has ended, and needs renewing |
-| `sites` | For every site: `wall_cm`, `needed_bags`, how many are placed, underway and scheduled, and `needed_by`. That's when the water reaches it, or else when the forecast ends, or null if the water is there from the start. Bags that come after it are late |
+| `sites` | For every site: `priority`, `wall_cm`, `needed_bags`, how many are placed, underway and scheduled, and `needed_by`. That's when the water reaches it, or else when the forecast ends, or null if the water is there from the start. Needed bags that come but aren't placed by then are late. `finished_at` is the minute from which the last needed bag counts, or null if bags are missing or no more need placing |
 | `closed_roads`, `roads_open_until` | The roads that start out under water, and until when the others may be used |
 | `fillings`, `trips` | What each depot fills and by when, and each truck's trips in order of loading |
 | `is_at_trip_limit` | Whether it stopped at 10,000 trips. What's left is then reported as missing |
@@ -94,10 +98,35 @@ A truck that's out is judged by the latest forecast, since that may correct a mi
 really left by a flooded road, a forecast without that high water makes its load count again,** and
 its site may go unreported. Keep past high water in the forecast until such a truck is due back.
 
-The scheduler tries a few orders of the sites, and may miss the best possible plan. There can be 100
-gauges of 1,000 levels, 100 depots, 1,000 sites, 2,000 roads, 500 trucks, and 5,000 routes of 50 legs,
-with 10 to a site. It tries fewer orders when each is much work, so the hardest plan that
-slow/plan_times.py has found at that size takes about 6 seconds.
+### Building
+
+A site's crew places bags at its rate whenever it has any, however many trucks bring them. It has a
+trip's bags, or those left in a load that counts, from their `unloaded_at`, and never before the plan
+starts. A bag counts from the first whole minute at which it's done, and idle time isn't saved up.
+Bags that are recorded as placed take no more time, so record them as the wall goes up. The rate never
+refuses a record.
+
+### Who goes short
+
+A wall is *finished* if it has no missing bags, and *in time* if it has no late ones either, even if
+it's beyond the table. Of two plans, the first difference in this list decides which is better:
+1. More walls in time at priority 1, and then more finished at priority 1.
+2. The same at priority 2, and then at priority 3.
+3. Fewer missing bags at priority 1, then at 2, then at 3.
+4. Fewer late bags.
+
+The plan is the best of the schedules that are tried, and may not be the best possible. This is promised:
+- With one truck, only filled bags, and at most five sites that lack bags, no plan that serves sites one
+  after another beats it on points 1 and 2.
+- On those points, the sites down to any priority do at least as well as they would if the less
+  important ones weren't there.
+- In a district of any size, a wall that can't be finished is passed over for one that can. It still
+  gets the spare bags and truck time.
+- The same situation always gets the same plan.
+- At the quotas a plan takes at most ten seconds. There can be 100 gauges of 1,000 levels, 100 depots,
+  1,000 sites, 2,000 roads, 500 trucks, and 5,000 routes of 50 legs, with 10 to a site. Fewer schedules
+  are tried when each is much work, which is counted in steps and not by the clock. On a machine with
+  four cores, the hardest plan that slow/plan_times.py has found takes about 5 seconds.
 
 ## What's proved, and what's tested
 
@@ -116,11 +145,11 @@ and `make` in src/plan.stet):
   off each road by the time that the forecast water reaches that road, or the forecast ends.
 - (5) A forecast whose peak is at least as high never lowers a site's need. The need is that of the
   table's cheapest row that's high enough, if there is one, and the plan shows it.
-- (6) If a site isn't reported as short, either the forecast water never gets over it, or the table
+- (6, 10) If a site isn't reported as short, either the forecast water never gets over it, or the table
   has a high enough wall and the site has that wall's bags. They're placed already, or are unloaded
-  by the time that the water reaches it. A recorded load's bags count only until then, and only if
-  some of them have been placed, or else its truck can get back on the roads that it took and has no
-  `truck_back_at` before it was to be unloaded.
+  early enough to be placed at its crew's rate by the time that the water reaches it. A recorded load's
+  bags count only from the plan's start, and only if some of them have been placed, or else its truck
+  can get back on the roads that it took and has no `truck_back_at` before it was to be unloaded.
 - (7) No truck is overloaded, or is loaded before it's back from another trip. After a recorded load,
   it's only scheduled once it's due back, and only if it had open roads home, unless a crew has
   recorded it as back or returned all of its bags.
@@ -151,9 +180,13 @@ site would meet them, and they say nothing of what crews really do.
 - (9) That the check reads the right truck's loads and refuses the new one, even when crews record at
   the same moment.
 - That the scheduler finds trips at all, sends no spare bags, and reports no site that its trips
-  protect. It's compared with the best possible plan only for one truck whose trips are all alike.
-- A site's figures other than its need, `unsafe_loads`, the warning on a recorded load,
-  `closed_roads`, `expired_forecasts` and `is_at_trip_limit`.
+  protect.
+- (11) All that's promised under "Who goes short". Random districts are planned with and without their
+  less important sites, and those with one truck are compared with every order of their sites.
+- A site's figures other than its need, such as `finished_at` and `late_bags`, and that a bag only counts
+  from a whole minute.
+- `unsafe_loads`, the warning on a recorded load, `closed_roads`, `expired_forecasts` and
+  `is_at_trip_limit`.
 - That a valid record is accepted, and is booked to the right depot, load and site.
 - Reading the rows, the JSON, roles, ended tokens, retries and crews working at once.
 
