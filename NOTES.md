@@ -37,8 +37,6 @@
 - A road stays closed when the water falls, until a forecast is entered that leaves the high water out.
 - No trip is scheduled past the end of the forecast for any of its roads.
 - A plan starts at the next whole minute. It isn't saved and reserves nothing: only records move bags.
-- Of the schedules tried, the plan is the one with the most walls in time and then finished, a
-  priority at a time. Missing and late bags only decide after that, as README.md lists.
 - A truck serves one site on a trip, and comes back to its own depot by the same roads.
 - A truck that's given another depot is taken to be there as soon as it's free.
 - A truck waits for a full load, unless a part load catches the road, gets bags placed before the

@@ -163,6 +163,9 @@ For a trip that's over, (6) and (7) rely on the load's saved `was_safe`. It's pr
 request calls the function that saves it before changing a forecast, a road or a route
 (src/main.stet). That it saves the right answer is only tested, and so is the saving of `truck_back_at`.
 
+The search for trips isn't proved. That each trip it chooses starts at its truck's depot, and can be
+booked there, is checked on every call.
+
 The proofs start from the rows as they were read, and end before the JSON is written. They assume
 that names are unique, as the database's keys make them. A plan that had no trips and reported every
 site would meet them, and they say nothing of what crews really do.

@@ -237,6 +237,10 @@ test "less important sites never cost more important walls" (seed: u64) {
   }
 }
 
+test "the same situation gets the same plan" (seed: u64) {
+  expect make(district_at_work(seed)) == make(district_at_work(seed))
+}
+
 // For each priority, the walls that are in time and those that are finished.
 fn walls(made: Plan, down_to: Int) -> List<(Int, Int)> {
   List.filled_by(down_to, i => {
