@@ -1,9 +1,9 @@
 # Notes
 
 ## Open questions
-- **Should a site be sent more bags when a recorded load will come too late?** It isn't, since no site
-  is sent bags that are on their way. So a wall can be reported as late although spare bags from a
-  nearer depot would have been in time.
+- **Should a `closes_at` keep a road open for longer than its forecast does?** The ticket says that trucks
+  use the road until then, but rule 4 keeps them off it after its forecast closing. So the earlier of
+  the two counts: a `closes_at` never opens a road that's under water, or past its forecast's end.
 
 ## Rules that must always hold
 1. Filling a bag always uses one empty bag and the set amount of sand.
@@ -20,6 +20,7 @@
     rate by the time that the water reaches it.
 11. Less important sites never cost more important walls. In walls in time and walls finished, the
     sites down to any priority do at least as well as if the less important ones weren't there.
+12. No truck is scheduled on a road after its `closes_at`, on the way out or back.
 
 ## Other rules
 - Water moves in a straight line between a forecast's levels. Before the first, it's at that level,
@@ -33,7 +34,8 @@
 - Work that isn't recorded isn't counted: each plan has the crew start afresh on the bags that are left.
 - A `finished_at` past the year 20237, where the clock ends, is shown as that end.
 - A bag table is refused if a higher wall takes fewer bags.
-- A road closes when the water reaches its height. A truck may leave it in that very minute.
+- A road closes when the water reaches its height, or at its `closes_at` if that's sooner. A truck may
+  leave it in that very minute.
 - A road stays closed when the water falls, until a forecast is entered that leaves the high water out.
 - No trip is scheduled past the end of the forecast for any of its roads.
 - A plan starts at the next whole minute. It isn't saved and reserves nothing: only records move bags.
@@ -43,6 +45,7 @@
   water, saves a trip, or is all that other walls can spare.
 - Bags are only filled in depots, and nothing is scheduled from one depot to another.
 - A site that the water has reached is still sent its bags, while a road is open.
+- A site isn't sent bags that are already on their way, even if they'll be late.
 - A recorded load leaves at the next whole minute. Its truck is busy until the round trip's end, unless
   it's recorded as back or all of its bags are returned.
 - If several loads keep a truck out, `truck_still_out` names the oldest, and each needs its own record.
@@ -55,8 +58,8 @@
 - While its truck is out, a load is judged by the latest forecast, roads and route. So a new forecast
   can make an unsafe load safe, since it may correct a mistyped one.
 - If a load is unsafe when it's due back, it stays so. If it was safe then and has nothing placed, a
-  changed route or news of water during its trip makes it unsafe, but a forecast that begins after
-  its trip doesn't.
+  changed route, news of water during its trip or a `closes_at` before it left that road makes it
+  unsafe, but a forecast that begins after its trip doesn't.
 - Recording a truck as back moves no bags, and can't be undone. Any that it brought are returned
   by their own record.
 - A truck is back from the moment that's first recorded, which isn't rounded to a minute.

@@ -128,6 +128,10 @@ The plan is the best of the schedules that are tried, and may not be the best po
   are tried when each is much work, which is counted in steps and not by the clock. On a machine with
   four cores, the hardest plan that slow/plan_times.py has found takes 5 to 6 seconds.
 
+A site isn't sent bags that are already on their way, even if they'll be late. **So a wall can be reported
+as late although spare bags from a nearer depot would have been in time.** The promises above are
+among plans that send no such bags either.
+
 ## What's proved, and what's tested
 
 The numbers are those of the rules in NOTES.md.
