@@ -305,5 +305,6 @@ pub Migrations is db.Schema {
           add place_bags_per_hour bigint check (place_bags_per_hour between 1 and 1000000)
         """,
     ),
+    db.step("add_road_closes_at", "alter table road add closes_at timestamptz"),
   ]
 }

@@ -233,3 +233,15 @@ test "an old site has priority 2, and its wall takes no time to build" {
     expect shown.int_at("0.priority") == 2 and shown.json_at("0.place_bags_per_hour") == "null"
   })
 }
+
+test "an old road has no closes_at" {
+  inserts: Sql = """
+    insert into gauge values ('waal');
+    insert into road values ('kade', 'waal', 250)
+    """
+
+  steps_before_closes_at = Migrations.steps[..32]
+  test_db.run(main.main, steps_before_closes_at, inserts: [inserts], () => {
+    expect officer().get("/roads").json_at("0.closes_at") == "null"
+  })
+}

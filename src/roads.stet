@@ -8,7 +8,7 @@ import server/verbs { Verbs }
 import ./access { Login, Officer, Worker }
 import ./gauges
 import ./loads
-import ./units { Elevation, Name }
+import ./units { Elevation, Name, WholeMinute }
 
 pub fn add_routes(edit router: http.Router<Login>) {
   router.query("GET /roads", list_roads)
@@ -16,8 +16,8 @@ pub fn add_routes(edit router: http.Router<Login>) {
   router.change("DELETE /roads/:name", delete_road)
 }
 
-pub data Road { name: Name, gauge: Name, height_cm: Elevation }
-pub Road is Json
+pub data Road { name: Name, gauge: Name, height_cm: Elevation, closes_at: WholeMinute? = none }
+pub Road is Json { writes_null = true }
 Road is Row
 
 pub fn check_known(edit tx: Tx, name: Name) {
@@ -36,15 +36,16 @@ pub fn read_some(edit tx: Tx, names: [Name]) -> List<Road> {
 
 fn list_roads(_: Worker, edit tx: Tx) -> List<Road> { read_all(edit tx) }
 
-data RoadBody is Json { gauge: Name, height_cm: Elevation }
+data RoadBody is Json { gauge: Name, height_cm: Elevation, closes_at: WholeMinute? = none }
 
 fn put_road(officer: Officer, edit tx: Tx, name: Name, body: RoadBody) {
   gauges.check_known(edit tx, body.gauge)
   loads.settle(edit tx)
   tx.execute("""
-    insert into {access.roads_for(officer)} (name, gauge, height_cm)
-    values ({name}, {body.gauge}, {body.height_cm})
-    on conflict (name) do update set gauge = excluded.gauge, height_cm = excluded.height_cm
+    insert into {access.roads_for(officer)} (name, gauge, height_cm, closes_at)
+    values ({name}, {body.gauge}, {body.height_cm}, {body.closes_at})
+    on conflict (name) do update
+    set gauge = excluded.gauge, height_cm = excluded.height_cm, closes_at = excluded.closes_at
     """)
 }
 

@@ -60,6 +60,15 @@ pub fn forecast_from_t(levels: [(Int, Int)]) -> Text {
   "\{\"forecast\":[{items.join(",")}]}"
 }
 
+// Enters a road by the gauge waal. `closes` is in minutes after T, and none is sent as null.
+pub fn enter_road(name: Str, closes: Int?, height_cm: Int = 250) {
+  closes_at = closes.map(minutes => json.encode(t_plus(minutes))) else "null"
+  enter(
+    "/roads/{name}",
+    "\{\"gauge\":\"waal\",\"height_cm\":{height_cm},\"closes_at\":{closes_at}}",
+  )
+}
+
 pub const usual_standard: Text = `{"sand_kg_per_bag":15,"bag_table":`
   + `[{"wall_cm":25,"bags_per_metre":10},{"wall_cm":50,"bags_per_metre":40}]}`
 

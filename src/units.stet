@@ -24,6 +24,7 @@ pub type BagsPerMetre = Int where 1 <= it <= 100_000
 pub type KgPerBag = Int where 1 <= it <= 10_000
 
 pub type Minutes = Int where 1 <= it <= 1440
+pub type WholeMinute = Moment where it.micros() % 60_000_000 == 0, "must be a whole minute"
 
 // The bags in one truck or one record.
 pub type Bags = Int where 1 <= it <= 100_000_000
