@@ -304,6 +304,11 @@ fn random_district(seed: u64, site_count: Size = 3) -> Situation {
     }),
   })
 
+  // Some of these have passed, and some are after the water or the forecast's end.
+  for edit road in situation.roads {
+    if rng.below(4) == 0 { road.closes_at = minute(rng.below(500) - 20) }
+  }
+
   situation
 }
 
@@ -397,13 +402,14 @@ fn rehearse_drive(situation: Situation, trip: Trip) {
   expect drive_along(situation, route.legs.reversed(), times.unloaded_at) == times.back_at
 }
 
-// Returns when the truck gets to the other end, or none if it meets water.
+// Returns when the truck gets to the other end, or none if it meets water or a barrier.
 fn drive_along(situation: Situation, legs: [routes.Leg], start: Moment) -> Moment? {
   var time = start
   for leg in legs {
     road = situation.roads.first_where(each => each.name == leg.road) else panic("no road")
     time += leg.minutes * 1m
     if was_flooded(situation.forecasts[road.gauge], road.height_cm, time) { return none }
+    if road.closes_at is some(closes_at) and time > closes_at { return none }
   }
 
   time

@@ -4,9 +4,9 @@ import random
 import tasks
 import server/scenarios { TestClient, wait }
 import ./scenes {
-  crew_in_example, crew_with_filled_bags, enter, enter_district, forecast_from_t, hourly_forecast,
-  load_truck, officer, t_plus, test_keys, two_trucks, usual_route, usual_standard, usual_truck,
-  with_server,
+  crew_in_example, crew_with_filled_bags, enter, enter_district, enter_road, forecast_from_t,
+  hourly_forecast, load_truck, officer, t_plus, test_keys, two_trucks, usual_route, usual_standard,
+  usual_truck, with_server,
 }
 
 with scenarios
@@ -411,8 +411,10 @@ data Fate {
   is_short: Bool,
 }
 
+fn shown_plan() -> Plan { json.decode<Plan>(officer().get("/plan").body) }
+
 fn fate_of(name: Str) -> Fate {
-  made = json.decode<Plan>(officer().get("/plan").body)
+  made = shown_plan()
   shown = made.sites.first_where(each => each.site == name) else panic("no site")
   Fate {
     scheduled: shown.scheduled_bags,
@@ -535,5 +537,135 @@ test "a wall beyond the table counts as in time, though it's reported" {
     expect fate_of("low") == Fate { scheduled: 400, finished: 90, is_short: true }
     expect officer().get("/plan").json_at("sites.1.is_beyond_table") == "true"
     expect fate_of("b") == lacks(400)
+  })
+}
+
+// ## A road with a closes_at
+
+// Town needs 800 bags by T+400, which is three trips of 55 minutes.
+fn enter_town() {
+  enter_long_rise()
+  enter_site("town", Spot { length_m: 20 })
+}
+
+test "trucks use a road until its closes_at, and may leave it in that very minute" {
+  with_server(() => {
+    enter_town()
+    enter_road("kade", closes: 165)
+    made = shown_plan()
+    expect made.roads_open_until["kade"] == t_plus(165) and made.short_sites.is_empty()
+    expect made.trips is [_, _, last] and last.times.back_at == t_plus(165)
+
+    enter_road("kade", closes: 164)
+    expect shown_plan().trips.size == 2 and fate_of("town") == lacks(200, scheduled: 600)
+
+    enter_road("kade", closes: none)
+    expect shown_plan().roads_open_until["kade"] == t_plus(300) and not fate_of("town").is_short
+  })
+}
+
+test "trucks take a longer route once the short one has closed" {
+  with_server(() => {
+    enter_town()
+    enter_road("kade", closes: 110)
+    enter_road("hoog", closes: none, height_cm: 400)
+    enter("/routes/high", `{"depot":"tiel","site":"town","legs":[{"road":"hoog","minutes":40}]}`)
+    made = shown_plan()
+    expect made.trips.any(trip => trip.route == "high") and made.short_sites.is_empty()
+    expect made.trips.all(trip => trip.route == "high" or trip.times.back_at <= t_plus(110))
+  })
+}
+
+test "the road by the site may be closed behind a truck, but not the one by the depot" {
+  with_server(() => {
+    enter_town()
+    enter_road("brug", closes: none)
+    enter_road("kade", closes: 160)
+    legs = `[{"road":"brug","minutes":5},{"road":"kade","minutes":15}]`
+    enter("/routes/town", `{"depot":"tiel","site":"town","legs":` + legs + `}`)
+    expect not fate_of("town").is_short
+
+    enter_road("brug", closes: 160)
+    enter_road("kade", closes: none)
+    expect fate_of("town") == lacks(200, scheduled: 600)
+  })
+}
+
+test "a less important site goes first if its road is about to be closed" {
+  with_server(() => {
+    enter_long_rise()
+    enter_road("poort", closes: 60)
+    enter_site("town", Spot { length_m: 20, priority: 1 })
+    enter_site("polder", Spot { length_m: 5, priority: 3 }, road: "poort")
+    made = shown_plan()
+    expect made.trips[0].site == "polder" and made.short_sites.is_empty()
+  })
+}
+
+test "a truck that's out is judged by a closes_at that's set, changed or cleared" {
+  with_server(() => {
+    enter_town()
+    expect load_truck(officer(), 300, route: "town").text_at("load.times.back_at") == "{t_plus(45)}"
+    enter_road("kade", closes: 45)
+    expect standing_of_loads() == (300, []) and fate_of("town") == lacks(500)
+    enter_road("kade", closes: 44)
+    expect standing_of_loads() == (0, ["1"]) and fate_of("town") == lacks(800)
+    enter_road("kade", closes: none)
+    expect standing_of_loads() == (300, []) and not fate_of("town").is_short
+  })
+}
+
+test "a road whose closes_at has passed gets no trips, and a load on it is saved as unsafe" {
+  with_server(() => {
+    enter_town()
+    enter_road("kade", closes: -60)
+    made = shown_plan()
+    expect made.roads_open_until["kade"] == t_plus(-60) and made.closed_roads.is_empty()
+    expect made.trips.is_empty() and fate_of("town") == lacks(800)
+
+    sent = load_truck(officer(), 300, route: "town")
+    expect sent.status() == 201 and sent.json_at("is_safe") == "false"
+  })
+}
+
+test "a closes_at doesn't keep a road open under water, or past the end of its forecast" {
+  with_server(() => {
+    enter_town()
+    enter_road("kade", closes: 600, height_cm: 400)
+    expect shown_plan().roads_open_until["kade"] == t_plus(480)
+
+    enter_road("kade", closes: 600, height_cm: 130)
+    expect shown_plan().roads_open_until["kade"] == t_plus(60)
+    expect fate_of("town") == lacks(500, scheduled: 300)
+
+    enter_road("kade", closes: 600, height_cm: 100)
+    expect shown_plan().closed_roads == ["kade"] and fate_of("town") == lacks(800)
+    expect load_truck(officer(), 300, route: "town").json_at("is_safe") == "false"
+  })
+}
+
+test "a load that seemed safe isn't counted on once its road is known to have been closed" {
+  with_server(() => {
+    enter_town()
+    expect load_truck(officer(), 300, route: "town").json_at("is_safe") == "true"
+    wait(2h)
+    enter("/gauges/waal", forecast_from_t([(120, each(160, 250)), (480, 340)]))
+    enter_road("kade", closes: 45)
+    expect standing_of_loads() == (300, [])
+
+    enter_road("kade", closes: 44)
+    expect standing_of_loads() == (0, ["1"])
+    expect load_truck(officer(), 300, route: "town").text_at("code") == "truck_still_out"
+  })
+}
+
+test "a truck that was shut out isn't counted on because its road has since been opened" {
+  with_server(() => {
+    enter_town()
+    enter_road("kade", closes: 44)
+    expect load_truck(officer(), 300, route: "town").json_at("is_safe") == "false"
+    wait(1h)
+    enter_road("kade", closes: none)
+    expect standing_of_loads() == (0, ["1"]) and shown_plan().trips.is_empty()
   })
 }

@@ -1,4 +1,5 @@
-// The access roads. A road closes when the water at its gauge reaches its lowest point.
+// The access roads. A road closes when the water at its gauge reaches its lowest point, or at the
+// time that an officer has set for it if that's sooner.
 import error
 import json { Json }
 import sql { Row }

@@ -28,7 +28,7 @@ pub fn timetable(truck: Truck, drive: Duration, loads_at: Moment) -> Timetable {
 // One way.
 pub fn drive_time(legs: Legs) -> Duration { legs.sum(leg => leg.minutes) * 1m }
 
-// Until when each road may be driven on, by its name. One that's already closed is left out.
+// Until when each road may be driven on, by its name. One that starts out under water is left out.
 pub type OpenRoads = Map<Text, Moment>
 
 pub fn open_roads(roads: [Road], forecasts: Map<Text, Forecast>) -> OpenRoads {
@@ -37,7 +37,9 @@ pub fn open_roads(roads: [Road], forecasts: Map<Text, Forecast>) -> OpenRoads {
   var open = OpenRoads()
   for road in roads {
     forecast = forecasts.get(road.gauge) else panic("a road's gauge has a forecast")
-    if water.dry_until(forecast, road.height_cm) is some(time) { open[road.name] = time }
+    if water.dry_until(forecast, road.height_cm) is some(time) {
+      open[road.name] = open_until(road, time)
+    }
   }
 
   open
@@ -66,10 +68,17 @@ fn open_in_hindsight(roads: [Road], forecasts: Map<Text, Forecast>) -> OpenRoads
   var open = OpenRoads()
   for road in roads {
     forecast = forecasts.get(road.gauge) else panic("a road's gauge has a forecast")
-    open[road.name] = water.dry_until(forecast, road.height_cm) else forecast[0].at
+    dry_until = water.dry_until(forecast, road.height_cm) else forecast[0].at
+    open[road.name] = open_until(road, dry_until)
   }
 
   open
+}
+
+// An officer can close a road before the water does, but can't keep it open for longer.
+fn open_until(road: Road, dry_until: Moment) -> Moment {
+  closes_at = road.closes_at else return dry_until
+  min(dry_until, closes_at)
 }
 
 // Returns the last moment at which a truck can start back from the site, and be off each road by
