@@ -63,8 +63,9 @@ pub Plan is Json
 
 pub fn make(situation: Situation, max_trips: Size = 10_000) -> Plan {
   // Each trip follows a route from its depot to its site, and isn't on a road after its forecast
-  // closing, in either direction.
+  // closing or its `closes_at`, in either direction.
   claim travel.follows_forecasts(result.roads_open_until, situation.roads, situation.forecasts)
+  claim travel.follows_officers(result.roads_open_until, situation.roads)
   claim schedule.keeps_dry(result.roads_open_until, situation.routes, result.trips)
 
   // Each trip suits its truck, and none begins before the plan does.

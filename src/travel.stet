@@ -33,11 +33,22 @@ pub type OpenRoads = Map<Text, Moment>
 
 pub fn open_roads(roads: [Road], forecasts: Map<Text, Forecast>) -> OpenRoads {
   claim follows_forecasts(result, roads, forecasts)
+  claim follows_officers(result, roads)
+
+  // Nothing else closes a road, so one without a `closes_at` is open for just as long as it's dry.
+  claim if roads.all_distinct(road => road.name) {
+    every road in roads {
+      forecasts.get(road.gauge) is some(forecast)
+        and (result.get(road.name) == water.dry_until(forecast, road.height_cm)
+          or (road.closes_at is some(closes_at) and result.get(road.name) == closes_at))
+    }
+  }
 
   var open = OpenRoads()
   for road in roads {
     forecast = forecasts.get(road.gauge) else panic("a road's gauge has a forecast")
     if water.dry_until(forecast, road.height_cm) is some(time) {
+      proof water.was_dry_before(forecast, road.height_cm, time, open_until(road, time))
       open[road.name] = open_until(road, time)
     }
   }
@@ -61,14 +72,18 @@ fn open_in_hindsight(roads: [Road], forecasts: Map<Text, Forecast>) -> OpenRoads
     any road in roads {
       road.name == name
         and forecasts.get(road.gauge) is some(forecast)
-        and (time == forecast[0].at or water.is_dry_through(forecast, road.height_cm, time))
+        and (time == min(forecast[0].at, road.closes_at else forecast[0].at)
+          or water.is_dry_through(forecast, road.height_cm, time))
     }
   }
+
+  claim follows_officers(result, roads)
 
   var open = OpenRoads()
   for road in roads {
     forecast = forecasts.get(road.gauge) else panic("a road's gauge has a forecast")
     dry_until = water.dry_until(forecast, road.height_cm) else forecast[0].at
+    proof water.was_dry_before(forecast, road.height_cm, dry_until, open_until(road, dry_until))
     open[road.name] = open_until(road, dry_until)
   }
 
@@ -116,6 +131,15 @@ pub spec fn follows_forecasts(
       road.name == name
         and forecasts.get(road.gauge) is some(forecast)
         and water.is_dry_through(forecast, road.height_cm, time)
+    }
+  }
+}
+
+// No road counts as open after its `closes_at`.
+pub spec fn follows_officers(open: OpenRoads, roads: [Road]) -> Bool {
+  every name, time in open {
+    any road in roads {
+      road.name == name and if road.closes_at is some(closes_at) { time <= closes_at }
     }
   }
 }

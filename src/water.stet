@@ -65,6 +65,14 @@ pub spec fn is_dry_through(forecast: [Level], height_cm: Int, time: Moment) -> B
     }
 }
 
+// So a road that's closed before the water comes is dry until it closes.
+pub proof fn was_dry_before(forecast: Forecast, height_cm: Int, time: Moment, earlier: Moment) {
+  require earlier <= time
+  claim if is_dry_through(forecast, height_cm, time) {
+    is_dry_through(forecast, height_cm, earlier)
+  }
+}
+
 // At `time`, the line between two levels is no higher than the height.
 spec fn is_at_most(from: Level, to: Level, time: Moment, height_cm: Int) -> Bool {
   (to.level_cm - from.level_cm) * (time - from.at).micros()
