@@ -3,8 +3,8 @@ import server/access_test { Customer }
 import server/request_search
 import server/scenarios { anonymous, wait }
 import ./scenes {
-  add_account, add_crew, enter_district, hourly_forecast, load_truck, officer, test_keys,
-  with_server,
+  add_account, add_crew, enter_district, enter_road, hourly_forecast, load_truck, officer,
+  test_keys, with_server,
 }
 
 with scenarios
@@ -50,6 +50,7 @@ test "an officer can look up who made a record" {
 // Sends each kind of record once, for the two tests below to start from.
 fn set_up_crew(name: Str) -> Customer {
   enter_district()
+  enter_road("kade", closes: 170)
   _ = officer().put("/gauges/spare", hourly_forecast([100]))
   _ = officer().put("/sites/spare", `{"gauge":"spare","height_cm":310,"length_m":1}`)
   for path in ["/sites/spare", "/gauges/spare"] { _ = officer().delete(path) }

@@ -147,6 +147,17 @@ def check_passing_over():
     assert [site["site"] for site in plan["sites"] if site["finished_at"]] == ["site-99"]
 
 
+def check_closing_times():
+    """Every road is closed after a day, which is long before the water comes."""
+    closes_at = (datetime.now(timezone.utc) + timedelta(days=1)).strftime("%Y-%m-%dT%H:%M:00.000Z")
+    run_sql(f"update road set closes_at = '{closes_at}' where name <> 'road-0'")
+    expect(204, "PUT", "/roads/road-0", {"gauge": "gauge-0", "height_cm": 990, "closes_at": closes_at})
+    assert [road["closes_at"] for road in expect(200, "GET", "/roads")] == [closes_at] * 2000
+    plan = timed_plan()
+    assert list(plan["roads_open_until"].values()) == [closes_at] * 2000
+    assert plan["trips"] and all(trip["times"]["back_at"] <= closes_at for trip in plan["trips"])
+
+
 @contextmanager
 def largest_district():
     server = subprocess.Popen([os.environ["PROGRAM"]], env={**os.environ, "ADMIN_TOKEN": TOKEN})
@@ -167,3 +178,4 @@ if __name__ == "__main__":
         # Trucks that wait for bags are much more work to choose among.
         check_plan(2000, is_at_trip_limit=False)
         check_passing_over()
+        check_closing_times()
