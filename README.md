@@ -68,6 +68,12 @@ no token.
 A site may have a `priority` of 1 (the most important), 2 (the default) or 3, and a
 `place_bags_per_hour` of 1 to 1,000,000. Without a rate, building takes no time. A `PUT` replaces both.
 
+A road may have a `closes_at`, for when a barrier goes up or a gate is shut. It's written like a
+forecast's times, has to be a whole minute, and may have passed. A `PUT` replaces it, so leaving it out
+clears it, and a new forecast leaves it alone. Trucks may be on the road up to that minute, and recorded
+loads are judged by it. **It can only bring a closing forward:** if the water reaches the road sooner,
+or its forecast ends sooner, the road closes then.
+
 A forecast whose first level is later than the next whole minute gets 400 `forecast_starts_later`, so
 put the present level first. One that begins or ends in the past is accepted.
 
@@ -84,7 +90,7 @@ come before this refusal, and lack of bags comes after it.
 | `unsafe_loads` | Loads that have left, on roads that don't stay open for the round trip, or whose truck turned round. A truck that has one isn't scheduled until it's recorded as back |
 | `expired_forecasts` | Gauges whose forecast has ended, and needs renewing |
 | `sites` | For every site: `priority`, `wall_cm`, `needed_bags`, how many are placed, underway and scheduled, and `needed_by`. That's when the water reaches it, or else when the forecast ends, or null if the water is there from the start. Needed bags that come but aren't placed by then are late. `finished_at` is the minute from which the last needed bag counts, or null if bags are missing or no more need placing |
-| `closed_roads`, `roads_open_until` | The roads that start out under water, and until when the others may be used |
+| `closed_roads`, `roads_open_until` | The roads that start out under water, and until when the others may be used, which may have passed |
 | `fillings`, `trips` | What each depot fills and by when, and each truck's trips in order of loading |
 | `is_at_trip_limit` | Whether it stopped at 10,000 trips. What's left is then reported as missing |
 
@@ -137,16 +143,18 @@ among plans that send no such bags either.
 The numbers are those of the rules in NOTES.md.
 
 **Proved** of the calculations, for every input on which they return (src/stock.stet, src/need.stet,
-and `make` in src/plan.stet):
+src/travel.stet, and `make` in src/plan.stet):
 - (1) Filling uses one empty bag and the set sand for each bag.
 - (2, 3) Loading, returning, placing and recovering move just the bags that they name, and only
   recovery takes bags from a wall. The total of bags changes only by what's received, written off or
   discarded, and the sand only by what's received, written off or filled.
 - (2) A plan takes no more from a depot than its filled bags, and those that it has the empty bags
   and sand to fill. So it never uses placed ones.
-- (4) Each trip follows a route from its truck's depot to its site. Its times allow exactly for
+- (4, 12) Each trip follows a route from its truck's depot to its site. Its times allow exactly for
   loading, driving, unloading and driving back, and none is before the plan's start. Both ways, it's
-  off each road by the time that the forecast water reaches that road, or the forecast ends.
+  off each road by the time that the forecast water reaches that road, the forecast ends or its
+  `closes_at` comes, whichever is first. A road without a `closes_at` keeps the time that's worked out
+  from its forecast.
 - (5) A forecast whose peak is at least as high never lowers a site's need. The need is that of the
   table's cheapest row that's high enough, if there is one, and the plan shows it.
 - (6, 10) If a site isn't reported as short, either the forecast water never gets over it, or the table
@@ -184,6 +192,8 @@ site would meet them, and they say nothing of what crews really do.
 
 **Only tested:**
 - (8) That a forecast which begins later is refused.
+- That a `closes_at` is saved, replaced and refused as described.
+- That the plan closes no road too early, and that trucks do use a road until it closes.
 - (9) That the check reads the right truck's loads and refuses the new one, even when crews record at
   the same moment.
 - That the scheduler finds trips at all, sends no spare bags, and reports no site that its trips
