@@ -150,30 +150,34 @@ src/travel.stet, and `make` in src/plan.stet):
   discarded, and the sand only by what's received, written off or filled.
 - (2) A plan takes no more from a depot than its filled bags, and those that it has the empty bags
   and sand to fill. So it never uses placed ones.
-- (4, 12) Each trip follows a route from its truck's depot to its site. Its times allow exactly for
-  loading, driving, unloading and driving back, and none is before the plan's start. Both ways, it's
-  off each road by the time that the forecast water reaches that road, the forecast ends or its
-  `closes_at` comes, whichever is first. A road without a `closes_at` keeps the time that's worked out
-  from its forecast.
+- (4, 12) Each scheduled trip follows a route from its truck's depot to its site. Its times allow exactly
+  for loading, driving, unloading and driving back, and none is before the plan's start.
+- (4, 12) On the way out and back, a scheduled truck is off each road by the time that the forecast
+  water reaches it, the forecast ends or its `closes_at` comes, whichever is first.
 - (5) A forecast whose peak is at least as high never lowers a site's need. The need is that of the
   table's cheapest row that's high enough, if there is one, and the plan shows it.
-- (6, 10) If a site isn't reported as short, either the forecast water never gets over it, or the table
-  has a high enough wall and the site has that wall's bags. They're placed already, or are unloaded
-  early enough to be placed at its crew's rate by the time that the water reaches it. A recorded load's
-  bags count only from the plan's start, and only if some of them have been placed, or else its truck
-  can get back on the roads that it took and has no `truck_back_at` before it was to be unloaded.
-- (7) No truck is overloaded, or is loaded before it's back from another trip. After a recorded load,
-  it's only scheduled once it's due back, and only if it had open roads home, unless a crew has
-  recorded it as back or returned all of its bags.
-- (7) No depot loads bags before it has had time to fill them. Its fillings are just what its trips
-  take beyond its filled bags, with the set sand, and can be done by their end.
+- (6, 10) If the forecast water gets over a site that isn't reported as short, the table has a high
+  enough wall, and the site has that wall's bags. They're placed already, or are due early enough to
+  be placed at its crew's rate by the time that the water reaches it.
+- (6, 10) The bags left in a recorded load count only if some of that load has been placed, or else its
+  roads stay open for the round trip and its truck wasn't recorded as back before `unloaded_at`. They
+  never count from before the plan's start.
+- (7) No scheduled trip overloads its truck, or is loaded before the truck is back from another.
+- (7) After a recorded load, a truck is only scheduled once it's due back, and only if its roads home
+  were open. A crew frees it sooner by recording it as back, or returning all of its bags.
+- (7) No scheduled trip loads bags before its depot has had time to fill them. A depot's fillings are
+  just what its trips take beyond its filled bags, with the set sand, and can be done by their end.
 - (9) A load is found to keep its truck out just when the truck is due back later or the load is in
   `unsafe_loads`, unless the truck is recorded as back or all the bags are returned. No request books
   bags onto a truck without passing the check for such loads in the same transaction (src/main.stet).
 
-For a trip that's over, (6) and (7) rely on the load's saved `was_safe`. It's proved that every
-request calls the function that saves it before changing a forecast, a road or a route
-(src/main.stet). That it saves the right answer is only tested, and so is the saving of `truck_back_at`.
+For a recorded load, (6), (7) and (9) go by the forecasts and closing times that are entered, which may
+not be what its truck met. **If a load seemed safe when it was due back, and some of it is placed, its
+truck is taken to be home,** even if an officer later enters a closing that cut it off.
+
+Whether a load seemed safe then is saved as its `was_safe`. It's proved that no request changes a
+forecast, a road or a route without first calling the function that saves it (src/main.stet). That it
+saves the right answer is only tested, and so is the saving of `truck_back_at`.
 
 The search for trips isn't proved. That each trip it chooses starts at its truck's depot, and can be
 booked there, is checked on every call.
@@ -193,7 +197,8 @@ site would meet them, and they say nothing of what crews really do.
 **Only tested:**
 - (8) That a forecast which begins later is refused.
 - That a `closes_at` is saved, replaced and refused as described.
-- That the plan closes no road too early, and that trucks do use a road until it closes.
+- That the plan closes no road too early, with or without a `closes_at`, and that trucks do use a road
+  until it closes.
 - (9) That the check reads the right truck's loads and refuses the new one, even when crews record at
   the same moment.
 - That the scheduler finds trips at all, sends no spare bags, and reports no site that its trips
@@ -205,6 +210,7 @@ site would meet them, and they say nothing of what crews really do.
 - `unsafe_loads`, the warning on a recorded load, `closed_roads`, `expired_forecasts` and
   `is_at_trip_limit`.
 - That a valid record is accepted, and is booked to the right depot, load and site.
+- That a recorded load is refused if it's too much for its truck, or leaves from another depot.
 - Reading the rows, the JSON, roles, ended tokens, retries and crews working at once.
 
 src/plan.tests acts out plans for random districts a minute at a time, with and without recorded
