@@ -73,3 +73,65 @@ Each of these is as NOTES.md or README.md says, and each was seen. The first fiv
   late and got no trip, though an idle truck with spare bags was ten minutes away.
 - **A `closes_at` after the water's time is accepted and has no effect.** With T+400, kade was open until
   T+300. The ticket calls it "the road's closing time". This is the open question in NOTES.md.
+
+## 2027-01-08, a second review, of commit a8c3b3f
+
+This looked where the first didn't. Tried on the built server:
+- About 7,400 random districts with mixed trucks and filling, looking for a trip that could be added
+  to the plan. Most were planned again with a truck fewer, and some with one short site alone.
+- Loads followed in real time on a route of two roads, while the forecast was renewed or the route changed.
+- 150 districts of 10 to 60 sites planned again without their less important sites, and 50 after a
+  restart. None did better without them, and the restart changed no plan.
+- A new forecast after 12,000 loads had come due, and after 5,000 at the quotas with 60-letter names.
+  It was always saved, within two seconds even while eight crews recorded.
+- Two copies of the server on one database, whose connections were cut 15 times while eight crews sent
+  6,400 records with keys and retried. The books added up.
+- Paging, odd account names and JSON, a key shared by two crews, and deleting what's in use.
+
+The set-up and T are as in the first review.
+
+### Bugs
+
+**4. A site is left short while a truck stands idle and its bags could be filled in time.**
+- Input: tiel has no filled bags, but 20,000 empty ones and 300,000 kg of sand, and fills 1,200 an hour.
+  Kade is 160 cm high, so it closes at T+120. Town is 35 m long (1,400 bags). Trucks daf and man each take
+  600 bags and 5 minutes to unload. Daf takes 5 minutes to load, and man 30.
+- Right: town isn't short. Beside the plan's own trips, man can load 400 at T+40, when 800 are filled, and
+  be back at T+115. By T+70 there are 1,400, so daf loses nothing. README.md promises even a wall that
+  can't be finished "the spare bags and truck time".
+- Seen: daf loads 400 at T+20 and 600 at T+70, man gets no trip, and town is missing 400. With town 100 m
+  long, the trips are the same. A trip could be added in this way, moving no other, to 46 of 435 random
+  plans for 10 to 60 sites, with up to 1,000 bags. It could to 7 of 2,233 for up to six sites.
+
+**5. Renewing a forecast strands a truck that left the low road in time and is on its way home.**
+- Input: the forecast is 220 at T, 340 at T+24 and 340 at T+480, so kade closes at T+6. Town is 5 m long
+  (200 bags), and its route is 3 minutes on hoog (400 cm) and then 1 on kade. Polder is 330 cm high, 5 m
+  long and 3 minutes away by hoog. Daf takes a minute to load and to unload. A load of 200 leaves for town
+  at T, so it's off kade at T+6 and home at T+9. Just after T+7 the same forecast is entered from the
+  present level on: 255 at T+7, 340 at T+24 and 340 at T+480.
+- Right: nothing changes, and neither site is short. The two forecasts agree, the truck was off kade before
+  the new one begins, and README.md keeps `unsafe_loads` for roads that don't stay open for the round trip.
+  NOTES.md does judge a truck that's out by the latest forecast, but this one holds no news.
+- Seen: the load is in `unsafe_loads`, and town is missing the 200 that lie beside it. Daf is taken out of the
+  plan, so polder gets nothing, and at T+9 its next load gets 409 `truck_still_out`. Entering the first
+  forecast again then doesn't help. Recording daf as back frees it, but town stays 200 short.
+  Unlike in bug 2, no closing is entered or moved, and nobody records the truck as home early.
+
+### For the owner to decide
+
+README.md or NOTES.md allows each of these, and each was seen. The first two can hide a shortage.
+- **A deleted truck's load still counts.** Town needed 200, and they had just left on daf. Daf was deleted,
+  as NOTES.md says to do with a truck that's out of use. Town wasn't reported, and an idle truck got no trip.
+  If a truck breaks down on the way, its bags count until they're recorded as returned.
+- **A placing on the wrong load can't be put right.** Town needed 200, and its load of 300 was unsafe. Then 50
+  were recorded as placed, and recovered again as NOTES.md says. The load stayed in `unsafe_loads`, but its
+  other 250 counted, so town wasn't reported although its wall had no bags.
+- **One more truck can cost a wall.** Tiel has only empty bags and sand, and fills 600 an hour. Town is 50 m
+  long (2,000 bags) and 30 minutes away. Daf (1,000 bags, 20 minutes to load and 20 to unload) finishes it
+  in time. With a van as well (100 bags, 5 and 10 minutes), town is missing 700. README.md says that a plan
+  may not be the best, but nothing tells the officer that deleting the van would save the wall.
+- **Adding a minute to a route undoes the deliveries that aren't placed yet.** Two loads of 200 had been
+  delivered by one truck, which was recorded as back from the second. The route was then made a minute
+  longer. Both loads became unsafe, the site was missing 400, and the truck was "still out" with the first.
+- **A road that's wet now is closed for the whole forecast, even if the tide is going out.** With 250 at T,
+  100 at T+120 and 340 at T+720, kade is dry for eight hours. There were no trips, and town was missing 800.
