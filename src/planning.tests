@@ -669,3 +669,62 @@ test "a truck that was shut out isn't counted on because its road has since been
     expect standing_of_loads() == (0, ["1"]) and shown_plan().trips.is_empty()
   })
 }
+
+// ## A deleted truck
+
+// Town needs 200 bags, and load 1 leaves with them at T. It's unloaded at T+25 and due back at
+// T+45.
+fn send_town_its_bags() {
+  enter_long_rise()
+  enter_site("town", Spot { length_m: 5 })
+  expect load_truck(officer(), 200, route: "town").text_at("load.times.back_at") == "{t_plus(45)}"
+}
+
+fn delete_truck(name: Str) { expect officer().delete("/trucks/{name}").status() == 204 }
+
+fn trips_by_truck() -> List<Text> { shown_plan().trips.map(trip => "{trip.truck} {trip.bags}") }
+
+test "a deleted truck's load isn't counted on until some of it is placed" {
+  with_server(() => {
+    send_town_its_bags()
+    enter("/trucks/man", usual_truck.replace(":100", ":300"))
+    delete_truck("daf")
+    expect standing_of_loads() == (0, ["1"])
+    expect trips_by_truck() == ["man 200"] and not fate_of("town").is_short
+
+    delete_truck("man")
+    expect fate_of("town") == lacks(200)
+
+    expect officer().post("/loads/1/placed", `{"bags":50}`).status() == 201
+    expect standing_of_loads() == (150, ["1"]) and not fate_of("town").is_short
+  })
+}
+
+test "a deleted truck's load stays unsafe when the truck is added again, or recorded as back" {
+  with_server(() => {
+    send_town_its_bags()
+    delete_truck("daf")
+    enter("/trucks/daf", usual_truck.replace(":100", ":300"))
+    expect fate_of("town") == lacks(200)
+    refusal = load_truck(officer(), 200, route: "town")
+    expect refusal.status() == 409 and refusal.text_at("code") == "truck_still_out"
+
+    wait(t_plus(26) - Clock.now())
+    expect officer().post("/loads/1/truck-back", "").status() == 204
+    expect standing_of_loads() == (0, ["1"]) and trips_by_truck() == ["daf 200"]
+  })
+}
+
+test "deleting a truck changes nothing once it's due back, or recorded as back" {
+  with_server(() => {
+    send_town_its_bags()
+    minutes = each(26, 45, 46)
+    wait(t_plus(minutes) - Clock.now())
+    if minutes == 26 {
+      expect officer().post("/loads/1/truck-back", "").status() == 204
+    }
+
+    delete_truck("daf")
+    expect standing_of_loads() == (200, [])
+  })
+}
