@@ -728,3 +728,61 @@ test "deleting a truck changes nothing once it's due back, or recorded as back" 
     expect standing_of_loads() == (200, [])
   })
 }
+
+// What happened to a load, as the test saw it.
+data Journey {
+  id: Int,
+  truck: Text,
+  departs_at: Moment,
+  is_truck_back: Bool = false,
+  is_lost: Bool = false,  // Its truck was deleted while it was out, or turned round.
+  bags_placed: Int = 0,
+}
+
+test "whenever trucks come and go, a load counts just if its truck got through or bags are placed" (
+  seed: Seed,
+) {
+  set_time_limit(120s)
+  with_server(() => {
+    ann = crew_with_filled_bags(5000)
+    enter("/gauges/waal", forecast_from_t([(0, 100), (4000, 100)]))
+    var rng = random.new(u64(seed)), journeys = List<Journey>()
+    for _ in 0..40 {
+      truck = ["daf", "man"][rng.below(2)]
+      match rng.below(6) {
+        0 | 1 => {
+          enter("/trucks/{truck}", usual_truck)
+          sent = load_truck(ann, 100, truck)
+          if sent.status() == 201 {
+            departs_at = Clock.now().round_up(1m)
+            journeys.push(Journey { id: sent.int_at("load.id"), truck, departs_at })
+          }
+        }
+        2 => if officer().delete("/trucks/{truck}").status() == 204 {
+          for edit each in journeys {
+            is_out = not each.is_truck_back and Clock.now() < each.departs_at + 45m
+            if each.truck == truck and is_out { each.is_lost = true }
+          }
+        }
+        3 => wait([1m, 26m, 44m, 45m][rng.below(4)])
+        else => {
+          edit last = journeys.last_where(each => each.truck == truck) else continue
+          if rng.below(3) == 0 {
+            expect ann.post("/loads/{last.id}/placed", `{"bags":1}`).status() == 201
+            last.bags_placed += 1
+          } else if not last.is_truck_back {
+            expect ann.post("/loads/{last.id}/truck-back", "").status() == 204
+            last.is_truck_back = true
+            if Clock.now() < last.departs_at + 25m { last.is_lost = true }
+          }
+        }
+      }
+
+      counted = journeys.filter(each => each.bags_placed > 0 or not each.is_lost)
+      unsafe =
+        journeys.filter(each => each.is_lost and not (each.bags_placed > 0 and each.is_truck_back))
+      expect standing_of_loads()
+        == (counted.sum(each => 100 - each.bags_placed), unsafe.map(each => "{each.id}"))
+    }
+  })
+}
