@@ -21,6 +21,7 @@
 11. Less important sites never cost more important walls. In walls in time and walls finished, the
     sites down to any priority do at least as well as if the less important ones weren't there.
 12. No truck is scheduled on a road after its `closes_at`, on the way out or back.
+13. Bags on a truck that was deleted while it was out never count toward a site until some are placed.
 
 ## Other rules
 - Water moves in a straight line between a forecast's levels. Before the first, it's at that level,
@@ -53,6 +54,7 @@
   unsafe, and isn't counted toward its site.
 - A load is unsafe too if its route has been deleted, or now joins other places, uses other roads or
   takes longer. So add a detour under a new name.
+- A load from an older version has lost its truck if, at the upgrade, that was gone and not yet due back.
 - An unsafe load counts toward its site once some of it is placed. Crews record its truck as back.
   The truck isn't scheduled until they do, or until all of the load's bags are returned.
 - While its truck is out, a load is judged by the latest forecast, roads and route. So a new forecast

@@ -87,7 +87,7 @@ come before this refusal, and lack of bags comes after it.
 | Field | What it has |
 |-|-|
 | `short_sites` | Each site that has `missing_bags`, has `late_bags`, or whose wall `is_beyond_table` |
-| `unsafe_loads` | Loads that have left, on roads that don't stay open for the round trip, or whose truck turned round. A truck that has one isn't scheduled until it's recorded as back |
+| `unsafe_loads` | Loads that have left, on roads that don't stay open for the round trip, or whose truck turned round or was deleted. A truck that has one isn't scheduled until it's recorded as back |
 | `expired_forecasts` | Gauges whose forecast has ended, and needs renewing |
 | `sites` | For every site: `priority`, `wall_cm`, `needed_bags`, how many are placed, underway and scheduled, and `needed_by`. That's when the water reaches it, or else when the forecast ends, or null if the water is there from the start. Needed bags that come but aren't placed by then are late. `finished_at` is the minute from which the last needed bag counts, or null if bags are missing or no more need placing |
 | `closed_roads`, `roads_open_until` | The roads that start out under water, and until when the others may be used, which may have passed |
@@ -99,6 +99,11 @@ A truck has turned round if it's first recorded as back (the load's `truck_back_
 of it is placed or all of it is returned. **If the truck is first recorded as back at `unloaded_at` or
 later, nobody can tell whether it turned round.** The load then counts as usual, and can hide a
 shortage until the bags that came back are recorded as returned.
+
+If a truck is deleted before it's due back, and hasn't been recorded as back, its load `is_truck_lost`.
+The load is then unsafe for good, even if the truck is added again or recorded as back, and only counts
+once some of it is placed. **Deleting a truck at its `back_at` or later changes nothing.** If it broke
+down on the way, its bags then count, and can hide a shortage until they're recorded as returned.
 
 A truck that's out is judged by the latest forecast, since that may correct a mistyped one. **So if it
 really left by a flooded road, a forecast without that high water makes its load count again,** and
@@ -159,9 +164,9 @@ src/travel.stet, and `make` in src/plan.stet):
 - (6, 10) If the forecast water gets over a site that isn't reported as short, the table has a high
   enough wall, and the site has that wall's bags. They're placed already, or are due early enough to
   be placed at its crew's rate by the time that the water reaches it.
-- (6, 10) The bags left in a recorded load count only if some of that load has been placed, or else its
-  roads stay open for the round trip and its truck wasn't recorded as back before `unloaded_at`. They
-  never count from before the plan's start.
+- (6, 10, 13) The bags left in a recorded load count only if some of that load has been placed, or else
+  its roads stay open for the round trip, and its truck is neither marked as lost nor was recorded as
+  back before `unloaded_at`. They never count from before the plan's start.
 - (7) No scheduled trip overloads its truck, or is loaded before the truck is back from another.
 - (7) After a recorded load, a truck is only scheduled once it's due back, and only if its roads home
   were open. A crew frees it sooner by recording it as back, or returning all of its bags.
@@ -177,7 +182,7 @@ truck is taken to be home,** even if an officer later enters a closing that cut 
 
 Whether a load seemed safe then is saved as its `was_safe`. It's proved that no request changes a
 forecast, a road or a route without first calling the function that saves it (src/main.stet). That it
-saves the right answer is only tested, and so is the saving of `truck_back_at`.
+saves the right answer is only tested, and so is the saving of `truck_back_at` and `is_truck_lost`.
 
 The search for trips isn't proved. That each trip it chooses starts at its truck's depot, and can be
 booked there, is checked on every call.

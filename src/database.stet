@@ -306,5 +306,15 @@ pub Migrations is db.Schema {
         """,
     ),
     db.step("add_road_closes_at", "alter table road add closes_at timestamptz"),
+    // Older versions didn't save when a truck was deleted. But one that's gone, and isn't due back
+    // yet, was deleted while it was out.
+    db.step(
+      "add_load_is_truck_lost",
+      """
+        alter table truck_load add is_truck_lost boolean not null default false;
+        update truck_load set is_truck_lost = true
+          where not is_truck_back and back_at > now() and truck not in (select name from truck)
+        """,
+    ),
   ]
 }

@@ -197,6 +197,7 @@ test "old loads that share a truck, or whose truck was back at an unknown time, 
     insert into depot values ('tiel', 0, 0, 0, 0);
     insert into gauge values ('waal');
     insert into site values ('km-12', 'waal', 300, 20, 0);
+    insert into truck values ('daf', 'tiel', 100, 10, 5);
     with saved as (
       insert into truck_load
       select id, 'daf', 'low', 'tiel', 'km-12', 50, 50, 0, now(), now(), now() + interval '2h',
@@ -243,5 +244,30 @@ test "an old road has no closes_at" {
   steps_before_closes_at = Migrations.steps[..32]
   test_db.run(main.main, steps_before_closes_at, inserts: [inserts], () => {
     expect officer().get("/roads").json_at("0.closes_at") == "null"
+  })
+}
+
+test "an old load has lost its truck if that's gone, and is neither back nor due back" {
+  inserts: Sql = """
+    insert into depot values ('tiel', 0, 0, 0, 0);
+    insert into gauge values ('waal');
+    insert into site values ('km-12', 'waal', 300, 20, 0);
+    insert into truck values ('t1', 'tiel', 100, 10, 5);
+    with saved as (
+      insert into truck_load
+      select id, 't' || id, 'low', 'tiel', 'km-12', 50, 50, 0, now(), now(), now(), now(),
+        case when id = 2 then timestamptz '2000-01-01' else '3000-01-01' end, array['kade'], null, id = 3
+      from generate_series(1, 4) id)
+    insert into ledger_entry (kind, depot, site, load_id,
+      empty_bags, sand_kg, filled_bags, loaded_bags, placed_bags, recorded_by)
+    select 'loaded', 'tiel', 'km-12', id, 0, 0, -50, 50, 0, 1 from generate_series(1, 4) id
+    union all select 'received', 'tiel', null, null, 0, 0, 200, 0, 0, 1
+    """
+
+  steps_before_lost_trucks = Migrations.steps[..33]
+  test_db.run(main.main, steps_before_lost_trucks, inserts: [inserts], () => {
+    newest_first = officer().get("/loads")
+    expect List.filled_by(4, i => newest_first.json_at("items.{i}.is_truck_lost"))
+      == ["true", "false", "false", "false"]
   })
 }

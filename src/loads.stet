@@ -40,6 +40,7 @@ pub data Load {
   was_safe: Bool? = none,         // By what was known when it was due back. See `settle`.
   is_truck_back: Bool = false,    // A crew has said so.
   truck_back_at: Moment? = none,  // When they first did. Older versions didn't save this.
+  is_truck_lost: Bool = false,    // It was deleted while it was out.
 }
 
 pub Load is Json
@@ -57,12 +58,13 @@ pub fn Load.has_made_round_trip(self, now: Moment) -> Bool {
   @bags_placed > 0 and (@is_truck_back or (@was_safe == true and @times.back_at <= now))
 }
 
-// Whether its roads stay open for the round trip, and its truck didn't turn round on the way. A
-// load whose route has since been deleted, or now joins other places, uses other roads or takes
+// Whether its roads stay open for the round trip, and its truck wasn't lost and didn't turn round.
+// A load whose route has since been deleted, or now joins other places, uses other roads or takes
 // longer, isn't known to be safe.
 pub fn Load.is_safe(self, open: OpenRoads, all_routes: [Route]) -> Bool {
-  claim if result { @can_get_back(open, all_routes) }
+  claim if result { not @is_truck_lost and @can_get_back(open, all_routes) }
 
+  if @is_truck_lost { return false }
   if @truck_back_at is some(time) and time < @times.unloaded_at { return false }
 
   route = all_routes.first_where(each => each.name == @route) else return false
@@ -116,6 +118,14 @@ pub fn settle(edit tx: Tx) {
       "update {access.loads_for_crew()} set was_safe = {was_safe} where id = {load.id}"
     )
   }
+}
+
+// A truck that's deleted while it's out may have broken down, with its bags still on it.
+pub fn lose_truck(edit tx: Tx, name: Name) {
+  tx.execute("""
+    update {access.loads_for_crew()} set is_truck_lost = true
+    where truck = {name} and not is_truck_back and back_at > {Clock.now()}
+    """)
 }
 
 // Those that may still be active.

@@ -354,22 +354,24 @@ spec fn Situation.is_home(self, truck: Str, time: Moment, closings: Closings) ->
   every load in @loads {
     if load.truck == truck and not load.is_truck_back and load.bags_left + load.bags_placed > 0 {
       load.times.back_at <= time
-        and (@stays_dry(load, closings) or (load.was_safe == true and load.bags_placed > 0))
+        and (@comes_home(load, closings) or (load.was_safe == true and load.bags_placed > 0))
     }
   }
 }
 
-// Its bags have been seen at the site, or else its truck stays dry and is away until it has
+// Its bags have been seen at the site, or else its truck comes home and is away until it has
 // unloaded.
 spec fn Situation.gets_through(self, load: Load, closings: Closings) -> Bool {
   load.bags_placed > 0
-    or (@stays_dry(load, closings)
+    or (@comes_home(load, closings)
       and if load.truck_back_at is some(time) { load.times.unloaded_at <= time })
 }
 
-spec fn Situation.stays_dry(self, load: Load, closings: Closings) -> Bool {
-  (load.was_safe is none and load.can_get_back(closings.ahead, @routes))
-    or (load.was_safe == true and load.can_get_back(closings.in_hindsight, @routes))
+// Its truck wasn't deleted while it was out, and stays dry.
+spec fn Situation.comes_home(self, load: Load, closings: Closings) -> Bool {
+  not load.is_truck_lost
+    and ((load.was_safe is none and load.can_get_back(closings.ahead, @routes))
+      or (load.was_safe == true and load.can_get_back(closings.in_hindsight, @routes)))
 }
 
 spec fn Situation.loads_that_get_through(self, closings: Closings) -> [Load] {
@@ -386,5 +388,5 @@ spec fn Underway.has_sorted(self, load: Load, situation: Situation, closings: Cl
   not load.is_active(situation.now)
     or @unsafe.has(load)
     or (@counted.has(load)
-      and (situation.stays_dry(load, closings) or load.has_made_round_trip(situation.now)))
+      and (situation.comes_home(load, closings) or load.has_made_round_trip(situation.now)))
 }

@@ -197,7 +197,8 @@ test "the random districts keep the planner busy, and sometimes defeat it" {
 
 test "the districts at work have every kind of load, and their trucks go out again" {
   var safe = 0, stuck = 0, got_through = 0, turned_round = 0, returned = 0, awaited = 0
-  for seed in 0..200 {
+  var lost = 0
+  for seed in 0..300 {
     situation = district_at_work(u64(seed))
     rehearse(situation)
     trips = make(situation).trips
@@ -208,6 +209,8 @@ test "the districts at work have every kind of load, and their trucks go out aga
         safe += 1
       } else if load.bags_placed > 0 {
         got_through += 1
+      } else if load.is_truck_lost {
+        lost += 1
       } else if gets_home(situation, load) {
         turned_round += 1
       } else {
@@ -220,7 +223,9 @@ test "the districts at work have every kind of load, and their trucks go out aga
     }
   }
 
-  for count in [safe, stuck, got_through, turned_round, returned, awaited] { expect count >= 20 }
+  for count in [safe, stuck, lost, got_through, turned_round, returned, awaited] {
+    expect count >= 20
+  }
 }
 
 test "less important sites never cost more important walls" (seed: u64) {
@@ -370,6 +375,10 @@ fn district_at_work(seed: u64) -> Situation {
     }
   }
 
+  for edit load in situation.loads {
+    load.is_truck_lost = load.was_safe != true and rng.below(8) == 0
+  }
+
   situation
 }
 
@@ -417,7 +426,7 @@ fn drive_along(situation: Situation, legs: [routes.Leg], start: Moment) -> Momen
 
 // Whether the truck can keep to its times and stay dry, on the roads that it took.
 fn gets_home(situation: Situation, load: Load) -> Bool {
-  load.was_safe != false and situation.routes.any(route => {
+  load.was_safe != false and not load.is_truck_lost and situation.routes.any(route => {
     (route.name, route.depot, route.site) == (load.route, load.depot, load.site)
       and route.legs.map(leg => leg.road) == load.roads
       and drive_along(situation, route.legs, load.times.departs_at) is some(arrival)

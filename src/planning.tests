@@ -729,6 +729,17 @@ test "deleting a truck changes nothing once it's due back, or recorded as back" 
   })
 }
 
+test "a load that's recorded just as its truck is deleted is either refused or unsafe" {
+  with_server(() => {
+    ann = crew_with_filled_bags(100)
+    statuses = tasks.map_index(2, i => {
+      if i == 0 { load_truck(ann, 100).status() } else { officer().delete("/trucks/daf").status() }
+    })
+
+    expect (statuses, standing_of_loads()) is ([201, 204], (0, ["1"])) | ([400, 204], (0, []))
+  })
+}
+
 // What happened to a load, as the test saw it.
 data Journey {
   id: Int,
