@@ -797,3 +797,60 @@ test "whenever trucks come and go, a load counts just if its truck got through o
     }
   })
 }
+
+// ## Renewing a forecast
+
+// The water rises 5 cm a minute, to 340 at T+`peak`. Load 1 leaves at T with town's 200 bags. It's
+// off kade at T+6, and home by hoog at T+9.
+fn send_bags_over_kade(peak: Int = 24) {
+  enter_long_rise()
+  enter("/gauges/waal", forecast_from_t([(0, 340 - 5 * peak), (peak, 340), (480, 340)]))
+  enter("/trucks/daf", `{"depot":"tiel","capacity_bags":300,"load_minutes":1,"unload_minutes":1}`)
+  enter_road("hoog", closes: none, height_cm: 400)
+  enter_site("polder", Spot { length_m: 5, height_cm: 330 }, minutes: 3, road: "hoog")
+  enter_site("town", Spot { length_m: 5 })
+  legs = `[{"road":"hoog","minutes":3},{"road":"kade","minutes":1}]`
+  enter("/routes/town", `{"depot":"tiel","site":"town","legs":` + legs + `}`)
+  expect load_truck(officer(), 200, route: "town").text_at("load.times.back_at") == "{t_plus(9)}"
+}
+
+// Just after T+`now`, the forecast is entered with another first level.
+fn renew(now: Int, first: (Int, Int), peak: Int = 24) {
+  wait(t_plus(now) + 1s - Clock.now())
+  enter("/gauges/waal", forecast_from_t([first, (peak, 340), (480, 340)]))
+}
+
+test "renewing a forecast doesn't strand a truck that has left the low road" {
+  with_server(() => {
+    send_bags_over_kade()
+    renew(7, each((7, 255), (6, 250)))
+    made = shown_plan()
+    expect made.unsafe_loads.is_empty() and made.short_sites.is_empty()
+    expect made.trips is [trip]
+      and (trip.site, trip.bags, trip.times.loads_at) == ("polder", 50, t_plus(9))
+
+    renew(10, (10, 270))
+    expect standing_of_loads().1.is_empty()
+    expect load_truck(officer(), 50, route: "polder").status() == 201
+  })
+}
+
+test "a forecast that has the road under water before the truck left it makes the load unsafe" {
+  with_server(() => {
+    send_bags_over_kade()
+    renew(each(7, 10), (5, 255))
+    expect standing_of_loads().1 == ["1"] and fate_of("town") == lacks(200)
+
+    renew(11, (11, 285))
+    expect standing_of_loads().1 == ["1"] and fate_of("town") == lacks(200)
+  })
+}
+
+test "renewing a forecast doesn't clear a truck that was on the low road too long" {
+  with_server(() => {
+    send_bags_over_kade(peak: 23)
+    renew(7, (7, 260), peak: 23)
+    expect standing_of_loads().1 == ["1"] and fate_of("town") == lacks(200)
+    expect shown_plan().trips.is_empty()
+  })
+}
