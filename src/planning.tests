@@ -854,3 +854,109 @@ test "renewing a forecast doesn't clear a truck that was on the low road too lon
     expect shown_plan().trips.is_empty()
   })
 }
+
+// A truck takes 2 minutes on each of these, out and back, and one to unload.
+const three_roads: List<Text> = ["hoog", "dijk", "kade"]
+
+fn crew_with_three_roads(edit rng: random.Rng) -> TestClient {
+  ann = crew_with_filled_bags(1000)
+  for i, name in three_roads {
+    enter_road(name, closes: none, height_cm: 300 - 30 * i + rng.below(20))
+  }
+
+  legs = json.encode(three_roads.map(road => routes.Leg { road, minutes: 2 }))
+  enter("/routes/low", `{"depot":"tiel","site":"km-12","legs":` + legs + `}`)
+  ann
+}
+
+fn send_new_truck(crew: TestClient, name: Str) {
+  enter("/trucks/{name}", usual_truck.replace(":5", ":1"))
+  expect load_truck(crew, 1, name).status() == 201
+}
+
+test "a forecast that only repeats the last from a later time never makes a load unsafe" (
+  seed: Seed,
+) {
+  set_time_limit(120s)
+  with_server(() => {
+    var rng = random.new(u64(seed)), first = 0
+    ann = crew_with_three_roads(edit rng)
+    levels = List.filled_by(50, minutes => (minutes, 180 + 3 * minutes + rng.below(20)))
+    enter("/gauges/waal", forecast_from_t(levels))
+    for now in 0..40 {
+      if rng.below(2) == 0 { send_new_truck(ann, "t{now}") }
+      before = standing_of_loads().1
+      first += rng.below(now - first + 1)
+      enter("/gauges/waal", forecast_from_t(levels[first..]))
+      expect standing_of_loads().1.all(id => before.has(id))
+      wait(1m)
+    }
+  })
+}
+
+// The water rises or falls by a whole number of centimetres each minute.
+data Tide { starts: Int, level_cm: Int, cm_a_minute: Int }
+
+// Whether a road stays dry until a truck leaves it, by every forecast that has been entered.
+fn is_dry_until(tides: [Tide], height_cm: Int, leaves: Int) -> Bool {
+  for Tide { starts, level_cm, cm_a_minute } in reverse tides {
+    if level_cm < height_cm {
+      return level_cm + cm_a_minute * max(leaves - starts, 0) <= height_cm
+    }
+
+    if leaves > starts { return false }
+  }
+
+  false
+}
+
+test "whatever is entered, a load is judged by the last forecast that speaks of its time on a road" (
+  seed: Seed,
+) {
+  set_time_limit(120s)
+  with_server(() => {
+    var rng = random.new(u64(seed)), tides = List<Tide>()
+    ann = crew_with_three_roads(edit rng)
+
+    // When each load left, and whether it was unsafe when it was due back.
+    var departures = List<Int>(), lost = Set<Int>(), unsafe = List<Text>()
+    for now in 0..50 {
+      for i, departs in departures {
+        if now == departs + 14 and unsafe.has("{i + 1}") { lost.add(i) }
+      }
+
+      if now == 0 or rng.below(2) == 0 {
+        tide = Tide {
+          starts: now - rng.below(4),
+          level_cm: 200 + rng.below(100),
+          cm_a_minute: rng.below(5) - 1,
+        }
+
+        last = (tide.starts + 100, tide.level_cm + 100 * tide.cm_a_minute)
+        enter("/gauges/waal", forecast_from_t([(tide.starts, tide.level_cm), last]))
+        tides.push(tide)
+      } else if rng.below(3) == 0 {
+        closes: Int? = if rng.below(4) == 0 { now - rng.below(8) } else { none }
+        enter_road(three_roads[rng.below(3)], closes, height_cm: 230 + rng.below(100))
+      } else {
+        send_new_truck(ann, "t{now}")
+        departures.push(now)
+      }
+
+      all_roads = json.decode<List<roads.Road>>(ann.get("/roads").body)
+      unsafe.clear()
+      for i, departs in departures {
+        is_safe = not lost.has(i) and all_roads.all(road => {
+          leaves = departs + 13 - 2 * (three_roads.find(road.name) else panic("no road"))
+          is_dry_until(tides, road.height_cm, leaves)
+            and t_plus(leaves) <= (road.closes_at else t_plus(leaves))
+        })
+
+        if not is_safe { unsafe.push("{i + 1}") }
+      }
+
+      expect standing_of_loads().1 == unsafe
+      wait(1m)
+    }
+  })
+}
