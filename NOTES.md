@@ -22,6 +22,7 @@
     sites down to any priority do at least as well as if the less important ones weren't there.
 12. No truck is scheduled on a road after its `closes_at`, on the way out or back.
 13. Bags on a truck that was deleted while it was out never count toward a site until some are placed.
+14. A forecast that only repeats the last one from a later time never makes a load unsafe.
 
 ## Other rules
 - Water moves in a straight line between a forecast's levels. Before the first, it's at that level,
@@ -59,6 +60,8 @@
   The truck isn't scheduled until they do, or until all of the load's bags are returned.
 - While its truck is out, a load is judged by the latest forecast, roads and route. So a new forecast
   can make an unsafe load safe, since it may correct a mistyped one.
+- The water from before a forecast is compared with a road's present gauge and height, so either can
+  still be corrected. Forecasts that an older version replaced aren't known.
 - If a load is unsafe when it's due back, it stays so. If it was safe then and has nothing placed, a
   changed route, news of water during its trip or a `closes_at` before it left that road makes it
   unsafe, but a forecast that begins after its trip doesn't.

@@ -109,6 +109,11 @@ A truck that's out is judged by the latest forecast, since that may correct a mi
 really left by a flooded road, a forecast without that high water makes its load count again,** and
 its site may go unreported. Keep past high water in the forecast until such a truck is due back.
 
+If a road starts out under water in a new forecast, and a truck was due to leave that road for the last
+time by the forecast's first level, that water neither makes the load unsafe nor clears it. The load is
+judged by what the forecasts before it said of that road, even once it's due back. So a forecast can be
+renewed from the present level on while trucks are driving home.
+
 ### Building
 
 A site's crew places bags at its rate whenever it has any, however many trucks bring them. It has a
@@ -176,8 +181,9 @@ src/travel.stet, and `make` in src/plan.stet):
   `unsafe_loads`, unless the truck is recorded as back or all the bags are returned. No request books
   bags onto a truck without passing the check for such loads in the same transaction (src/main.stet).
 
-For a recorded load, (6), (7) and (9) go by the forecasts and closing times that are entered, which may
-not be what its truck met. **If a load seemed safe when it was due back, and some of it is placed, its
+For a recorded load, (6), (7) and (9) go by the forecasts and closing times that are entered, and the
+water that's kept from earlier forecasts, which may not be what its truck met.
+**If a load seemed safe when it was due back, and some of it is placed, its
 truck is taken to be home,** even if an officer later enters a closing that cut it off.
 
 Whether a load seemed safe then is saved as its `was_safe`. It's proved that no request changes a
@@ -201,6 +207,7 @@ site would meet them, and they say nothing of what crews really do.
 
 **Only tested:**
 - (8) That a forecast which begins later is refused.
+- (14) That the right water is kept from replaced forecasts, and that a renewal makes no load unsafe.
 - That a `closes_at` is saved, replaced and refused as described.
 - That the plan closes no road too early, with or without a `closes_at`, and that trucks do use a road
   until it closes.

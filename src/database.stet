@@ -316,5 +316,19 @@ pub Migrations is db.Schema {
           where not is_truck_back and back_at > now() and truck not in (select name from truck)
         """,
     ),
+    db.step(
+      "create_past_rise",
+      """
+        create table past_rise (
+          gauge text references gauge on delete cascade,
+          above_cm bigint,
+          from_at timestamptz not null,
+          from_cm bigint not null,
+          to_at timestamptz not null,
+          to_cm bigint not null,
+          known_until timestamptz not null,
+          primary key (gauge, above_cm))
+        """,
+    ),
   ]
 }

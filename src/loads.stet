@@ -92,7 +92,7 @@ pub spec fn Load.can_get_back(self, open: OpenRoads, all_routes: [Route]) -> Boo
 
 // Once it's settled, news of the past can still make it unsafe, but nothing makes it safe.
 pub fn Load.is_still_safe(self, closings: Closings, all_routes: [Route]) -> Bool {
-  was_safe = @was_safe else return @is_safe(closings.ahead, all_routes)
+  was_safe = @was_safe else return @is_safe(closings.while_out, all_routes)
   was_safe and @is_safe(closings.in_hindsight, all_routes)
 }
 
@@ -110,10 +110,10 @@ pub fn settle(edit tx: Tx) {
   )
   if due.is_empty() { return }
 
-  open = travel.open_roads(roads.read_all(edit tx), gauges.read_forecasts(edit tx))
-  all_routes = routes.read_all(edit tx)
+  taken = routes.read_some(edit tx, Set.of(due.map(load => load.route)).keys())
+  closings = closings_of(edit tx, taken)
   for load in due {
-    was_safe = load.is_safe(open, all_routes)
+    was_safe = load.is_still_safe(closings, taken)
     tx.must_change(
       "update {access.loads_for_crew()} set was_safe = {was_safe} where id = {load.id}"
     )
@@ -198,8 +198,10 @@ fn check_truck_is_home(earlier: [Load], now: Moment, closings: Closings, taken: 
 }
 
 fn closings_of(edit tx: Tx, taken: [Route]) -> Closings {
-  used = roads.read_some(edit tx, Set.of(taken.flat_map(route => route.roads())).keys())
-  travel.closings(used, gauges.read_some_forecasts(edit tx, used.map(road => road.gauge)))
+  names = Set.of(taken.flat_map(route => route.roads())).keys()
+  used = roads.read_some(edit tx, names)
+  forecasts = gauges.read_some_forecasts(edit tx, used.map(road => road.gauge))
+  travel.closings(used, forecasts, gauges.read_past(edit tx, names))
 }
 
 fn place_of(edit tx: Tx, id: Int) -> Place {

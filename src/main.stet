@@ -25,6 +25,7 @@ import ./trucks
 
 // Nothing that a load is judged by changes until those that are due back have been settled.
 claim before access.levels_for(_) inside db.change { loads.settle returned _ }
+claim before access.rises_for(_) inside db.change { loads.settle returned _ }
 claim before access.roads_for(_) inside db.change { loads.settle returned _ }
 claim before access.routes_for(_) inside db.change { loads.settle returned _ }
 claim before access.legs_for(_) inside db.change { loads.settle returned _ }

@@ -12,7 +12,7 @@ import ./standard { Standard }
 import ./travel { Closings, OpenRoads }
 import ./trucks { Truck }
 import ./units { Name, Priority }
-import ./water { Forecast }
+import ./water { Forecast, Rise }
 import ./yard { Filling, FreeTruck, Trip }
 
 // Everything that's known at one moment. It may leave out the loads that are no longer active.
@@ -20,6 +20,7 @@ pub data Situation {
   now: Moment,
   standard: Standard,
   forecasts: Map<Text, Forecast>,
+  past: Map<Text, Rise> = Map(),  // What replaced forecasts said of each road.
   depots: List<Depot>,
   sites: List<Site>,
   roads: List<Road>,
@@ -262,7 +263,7 @@ fn demand(situation: Situation, site: Site, counted: [Load]) -> Demand? {
 
 fn Outlook.is_short(self) -> Bool { @missing_bags > 0 or @late_bags > 0 or @is_beyond_table }
 
-fn Situation.closings(self) -> Closings { travel.closings(@roads, @forecasts) }
+fn Situation.closings(self) -> Closings { travel.closings(@roads, @forecasts, @past) }
 
 fn Situation.forecast_at(self, site: Site) -> read Forecast {
   @forecasts.get(site.gauge) else panic("a site's gauge has a forecast")
@@ -370,7 +371,7 @@ spec fn Situation.gets_through(self, load: Load, closings: Closings) -> Bool {
 // Its truck wasn't deleted while it was out, and stays dry.
 spec fn Situation.comes_home(self, load: Load, closings: Closings) -> Bool {
   not load.is_truck_lost
-    and ((load.was_safe is none and load.can_get_back(closings.ahead, @routes))
+    and ((load.was_safe is none and load.can_get_back(closings.while_out, @routes))
       or (load.was_safe == true and load.can_get_back(closings.in_hindsight, @routes)))
 }
 

@@ -23,13 +23,15 @@ fn show_plan(_: Worker, request: http.Request) -> Plan {
 
 fn read_situation(edit tx: Tx) -> Situation {
   now = Clock.now().round_up(1m)
+  all_roads = roads.read_all(edit tx)
   Situation {
     now,
     standard: standard.current(edit tx),
     forecasts: gauges.read_forecasts(edit tx),
+    past: gauges.read_past(edit tx, all_roads.map(road => road.name)),
     depots: depots.read_all(edit tx),
     sites: sites.read_all(edit tx),
-    roads: roads.read_all(edit tx),
+    roads: all_roads,
     routes: routes.read_all(edit tx),
     trucks: trucks.read_all(edit tx),
     loads: loads.read_recent(edit tx, now),

@@ -4,7 +4,7 @@ import sql { Row }
 import ./roads { Road }
 import ./routes { Leg, Legs }
 import ./trucks { Truck }
-import ./water { Forecast }
+import ./water { Forecast, Rise }
 
 // The truck starts back as soon as it's unloaded.
 pub data Timetable {
@@ -56,24 +56,32 @@ pub fn open_roads(roads: [Road], forecasts: Map<Text, Forecast>) -> OpenRoads {
   open
 }
 
-// A forecast says nothing about the trips that were over before it begins. So in hindsight, a road
-// that starts out under water is only known to be closed from then on.
-pub data Closings { ahead: OpenRoads, in_hindsight: OpenRoads }
+// A forecast says nothing about the time before it begins. So for a recorded load, a road that
+// starts out under water was open until then for as long as the forecasts before it said. If none
+// had it dry, it's closed to a truck that's out. In hindsight, it's only known to be closed from
+// when the earliest of them begins.
+pub data Closings { ahead: OpenRoads, while_out: OpenRoads, in_hindsight: OpenRoads }
 
-pub fn closings(roads: [Road], forecasts: Map<Text, Forecast>) -> Closings {
+// `past` has what those forecasts said of each road.
+pub fn closings(roads: [Road], forecasts: Map<Text, Forecast>, past: Map<Text, Rise>) -> Closings {
   Closings {
     ahead: open_roads(roads, forecasts),
-    in_hindsight: open_in_hindsight(roads, forecasts),
+    while_out: open_while_out(roads, forecasts, past),
+    in_hindsight: open_in_hindsight(roads, forecasts, past),
   }
 }
 
-fn open_in_hindsight(roads: [Road], forecasts: Map<Text, Forecast>) -> OpenRoads {
+fn open_while_out(
+  roads: [Road],
+  forecasts: Map<Text, Forecast>,
+  past: Map<Text, Rise>,
+) -> OpenRoads {
   claim every name, time in result {
     any road in roads {
       road.name == name
         and forecasts.get(road.gauge) is some(forecast)
-        and (time == min(forecast[0].at, road.closes_at else forecast[0].at)
-          or water.is_dry_through(forecast, road.height_cm, time))
+        and (water.is_dry_through(forecast, road.height_cm, time)
+          or (time <= forecast[0].at and past.has(name)))
     }
   }
 
@@ -82,12 +90,47 @@ fn open_in_hindsight(roads: [Road], forecasts: Map<Text, Forecast>) -> OpenRoads
   var open = OpenRoads()
   for road in roads {
     forecast = forecasts.get(road.gauge) else panic("a road's gauge has a forecast")
-    dry_until = water.dry_until(forecast, road.height_cm) else forecast[0].at
+    dry_until = known_dry_until(road, forecast, past) else continue
     proof water.was_dry_before(forecast, road.height_cm, dry_until, open_until(road, dry_until))
     open[road.name] = open_until(road, dry_until)
   }
 
   open
+}
+
+fn open_in_hindsight(
+  roads: [Road],
+  forecasts: Map<Text, Forecast>,
+  past: Map<Text, Rise>,
+) -> OpenRoads {
+  claim every name, time in result {
+    any road in roads {
+      road.name == name
+        and forecasts.get(road.gauge) is some(forecast)
+        and (water.is_dry_through(forecast, road.height_cm, time)
+          or (time <= forecast[0].at and past.has(name))
+          or time == min(forecast[0].at, road.closes_at else forecast[0].at))
+    }
+  }
+
+  claim follows_officers(result, roads)
+
+  var open = OpenRoads()
+  for road in roads {
+    forecast = forecasts.get(road.gauge) else panic("a road's gauge has a forecast")
+    earliest = min(forecast[0].at, past.get(road.name)?.known_until else forecast[0].at)
+    dry_until = known_dry_until(road, forecast, past) else earliest
+    proof water.was_dry_before(forecast, road.height_cm, dry_until, open_until(road, dry_until))
+    open[road.name] = open_until(road, dry_until)
+  }
+
+  open
+}
+
+fn known_dry_until(road: Road, forecast: Forecast, past: Map<Text, Rise>) -> Moment? {
+  if water.dry_until(forecast, road.height_cm) is some(time) { return time }
+  rise = try past.get(road.name)
+  min(try rise.dry_until(road.height_cm), forecast[0].at)
 }
 
 // An officer can close a road before the water does, but can't keep it open for longer.

@@ -49,6 +49,54 @@ fn crossing(dry: Level, wet: Level, height_cm: Elevation) -> Moment {
   dry.at + (minutes * (height_cm - dry.level_cm) / (wet.level_cm - dry.level_cm)) * 1m
 }
 
+// What a forecast says of the heights that are over `above_cm`, and not over the next rise's: the
+// water reaches them on this line, or else not by `known_until`.
+pub data Rise {
+  above_cm: Int,
+  from_at: Moment,
+  from_cm: Elevation,
+  to_at: Moment,
+  to_cm: Elevation,
+  known_until: Moment,
+}
+
+pub Rise is Row
+
+// The lowest comes first, and is for the heights that start out under water. The last is for those
+// that stay dry.
+pub fn rises(forecast: Forecast) -> List<Rise> {
+  var found: List<Rise> = [rise(Int.min_value(), forecast[0], forecast[0])]
+  var peak_so_far: Int = forecast[0].level_cm
+  for i in 1..forecast.size {
+    if forecast[i].level_cm <= peak_so_far { continue }
+    found.push(rise(peak_so_far, forecast[i - 1], forecast[i]))
+    peak_so_far = forecast[i].level_cm
+  }
+
+  last = forecast[forecast.size - 1]
+  found + [rise(peak_so_far, last, last)]
+}
+
+fn rise(above_cm: Int, from: Level, to: Level) -> Rise {
+  Rise {
+    above_cm,
+    from_at: from.at,
+    from_cm: from.level_cm,
+    to_at: to.at,
+    to_cm: to.level_cm,
+    known_until: to.at,
+  }
+}
+
+// Like `dry_until` on the whole forecast, for one of this rise's heights.
+pub fn Rise.dry_until(self, height_cm: Elevation) -> Moment? {
+  if height_cm <= @from_cm { return none }
+  if height_cm > @to_cm { return @known_until }
+
+  (from, to) = (Level { at: @from_at, level_cm: @from_cm }, Level { at: @to_at, level_cm: @to_cm })
+  min(crossing(from, to, height_cm), @known_until)
+}
+
 // The forecast reaches as far as `time`, and the water hasn't risen above the height by then. A
 // straight line is highest at an end, so it's enough to look at the levels and at `time` itself.
 pub spec fn is_dry_through(forecast: [Level], height_cm: Int, time: Moment) -> Bool {
