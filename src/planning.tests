@@ -960,3 +960,24 @@ test "whatever is entered, a load is judged by the last forecast that speaks of 
     }
   })
 }
+
+// ## An idle truck
+
+test "a truck isn't left idle while it could bring a short site bags as they're filled" {
+  with_server(() => {
+    enter_long_rise(filled_bags: 1)
+    expect officer().post("/depots/tiel/written-off", `{"filled_bags":1}`).status() == 201
+    enter("/depots/tiel", `{"fill_bags_per_hour":1200}`)
+    materials = `{"empty_bags":20000,"sand_kg":300000}`
+    expect officer().post("/depots/tiel/received", materials).status() == 201
+    enter_road("kade", closes: none, height_cm: 160)
+    for (name, minutes) in [("daf", 5), ("man", 30)] {
+      enter("/trucks/{name}", usual_truck.replace(":100", ":600").replace(":10", ":{minutes}"))
+    }
+
+    enter_site("town", Spot { length_m: 35 })
+    expect fate_of("town") is Fate { scheduled: 1400, is_short: false, .. }
+    enter_site("town", Spot { length_m: 100 })
+    expect fate_of("town") == lacks(2600, scheduled: 1400)
+  })
+}
