@@ -136,6 +136,10 @@ test "a plan can be carried out, and reports just the sites that it leaves short
   rehearse(random_district(seed, site_count: each(3, 9)))
 }
 
+test "a plan can be carried out while its trucks wait for bags" (seed: u64) {
+  rehearse(district_that_fills(seed))
+}
+
 test "a plan can be carried out around the loads that are underway" (seed: u64) {
   rehearse(district_at_work(seed))
 }
@@ -161,29 +165,54 @@ fn rehearse(situation: Situation) {
   }
 }
 
-test "no truck could add a trip with a spare bag for a wall that lacks it" (seed: u64) {
-  situation = random_district(seed, site_count: each(3, 9))
-  made = make(situation)
-  for depot in situation.depots {
-    Stock { empty_bags, sand_kg, filled_bags } = depot.stock
-    sent = made.trips.filter(trip => trip.depot == depot.name)
-    to_fill = max(sent.sum(trip => trip.bags) + 1 - filled_bags, 0)
-    if to_fill > min(empty_bags, sand_kg / 15) or (to_fill > 0 and depot.fill_bags_per_hour == 0) {
-      continue
-    }
+test "no truck could add a trip, at any minute, for a wall that lacks bags" (seed: u64) {
+  situation = match each(0..4) {
+    0 => random_district(seed)
+    1 => random_district(seed, site_count: 9)
+    2 => district_at_work(seed)
+    else => district_that_fills(seed)
+  }
 
-    filling = if to_fill == 0 { 0m } else { (60 * to_fill).ceil_div(depot.fill_bags_per_hour) * 1m }
-    for truck in situation.trucks.filter(each => each.depot == depot.name) {
-      free_at = sent.last_where(trip => trip.truck == truck.name)?.times.back_at else situation.now
-      for route in situation.routes.filter(each => each.depot == depot.name) {
-        if made.sites.any(site => site.site == route.site and site.missing_bags == 0) { continue }
-        loads_at = max(free_at, situation.now + filling)
-        times = travel.timetable(truck, travel.drive_time(route.legs), loads_at)
+  made = make(situation)
+  for route in situation.routes {
+    if made.sites.any(site => site.site == route.site and site.missing_bags == 0) { continue }
+    for truck in situation.trucks.filter(each => each.depot == route.depot) {
+      for wait in 0..420 {
+        times = travel.timetable(truck, travel.drive_time(route.legs), situation.now + wait * 1m)
         expect times.back_at > minute(420)
+          or is_busy(situation, made, truck, times)
+          or not has_spare_bag(situation, made, route.depot, times.loads_at)
           or drive_along(situation, route.legs.reversed(), times.unloaded_at) is none
       }
     }
   }
+}
+
+fn is_busy(situation: Situation, made: Plan, truck: Truck, times: travel.Timetable) -> Bool {
+  made.trips.any(trip => {
+    trip.truck == truck.name
+      and trip.times.loads_at < times.back_at
+      and times.loads_at < trip.times.back_at
+  })
+    or situation.loads.any(load => {
+      load.truck == truck.name
+        and not load.is_truck_back
+        and load.bags_left + load.bags_placed > 0
+        and (times.loads_at < load.times.back_at or made.unsafe_loads.has(load))
+    })
+}
+
+// Whether one more bag could be loaded then, and every trip still have its own.
+fn has_spare_bag(situation: Situation, made: Plan, name: Name, time: Moment) -> Bool {
+  depot = situation.depots.first_where(each => each.name == name) else panic("no depot")
+  Stock { empty_bags, sand_kg, filled_bags } = depot.stock
+  sent = made.trips.filter(trip => trip.depot == name)
+  ([time] + sent.map(trip => trip.times.loads_at).filter(later => later > time)).all(then => {
+    to_fill =
+      sent.sum(trip => if trip.times.loads_at <= then { trip.bags } else { 0 }) + 1 - filled_bags
+    to_fill <= min(empty_bags, sand_kg / 15)
+      and to_fill * 1h <= (then - situation.now) * depot.fill_bags_per_hour
+  })
 }
 
 test "the random districts keep the planner busy, and sometimes defeat it" {
@@ -229,7 +258,8 @@ test "the districts at work have every kind of load, and their trucks go out aga
 }
 
 test "less important sites never cost more important walls" (seed: u64) {
-  situation = each(random_district(seed, site_count: 9), district_at_work(seed))
+  situation =
+    each(random_district(seed, site_count: 9), district_at_work(seed), district_that_fills(seed))
   max_trips = each(10, 10_000)
   for_all = make(situation, max_trips)
   for down_to in 1..=2 {
@@ -313,6 +343,24 @@ fn random_district(seed: u64, site_count: Size = 3) -> Situation {
   for edit road in situation.roads {
     if rng.below(4) == 0 { road.closes_at = minute(rng.below(500) - 20) }
   }
+
+  situation
+}
+
+// Unlike trucks wait for bags, of which there's no lack in the end.
+fn district_that_fills(seed: u64) -> Situation {
+  var rng = random.new(~seed), situation = random_district(seed, site_count: 6)
+  for edit depot in situation.depots {
+    depot.stock = Stock { empty_bags: 5000, sand_kg: 75_000 }
+    depot.fill_bags_per_hour = 100 + rng.below(400)
+  }
+
+  for edit truck in situation.trucks {
+    truck.capacity_bags = 100 + rng.below(300)
+    truck.load_minutes = 1 + rng.below(60)
+  }
+
+  for edit site in situation.sites { site.length_m = 1 + rng.below(120) }
 
   situation
 }
