@@ -23,6 +23,8 @@
 12. No truck is scheduled on a road after its `closes_at`, on the way out or back.
 13. Bags on a truck that was deleted while it was out never count toward a site until some are placed.
 14. A forecast that only repeats the last one from a later time never makes a load unsafe.
+15. Below the limit on trips, no site has missing bags that one more trip could bring without changing
+    another.
 
 ## Other rules
 - Water moves in a straight line between a forecast's levels. Before the first, it's at that level,
@@ -44,7 +46,7 @@
 - A truck serves one site on a trip, and comes back to its own depot by the same roads.
 - A truck that's given another depot is taken to be there as soon as it's free.
 - A truck waits for a full load, unless a part load catches the road, gets bags placed before the
-  water, saves a trip, or is all that other walls can spare.
+  water, saves a trip, or is all that other trips can spare.
 - Bags are only filled in depots, and nothing is scheduled from one depot to another.
 - A site that the water has reached is still sent its bags, while a road is open.
 - A site isn't sent bags that are already on their way, even if they'll be late.

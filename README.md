@@ -138,6 +138,8 @@ The plan is the best of the schedules that are tried, and may not be the best po
   important ones weren't there.
 - In a district of any size, a wall that can't be finished is passed over for one that can. It still
   gets the spare bags and truck time.
+- Until the limit on trips is reached, a site that has missing bags can't be given one more trip without
+  changing another, whether before, between or after a truck's trips.
 - The same situation always gets the same plan.
 - At the quotas a plan takes at most ten seconds. There can be 100 gauges of 1,000 levels, 100 depots,
   1,000 sites, 2,000 roads, 500 trucks, and 5,000 routes of 50 legs, with 10 to a site. Fewer schedules
@@ -215,8 +217,9 @@ site would meet them, and they say nothing of what crews really do.
   the same moment.
 - That the scheduler finds trips at all, sends no spare bags, and reports no site that its trips
   protect.
-- (11) All that's promised under "Who goes short". Random districts are planned with and without their
-  less important sites, and those with one truck are compared with every order of their sites.
+- (11, 15) All that's promised under "Who goes short". Random districts are planned with and without
+  their less important sites, and those with one truck are compared with every order of their sites.
+  One more trip is tried on every truck and route, at every minute.
 - A site's figures other than its need, such as `finished_at` and `late_bags`, and that a bag only counts
   from a whole minute.
 - `unsafe_loads`, the warning on a recorded load, `closed_roads`, `expired_forecasts` and

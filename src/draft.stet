@@ -1,11 +1,16 @@
 // A schedule that's being tried out. Sites are served in turns, always by the trip that gets there
 // first.
 import ./building { Delivery }
+import ./idle { Booking, Idle }
 import ./schedule { Demand, Means }
-import ./yard { FreeTruck, Offer, Window, Yard }
+import ./yard { FreeTruck, Offer, Window, Yard, end_of_time }
 
 // A route that can still be driven.
 pub data Lane { route_index: Size, depot_index: Size, window: Window }
+
+fn Lane.until(self, time: Moment) -> Lane {
+  Lane { ..self, window: Window { ..@window, unload_by: min(@window.unload_by, time) } }
+}
 
 // Its lanes are in order, the shortest first, and start at these depots.
 pub data Job { demand: Demand, lanes: List<Lane>, depot_indexes: List<Size> }
@@ -41,6 +46,7 @@ pub data Turn {
   goal: Goal,
   haste: Haste = :wait_for_full_loads,
   max_bags: Int? = none,
+  uses_idle_time: Bool = false,  // It goes on with any trips that fit in among the others.
 }
 
 pub data Choice { lane: Lane, truck_index: Size, offer: Offer }
@@ -94,6 +100,7 @@ const step_effort = 8
 pub type Draft {
   yards: List<Yard>,
   queues: List<List<Place>>,
+  idle: List<Idle?>,  // For each depot, once a turn has asked.
   max_trips: Size,
   largest_load: Int,
   turns: List<Turn> = [],
@@ -110,6 +117,7 @@ pub fn Draft.new(means: Means, jobs: [Job], max_trips: Size) -> Draft {
     queues: yards.map(
       source => List.filled_by(source.fleet.size, i => place_of(source, i)).sorted()
     ),
+    idle: yards.map(_ => none),
     yards,
     max_trips,
     largest_load: means.trucks.map(free => free.truck.capacity_bags).max() else 0,
@@ -135,10 +143,45 @@ fn Draft.send(edit self, job: Job, turn: Turn) {
   var bags = @wanted[turn.job_index]
   if turn.max_bags is some(most) { bags = min(bags, most) }
   while bags > 0 and @reserved.size < @max_trips {
-    choice = @next_trip(job, turn, bags) else break
+    unload_by = @deadline(job.demand, turn.goal, bags) else return
+    choice = @soonest(job.lanes, bags, turn.haste, unload_by) else break
     @reserve(turn.job_index, choice)
     bags -= choice.offer.bags
   }
+
+  if turn.uses_idle_time { @send_in_idle_time(job, turn, bags) }
+}
+
+// A trip never makes room for another, so a lane that has none left needn't be tried again.
+fn Draft.send_in_idle_time(edit self, job: Job, turn: Turn, wanted: Int) {
+  var bags = wanted
+  for lane in job.lanes {
+    while bags > 0 and @reserved.size < @max_trips {
+      unload_by = @deadline(job.demand, turn.goal, bags) else return
+      choice = @idle_trip(lane.until(unload_by), bags) else break
+      @reserve(turn.job_index, choice)
+      bags -= choice.offer.bags
+    }
+  }
+}
+
+fn Draft.idle_trip(edit self, lane: Lane, wanted: Int) -> Choice? {
+  source = @yards[lane.depot_index]
+  if @idle[lane.depot_index] is none {
+    own = @reserved.filter(each => each.choice.lane.depot_index == lane.depot_index)
+    @idle[lane.depot_index] = Idle(source, own.map(each => Booking {
+      truck_index: each.choice.truck_index,
+      offer: each.choice.offer,
+      was_free_at: each.was_free_at,
+    }))
+
+    @effort += @reserved.size + step_effort * (own.size + source.fleet.size)
+  }
+
+  left = @idle[lane.depot_index] else panic("it was just worked out")
+  @effort += 1 + left.size() / step_effort
+  (truck_index, offer) = try left.offer(source, lane.window, wanted)
+  Choice { lane, truck_index, offer }
 }
 
 // Returns whether it met the turn's goal. If it didn't, its trips are taken back.
@@ -162,7 +205,11 @@ fn Draft.send_whole_wall(edit self, job: Job, turn: Turn) -> Bool {
     @wanted[turn.job_index] += offer.bags
   }
 
-  for (index, queue) in take queues { @queues[index] = queue }
+  for (index, queue) in take queues {
+    @queues[index] = queue
+    @idle[index] = none
+  }
+
   @deliveries[turn.job_index] = deliveries
   false
 }
@@ -173,6 +220,7 @@ pub fn Draft.has_a_chance(edit self, job: Job, turn: Turn) -> Bool {
   wanted = @wanted[turn.job_index]
   if wanted == 0 or wanted > (@max_trips - @reserved.size) * @largest_load { return false }
   if @out_of_trips.has((turn.job_index, turn.haste)) { return false }
+  if turn.uses_idle_time { return true }
 
   @effort += step_effort + job.lanes.size
   var bags = 0
@@ -209,18 +257,16 @@ fn Draft.could_carry(edit self, depot_index: Size, window: Window, bags: Int) ->
   min(room, bags)
 }
 
-fn Draft.next_trip(edit self, job: Job, turn: Turn, wanted: Int) -> Choice? {
-  demand = job.demand
-  unload_by: Moment? = match turn.goal {
+// When the next trip has to be unloaded. It's none if the water is there already.
+fn Draft.deadline(edit self, demand: Demand, goal: Goal, wanted: Int) -> Moment? {
+  match goal {
     :in_time => {
       @effort += demand.underway.size
       building.last_call(demand.underway, demand.rate, wanted, try demand.needed_by)
     }
-    :timely_bags => some(try demand.needed_by)
-    :finished | :any_bags => none
+    :timely_bags => demand.needed_by
+    :finished | :any_bags => end_of_time
   }
-
-  @soonest(job.lanes, wanted, turn.haste, unload_by)
 }
 
 fn Draft.shortfall(self, job_index: Size, demand: Demand) -> Shortfall {
@@ -257,8 +303,12 @@ fn Draft.reserve(edit self, job_index: Size, choice: Choice) {
   @reserved.push(Reservation { choice, was_free_at: free_at, unused_room })
 
   place = place_of(source, truck_index)
-  _ = source.reserve(truck_index, lane.window, offer.bags)
-    else panic("what a truck offers can be reserved")
+  source.reserve(truck_index, offer)
+  if edit @idle[lane.depot_index] is some(left) {
+    left.use(source, truck_index, offer)
+    @effort += left.size() / step_effort
+  }
+
   @requeue(lane.depot_index, place)
   @wanted[job_index] -= offer.bags
   @deliveries[job_index].push(Delivery { at: offer.times.unloaded_at, bags: offer.bags })
@@ -278,12 +328,11 @@ fn Draft.soonest(
   lanes: [Lane],
   wanted: Int,
   haste: Haste,
-  unload_by: Moment?,
+  unload_by: Moment,
 ) -> Choice? {
   var best: Choice? = none
   for whole_lane in lanes {
-    var lane = whole_lane
-    if unload_by is some(time) { lane.window.unload_by = min(lane.window.unload_by, time) }
+    lane = whole_lane.until(unload_by)
     for place in @queues[lane.depot_index].first_items(haste.trucks_compared) {
       @effort += 1
       earliest = place.ready_at + lane.window.drive
@@ -310,7 +359,7 @@ fn choice_for(source: Yard, truck_index: Size, lane: Lane, wanted: Int, haste: H
     spare_time = (lane.window.unload_by - trip.unloaded_at) % (trip.back_at - trip.loads_at)
     window = Window { ..lane.window, unload_by: trip.unloaded_at + spare_time }
     if source.offer(truck_index, window, wanted) is some(offer) {
-      return Choice { lane: Lane { ..lane, window }, truck_index, offer }
+      return Choice { lane, truck_index, offer }
     }
   }
 

@@ -7,7 +7,7 @@ import ./routes { Route }
 import ./search
 import ./travel { OpenRoads }
 import ./units { KgPerBag, Name, PlacingRate, Priority }
-import ./yard { Filling, FreeTruck, Trip, Window, Yard }
+import ./yard { Filling, FreeTruck, Offer, Trip, Window, Yard }
 
 pub data Means {
   now: Moment,
@@ -66,24 +66,25 @@ fn book(means: Means, choices: [Choice]) -> Schedule {
 
   var yards = means.depots.map(depot => Yard(depot, means.sand_kg_per_bag, means.trucks, means.now))
   var trips = List<Trip>()
-  for choice in choices {
+
+  // A yard hands out its bags and its trucks in order of time.
+  for choice in choices.sorted_by(each => each.offer.times.loads_at) {
     invariant are_booked(means, yards, trips)
     invariant keeps_dry(means.open, means.routes, trips)
     invariant uses_free_trucks(means, trips)
     invariant waits_for_filling(means.depots, means.now, trips)
     invariant if means.has_own_names() { never_overlap(trips) and keep_trucks_busy(yards, trips) }
 
-    Lane { route_index, depot_index, window } = choice.lane
+    Lane { route_index, depot_index, .. } = choice.lane
     route = means.routes[route_index]
     if route.depot != means.depots[depot_index].name { panic("a lane starts at its route's depot") }
 
-    bags = choice.offer.bags
-    trip = yards[depot_index].book(choice.truck_index, means.open, route, window.unload_by, bags)
+    Offer { bags, times } = choice.offer
+    trip = yards[depot_index].book(choice.truck_index, means.open, route, times.loads_at, bags)
       else panic("what a truck offers can be booked")
     trips.push(trip)
   }
 
-  trips.sort_by(trip => trip.times.loads_at)
   Schedule { fillings: fillings_of(yards), trips }
 }
 

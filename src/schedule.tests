@@ -334,3 +334,28 @@ test "among many walls that can't be finished, the one that can gets its bags" {
   expect trips.filter(trip => trip.site == "east").sum(trip => trip.bags) == 950
   expect trips.sum(trip => trip.bags) == 1000
 }
+
+test "at each of many depots, a wall that needs an idle truck gets it before other sites do" {
+  var means = Means { ..one_truck(0, 0), depots: [], trucks: [], routes: [] }
+  var demands = List<Demand>()
+  other_priority: Priority = each(1, 3)
+  for i in 0..100 {
+    means.depots.push(a_depot("d{i}", Stock { empty_bags: 20_000, sand_kg: 300_000 }, 1200))
+    for load_minutes in [5, 30] {
+      var free = a_truck("t{i}-{load_minutes}", "d{i}")
+      free.truck.capacity_bags = 600
+      free.truck.load_minutes = load_minutes
+      means.trucks.push(free)
+    }
+
+    town = Demand { ..wants("town{i}", 1400, 400), priority: 1 }
+    polder = Demand { ..wants("polder{i}", 4000, 100), priority: other_priority }
+    for demand in [town, polder] {
+      means.routes.push(a_route(demand.site, "d{i}", demand.site))
+      means.open[demand.site] = minute(120)
+      demands.push(demand)
+    }
+  }
+
+  expect walls_of(means, demands) == [100, 100, 0, 0, 0, 0]
+}

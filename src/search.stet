@@ -27,7 +27,9 @@ pub fn best_choices(means: Means, all_jobs: [Job], max_trips: Size) -> List<Choi
   for group in by_priority.chunks_by(job => job.demand.priority) {
     var stage = Stage(means, by_priority[..count + group.size], max_trips, kept)
     stage.choose_walls(first_new: count)
+    stage.finish_walls_in_idle_time()
     stage.share_the_rest()
+    stage.use_up_idle_time()
     choices = stage.best.choices
     kept = stage.turns_to_keep()
     count += group.size
@@ -63,10 +65,15 @@ fn Stage.new(means: Means, jobs: [Job], max_trips: Size, kept: [Turn]) -> Stage 
 
 // Makes an attempt and judges it, however much effort that takes.
 fn Stage.insist_on(edit self, turns: [Turn]) -> Attempt {
-  var tried = copy @empty
-  for turn in turns { tried.serve(@jobs[turn.job_index], turn) }
+  tried = @served(turns)
   @effort_left -= tried.effort
   @judge(tried.finish(@jobs))
+}
+
+fn Stage.served(self, turns: [Turn]) -> Draft {
+  var tried = copy @empty
+  for turn in turns { tried.serve(@jobs[turn.job_index], turn) }
+  tried
 }
 
 fn Stage.consider(edit self, turns: [Turn]) -> Attempt? { @judge(try @attempt(turns)) }
@@ -169,7 +176,7 @@ fn Stage.turns_to_keep(edit self) -> List<Turn> {
 fn Stage.share_the_rest(edit self) {
   @effort_left = max_effort / 2
   walls = copy @best.turns
-  everyone = List.filled_by(@jobs.size, job_index => Turn { job_index, goal: :any_bags })
+  everyone = @everyone()
   @best = @insist_on(walls + @in_order(everyone, :first_deadline))
 
   for ranking in Ranking.all {
@@ -181,6 +188,10 @@ fn Stage.share_the_rest(edit self) {
 
   // A site's road may close, or its water come, before the walls are done.
   @squeeze_in(@in_order(everyone, :first_deadline))
+}
+
+fn Stage.everyone(self) -> List<Turn> {
+  List.filled_by(@jobs.size, job_index => Turn { job_index, goal: :any_bags })
 }
 
 // Tries the turn with as many bags as the later walls can spare. Returns whether a later place is
@@ -221,6 +232,30 @@ fn ways_to_share(turns: [Turn]) -> List<List<Turn>> {
     turns,
     turns.map(turn => Turn { ..turn, haste: :keep_every_trip }),
   ]
+}
+
+// ## Idle time
+// A turn only adds trips after a truck's last, with the bags that are filled last. These also use
+// what's left before and between. It's part of each stage, so that the next keeps the walls it
+// wins.
+
+fn Stage.finish_walls_in_idle_time(edit self) {
+  var tried = @served(@best.turns)
+  limit = tried.effort + max_effort / 8
+  for turn in in_every_haste(@in_order(@hopes, :fewest_bags)) {
+    if tried.effort > limit { break }
+    tried.serve(@jobs[turn.job_index], Turn { ..turn, uses_idle_time: true })
+  }
+
+  _ = @judge(tried.finish(@jobs))
+}
+
+// Afterward no trip can be added for any site, however much effort that takes.
+fn Stage.use_up_idle_time(edit self) {
+  @finish_walls_in_idle_time()
+  lacking = @in_order(@everyone(), :first_deadline)
+    .filter(turn => @best.shortfalls[turn.job_index].missing_bags > 0)
+  _ = @insist_on(copy @best.turns + lacking.map(turn => Turn { ..turn, uses_idle_time: true }))
 }
 
 // ## Orders

@@ -21,6 +21,8 @@ pub data Window { drive: Duration, unload_by: Moment }
 // A trip that a truck could make.
 pub data Offer { bags: Bags, times: Timetable }
 
+pub const end_of_time = Moment.from_seconds(576_460_752_303)
+
 pub type Yard {
   pub readonly depot: Depot,
   pub readonly sand_kg_per_bag: KgPerBag,
@@ -55,7 +57,7 @@ pub fn Yard.new(
 }
 
 // How many bags it can have had ready by then, including those that are booked.
-fn Yard.ready_by(self, time: Moment) -> Int {
+pub fn Yard.ready_by(self, time: Moment) -> Int {
   require time >= @start
   claim can_supply(@depot, @sand_kg_per_bag, result)
   claim can_have_ready(@depot, result, @start, time)
@@ -66,7 +68,7 @@ fn Yard.ready_by(self, time: Moment) -> Int {
 }
 
 // When it will have had this many bags ready. That has to be a number that it can reach.
-fn Yard.ready_at(self, bags: Int) -> Moment {
+pub fn Yard.ready_at(self, bags: Int) -> Moment {
   claim every time: Moment {
     if can_have_ready(@depot, bags, @start, time) { can_have_ready(@depot, bags, @start, result) }
   }
@@ -105,12 +107,12 @@ pub fn Yard.offer(self, truck_index: Size, window: Window, wanted: Int) -> Offer
   Offer { bags, times: travel.timetable(truck, window.drive, loads_at) }
 }
 
-// Sets aside the truck and the bags of an offer.
-pub fn Yard.reserve(edit self, truck_index: Size, window: Window, wanted: Int) -> Offer? {
-  offer = try @offer(truck_index, window, wanted)
+// Sets aside the truck and the bags of an offer, which may come before the truck's other trips.
+pub fn Yard.reserve(edit self, truck_index: Size, offer: Offer) {
+  require offer.bags <= @unbooked_by(end_of_time)
+
   @booked_bags += offer.bags
-  @fleet[truck_index].free_at = offer.times.back_at
-  offer
+  @fleet[truck_index].free_at = max(@fleet[truck_index].free_at, offer.times.back_at)
 }
 
 // Undoes the last reservation, whose truck was free at `free_at`.
@@ -126,13 +128,13 @@ pub fn Yard.unbooked_by(self, time: Moment) -> Int {
   if time < @start { 0 } else { max(@ready_by(time) - @booked_bags, 0) }
 }
 
-// Books what the truck offers by `unload_by`, or by when the roads allow, if that's sooner.
+// Books what the truck offers, if it waits until `not_before` and has to get back by open roads.
 pub fn Yard.book(
   edit self,
   truck_index: Size,
   open: OpenRoads,
   route: Route,
-  unload_by: Moment,
+  not_before: Moment,
   wanted: Int,
 ) -> Trip? {
   proved require route.depot == @depot.name
@@ -154,8 +156,10 @@ pub fn Yard.book(
   }
 
   last = try travel.last_start_back(open, route.legs, @start)
-  window = Window { drive: travel.drive_time(route.legs), unload_by: min(unload_by, last) }
-  Offer { bags, times } = try @reserve(truck_index, window, wanted)
+  window = Window { drive: travel.drive_time(route.legs), unload_by: last }
+  @fleet[truck_index].free_at = max(@fleet[truck_index].free_at, not_before)
+  Offer { bags, times } = try @offer(truck_index, window, wanted)
+  @reserve(truck_index, Offer { bags, times })
   truck = @fleet[truck_index].truck
 
   // The window only looks at the way back, and this is why that covers the way out too.

@@ -9,7 +9,7 @@ fn yard_with(stock: Stock, rate: BagsPerHour) -> Yard {
 // A round trip takes 55 minutes.
 fn Yard.send(edit self, road_closes: Int = 1000) -> Trip? {
   open: OpenRoads = Map.of_pairs([("low", minute(road_closes))])
-  @book(0, open, a_route("low", "tiel", "km-12"), unload_by: minute(1000), wanted: 500)
+  @book(0, open, a_route("low", "tiel", "km-12"), not_before: minute(0), wanted: 500)
 }
 
 const plenty = Stock { empty_bags: 1000, sand_kg: 15_000 }
