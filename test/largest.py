@@ -158,6 +158,37 @@ def check_closing_times():
     assert plan["trips"] and all(trip["times"]["back_at"] <= closes_at for trip in plan["trips"])
 
 
+def check_walls_that_just_fail():
+    """Every wall needs 995,000 bags, and the roads close when not quite that many are filled."""
+    table = [{"wall_cm": 10_000, "bags_per_metre": 100}]
+    expect(204, "PUT", "/standard", {"sand_kg_per_bag": 15, "bag_table": table})
+    run_sql("""
+        update truck_load set is_truck_back = true;
+        update road set height_cm = 990,
+          closes_at = date_trunc('minute', now()) + interval '4201 minutes';
+        update truck set capacity_bags = 100, load_minutes = 10, unload_minutes = 5;
+        update route_leg set minutes = 1 where minutes > 1;
+        update depot set fill_bags_per_hour = 14500;
+        update site set height_cm = 980, length_m = 9950, priority = 2, place_bags_per_hour = null;
+        update route set site = 'site-' || substr(name, 7)::int / 5
+        """)
+    unlike_trucks = """
+        update truck set capacity_bags = 100 + substr(name, 7)::int % 5,
+          load_minutes = 5 + substr(name, 7)::int % 7
+        """
+    for change in ["", unlike_trucks]:
+        run_sql(change)
+        plan = timed_plan()
+        assert len(plan["short_sites"]) == 1000
+        assert sum(trip["bags"] for trip in plan["trips"]) > 980_000
+
+
+def plan_at_once(callers):
+    """Plans that share the cores take longer, but none may fail for that."""
+    with ThreadPoolExecutor(callers) as pool:
+        list(pool.map(lambda _: expect(200, "GET", "/plan"), range(callers)))
+
+
 @contextmanager
 def largest_district():
     server = subprocess.Popen([os.environ["PROGRAM"]], env={**os.environ, "ADMIN_TOKEN": TOKEN})
@@ -179,3 +210,5 @@ if __name__ == "__main__":
         check_plan(2000, is_at_trip_limit=False)
         check_passing_over()
         check_closing_times()
+        check_walls_that_just_fail()
+        plan_at_once(12)
