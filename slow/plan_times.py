@@ -8,7 +8,7 @@ import sys
 from pathlib import Path
 
 sys.path.insert(0, str(Path(__file__).parent.parent / "test"))
-from largest import expect, largest_district, run_sql, timed_plan
+from largest import expect, largest_district, plan_at_once, run_sql, timed_plan
 
 
 def time_random_districts():
@@ -54,9 +54,42 @@ def time_hard_districts():
     timed_plan()
 
 
+def time_walls_that_just_fail():
+    """Each wall needs a little more than can be brought, but for a short one that's tried last."""
+    for seed in range(12):
+        choose = random.Random(seed).choice
+        sites, depots = choose([(1000, 1), (1000, 5), (500, 1), (500, 10)])
+        spread = choose([0, 10, 200])
+        run_sql(f"""
+            do $$ begin perform setseed({seed / 100}); end $$;
+            update depot set fill_bags_per_hour = {(14_000 + 70 * spread) // depots};
+            update road set height_cm = 990,
+              closes_at = date_trunc('minute', now()) + interval '4200 minutes';
+            update truck set capacity_bags = 100 + random() * {spread},
+              load_minutes = 5 + random() * {choose([0, 7, 200])}, unload_minutes = 5,
+              depot = 'depot-' || substr(name, 7)::int % {depots};
+            update route_leg set minutes = 1 + random() * {choose([0, 2])} where position = 0;
+            update route_leg set minutes = 1 where position > 0 and minutes > 1;
+            update route set depot = 'depot-' || substr(name, 7)::int % {depots},
+              site = 'site-' || substr(name, 7)::int / {5000 // sites};
+            update site set height_cm = 980, length_m = 100000,
+              priority = 1 + floor(random() * 3), place_bags_per_hour = {choose(["null", 1_000_000])}
+            """)
+        most_bags = sum(trip["bags"] for trip in timed_plan()["trips"])
+        run_sql(f"""
+            update site set length_m = {most_bags // 100 + 3} + random() * {choose([0, 5])};
+            update site set length_m = {most_bags // 200}, priority = 3, height_cm = 985
+              where name = 'site-499'
+            """)
+        # Half of what's promised, so that a slower machine keeps the promise too.
+        assert any(site["finished_at"] for site in timed_plan(most_seconds=5)["sites"])
+
+
 with largest_district():
     for depot in range(100):
         stock = {"empty_bags": 10**12, "sand_kg": 10**12}
         expect(201, "POST", f"/depots/depot-{depot}/received", stock)
     time_random_districts()
     time_hard_districts()
+    time_walls_that_just_fail()
+    plan_at_once(24)

@@ -115,12 +115,12 @@ def load_one_truck_at_once():
     expect(201, "POST", "/depots/depot-0/written-off", {"filled_bags": 16})
 
 
-def timed_plan():
+def timed_plan(most_seconds=10):
     started = time.monotonic()
     plan = expect(200, "GET", "/plan")
     seconds = time.monotonic() - started
     print(f"a plan of {len(plan['trips'])} trips took {seconds:.1f} s", flush=True)
-    assert seconds <= 10, "a plan may take ten seconds at most"
+    assert seconds <= most_seconds, f"a plan may take {most_seconds} seconds at most"
     return plan
 
 
