@@ -144,7 +144,8 @@ The plan is the best of the schedules that are tried, and may not be the best po
 - At the quotas a plan takes at most ten seconds. There can be 100 gauges of 1,000 levels, 100 depots,
   1,000 sites, 2,000 roads, 500 trucks, and 5,000 routes of 50 legs, with 10 to a site. Fewer schedules
   are tried when each is much work, which is counted in steps and not by the clock. On a machine with
-  four cores, the hardest plan that slow/plan_times.py has found has taken from 5 to 9.7 seconds.
+  four cores, the hardest plan that slow/plan_times.py has found has taken from 2.4 to 3.4 seconds.
+  A slower or busier machine makes a plan late, and only gives it up after an hour.
 
 A site isn't sent bags that are already on their way, even if they'll be late. **So a wall can be reported
 as late although spare bags from a nearer depot would have been in time.** The promises above are

@@ -83,6 +83,8 @@ def time_walls_that_just_fail():
             """)
         # Half of what's promised, so that a slower machine keeps the promise too.
         assert any(site["finished_at"] for site in timed_plan(most_seconds=5)["sites"])
+        if seed == 5:  # It's the slowest, so these take longer than a request usually may.
+            plan_at_once(48)
 
 
 with largest_district():
@@ -92,4 +94,3 @@ with largest_district():
     time_random_districts()
     time_hard_districts()
     time_walls_that_just_fail()
-    plan_at_once(24)

@@ -2,7 +2,9 @@
 // first.
 import ./building { Delivery }
 import ./idle { Booking, Idle }
+import ./lineup { Lineup }
 import ./schedule { Demand, Means }
+import ./travel
 import ./yard { FreeTruck, Offer, Window, Yard, end_of_time }
 
 // A route that can still be driven.
@@ -79,19 +81,6 @@ pub fn Attempt.leanness(self) -> ([Int; 6], Duration) { (@score.walls, @truck_ti
 
 pub fn Attempt.meets(self, turn: Turn) -> Bool { @shortfalls[turn.job_index].meets(turn.goal) }
 
-// A truck's place in its depot's queue, which is the same for every lane: when it could have loaded
-// and unloaded, and then the largest first.
-data Place { ready_at: Moment, smallness: Int, truck_index: Size }
-Place is Ordered
-
-fn place_of(source: Yard, truck_index: Size) -> Place {
-  Place {
-    ready_at: source.soonest_trip(truck_index, drive: 0m).unloaded_at,
-    smallness: -source.fleet[truck_index].truck.capacity_bags,
-    truck_index,
-  }
-}
-
 data Reservation { choice: Choice, was_free_at: Moment, unused_room: Int }
 
 // Effort is counted in looks at one truck on one lane. Any other step counts as this many.
@@ -99,11 +88,11 @@ const step_effort = 8
 
 pub type Draft {
   yards: List<Yard>,
-  queues: List<List<Place>>,
+  lineups: List<Lineup>,
   idle: List<Idle?>,  // For each depot, once a turn has asked.
   max_trips: Size,
   largest_load: Int,
-  turns: List<Turn> = [],
+  pub readonly turns: List<Turn> = [],
   reserved: List<Reservation> = [],
   wanted: List<Int>,
   deliveries: List<List<Delivery>>,
@@ -114,9 +103,7 @@ pub type Draft {
 pub fn Draft.new(means: Means, jobs: [Job], max_trips: Size) -> Draft {
   yards = means.depots.map(depot => Yard(depot, means.sand_kg_per_bag, means.trucks, means.now))
   Draft {
-    queues: yards.map(
-      source => List.filled_by(source.fleet.size, i => place_of(source, i)).sorted()
-    ),
+    lineups: yards.map(source => Lineup(source)),
     idle: yards.map(_ => none),
     yards,
     max_trips,
@@ -188,7 +175,7 @@ fn Draft.idle_trip(edit self, lane: Lane, wanted: Int) -> Choice? {
 fn Draft.send_whole_wall(edit self, job: Job, turn: Turn) -> Bool {
   earlier_trips = @reserved.size
   deliveries = copy @deliveries[turn.job_index]
-  queues = job.depot_indexes.map(index => (index, copy @queues[index]))
+  lineups = job.depot_indexes.map(index => (index, copy @lineups[index]))
   @send(job, turn)
   missing_bags = @wanted[turn.job_index]
   if missing_bags == 0 and @shortfall(turn.job_index, job.demand).meets(turn.goal) { return true }
@@ -205,8 +192,8 @@ fn Draft.send_whole_wall(edit self, job: Job, turn: Turn) -> Bool {
     @wanted[turn.job_index] += offer.bags
   }
 
-  for (index, queue) in take queues {
-    @queues[index] = queue
+  for (index, own) in take lineups {
+    @lineups[index] = own
     @idle[index] = none
   }
 
@@ -236,7 +223,8 @@ pub fn Draft.has_a_chance(edit self, job: Job, turn: Turn) -> Bool {
       window.unload_by = min(window.unload_by, job.demand.needed_by else return false)
     }
 
-    ready = @yards[depot_index].unbooked_by(window.unload_by)
+    last_loading = window.unload_by - window.drive - @lineups[depot_index].quickest_handling
+    ready = @yards[depot_index].unbooked_by(last_loading)
     bags += @could_carry(depot_index, window, min(ready, wanted - bags))
   }
 
@@ -246,12 +234,12 @@ pub fn Draft.has_a_chance(edit self, job: Job, turn: Turn) -> Bool {
 // How many of these bags a depot's trucks have room and time for, if they never wait.
 fn Draft.could_carry(edit self, depot_index: Size, window: Window, bags: Int) -> Int {
   var room = 0
-  for place in @queues[depot_index] {
+  for place in @lineups[depot_index].places {
     @effort += 1
-    trip = @yards[depot_index].soonest_trip(place.truck_index, window.drive)
+    trip = @yards[depot_index].soonest_trip(place.truck_index(), window.drive)
     if room >= bags or trip.unloaded_at > window.unload_by { break }
     trips = 1 + (window.unload_by - trip.unloaded_at) / (trip.back_at - trip.loads_at)
-    room += trips * -place.smallness
+    room += trips * @yards[depot_index].fleet[place.truck_index()].truck.capacity_bags
   }
 
   min(room, bags)
@@ -302,68 +290,66 @@ fn Draft.reserve(edit self, job_index: Size, choice: Choice) {
   unused_room = truck.capacity_bags - offer.bags
   @reserved.push(Reservation { choice, was_free_at: free_at, unused_room })
 
-  place = place_of(source, truck_index)
   source.reserve(truck_index, offer)
   if edit @idle[lane.depot_index] is some(left) {
     left.use(source, truck_index, offer)
     @effort += left.size() / step_effort
   }
 
-  @requeue(lane.depot_index, place)
+  @lineups[lane.depot_index].move_back(source, truck_index)
+  @effort += step_effort
   @wanted[job_index] -= offer.bags
   @deliveries[job_index].push(Delivery { at: offer.times.unloaded_at, bags: offer.bags })
 }
 
-fn Draft.requeue(edit self, depot_index: Size, former: Place) {
-  place = place_of(@yards[depot_index], former.truck_index)
-  edit queue = @queues[depot_index]
-  queue.remove(queue.partition_point(each => each < former))
-  queue.insert(queue.partition_point(each => each < place), place)
-  @effort += step_effort
+// A trip that a truck could make, and how many minutes after the start it would be unloaded.
+data Bid { unloaded: Int, bags: Int, lane_index: Size, truck_index: Size }
+
+fn Bid.is_as_good_as(self, unloaded: Int, bags: Int) -> Bool {
+  (@unloaded, -@bags) <= (unloaded, -bags)
 }
 
-// Returns the trip that's unloaded first, and of those the fullest.
-fn Draft.soonest(
-  edit self,
-  lanes: [Lane],
-  wanted: Int,
-  haste: Haste,
-  unload_by: Moment,
-) -> Choice? {
-  var best: Choice? = none
-  for whole_lane in lanes {
-    lane = whole_lane.until(unload_by)
-    for place in @queues[lane.depot_index].first_items(haste.trucks_compared) {
+// Returns the trip that's unloaded first, and of those the fullest. A plan may take a hundred
+// million looks, so they work in whole minutes, which is far quicker than with a timetable each.
+fn Draft.soonest(edit self, lanes: [Lane], wanted: Int, haste: Haste, deadline: Moment) -> Choice? {
+  var best: Bid? = none
+  for lane_index, lane in lanes {
+    source = @yards[lane.depot_index]
+    drive = lane.window.drive / 1m
+    unload_by = (min(lane.window.unload_by, deadline) - source.start) / 1m
+    for place in @lineups[lane.depot_index].places.first_items(haste.trucks_compared) {
       @effort += 1
-      earliest = place.ready_at + lane.window.drive
-      if earliest > lane.window.unload_by { break }
-      if best is some(earlier)
-          and rank_of(earlier.offer) <= (earliest, max(place.smallness, -wanted)) {
-        break
+      truck_index = place.truck_index()
+      truck = source.fleet[truck_index].truck
+      (earliest, full_load) = (place.minutes() + drive, min(truck.capacity_bags, wanted))
+      if earliest > unload_by { break }
+      if best is some(bid) and bid.is_as_good_as(earliest, full_load) { break }
+
+      outward = truck.handling_minutes() + drive
+      var spare_bags = 0
+      if haste is :keep_every_trip {
+        spare_minutes = (unload_by - earliest) % (outward + drive)
+        spare_bags = source.unbooked_after(earliest + spare_minutes - outward)
       }
 
-      next =
-        choice_for(@yards[lane.depot_index], place.truck_index, lane, wanted, haste) else continue
-      if best is some(earlier) and rank_of(earlier.offer) <= rank_of(next.offer) { continue }
-      best = next
+      if spare_bags == 0 { spare_bags = source.unbooked_after(unload_by - outward) }
+      if spare_bags == 0 { continue }
+
+      bags = min(full_load, spare_bags)
+      unloaded = max(earliest, source.minutes_to_have(source.booked_bags + bags) + outward)
+      if best is some(bid) and bid.is_as_good_as(unloaded, bags) { continue }
+      best = Bid { unloaded, bags, lane_index, truck_index }
     }
   }
 
-  best
-}
-
-// The truck has to have time for at least one trip in the lane's window.
-fn choice_for(source: Yard, truck_index: Size, lane: Lane, wanted: Int, haste: Haste) -> Choice? {
-  if haste is :keep_every_trip {
-    trip = source.soonest_trip(truck_index, lane.window.drive)
-    spare_time = (lane.window.unload_by - trip.unloaded_at) % (trip.back_at - trip.loads_at)
-    window = Window { ..lane.window, unload_by: trip.unloaded_at + spare_time }
-    if source.offer(truck_index, window, wanted) is some(offer) {
-      return Choice { lane, truck_index, offer }
-    }
+  Bid { unloaded, bags, lane_index, truck_index } = try best
+  lane = lanes[lane_index]
+  source = @yards[lane.depot_index]
+  truck = source.fleet[truck_index].truck
+  loads_at = source.start + (unloaded - truck.handling_minutes()) * 1m - lane.window.drive
+  Choice {
+    lane,
+    truck_index,
+    offer: Offer { bags, times: travel.timetable(truck, lane.window.drive, loads_at) },
   }
-
-  Choice { lane, truck_index, offer: try source.offer(truck_index, lane.window, wanted) }
 }
-
-fn rank_of(offer: Offer) -> (Moment, Int) { (offer.times.unloaded_at, -offer.bags) }

@@ -41,8 +41,7 @@ pub fn Idle.new(source: Yard, bookings: [Booking]) -> Idle {
 }
 
 fn gap_of(source: Yard, truck_index: Size, free_at: Moment, back_by: Moment) -> Gap? {
-  truck = source.fleet[truck_index].truck
-  handling = (truck.load_minutes + truck.unload_minutes) * 1m
+  handling = source.fleet[truck_index].truck.handling_minutes() * 1m
   gap = Gap { truck_index, from: max(free_at, source.start), last: back_by - handling, handling }
   if gap.from < gap.last { gap } else { none }
 }

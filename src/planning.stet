@@ -14,7 +14,12 @@ import ./sites
 import ./standard
 import ./trucks
 
-pub fn add_routes(edit router: http.Router<Login>) { router.read("GET /plan", show_plan) }
+// The search limits its own work. A busy or slow machine makes a plan late, and mustn't cost it.
+const limits = http.Options { cpu: 60s, time_limit: 1h }
+
+pub fn add_routes(edit router: http.Router<Login>) {
+  router.with(limits, group => group.read("GET /plan", show_plan))
+}
 
 fn show_plan(_: Worker, request: http.Request) -> Plan {
   situation = db.snapshot(tx => read_situation(edit tx))

@@ -129,20 +129,27 @@ fn Stage.choose_walls(edit self, first_new: Size) {
   }
 
   if @hopes.count(turn => turn.goal is :finished) <= max_walls_for_every_order {
-    @try_every_order([], @hopes)
+    @try_every_order(copy @empty, @hopes)
   }
 }
 
 // With one truck and filled bags, a site is best served by full loads on the shortest open route.
 // So no plan that serves sites one after another then has better walls than one of these.
-fn Stage.try_every_order(edit self, served: [Turn], rest: [Turn]) {
+fn Stage.try_every_order(edit self, earlier: Draft, rest: [Turn]) {
   for own in rest.chunks_by(turn => turn.job_index) {
     if @best.score.is_perfect() { return }
 
-    next = @insist_on(copy served + if @is_over() { copy own } else { in_every_haste(own) })
-    if next.turns.size > served.size {
+    var next = copy earlier
+    for turn in if @is_over() { copy own } else { in_every_haste(own) } {
+      next.serve(@jobs[turn.job_index], turn)
+    }
+
+    @effort_left -= next.effort
+    if next.turns.size > earlier.turns.size {
+      _ = @judge((copy next).finish(@jobs))
+
       // allow(may-not-terminate): each call has one site fewer in `rest`.
-      @try_every_order(next.turns, rest.filter(turn => not own.has(turn)))
+      @try_every_order(next, rest.filter(turn => not own.has(turn)))
     }
   }
 }
@@ -158,9 +165,12 @@ fn Stage.try_wall_at(edit self, turn: Turn, at: Size) -> Bool {
   @consider(@leanest.turns[..at] + in_every_haste(rest)) is some(next) and next.meets(turn)
 }
 
-// The first of each that succeeds leaves the others nothing to do.
+// The first of each that succeeds leaves the others nothing to do. An attempt keeps all three of a
+// turn for spare bags, and they mustn't become nine in the next.
 fn in_every_haste(turns: [Turn]) -> List<Turn> {
-  turns.flat_map(turn => Haste.all.map(haste => Turn { ..turn, haste }))
+  var once = turns.map(turn => Turn { ..turn, haste: :first_truck })
+  once.dedup()
+  once.flat_map(turn => Haste.all.map(haste => Turn { ..turn, haste }))
 }
 
 // The next stage's walls come before this one's spare bags.
@@ -266,6 +276,7 @@ fn Stage.squeeze_in(edit self, take turns: List<Turn>) {
   while not turns.is_empty() and not @is_over() {
     @effort_left -= turns.sum(turn => 1 + @jobs[turn.job_index].lanes.size)
     turns.retain(turn => {
+      if @is_over() { return false }
       if turn.goal.is_for_wall { @try_wall_at(turn, at) } else { @try_bags_at(turn, at) }
     })
 

@@ -27,6 +27,8 @@ pub data Truck {
 pub Truck is Json
 Truck is Row
 
+pub fn Truck.handling_minutes(self) -> Int { @load_minutes + @unload_minutes }
+
 pub fn named(edit tx: Tx, name: Name) -> Truck {
   tx.one<Truck>("select * from {access.trucks()} where name = {name}")
     else fail error.bad_request("There's no such truck.", code: "unknown_truck")

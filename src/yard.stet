@@ -3,6 +3,7 @@
 import json { Json }
 import ./depots { Depot }
 import ./routes { Route }
+import ./stock { Stock }
 import ./travel { OpenRoads, Timetable }
 import ./trucks { Truck }
 import ./units { Amount, Bags, KgPerBag, Name }
@@ -26,12 +27,14 @@ pub const end_of_time = Moment.from_seconds(576_460_752_303)
 pub type Yard {
   pub readonly depot: Depot,
   pub readonly sand_kg_per_bag: KgPerBag,
-  pub readonly fleet: List<FreeTruck>,
+  pub readonly fleet: List<FreeTruck>,  // The largest first.
   pub readonly booked_bags: Int,
   pub readonly start: Moment,
+  most_bags: Int,  // That it has the materials for.
 }
   // Every booked bag is in stock, or there's an empty bag and sand to fill it.
   claim 0 <= @booked_bags and can_supply(@depot, @sand_kg_per_bag, @booked_bags)
+  claim can_supply(@depot, @sand_kg_per_bag, @most_bags)
   claim any time: Moment { can_have_ready(@depot, @booked_bags, @start, time) }
   claim every free in @fleet { free.truck.depot == @depot.name }
 
@@ -52,8 +55,12 @@ pub fn Yard.new(
   all_trucks: [FreeTruck],
   start: Moment,
 ) -> Yard {
-  fleet = all_trucks.filter(each => each.truck.depot == depot.name)
-  Yard { depot, sand_kg_per_bag, fleet, booked_bags: 0, start }
+  fleet = all_trucks
+    .filter(each => each.truck.depot == depot.name)
+    .sorted_by(each => -each.truck.capacity_bags)
+  Stock { empty_bags, sand_kg, filled_bags } = depot.stock
+  most_bags = filled_bags + min(empty_bags, sand_kg / sand_kg_per_bag)
+  Yard { depot, sand_kg_per_bag, fleet, booked_bags: 0, start, most_bags }
 }
 
 // How many bags it can have had ready by then, including those that are booked.
@@ -62,9 +69,11 @@ pub fn Yard.ready_by(self, time: Moment) -> Int {
   claim can_supply(@depot, @sand_kg_per_bag, result)
   claim can_have_ready(@depot, result, @start, time)
 
-  by_materials = min(@depot.stock.empty_bags, @depot.stock.sand_kg / @sand_kg_per_bag)
-  by_time = (time - @start) / 1m * @depot.fill_bags_per_hour / 60
-  @depot.stock.filled_bags + min(by_materials, by_time)
+  @ready_after((time - @start) / 1m)
+}
+
+fn Yard.ready_after(self, minutes: Int) -> Int {
+  min(@depot.stock.filled_bags + minutes * @depot.fill_bags_per_hour / 60, @most_bags)
 }
 
 // When it will have had this many bags ready. That has to be a number that it can reach.
@@ -73,9 +82,12 @@ pub fn Yard.ready_at(self, bags: Int) -> Moment {
     if can_have_ready(@depot, bags, @start, time) { can_have_ready(@depot, bags, @start, result) }
   }
 
+  @start + @minutes_to_have(bags) * 1m
+}
+
+pub fn Yard.minutes_to_have(self, bags: Int) -> Int {
   to_fill = bags - @depot.stock.filled_bags
-  if to_fill <= 0 { return @start }
-  @start + (to_fill * 60).ceil_div(@depot.fill_bags_per_hour) * 1m
+  if to_fill <= 0 { 0 } else { (to_fill * 60).ceil_div(@depot.fill_bags_per_hour) }
 }
 
 // The truck's next trip, if it needn't wait for bags.
@@ -126,6 +138,11 @@ pub fn Yard.release(edit self, truck_index: Size, bags: Bags, free_at: Moment) {
 // How many more bags it can have ready by then.
 pub fn Yard.unbooked_by(self, time: Moment) -> Int {
   if time < @start { 0 } else { max(@ready_by(time) - @booked_bags, 0) }
+}
+
+// The same, so many minutes after the start.
+pub fn Yard.unbooked_after(self, minutes: Int) -> Int {
+  max(@ready_after(minutes) - @booked_bags, 0)
 }
 
 // Books what the truck offers, if it waits until `not_before` and has to get back by open roads.

@@ -21,7 +21,7 @@ def call(method, path, body=None):
         headers={"authorization": f"Bearer {TOKEN}", "content-type": "application/json"},
     )
     try:
-        with urllib.request.urlopen(request, timeout=90) as reply:
+        with urllib.request.urlopen(request, timeout=300) as reply:
             return reply.status, json.loads(reply.read() or "null")
     except urllib.error.HTTPError as refusal:
         return refusal.code, refusal.read().decode()
