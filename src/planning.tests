@@ -981,3 +981,19 @@ test "a truck isn't left idle while it could bring a short site bags as they're 
     expect fate_of("town") == lacks(2600, scheduled: 1400)
   })
 }
+
+// ## A forecast time with seconds
+
+test "a level that's stamped by the clock doesn't close a road early" {
+  with_server(() => {
+    enter_town()
+    for (peak, closes, needed_by, trips) in [(265, 165, 220, 3), (264, 164, 219, 2)] {
+      forecast = forecast_from_t([(0, 100), (peak, 340)])
+      enter("/gauges/waal", forecast.replace("{t_plus(0)}", "{t_plus(0) - 1s}"))
+      made = shown_plan()
+      expect made.roads_open_until["kade"] == t_plus(closes) and made.trips.size == trips
+      expect made.sites[0].needed_by == t_plus(needed_by)
+      expect made.short_sites.map(site => site.missing_bags) == if trips == 3 { [] } else { [200] }
+    }
+  })
+}

@@ -90,7 +90,9 @@ fn book(means: Means, choices: [Choice]) -> Schedule {
 
 fn fillings_of(yards: [Yard]) -> List<Filling> {
   claim every filling in result {
-    any source in yards { filling.suits(source.depot, source.sand_kg_per_bag, source.start) }
+    any source in yards {
+      filling.suits(source.depot, source.sand_kg_per_bag, source.start)
+    }
   }
 
   claim if yards.all_distinct(each => each.depot.name) {
