@@ -34,6 +34,15 @@ pub fn dry_until(forecast: Forecast, height_cm: Elevation) -> Moment? {
   claim (result is none) == (forecast[0].level_cm >= height_cm)
   claim if result is some(time) { is_dry_through(forecast, height_cm, time) }
 
+  // It's the last whole minute that's dry. The clock's own ends aren't whole minutes.
+  claim if result is some(time) and time.micros().abs() < 1 << 58 {
+    if any level in forecast { level.level_cm >= height_cm } {
+      time.micros() % 60_000_000 == 0 and not is_dry_through(forecast, height_cm, time + 1m)
+    } else {
+      time == forecast[forecast.size - 1].at
+    }
+  }
+
   if forecast[0].level_cm >= height_cm { return none }
   wet = forecast.find_where(level => level.level_cm >= height_cm)
     else return forecast[forecast.size - 1].at
