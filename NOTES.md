@@ -38,6 +38,8 @@
 - Work that isn't recorded isn't counted: each plan has the crew start afresh on the bags that are left.
 - A `finished_at` past the year 20237, where the clock ends, is shown as that end.
 - A bag table is refused if a higher wall takes fewer bags.
+- When the water reaches a road or a site, its closing time or `needed_by` is that moment, rounded down
+  to a whole minute of the clock. The end of a forecast isn't rounded.
 - A road closes when the water reaches its height, or at its `closes_at` if that's sooner. A truck may
   leave it in that very minute.
 - A road stays closed when the water falls, until a forecast is entered that leaves the high water out.

@@ -27,9 +27,9 @@ pub fn peak_cm(forecast: Forecast) -> Elevation {
   forecast.map(level => level.level_cm).max() else panic("a forecast is never empty")
 }
 
-// Returns when the water first reaches the height, rounded down to a minute. If it never does,
-// that's the forecast's end, since nothing is known beyond it. Returns none if the water starts out
-// there.
+// Returns when the water first reaches the height, rounded down to a whole minute of the clock. If
+// it never does, that's the forecast's end, since nothing is known beyond it. Returns none if the
+// water starts out there.
 pub fn dry_until(forecast: Forecast, height_cm: Elevation) -> Moment? {
   claim (result is none) == (forecast[0].level_cm >= height_cm)
   claim if result is some(time) { is_dry_through(forecast, height_cm, time) }
@@ -46,16 +46,31 @@ pub fn dry_until(forecast: Forecast, height_cm: Elevation) -> Moment? {
   if forecast[0].level_cm >= height_cm { return none }
   wet = forecast.find_where(level => level.level_cm >= height_cm)
     else return forecast[forecast.size - 1].at
-  crossing(forecast[wet - 1], forecast[wet], height_cm)
+  time = crossing(forecast[wet - 1], forecast[wet], height_cm)
+
+  // Rounding down may leave the line on which the water crosses, for an earlier one that's dry.
+  prove every i in 1..wet {
+    if forecast[i - 1].at < time <= forecast[i].at {
+      is_at_most(forecast[i - 1], forecast[i], time, height_cm)
+    }
+  }
+
+  time
 }
 
 fn crossing(dry: Level, wet: Level, height_cm: Elevation) -> Moment {
   require dry.at < wet.at and dry.level_cm < height_cm <= wet.level_cm
-  claim dry.at <= result <= wet.at
+  claim result <= wet.at
   claim is_at_most(dry, wet, result, height_cm)
+  claim if result.micros().abs() < 1 << 58 {
+    result.micros() % 60_000_000 == 0
+      and dry.at < result + 1m
+      and not is_at_most(dry, wet, result + 1m, height_cm)
+  }
 
-  minutes = (wet.at - dry.at) / 1m
-  dry.at + (minutes * (height_cm - dry.level_cm) / (wet.level_cm - dry.level_cm)) * 1m
+  span = i128((wet.at - dry.at).micros())
+  micros = Int(span * (height_cm - dry.level_cm) / (wet.level_cm - dry.level_cm))
+  (dry.at + micros * 1us).round_down(1m)
 }
 
 // What a forecast says of the heights that are over `above_cm`, and not over the next rise's: the

@@ -8,6 +8,17 @@ test "a height is dry until the line between two levels reaches it" {
   expect dry_until(hourly([-100, -30]), -90) == minute(8)  // 8.57 minutes, rounded down
 }
 
+test "the water's time is rounded down by the clock, but the forecast's end isn't" {
+  forecast: Forecast = [
+    Level { at: minute(1) + 20s, level_cm: 0 },
+    Level { at: minute(3) + 10s, level_cm: 110 },
+  ]
+
+  expect [1, 39, 40, 110].map(cm => dry_until(forecast, cm))
+    == [1, 1, 2, 3].map(count => some(minute(count)))
+  expect dry_until(forecast, 111) == minute(3) + 10s
+}
+
 test "a height doesn't come dry again when the tide falls" {
   expect dry_until(hourly([100, 300, 100, 400]), 200) == minute(30)
   expect dry_until(hourly([200, 100]), 200) is none
