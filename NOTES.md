@@ -1,9 +1,7 @@
 # Notes
 
 ## Open questions
-- **Should a `closes_at` keep a road open for longer than its forecast does?** The ticket says that trucks
-  use the road until then, but rule 4 keeps them off it after its forecast closing. So the earlier of
-  the two counts: a `closes_at` never opens a road that's under water, or past its forecast's end.
+There are none.
 
 ## Rules that must always hold
 1. Filling a bag always uses one empty bag and the set amount of sand.
@@ -25,6 +23,7 @@
 14. A forecast that only repeats the last one from a later time never makes a load unsafe.
 15. Below the limit on trips, no site has missing bags that one more trip could bring without changing
     another.
+16. A `closes_at` never keeps a road open under water, or past its forecast's end.
 
 ## Other rules
 - Water moves in a straight line between a forecast's levels. Before the first, it's at that level,
@@ -63,7 +62,8 @@
 - An unsafe load counts toward its site once some of it is placed. Crews record its truck as back.
   The truck isn't scheduled until they do, or until all of the load's bags are returned.
 - While its truck is out, a load is judged by the latest forecast, roads and route. So a new forecast
-  can make an unsafe load safe, since it may correct a mistyped one.
+  can make an unsafe load safe, since it may correct a mistyped one. But a road that it has under water
+  from its start is judged by the forecasts before it, if the truck was due to have left that road.
 - The water from before a forecast is compared with a road's present gauge and height, so either can
   still be corrected. Forecasts that an older version replaced aren't known.
 - If a load is unsafe when it's due back, it stays so. If it was safe then and has nothing placed, a

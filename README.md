@@ -165,7 +165,7 @@ src/travel.stet, and `make` in src/plan.stet):
   and sand to fill. So it never uses placed ones.
 - (4, 12) Each scheduled trip follows a route from its truck's depot to its site. Its times allow exactly
   for loading, driving, unloading and driving back, and none is before the plan's start.
-- (4, 12) On the way out and back, a scheduled truck is off each road by the time that the forecast
+- (4, 12, 16) On the way out and back, a scheduled truck is off each road by the time that the forecast
   water reaches it, the forecast ends or its `closes_at` comes, whichever is first.
 - The time at which a forecast's water is taken to reach a height is the last whole minute that's dry.
 - (5) A forecast whose peak is at least as high never lowers a site's need. The need is that of the
