@@ -10,6 +10,8 @@ pub data Booking { truck_index: Size, offer: Offer, was_free_at: Moment }
 // The truck could start loading from `from` to `last`, if it had no way to drive.
 data Gap { truck_index: Size, from: Moment, last: Moment, handling: Duration }
 
+fn Gap.rank(self) -> (Moment, Size) { (@from, @truck_index) }
+
 // The depot's totals, once a trip has taken its bags.
 data Loading { at: Moment, ready_bags: Int, loaded_bags: Int }
 
@@ -37,7 +39,7 @@ pub fn Idle.new(source: Yard, bookings: [Booking]) -> Idle {
     if gap_of(source, truck_index, from, end_of_time) is some(gap) { gaps.push(gap) }
   }
 
-  Idle { gaps: gaps.sorted_by(gap => gap.from), loadings }
+  Idle { gaps: gaps.sorted_by(gap => gap.rank()), loadings }
 }
 
 fn gap_of(source: Yard, truck_index: Size, free_at: Moment, back_by: Moment) -> Gap? {
@@ -94,6 +96,6 @@ pub fn Idle.use(edit self, source: Yard, truck_index: Size, offer: Offer) {
   Gap { from, last, handling, .. } = @gaps.remove(index)
   for (free_at, back_by) in [(from, at), (offer.times.back_at, last + handling)] {
     gap = gap_of(source, truck_index, free_at, back_by) else continue
-    @gaps.insert(@gaps.partition_point(each => each.from <= gap.from), gap)
+    @gaps.insert(@gaps.partition_point(each => each.rank() < gap.rank()), gap)
   }
 }
