@@ -1,29 +1,24 @@
 # Notes
 
-## Open questions
-There are none.
-
 ## Rules that must always hold
 1. Filling a bag always uses one empty bag and the set amount of sand.
 2. Placed bags never count as available.
 3. No bag appears or vanishes unrecorded, and none is handed out twice.
-4. No truck is scheduled on a road after its forecast closing, including the trip back.
+4. No truck is scheduled on a road after that closes, on the way out or back. A road closes when the
+   water reaches it, its forecast ends or its `closes_at` comes, whichever is first.
 5. A higher forecast never lowers a site's requirement.
-6. Every site that will be short is reported.
+6. Every site that will be short is reported. One that needs a wall, and isn't reported, can have all
+   of it placed at its crew's rate by the time that the water reaches it.
 7. A plan can be carried out: no truck is overloaded or in two places at once, and no bag is loaded
    before it's filled.
 8. A new forecast never puts a truck on a road before that forecast begins.
 9. A truck that's still out is never given another load, even when crews record at the same moment.
-10. A site that needs a wall, and isn't reported as short, can have all of it placed at its crew's
-    rate by the time that the water reaches it.
-11. Less important sites never cost more important walls. In walls in time and walls finished, the
+10. Less important sites never cost more important walls. In walls in time and walls finished, the
     sites down to any priority do at least as well as if the less important ones weren't there.
-12. No truck is scheduled on a road after its `closes_at`, on the way out or back.
-13. Bags on a truck that was deleted while it was out never count toward a site until some are placed.
-14. A forecast that only repeats the last one from a later time never makes a load unsafe.
-15. Below the limit on trips, no site has missing bags that one more trip could bring without changing
+11. Bags on a truck that was deleted while it was out never count toward a site until some are placed.
+12. A forecast that only repeats the last one from a later time never makes a load unsafe.
+13. Below the limit on trips, no site has missing bags that one more trip could bring without changing
     another.
-16. A `closes_at` never keeps a road open under water, or past its forecast's end.
 
 ## Other rules
 - Water moves in a straight line between a forecast's levels. Before the first, it's at that level,
@@ -39,10 +34,8 @@ There are none.
 - A bag table is refused if a higher wall takes fewer bags.
 - When the water reaches a road or a site, its closing time or `needed_by` is that moment, rounded down
   to a whole minute of the clock. The end of a forecast isn't rounded.
-- A road closes when the water reaches its height, or at its `closes_at` if that's sooner. A truck may
-  leave it in that very minute.
+- A truck may leave a road in the very minute that it closes.
 - A road stays closed when the water falls, until a forecast is entered that leaves the high water out.
-- No trip is scheduled past the end of the forecast for any of its roads.
 - A plan starts at the next whole minute. It isn't saved and reserves nothing: only records move bags.
 - A truck serves one site on a trip, and comes back to its own depot by the same roads.
 - A truck that's given another depot is taken to be there as soon as it's free.

@@ -163,17 +163,17 @@ src/travel.stet, and `make` in src/plan.stet):
   discarded, and the sand only by what's received, written off or filled.
 - (2) A plan takes no more from a depot than its filled bags, and those that it has the empty bags
   and sand to fill. So it never uses placed ones.
-- (4, 12) Each scheduled trip follows a route from its truck's depot to its site. Its times allow exactly
+- (4) Each scheduled trip follows a route from its truck's depot to its site. Its times allow exactly
   for loading, driving, unloading and driving back, and none is before the plan's start.
-- (4, 12, 16) On the way out and back, a scheduled truck is off each road by the time that the forecast
+- (4) On the way out and back, a scheduled truck is off each road by the time that the forecast
   water reaches it, the forecast ends or its `closes_at` comes, whichever is first.
 - The time at which a forecast's water is taken to reach a height is the last whole minute that's dry.
 - (5) A forecast whose peak is at least as high never lowers a site's need. The need is that of the
   table's cheapest row that's high enough, if there is one, and the plan shows it.
-- (6, 10) If the forecast water gets over a site that isn't reported as short, the table has a high
+- (6) If the forecast water gets over a site that isn't reported as short, the table has a high
   enough wall, and the site has that wall's bags. They're placed already, or are due early enough to
   be placed at its crew's rate by the time that the water reaches it.
-- (6, 10, 13) The bags left in a recorded load count only if some of that load has been placed, or else
+- (6, 11) The bags left in a recorded load count only if some of that load has been placed, or else
   its roads stay open for the round trip, and its truck is neither marked as lost nor was recorded as
   back before `unloaded_at`. They never count from before the plan's start.
 - (7) No scheduled trip overloads its truck, or is loaded before the truck is back from another.
@@ -211,7 +211,7 @@ site would meet them, and they say nothing of what crews really do.
 
 **Only tested:**
 - (8) That a forecast which begins later is refused.
-- (14) That the right water is kept from replaced forecasts, and that a renewal makes no load unsafe.
+- (12) That the right water is kept from replaced forecasts, and that a renewal makes no load unsafe.
 - That a `closes_at` is saved, replaced and refused as described.
 - That the plan closes no road too early, with or without a `closes_at`, and that trucks do use a road
   until it closes.
@@ -219,7 +219,7 @@ site would meet them, and they say nothing of what crews really do.
   the same moment.
 - That the scheduler finds trips at all, sends no spare bags, and reports no site that its trips
   protect.
-- (11, 15) All that's promised under "Who goes short". Random districts are planned with and without
+- (10, 13) All that's promised under "Who goes short". Random districts are planned with and without
   their less important sites, and those with one truck are compared with every order of their sites.
   One more trip is tried on every truck and route, at every minute.
 - A site's figures other than its need, such as `finished_at` and `late_bags`, and that a bag only counts
