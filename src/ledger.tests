@@ -5,8 +5,8 @@ import server/scenarios { TestClient }
 import ./loads
 import ./sites
 import ./scenes {
-  add_crew, enter, enter_district, load_truck, officer, test_keys, usual_route, usual_standard,
-  usual_truck, with_server,
+  add_crew, crew_with_filled_bags, enter, enter_district, load_truck, officer, test_keys,
+  usual_route, usual_standard, usual_truck, with_server,
 }
 
 with scenarios
@@ -78,6 +78,38 @@ test "whatever fails, a record that's sent again under its key counts once" {
     expect ann.post("/depots/tiel/filled", `{"bags":10}`).status() == 201
     expect stock_in_tiel() == Stock { empty_bags: 90, sand_kg: 750, filled_bags: 10 }
     expect ann.get("/ledger").int_at("items.size") == 2
+  })
+}
+
+fn entry_ids(page: scenarios.Reply) -> List<Int> {
+  json.decode<List<Entry>>(page.json_at("items")).map(entry => entry.id.value)
+}
+
+test "the ledger's next page isn't shifted by a new record" {
+  with_server(() => {
+    ann = crew_with_filled_bags(5000)
+    for _ in 0..104 {
+      expect ann.post("/depots/tiel/received", `{"sand_kg":1}`).status() == 201
+    }
+
+    first = ann.get("/ledger")
+    expect entry_ids(first) == List.filled_by(100, i => 105 - i)
+
+    expect ann.post("/depots/tiel/received", `{"sand_kg":1}`).status() == 201
+    last = ann.get("/ledger?after={first.text_at("next")}")
+    expect entry_ids(last) == [5, 4, 3, 2, 1]
+    expect json.parse(last.body).at("next").opt_text() is none
+  })
+}
+
+test "a depot can hold a trillion filled bags, and no more" {
+  with_server(() => {
+    ann = crew_with_filled_bags(5000)
+    expect ann.post("/depots/tiel/received", `{"filled_bags":999999995000}`).status() == 201
+    refusal = ann.post("/depots/tiel/received", `{"filled_bags":1}`)
+    expect refusal.status() == 409 and refusal.text_at("code") == "too_much_stock"
+    expect stock_in_tiel().filled_bags == 1_000_000_000_000
+    expect entry_ids(ann.get("/ledger")) == [2, 1]
   })
 }
 

@@ -94,6 +94,24 @@ test "crews that work at once never get the same bags" {
   })
 }
 
+test "loads are listed newest first, and can be picked by whether they have bags left" {
+  with_server(() => {
+    ann = crew_in_example()
+    enter("/trucks/man", usual_truck)
+    expect load_truck(ann, 200).status() == 201 and load_truck(ann, 100, "man").status() == 201
+    expect ann.post("/loads/1/placed", `{"bags":200}`).status() == 201
+    cases: List<(Text, List<Int>)> = [
+      ("", [2, 1]),
+      ("?has_bags_left=true", [2]),
+      ("?has_bags_left=false", [1]),
+    ]
+    for (query, ids) in cases {
+      listed = json.decode<List<Load>>(ann.get("/loads{query}").json_at("items"))
+      expect listed.map(load => load.id.value) == ids
+    }
+  })
+}
+
 // ## A truck that's still out
 
 fn expect_still_out(reply: Reply, load_id: Int) {

@@ -997,3 +997,104 @@ test "a level that's stamped by the clock doesn't close a road early" {
     }
   })
 }
+
+// ## Changes of stock, depots and heights
+
+test "a deleted truck's load is unsafe, and keeps the truck out, until its last bag is returned" {
+  with_server(() => {
+    send_town_its_bags()
+    delete_truck("daf")
+    enter("/trucks/daf", usual_truck.replace(":100", ":300"))
+    expect officer().post("/loads/1/returned", `{"bags":199}`).status() == 201
+    expect standing_of_loads() == (0, ["1"]) and fate_of("town") == lacks(200)
+    refusal = load_truck(officer(), 200, route: "town")
+    expect refusal.status() == 409 and refusal.text_at("code") == "truck_still_out"
+
+    expect officer().post("/loads/1/returned", `{"bags":1}`).status() == 201
+    expect standing_of_loads() == (0, [])
+    expect planned_trips() == ["daf loads 200 at tiel for town at T+0"]
+    sent = load_truck(officer(), 200, route: "town")
+    expect sent.status() == 201 and sent.json_at("is_safe") == "true"
+  })
+}
+
+fn planned_trips() -> List<Text> {
+  shown_plan().trips.map(trip => {
+    minutes = (trip.times.loads_at - t_plus(0)) / 1m
+    "{trip.truck} loads {trip.bags} at {trip.depot} for {trip.site} at T+{minutes}"
+  })
+}
+
+test "a truck that's given another depot keeps its load safe, and loads there once it's due back" {
+  with_server(() => {
+    enter_town()
+    enter("/depots/ochten", `{"fill_bags_per_hour":0}`)
+    expect officer().post("/depots/ochten/received", `{"filled_bags":5000}`).status() == 201
+    enter(
+      "/routes/near",
+      usual_route.replace("tiel", "ochten").replace("km-12", "town").replace(":20", ":10"),
+    )
+    expect load_truck(officer(), 300, route: "town").status() == 201
+    enter("/trucks/daf", usual_truck.replace(":100", ":300").replace("tiel", "ochten"))
+
+    expect standing_of_loads() == (300, []) and not fate_of("town").is_short
+    expect planned_trips()
+      == ["daf loads 300 at ochten for town at T+45", "daf loads 200 at ochten for town at T+80"]
+  })
+}
+
+test "bags that are recovered to another depot go to that depot's sites" {
+  with_server(() => {
+    enter_town()
+    enter("/depots/ochten", `{"fill_bags_per_hour":0}`)
+    enter("/trucks/man", usual_truck.replace(":100", ":300").replace("tiel", "ochten"))
+    enter("/sites/polder", json.encode(Spot { length_m: 5 }))
+    enter(
+      "/routes/polder",
+      usual_route.replace("tiel", "ochten").replace("km-12", "polder").replace(":20", ":10"),
+    )
+    expect load_truck(officer(), 300, route: "town").status() == 201
+    expect officer().post("/loads/1/placed", `{"bags":300}`).status() == 201
+    expect fate_of("polder") == lacks(200)
+
+    recovery = `{"depot":"ochten","reusable":150,"discarded":50}`
+    expect officer().post("/sites/town/recovered", recovery).status() == 201
+    expect planned_trips().has("man loads 150 at ochten for polder at T+0")
+    expect fate_of("polder") == lacks(50, scheduled: 150)
+    expect fate_of("town") is Fate { scheduled: 700, is_short: false, .. }
+  })
+}
+
+// The bags and the sand of each filling, and when it ends.
+fn planned_fillings() -> List<(Int, Int, Moment)> {
+  shown_plan().fillings.map(filling => (filling.bags, filling.sand_kg, filling.ends_at))
+}
+
+test "more sand to a bag leaves a depot fewer bags to fill" {
+  with_server(() => {
+    enter_town()
+    expect officer().post("/depots/tiel/written-off", `{"filled_bags":5000}`).status() == 201
+    materials = `{"empty_bags":1000,"sand_kg":12000}`
+    expect officer().post("/depots/tiel/received", materials).status() == 201
+    expect planned_fillings() == [(800, 12_000, t_plus(80))] and not fate_of("town").is_short
+
+    enter("/standard", usual_standard.replace(":15", ":20"))
+    expect planned_fillings() == [(600, 12_000, t_plus(60))]
+    expect fate_of("town") == lacks(200, scheduled: 600)
+  })
+}
+
+test "a site that's as high as the peak needs no bags, but one a centimetre lower does" {
+  with_server(() => {
+    enter_long_rise()
+    enter_site("town", Spot { length_m: 20, height_cm: 340 })
+    level = shown_plan()
+    expect level.sites[0].needed_bags == 0 and level.sites[0].needed_by == t_plus(480)
+    expect level.short_sites.is_empty() and level.trips.is_empty()
+
+    enter_site("town", Spot { length_m: 20, height_cm: 339 })
+    lower = shown_plan()
+    expect lower.sites[0].needed_bags == 200 and lower.sites[0].needed_by == t_plus(478)
+    expect lower.short_sites.is_empty() and lower.trips is [trip] and trip.bags == 200
+  })
+}
