@@ -14,5 +14,7 @@ limits src/main.stet
 
   // Crews change counts only by way of the ledger.
   only src/ledger may use src/access.entries_for_ledger, src/access.stocks_for_ledger
-  only src/ledger may use src/access.walls_for_ledger
-  only src/ledger, src/loads may use src/access.loads_for_crew
+  only src/ledger may use src/access.walls_for_ledger, src/access.loads_for_ledger
+
+  // One file writes the rest of a load, for a crew's record or for an officer's change.
+  only src/load_rows may use src/access.loads_for_crew, src/access.loads_for_officer

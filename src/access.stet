@@ -157,7 +157,7 @@ Trucks is tables.Shared { name = "truck" }
 pub fn trucks() -> sql.Rows<Trucks> { Trucks.rows().read_only() }
 pub fn trucks_for(_: Officer) -> sql.Writable<Trucks, sql.Everyone> { Trucks.rows() }
 
-// ## What crews change
+// ## The records
 // package.stet says which modules may call the functions here that write.
 
 pub type Entries {}
@@ -182,4 +182,6 @@ pub Loads is row_ids.Table {
 }
 
 pub fn loads() -> sql.Rows<Loads> { Loads.rows().read_only() }
-pub fn loads_for_crew() -> sql.Writable<Loads, sql.Everyone> { Loads.rows() }
+pub fn loads_for_crew(_: Worker) -> sql.Writable<Loads, sql.Everyone> { Loads.rows() }
+pub fn loads_for_officer(_: Officer) -> sql.Writable<Loads, sql.Everyone> { Loads.rows() }
+pub fn loads_for_ledger() -> sql.Writable<Loads, sql.Everyone> { Loads.rows() }

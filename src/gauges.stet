@@ -8,7 +8,7 @@ import server/db { Tx }
 import server/http
 import server/verbs { Verbs }
 import ./access { Login, Officer, Worker }
-import ./loads
+import ./load_rows
 import ./units { Name }
 import ./water { Forecast, Level, Rise }
 
@@ -92,7 +92,7 @@ fn put_gauge(officer: Officer, edit tx: Tx, name: Name, body: GaugeBody) {
     )
   }
 
-  loads.settle(edit tx)
+  load_rows.settle(officer, edit tx)
   keep_past(officer, edit tx, name, body.forecast[0])
   tx.execute(
     "insert into {access.gauges_for(officer)} (name) values ({name}) on conflict do nothing"

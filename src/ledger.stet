@@ -97,7 +97,7 @@ fn save_holdings(edit tx: Tx, place: Place, after: Holdings, change: Change) {
   if change.loaded_bags != 0 {
     id = place.load_id else panic("a movement of loaded bags names its load")
     tx.must_change("""
-      update {access.loads_for_crew()}
+      update {access.loads_for_ledger()}
       set bags_left = {after.loaded_bags}, bags_placed = bags_placed + {change.placed_bags}
       where id = {id}
       """)

@@ -2,12 +2,12 @@ import keys
 import random
 import tasks
 import server/scenarios { TestClient }
-import ./loads
-import ./sites
+import ./safety
 import ./scenes {
   add_crew, crew_with_filled_bags, enter, enter_district, load_truck, officer, test_keys,
   usual_route, usual_standard, usual_truck, with_server,
 }
+import ./sites
 
 with scenarios
 with Keys, keys.KeyChecks = test_keys()
@@ -127,8 +127,8 @@ fn expect_booked(edit books: Books, reply: scenarios.Reply, changes: [(Text, Int
   }
 }
 
-fn saved_loads() -> List<loads.Load> {
-  json.decode<List<loads.Load>>(officer().get("/loads").json_at("items"))
+fn saved_loads() -> List<safety.Load> {
+  json.decode<List<safety.Load>>(officer().get("/loads").json_at("items"))
 }
 
 fn saved_books() -> Books {

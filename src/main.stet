@@ -7,7 +7,7 @@ import keys
 import settings
 import system
 import server/config
-import server/db { Db, Tx }
+import server/db { Db }
 import server/http
 import ./access { Login, Role }
 import ./accounts
@@ -15,6 +15,7 @@ import ./database
 import ./depots
 import ./gauges
 import ./ledger
+import ./load_rows
 import ./loads
 import ./planning
 import ./roads
@@ -24,11 +25,11 @@ import ./standard
 import ./trucks
 
 // Nothing that a load is judged by changes until those that are due back have been settled.
-claim before access.levels_for(_) inside db.change { loads.settle returned _ }
-claim before access.rises_for(_) inside db.change { loads.settle returned _ }
-claim before access.roads_for(_) inside db.change { loads.settle returned _ }
-claim before access.routes_for(_) inside db.change { loads.settle returned _ }
-claim before access.legs_for(_) inside db.change { loads.settle returned _ }
+claim before access.levels_for(_) inside db.change { load_rows.settle returned _ }
+claim before access.rises_for(_) inside db.change { load_rows.settle returned _ }
+claim before access.roads_for(_) inside db.change { load_rows.settle returned _ }
+claim before access.routes_for(_) inside db.change { load_rows.settle returned _ }
+claim before access.legs_for(_) inside db.change { load_rows.settle returned _ }
 
 // No bags are loaded unless a truck was found to be home in the same transaction.
 claim before ledger.record(_, _, _, movement) inside db.change {

@@ -2,10 +2,10 @@
 import json { Json }
 import ./building { Delivery }
 import ./depots { Depot }
-import ./loads { Load }
 import ./need
 import ./roads { Road }
 import ./routes { Route }
+import ./safety { Load }
 import ./schedule { Demand, Means }
 import ./sites { Site }
 import ./standard { Standard }
@@ -178,17 +178,17 @@ fn sort_out_loads(situation: Situation, closings: Closings) -> Underway {
 fn Underway.when_free(self, truck: Truck, now: Moment) -> FreeTruck? {
   claim if result is some(free) {
     free.truck == truck
-      and every load in @unsafe { not load.holds_truck(truck.name) }
+      and every load in @unsafe { not load.awaits_truck(truck.name) }
       and every load in @counted {
-        if load.holds_truck(truck.name) { load.times.back_at <= free.free_at }
+        if load.awaits_truck(truck.name) { load.times.back_at <= free.free_at }
       }
   }
 
-  if @unsafe.any(load => load.holds_truck(truck.name)) { return none }
+  if @unsafe.any(load => load.awaits_truck(truck.name)) { return none }
 
   var free_at = now
   for load in @counted {
-    if load.holds_truck(truck.name) { free_at = max(free_at, load.times.back_at) }
+    if load.awaits_truck(truck.name) { free_at = max(free_at, load.times.back_at) }
   }
 
   FreeTruck { truck, free_at }

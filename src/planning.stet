@@ -6,7 +6,7 @@ import server/verbs { Verbs }
 import ./access { Login, Worker }
 import ./depots
 import ./gauges
-import ./loads
+import ./load_rows
 import ./plan { Plan, Situation }
 import ./roads
 import ./routes
@@ -39,6 +39,6 @@ fn read_situation(edit tx: Tx) -> Situation {
     roads: all_roads,
     routes: routes.read_all(edit tx),
     trucks: trucks.read_all(edit tx),
-    loads: loads.read_recent(edit tx, now),
+    loads: load_rows.read_recent(edit tx, now),
   }
 }

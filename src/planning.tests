@@ -3,6 +3,7 @@ import keys
 import random
 import tasks
 import server/scenarios { TestClient, wait }
+import ./safety
 import ./scenes {
   crew_in_example, crew_with_filled_bags, enter, enter_district, enter_road, forecast_from_t,
   hourly_forecast, load_truck, officer, t_plus, test_keys, two_trucks, usual_route, usual_standard,
@@ -240,7 +241,7 @@ test "leaving the past out of a forecast changes nothing about the trips that ar
 // The bags that the plan counts on, and the ids of the loads that it warns of.
 fn standing_of_loads() -> (Int, List<Text>) {
   shown = officer().get("/plan")
-  unsafe = json.decode<List<loads.Load>>(shown.json_at("unsafe_loads"))
+  unsafe = json.decode<List<safety.Load>>(shown.json_at("unsafe_loads"))
   (shown.int_at("sites.0.underway_bags"), unsafe.map(load => "{load.id}"))
 }
 
@@ -297,8 +298,8 @@ test "a load is settled once, and loses no record, if officers and crews act at 
       else => { expect ann.post("/loads/1/truck-back", "").status() == 204 }
     })
 
-    expect json.decode<loads.Load>(ann.get("/loads").json_at("items.0"))
-      is loads.Load { was_safe: some(false), bags_placed: 40, is_truck_back: true, .. }
+    expect json.decode<safety.Load>(ann.get("/loads").json_at("items.0"))
+      is safety.Load { was_safe: some(false), bags_placed: 40, is_truck_back: true, .. }
   })
 }
 

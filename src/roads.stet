@@ -8,7 +8,7 @@ import server/http
 import server/verbs { Verbs }
 import ./access { Login, Officer, Worker }
 import ./gauges
-import ./loads
+import ./load_rows
 import ./units { Elevation, Name, WholeMinute }
 
 pub fn add_routes(edit router: http.Router<Login>) {
@@ -41,7 +41,7 @@ data RoadBody is Json { gauge: Name, height_cm: Elevation, closes_at: WholeMinut
 
 fn put_road(officer: Officer, edit tx: Tx, name: Name, body: RoadBody) {
   gauges.check_known(edit tx, body.gauge)
-  loads.settle(edit tx)
+  load_rows.settle(officer, edit tx)
   tx.execute("""
     insert into {access.roads_for(officer)} (name, gauge, height_cm, closes_at)
     values ({name}, {body.gauge}, {body.height_cm}, {body.closes_at})
@@ -51,6 +51,6 @@ fn put_road(officer: Officer, edit tx: Tx, name: Name, body: RoadBody) {
 }
 
 fn delete_road(officer: Officer, edit tx: Tx, name: Name) {
-  loads.settle(edit tx)
+  load_rows.settle(officer, edit tx)
   tx.must_change("delete from {access.roads_for(officer)} where name = {name}")
 }

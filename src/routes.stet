@@ -9,7 +9,7 @@ import server/http
 import server/verbs { Verbs }
 import ./access { Login, Officer, Worker }
 import ./depots
-import ./loads
+import ./load_rows
 import ./roads
 import ./sites
 import ./units { Minutes, Name }
@@ -69,7 +69,7 @@ fn put_route(officer: Officer, edit tx: Tx, name: Name, body: RouteBody) {
   sites.check_known(edit tx, body.site)
   for leg in body.legs { roads.check_known(edit tx, leg.road) }
 
-  loads.settle(edit tx)
+  load_rows.settle(officer, edit tx)
   tx.execute("""
     insert into {access.routes_for(officer)} (name, depot, site)
     values ({name}, {body.depot}, {body.site})
@@ -82,6 +82,6 @@ fn put_route(officer: Officer, edit tx: Tx, name: Name, body: RouteBody) {
 }
 
 fn delete_route(officer: Officer, edit tx: Tx, name: Name) {
-  loads.settle(edit tx)
+  load_rows.settle(officer, edit tx)
   tx.must_change("delete from {access.routes_for(officer)} where name = {name}")
 }

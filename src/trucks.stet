@@ -7,7 +7,7 @@ import server/http
 import server/verbs { Verbs }
 import ./access { Login, Officer, Worker }
 import ./depots
-import ./loads
+import ./load_rows
 import ./units { Bags, Minutes, Name }
 
 pub fn add_routes(edit router: http.Router<Login>) {
@@ -61,5 +61,5 @@ fn put_truck(officer: Officer, edit tx: Tx, name: Name, body: TruckBody) {
 
 fn delete_truck(officer: Officer, edit tx: Tx, name: Name) {
   tx.must_change("delete from {access.trucks_for(officer)} where name = {name}")
-  loads.lose_truck(edit tx, name)
+  load_rows.lose_truck(officer, edit tx, name)
 }

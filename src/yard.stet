@@ -6,7 +6,7 @@ import ./routes { Route }
 import ./stock { Stock }
 import ./travel { OpenRoads, Timetable }
 import ./trucks { Truck }
-import ./units { Amount, Bags, KgPerBag, Name }
+import ./units { Bags, KgPerBag, Name }
 
 pub data Trip { truck: Name, route: Name, depot: Name, site: Name, bags: Bags, times: Timetable }
 pub Trip is Json
