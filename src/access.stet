@@ -109,11 +109,11 @@ Levels is tables.Shared { name = "forecast_level" }
 pub fn levels() -> sql.Rows<Levels> { Levels.rows().read_only() }
 pub fn levels_for(_: Officer) -> sql.Writable<Levels, sql.Everyone> { Levels.rows() }
 
-pub type Rises {}
-Rises is tables.Shared { name = "past_rise" }
+pub type Bands {}
+Bands is tables.Shared { name = "past_rise" }
 
-pub fn rises() -> sql.Rows<Rises> { Rises.rows().read_only() }
-pub fn rises_for(_: Officer) -> sql.Writable<Rises, sql.Everyone> { Rises.rows() }
+pub fn bands() -> sql.Rows<Bands> { Bands.rows().read_only() }
+pub fn bands_for(_: Officer) -> sql.Writable<Bands, sql.Everyone> { Bands.rows() }
 
 pub type Standards {}
 Standards is tables.Shared { name = "standard" }

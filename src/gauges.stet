@@ -1,6 +1,6 @@
 // The gauges, which are the places that water levels are forecast for. Each site and each road
-// follows one. A gauge always has a forecast, and a new one replaces the last. What that said
-// of the heights that the new one has under water is kept, for the trucks that were on the road.
+// follows one. A gauge always has a forecast, and a new one replaces the last. past_water.stet
+// keeps what's still needed of that.
 import error
 import json { Json }
 import sql { Row }
@@ -9,8 +9,9 @@ import server/http
 import server/verbs { Verbs }
 import ./access { Login, Officer, Worker }
 import ./load_rows
+import ./past_water
 import ./units { Name }
-import ./water { Forecast, Level, Rise }
+import ./water { Forecast, Level }
 
 pub fn add_routes(edit router: http.Router<Login>) {
   router.query("GET /gauges", list_gauges)
@@ -44,37 +45,6 @@ fn by_gauge(rows: [LevelRow]) -> Map<Text, Forecast> {
   forecasts
 }
 
-data RoadRise is Row { road: Name, rise: Rise }
-
-// What replaced forecasts said of these roads at their present heights, by the road's name.
-pub fn read_past(edit tx: Tx, road_names: [Name]) -> Map<Text, Rise> {
-  rows = tx.all<RoadRise>("""
-    select road.name as road, rise.* from {access.roads()}, lateral (
-      select * from {access.rises()} where gauge = road.gauge and above_cm < road.height_cm
-      order by above_cm desc limit 1) rise
-    where road.name = any({road_names})
-    """)
-  Map.of(rows, row => (copy row.road, row.rise))
-}
-
-data RiseRow is Row { gauge: Name, rise: Rise }
-
-// Called just before the forecast is replaced by one that begins with `first`. That one speaks for
-// the heights above its first level, and for the others from its first time on.
-fn keep_past(officer: Officer, edit tx: Tx, name: Name, first: Level) {
-  forecasts = read_some_forecasts(edit tx, [name])
-  replaced = forecasts.get(name) else return
-  past = access.rises_for(officer)
-
-  // Only the lowest can be there already, and the earlier one knows more.
-  rows = water.rises(replaced).map(rise => RiseRow { gauge: name, rise })
-  _ = tx.insert_all(past, rows, on_conflict: "do nothing")
-  tx.execute("delete from {past} where gauge = {name} and above_cm >= {first.level_cm}")
-  tx.execute(
-    "update {past} set known_until = {first.at} where gauge = {name} and known_until > {first.at}"
-  )
-}
-
 data Gauge is Json { name: Text, forecast: Forecast }
 
 fn list_gauges(_: Worker, edit tx: Tx) -> List<Gauge> {
@@ -93,7 +63,10 @@ fn put_gauge(officer: Officer, edit tx: Tx, name: Name, body: GaugeBody) {
   }
 
   load_rows.settle(officer, edit tx)
-  keep_past(officer, edit tx, name, body.forecast[0])
+  if read_some_forecasts(edit tx, [name]).get(name) is some(replaced) {
+    past_water.keep(officer, edit tx, name, replaced, new_start: body.forecast[0])
+  }
+
   tx.execute(
     "insert into {access.gauges_for(officer)} (name) values ({name}) on conflict do nothing"
   )

@@ -6,6 +6,7 @@ import server/owned
 import server/row
 import ./access { Officer, Worker }
 import ./gauges
+import ./past_water
 import ./roads
 import ./routes { Route }
 import ./safety { Load }
@@ -46,7 +47,7 @@ pub fn read_closings(edit tx: Tx, taken: [Route]) -> Closings {
   names = Set.of(taken.flat_map(route => route.roads())).keys()
   used = roads.read_some(edit tx, names)
   forecasts = gauges.read_some_forecasts(edit tx, used.map(road => road.gauge))
-  travel.closings(used, forecasts, gauges.read_past(edit tx, names))
+  travel.closings(used, forecasts, past_water.read_for_roads(edit tx, names))
 }
 
 // ## What crews record

@@ -26,7 +26,7 @@ import ./trucks
 
 // Nothing that a load is judged by changes until those that are due back have been settled.
 claim before access.levels_for(_) inside db.change { load_rows.settle returned _ }
-claim before access.rises_for(_) inside db.change { load_rows.settle returned _ }
+claim before access.bands_for(_) inside db.change { load_rows.settle returned _ }
 claim before access.roads_for(_) inside db.change { load_rows.settle returned _ }
 claim before access.routes_for(_) inside db.change { load_rows.settle returned _ }
 claim before access.legs_for(_) inside db.change { load_rows.settle returned _ }

@@ -3,6 +3,7 @@ import json { Json }
 import ./building { Delivery }
 import ./depots { Depot }
 import ./need
+import ./past_water { PastWater }
 import ./roads { Road }
 import ./routes { Route }
 import ./safety { Load }
@@ -12,7 +13,7 @@ import ./standard { Standard }
 import ./travel { Closings, OpenRoads }
 import ./trucks { Truck }
 import ./units { Name, Priority }
-import ./water { Forecast, Rise }
+import ./water { Forecast }
 import ./yard { Filling, FreeTruck, Trip }
 
 // Everything that's known at one moment. It may leave out the loads that are no longer active.
@@ -20,7 +21,7 @@ pub data Situation {
   now: Moment,
   standard: Standard,
   forecasts: Map<Text, Forecast>,
-  past: Map<Text, Rise> = Map(),  // What replaced forecasts said of each road.
+  past: PastWater = PastWater(),
   depots: List<Depot>,
   sites: List<Site>,
   roads: List<Road>,

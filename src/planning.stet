@@ -7,6 +7,7 @@ import ./access { Login, Worker }
 import ./depots
 import ./gauges
 import ./load_rows
+import ./past_water
 import ./plan { Plan, Situation }
 import ./roads
 import ./routes
@@ -33,7 +34,7 @@ fn read_situation(edit tx: Tx) -> Situation {
     now,
     standard: standard.current(edit tx),
     forecasts: gauges.read_forecasts(edit tx),
-    past: gauges.read_past(edit tx, all_roads.map(road => road.name)),
+    past: past_water.read_for_roads(edit tx, all_roads.map(road => road.name)),
     depots: depots.read_all(edit tx),
     sites: sites.read_all(edit tx),
     roads: all_roads,

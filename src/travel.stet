@@ -1,10 +1,11 @@
 // When a truck is where on a round trip, and whether its roads stay open for it.
 import json { Json }
 import sql { Row }
+import ./past_water { PastWater }
 import ./roads { Road }
 import ./routes { Leg, Legs }
 import ./trucks { Truck }
-import ./water { Forecast, Rise }
+import ./water { Forecast }
 
 // The truck starts back as soon as it's unloaded.
 pub data Timetable {
@@ -63,7 +64,7 @@ pub fn open_roads(roads: [Road], forecasts: Map<Text, Forecast>) -> OpenRoads {
 pub data Closings { ahead: OpenRoads, while_out: OpenRoads, in_hindsight: OpenRoads }
 
 // `past` has what those forecasts said of each road.
-pub fn closings(roads: [Road], forecasts: Map<Text, Forecast>, past: Map<Text, Rise>) -> Closings {
+pub fn closings(roads: [Road], forecasts: Map<Text, Forecast>, past: PastWater) -> Closings {
   Closings {
     ahead: open_roads(roads, forecasts),
     while_out: open_while_out(roads, forecasts, past),
@@ -71,11 +72,7 @@ pub fn closings(roads: [Road], forecasts: Map<Text, Forecast>, past: Map<Text, R
   }
 }
 
-fn open_while_out(
-  roads: [Road],
-  forecasts: Map<Text, Forecast>,
-  past: Map<Text, Rise>,
-) -> OpenRoads {
+fn open_while_out(roads: [Road], forecasts: Map<Text, Forecast>, past: PastWater) -> OpenRoads {
   claim every name, time in result {
     any road in roads {
       road.name == name
@@ -98,11 +95,7 @@ fn open_while_out(
   open
 }
 
-fn open_in_hindsight(
-  roads: [Road],
-  forecasts: Map<Text, Forecast>,
-  past: Map<Text, Rise>,
-) -> OpenRoads {
+fn open_in_hindsight(roads: [Road], forecasts: Map<Text, Forecast>, past: PastWater) -> OpenRoads {
   claim every name, time in result {
     any road in roads {
       road.name == name
@@ -118,7 +111,7 @@ fn open_in_hindsight(
   var open = OpenRoads()
   for road in roads {
     forecast = forecasts.get(road.gauge) else panic("a road's gauge has a forecast")
-    earliest = min(forecast[0].at, past.get(road.name)?.known_until else forecast[0].at)
+    earliest = past_water.first_known_wet(past, road, forecast[0].at)
     dry_until = known_dry_until(road, forecast, past) else earliest
     proof water.was_dry_before(forecast, road.height_cm, dry_until, open_until(road, dry_until))
     open[road.name] = open_until(road, dry_until)
@@ -127,10 +120,9 @@ fn open_in_hindsight(
   open
 }
 
-fn known_dry_until(road: Road, forecast: Forecast, past: Map<Text, Rise>) -> Moment? {
+fn known_dry_until(road: Road, forecast: Forecast, past: PastWater) -> Moment? {
   if water.dry_until(forecast, road.height_cm) is some(time) { return time }
-  rise = try past.get(road.name)
-  min(try rise.dry_until(road.height_cm), forecast[0].at)
+  past_water.dry_until(past, road, forecast[0].at)
 }
 
 // An officer can close a road before the water does, but can't keep it open for longer.

@@ -58,7 +58,8 @@ pub fn dry_until(forecast: Forecast, height_cm: Elevation) -> Moment? {
   time
 }
 
-fn crossing(dry: Level, wet: Level, height_cm: Elevation) -> Moment {
+// When the line between two levels reaches the height, rounded down to a whole minute.
+pub fn crossing(dry: Level, wet: Level, height_cm: Elevation) -> Moment {
   require dry.at < wet.at and dry.level_cm < height_cm <= wet.level_cm
   claim result <= wet.at
   claim is_at_most(dry, wet, result, height_cm)
@@ -71,54 +72,6 @@ fn crossing(dry: Level, wet: Level, height_cm: Elevation) -> Moment {
   span = i128((wet.at - dry.at).micros())
   micros = Int(span * (height_cm - dry.level_cm) / (wet.level_cm - dry.level_cm))
   (dry.at + micros * 1us).round_down(1m)
-}
-
-// What a forecast says of the heights that are over `above_cm`, and not over the next rise's: the
-// water reaches them on this line, or else not by `known_until`.
-pub data Rise {
-  above_cm: Int,
-  from_at: Moment,
-  from_cm: Elevation,
-  to_at: Moment,
-  to_cm: Elevation,
-  known_until: Moment,
-}
-
-pub Rise is Row
-
-// The lowest comes first, and is for the heights that start out under water. The last is for those
-// that stay dry.
-pub fn rises(forecast: Forecast) -> List<Rise> {
-  var found: List<Rise> = [rise(Int.min_value(), forecast[0], forecast[0])]
-  var peak_so_far: Int = forecast[0].level_cm
-  for i in 1..forecast.size {
-    if forecast[i].level_cm <= peak_so_far { continue }
-    found.push(rise(peak_so_far, forecast[i - 1], forecast[i]))
-    peak_so_far = forecast[i].level_cm
-  }
-
-  last = forecast[forecast.size - 1]
-  found + [rise(peak_so_far, last, last)]
-}
-
-fn rise(above_cm: Int, from: Level, to: Level) -> Rise {
-  Rise {
-    above_cm,
-    from_at: from.at,
-    from_cm: from.level_cm,
-    to_at: to.at,
-    to_cm: to.level_cm,
-    known_until: to.at,
-  }
-}
-
-// Like `dry_until` on the whole forecast, for one of this rise's heights.
-pub fn Rise.dry_until(self, height_cm: Elevation) -> Moment? {
-  if height_cm <= @from_cm { return none }
-  if height_cm > @to_cm { return @known_until }
-
-  (from, to) = (Level { at: @from_at, level_cm: @from_cm }, Level { at: @to_at, level_cm: @to_cm })
-  min(crossing(from, to, height_cm), @known_until)
 }
 
 // The forecast reaches as far as `time`, and the water hasn't risen above the height by then. A

@@ -41,13 +41,3 @@ test "higher water never leaves a height dry for longer" (
     expect dry_until(lower, height_cm) is some(later) and sooner <= later
   }
 }
-
-test "a forecast's rises say of each height what the forecast does" (
-  first: u8,
-  rest: List<u8>,
-  height_cm: u8,
-) {
-  forecast = hourly(([first] + rest).first_items(1000).map(level => Elevation(level)))
-  expect rises(forecast).last_where(each => each.above_cm < height_cm) is some(own)
-    and own.dry_until(height_cm) == dry_until(forecast, height_cm)
-}
