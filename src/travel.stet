@@ -32,12 +32,39 @@ pub fn drive_time(legs: Legs) -> Duration { legs.sum(leg => leg.minutes) * 1m }
 // Until when each road may be driven on, by its name. One that starts out under water is left out.
 pub type OpenRoads = Map<Text, Moment>
 
-pub fn open_roads(roads: [Road], forecasts: Map<Text, Forecast>) -> OpenRoads {
-  claim follows_forecasts(result, roads, forecasts)
+// These only differ about a road that its forecast starts with under water.
+pub data Closings {
+  // For scheduled trips, and for the reply to a new load. Such a road is closed.
+  ahead: OpenRoads,
+  // For a load that isn't settled. It was open for as long as earlier forecasts had it dry, and is
+  // closed if none did.
+  while_out: OpenRoads,
+  // For a load that was settled as safe. It's the same, but a road that no forecast had dry was
+  // open until it was first known to be under water.
+  in_hindsight: OpenRoads,
+}
+
+type View = ahead | while_out | in_hindsight
+
+pub fn closings(roads: [Road], forecasts: Map<Text, Forecast>, past: PastWater) -> Closings {
+  Closings {
+    ahead: open_roads(:ahead, roads, forecasts, past),
+    while_out: open_roads(:while_out, roads, forecasts, past),
+    in_hindsight: open_roads(:in_hindsight, roads, forecasts, past),
+  }
+}
+
+fn open_roads(
+  view: View,
+  roads: [Road],
+  forecasts: Map<Text, Forecast>,
+  past: PastWater,
+) -> OpenRoads {
+  claim if view is :ahead { follows_forecasts(result, roads, forecasts) }
   claim follows_officers(result, roads)
 
   // Nothing else closes a road, so one without a `closes_at` is open for just as long as it's dry.
-  claim if roads.all_distinct(road => road.name) {
+  claim if view is :ahead and roads.all_distinct(road => road.name) {
     every road in roads {
       forecasts.get(road.gauge) is some(forecast)
         and (result.get(road.name) == water.dry_until(forecast, road.height_cm)
@@ -45,84 +72,39 @@ pub fn open_roads(roads: [Road], forecasts: Map<Text, Forecast>) -> OpenRoads {
     }
   }
 
-  var open = OpenRoads()
-  for road in roads {
-    forecast = forecasts.get(road.gauge) else panic("a road's gauge has a forecast")
-    if water.dry_until(forecast, road.height_cm) is some(time) {
-      proof water.was_dry_before(forecast, road.height_cm, time, open_until(road, time))
-      open[road.name] = open_until(road, time)
-    }
-  }
-
-  open
-}
-
-// A forecast says nothing about the time before it begins. So for a recorded load, a road that
-// starts out under water was open until then for as long as the forecasts before it said. If none
-// had it dry, it's closed to a truck that's out. In hindsight, it's only known to be closed from
-// when the earliest of them begins.
-pub data Closings { ahead: OpenRoads, while_out: OpenRoads, in_hindsight: OpenRoads }
-
-// `past` has what those forecasts said of each road.
-pub fn closings(roads: [Road], forecasts: Map<Text, Forecast>, past: PastWater) -> Closings {
-  Closings {
-    ahead: open_roads(roads, forecasts),
-    while_out: open_while_out(roads, forecasts, past),
-    in_hindsight: open_in_hindsight(roads, forecasts, past),
-  }
-}
-
-fn open_while_out(roads: [Road], forecasts: Map<Text, Forecast>, past: PastWater) -> OpenRoads {
-  claim every name, time in result {
-    any road in roads {
-      road.name == name
-        and forecasts.get(road.gauge) is some(forecast)
-        and (water.is_dry_through(forecast, road.height_cm, time)
-          or (time <= forecast[0].at and past.has(name)))
-    }
-  }
-
-  claim follows_officers(result, roads)
-
-  var open = OpenRoads()
-  for road in roads {
-    forecast = forecasts.get(road.gauge) else panic("a road's gauge has a forecast")
-    dry_until = known_dry_until(road, forecast, past) else continue
-    proof water.was_dry_before(forecast, road.height_cm, dry_until, open_until(road, dry_until))
-    open[road.name] = open_until(road, dry_until)
-  }
-
-  open
-}
-
-fn open_in_hindsight(roads: [Road], forecasts: Map<Text, Forecast>, past: PastWater) -> OpenRoads {
+  // The other views only open a flooded road for the time before its forecast begins.
   claim every name, time in result {
     any road in roads {
       road.name == name
         and forecasts.get(road.gauge) is some(forecast)
         and (water.is_dry_through(forecast, road.height_cm, time)
           or (time <= forecast[0].at and past.has(name))
-          or time == min(forecast[0].at, road.closes_at else forecast[0].at))
+          or (view is :in_hindsight
+            and time == min(forecast[0].at, road.closes_at else forecast[0].at)))
     }
   }
-
-  claim follows_officers(result, roads)
 
   var open = OpenRoads()
   for road in roads {
     forecast = forecasts.get(road.gauge) else panic("a road's gauge has a forecast")
-    earliest = past_water.first_known_wet(past, road, forecast[0].at)
-    dry_until = known_dry_until(road, forecast, past) else earliest
-    proof water.was_dry_before(forecast, road.height_cm, dry_until, open_until(road, dry_until))
-    open[road.name] = open_until(road, dry_until)
+    time = view.dry_until(road, forecast, past) else continue
+    proof water.was_dry_before(forecast, road.height_cm, time, open_until(road, time))
+    open[road.name] = open_until(road, time)
   }
 
   open
 }
 
-fn known_dry_until(road: Road, forecast: Forecast, past: PastWater) -> Moment? {
+fn View.dry_until(self, road: Road, forecast: Forecast, past: PastWater) -> Moment? {
   if water.dry_until(forecast, road.height_cm) is some(time) { return time }
-  past_water.dry_until(past, road, forecast[0].at)
+
+  begins = forecast[0].at
+  match self {
+    :ahead => none
+    :while_out => past_water.dry_until(past, road, begins)
+    :in_hindsight =>
+      past_water.dry_until(past, road, begins) else past_water.first_known_wet(past, road, begins)
+  }
 }
 
 // An officer can close a road before the water does, but can't keep it open for longer.
