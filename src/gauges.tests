@@ -3,8 +3,10 @@ import random
 import tasks
 import server/scenarios { wait }
 import ./plan { Plan }
+import ./readings { shown_plan }
 import ./scenes {
-  crew_in_example, enter, forecast_from_t, hourly_forecast, officer, test_keys, with_server,
+  crew_in_example, enter, enter_town, forecast_from_t, hourly_forecast, officer, t_plus, test_keys,
+  with_server,
 }
 
 with scenarios
@@ -96,6 +98,20 @@ test "whatever forecasts are sent, no truck is on a road before its forecast beg
       } else {
         expect reply.status() == 400 and ann.get("/gauges").body == before
       }
+    }
+  })
+}
+
+test "a level that's stamped by the clock doesn't close a road early" {
+  with_server(() => {
+    enter_town()
+    for (peak, closes, needed_by, trips) in [(265, 165, 220, 3), (264, 164, 219, 2)] {
+      forecast = forecast_from_t([(0, 100), (peak, 340)])
+      enter("/gauges/waal", forecast.replace("{t_plus(0)}", "{t_plus(0) - 1s}"))
+      made = shown_plan()
+      expect made.roads_open_until["kade"] == t_plus(closes) and made.trips.size == trips
+      expect made.sites[0].needed_by == t_plus(needed_by)
+      expect made.short_sites.map(site => site.missing_bags) == if trips == 3 { [] } else { [200] }
     }
   })
 }

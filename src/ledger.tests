@@ -2,7 +2,7 @@ import keys
 import random
 import tasks
 import server/scenarios { TestClient }
-import ./safety
+import ./readings { saved_loads }
 import ./scenes {
   add_crew, crew_with_filled_bags, enter, enter_district, load_truck, officer, test_keys,
   usual_route, usual_standard, usual_truck, with_server,
@@ -125,10 +125,6 @@ fn expect_booked(edit books: Books, reply: scenarios.Reply, changes: [(Text, Int
   if is_possible {
     for (key, by) in changes { books.get_or_insert(key, 0) += by }
   }
-}
-
-fn saved_loads() -> List<safety.Load> {
-  json.decode<List<safety.Load>>(officer().get("/loads").json_at("items"))
 }
 
 fn saved_books() -> Books {

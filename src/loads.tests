@@ -2,7 +2,7 @@ import keys
 import random
 import tasks
 import server/scenarios { Reply, wait }
-import ./plan { Plan }
+import ./readings { saved_loads, shown_plan }
 import ./scenes {
   add_crew, crew_in_example, crew_with_filled_bags, enter, forecast_from_t, load_truck, officer,
   t_plus, test_keys, two_trucks, usual_route, usual_truck, with_server,
@@ -228,8 +228,8 @@ test "whatever has happened, a truck is given one load if it's home, and none if
 
 // The ids of the loads that keep a truck out, oldest first, going by what the server shows.
 fn loads_out_on(truck: Str) -> List<Int> {
-  shown = json.decode<Plan>(officer().get("/plan").body)
-  out = newest_loads().filter(load => {
+  shown = shown_plan()
+  out = saved_loads().filter(load => {
     load.truck == truck
       and not load.is_truck_back
       and load.bags_left + load.bags_placed > 0
@@ -237,10 +237,6 @@ fn loads_out_on(truck: Str) -> List<Int> {
   })
 
   out.map(load => load.id.value).reversed()
-}
-
-fn newest_loads() -> List<Load> {
-  json.decode<List<Load>>(officer().get("/loads").json_at("items"))
 }
 
 fn let_something_happen(edit rng: random.Rng) {
@@ -253,7 +249,7 @@ fn let_something_happen(edit rng: random.Rng) {
     1 => enter("/routes/low", usual_route.replace(":20", ":{19 + rng.below(3)}"))
     2..=4 => wait([1m, 22m, 44m, 45m][rng.below(4)])
     else => {
-      recent = newest_loads()
+      recent = saved_loads()
       load = rng.choice(recent.first_items(4)) else return
       kind = ["placed", "returned", "truck-back"][rng.below(3)]
       if kind == "truck-back" {

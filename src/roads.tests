@@ -1,7 +1,9 @@
 import keys
 import server/scenarios
+import ./readings { fate_of, lacks, shown_plan }
 import ./scenes {
-  enter, enter_district, enter_road, hourly_forecast, officer, t_plus, test_keys, with_server,
+  Spot, enter, enter_district, enter_long_rise, enter_road, enter_site, enter_town, hourly_forecast,
+  load_truck, officer, t_plus, test_keys, with_server,
 }
 
 with scenarios
@@ -63,5 +65,90 @@ test "a closes_at that isn't a whole minute is refused, and changes nothing" {
       expect officer().put("/roads/kade", closing_at(value)).status() == 400
       expect officer().get("/roads").body == before
     }
+  })
+}
+
+// ## Plans around a closes_at
+
+test "trucks use a road until its closes_at, and may leave it in that very minute" {
+  with_server(() => {
+    enter_town()
+    enter_road("kade", closes: 165)
+    made = shown_plan()
+    expect made.roads_open_until["kade"] == t_plus(165) and made.short_sites.is_empty()
+    expect made.trips is [_, _, last] and last.times.back_at == t_plus(165)
+
+    enter_road("kade", closes: 164)
+    expect shown_plan().trips.size == 2 and fate_of("town") == lacks(200, scheduled: 600)
+
+    enter_road("kade", closes: none)
+    expect shown_plan().roads_open_until["kade"] == t_plus(300) and not fate_of("town").is_short
+  })
+}
+
+test "trucks take a longer route once the short one has closed" {
+  with_server(() => {
+    enter_town()
+    enter_road("kade", closes: 110)
+    enter_road("hoog", closes: none, height_cm: 400)
+    enter("/routes/high", `{"depot":"tiel","site":"town","legs":[{"road":"hoog","minutes":40}]}`)
+    made = shown_plan()
+    expect made.trips.any(trip => trip.route == "high") and made.short_sites.is_empty()
+    expect made.trips.all(trip => trip.route == "high" or trip.times.back_at <= t_plus(110))
+  })
+}
+
+test "the road by the site may be closed behind a truck, but not the one by the depot" {
+  with_server(() => {
+    enter_town()
+    enter_road("brug", closes: none)
+    enter_road("kade", closes: 160)
+    legs = `[{"road":"brug","minutes":5},{"road":"kade","minutes":15}]`
+    enter("/routes/town", `{"depot":"tiel","site":"town","legs":` + legs + `}`)
+    expect not fate_of("town").is_short
+
+    enter_road("brug", closes: 160)
+    enter_road("kade", closes: none)
+    expect fate_of("town") == lacks(200, scheduled: 600)
+  })
+}
+
+test "a less important site goes first if its road is about to be closed" {
+  with_server(() => {
+    enter_long_rise()
+    enter_road("poort", closes: 60)
+    enter_site("town", Spot { length_m: 20, priority: 1 })
+    enter_site("polder", Spot { length_m: 5, priority: 3 }, road: "poort")
+    made = shown_plan()
+    expect made.trips[0].site == "polder" and made.short_sites.is_empty()
+  })
+}
+
+test "a road whose closes_at has passed gets no trips, and a load on it is saved as unsafe" {
+  with_server(() => {
+    enter_town()
+    enter_road("kade", closes: -60)
+    made = shown_plan()
+    expect made.roads_open_until["kade"] == t_plus(-60) and made.closed_roads.is_empty()
+    expect made.trips.is_empty() and fate_of("town") == lacks(800)
+
+    sent = load_truck(officer(), 300, route: "town")
+    expect sent.status() == 201 and sent.json_at("is_safe") == "false"
+  })
+}
+
+test "a closes_at doesn't keep a road open under water, or past the end of its forecast" {
+  with_server(() => {
+    enter_town()
+    enter_road("kade", closes: 600, height_cm: 400)
+    expect shown_plan().roads_open_until["kade"] == t_plus(480)
+
+    enter_road("kade", closes: 600, height_cm: 130)
+    expect shown_plan().roads_open_until["kade"] == t_plus(60)
+    expect fate_of("town") == lacks(500, scheduled: 300)
+
+    enter_road("kade", closes: 600, height_cm: 100)
+    expect shown_plan().closed_roads == ["kade"] and fate_of("town") == lacks(800)
+    expect load_truck(officer(), 300, route: "town").json_at("is_safe") == "false"
   })
 }

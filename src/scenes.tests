@@ -1,6 +1,6 @@
 // Helpers for tests that run the real server beside an empty database, on a simulated network. Its
 // clock starts on 2027-03-01, just after 09:00 UTC.
-import json
+import json { Json }
 import keys { FakeKeys }
 import time
 import server/db { Schema }
@@ -118,4 +118,45 @@ pub fn load_truck(crew: TestClient, bags: Int, truck: Str = "daf", route: Str = 
     "/loads",
     json.object().text("truck", truck).text("route", route).int("bags", bags).finish(),
   )
+}
+
+// There are no sites yet. The truck carries 300 bags, and kade closes at T+300.
+pub fn enter_long_rise(filled_bags: Int = 5000) {
+  enter("/standard", usual_standard)
+  enter("/gauges/waal", forecast_from_t([(0, 100), (480, 340)]))
+  enter("/depots/tiel", `{"fill_bags_per_hour":600}`)
+  enter("/roads/kade", `{"gauge":"waal","height_cm":250}`)
+  enter("/trucks/daf", usual_truck.replace(":100", ":300"))
+  body = json.object().int("filled_bags", filled_bags).finish()
+  expect officer().post("/depots/tiel/received", body).status() == 201
+}
+
+// At 300 cm, a site needs 40 bags a metre by T+400.
+pub data Spot is Json {
+  length_m: Int,
+  gauge: Text = "waal",
+  height_cm: Int = 300,
+  priority: Int? = none,
+  place_bags_per_hour: Int? = none,
+}
+
+// Enters a site, and a route of the same name.
+pub fn enter_site(name: Str, spot: Spot, minutes: Int = 20, road: Str = "kade") {
+  enter("/sites/{name}", json.encode(spot))
+  route = usual_route.replace("km-12", name).replace("kade", road).replace(":20", ":{minutes}")
+  enter("/routes/{name}", route)
+}
+
+// Town needs 800 bags by T+400, which is three trips of 55 minutes.
+pub fn enter_town() {
+  enter_long_rise()
+  enter_site("town", Spot { length_m: 20 })
+}
+
+// Town needs 200 bags, and load 1 leaves with them at T. It's unloaded at T+25 and due back at
+// T+45.
+pub fn send_town_its_bags() {
+  enter_long_rise()
+  enter_site("town", Spot { length_m: 5 })
+  expect load_truck(officer(), 200, route: "town").text_at("load.times.back_at") == "{t_plus(45)}"
 }

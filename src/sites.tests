@@ -1,8 +1,9 @@
 import keys
 import server/scenarios
+import ./readings { Fate, fate_of, shown_plan }
 import ./scenes {
-  crew_with_filled_bags, enter, enter_district, hourly_forecast, load_truck, officer, test_keys,
-  with_server,
+  Spot, crew_with_filled_bags, enter, enter_district, enter_long_rise, enter_site, hourly_forecast,
+  load_truck, officer, t_plus, test_keys, usual_standard, usual_truck, with_server,
 }
 
 with scenarios
@@ -77,5 +78,82 @@ test "a site may have a priority and a rate, and a PUT replaces both" {
     expect priority_and_rate() == "2 1000000"
     enter("/sites/km-12", site_with(`"priority":3,"place_bags_per_hour":null`))
     expect priority_and_rate() == "3 null"
+  })
+}
+
+// ## What a site needs
+
+test "needed_by is when the water comes or the forecast ends, and null if the water is there" {
+  with_server(() => {
+    enter_district()
+    expect officer().get("/plan").text_at("sites.0.needed_by") == "2027-03-01T13:00:00.000Z"
+
+    enter("/gauges/waal", hourly_forecast([100, 299]))
+    expect officer().get("/plan").text_at("sites.0.needed_by") == "2027-03-01T10:00:00.000Z"
+
+    enter("/gauges/waal", hourly_forecast([300, 320]))
+    flooded = officer().get("/plan")
+    for list in ["sites", "short_sites"] { expect flooded.json_at("{list}.0.needed_by") == "null" }
+  })
+}
+
+test "a site that's as high as the peak needs no bags, but one a centimetre lower does" {
+  with_server(() => {
+    enter_long_rise()
+    enter_site("town", Spot { length_m: 20, height_cm: 340 })
+    level = shown_plan()
+    expect level.sites[0].needed_bags == 0 and level.sites[0].needed_by == t_plus(480)
+    expect level.short_sites.is_empty() and level.trips.is_empty()
+
+    enter_site("town", Spot { length_m: 20, height_cm: 339 })
+    lower = shown_plan()
+    expect lower.sites[0].needed_bags == 200 and lower.sites[0].needed_by == t_plus(478)
+    expect lower.short_sites.is_empty() and lower.trips is [trip] and trip.bags == 200
+  })
+}
+
+// ## Building takes time
+
+test "a wall is finished when its crew has placed the last bag" {
+  with_server(() => {
+    enter_long_rise()
+    cases: List<(Int?, Int, Int)> = [(none, 145, 0), (600, 165, 0), (132, 399, 0), (131, 402, 4)]
+    for (rate, finished, late) in cases {
+      enter_site("town", Spot { length_m: 20, place_bags_per_hour: rate })
+      expect fate_of("town") == Fate { scheduled: 800, late, finished, is_short: late > 0 }
+    }
+  })
+}
+
+test "a recorded load takes time to place, until it's recorded as placed" {
+  with_server(() => {
+    enter_long_rise()
+    enter_site("low", Spot { length_m: 5, place_bags_per_hour: 30, priority: 3 })
+    expect load_truck(officer(), 200).text_at("load.times.unloaded_at") == "{t_plus(25)}"
+    expect fate_of("low") == Fate { late: 13, finished: 425, is_short: true }
+
+    expect officer().post("/loads/1/placed", `{"bags":20}`).status() == 201
+    expect fate_of("low") == Fate { finished: 385, is_short: false }
+
+    expect officer().post("/loads/1/placed", `{"bags":180}`).status() == 201
+    expect fate_of("low") == Fate { is_short: false }
+    shown = officer().get("/plan")
+    expect shown.json_at("sites.0.finished_at") == "null" and shown.int_at("sites.0.priority") == 3
+  })
+}
+
+test "a wall that would take a million years is reported as late" {
+  with_server(() => {
+    enter_long_rise(10_000_000_000)
+    enter("/standard", usual_standard.replace(":40", ":100000"))
+    enter(
+      "/trucks/daf",
+      usual_truck.replace(":10,", ":1,").replace(":5", ":1").replace(":100", ":100000000"),
+    )
+    enter("/roads/kade", `{"gauge":"waal","height_cm":400}`)
+    enter_site("vast", Spot { length_m: 100_000, place_bags_per_hour: 1 }, minutes: 1)
+    shown = officer().get("/plan")
+    expect shown.int_at("short_sites.0.late_bags") == 10_000_000_000 - 6
+    expect shown.text_at("short_sites.0.finished_at").starts_with("+020237")
   })
 }
