@@ -3,6 +3,7 @@ import keys
 import sql
 import server/scenarios
 import server/test_db
+import ./bodies { site_body }
 import ./ledger { Place }
 import ./main
 import ./scenes {
@@ -124,7 +125,7 @@ test "a load keeps the depot and the site of its entries" {
   with_server(() => {
     enter_records()
     enter("/depots/ochten", `{"fill_bags_per_hour":0}`)
-    enter("/sites/km-13", `{"gauge":"waal","height_cm":300,"length_m":20}`)
+    enter("/sites/km-13", site_body())
     expect outcome(["update truck_load set depot = 'ochten'"]).contains("load_matches_ledger")
     expect outcome(["update truck_load set site = 'km-13'"]).contains("load_matches_ledger")
   })

@@ -2,10 +2,11 @@ import keys
 import random
 import tasks
 import server/scenarios { TestClient }
+import ./bodies { route_body, site_body, standard_body, truck_body }
 import ./readings { saved_loads }
 import ./scenes {
   add_crew, crew_with_filled_bags, enter, enter_district, load_truck, officer, test_keys,
-  usual_route, usual_standard, usual_truck, with_server,
+  with_server,
 }
 import ./sites
 
@@ -28,7 +29,7 @@ test "filling uses the sand that's set at the time, and the ledger says who did 
   with_server(() => {
     ann = crew_with_supplies()
     expect ann.post("/depots/tiel/filled", `{"bags":10}`).status() == 201
-    enter("/standard", usual_standard.replace(":15", ":20"))
+    enter("/standard", standard_body(sand_kg_per_bag: 20))
     expect ann.post("/depots/tiel/filled", `{"bags":5}`).int_at("change.sand_kg") == -100
     expect stock_in_tiel() == Stock { empty_bags: 85, sand_kg: 650, filled_bags: 15 }
 
@@ -146,9 +147,9 @@ fn saved_books() -> Books {
 // Enters or replaces a depot with its truck, a site, and the route between them.
 fn enter_places(depot: Str, site: Str) {
   enter("/depots/{depot}", `{"fill_bags_per_hour":600}`)
-  enter("/sites/{site}", `{"gauge":"waal","height_cm":300,"length_m":20}`)
-  enter("/trucks/{depot}", usual_truck.replace("tiel", depot))
-  enter("/routes/{depot}-{site}", usual_route.replace("tiel", depot).replace("km-12", site))
+  enter("/sites/{site}", site_body())
+  enter("/trucks/{depot}", truck_body(depot: depot))
+  enter("/routes/{depot}-{site}", route_body(depot, site))
 }
 
 data SentLoad { id: Int, depot: Text, site: Text }
@@ -165,7 +166,7 @@ test "every count agrees with plain books, whatever is recorded or replaced" (se
     var rng = random.new(u64(seed)), books = Books(), sent = List<SentLoad>()
     for _ in 0..8 {
       kg = 1 + rng.below(20)
-      enter("/standard", usual_standard.replace(":15", ":{kg}"))
+      enter("/standard", standard_body(sand_kg_per_bag: kg))
       for kind in Kind.all { send_record(edit rng, edit books, edit sent, kind, kg) }
       enter_places("d{rng.below(2)}", "s{rng.below(2)}")
       expect saved_books().filter((_, count) => count != 0)

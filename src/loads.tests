@@ -2,10 +2,11 @@ import keys
 import random
 import tasks
 import server/scenarios { Reply, wait }
+import ./bodies { route_body, site_body, truck_body }
 import ./readings { saved_loads, shown_plan }
 import ./scenes {
   add_crew, crew_in_example, crew_with_filled_bags, enter, forecast_from_t, load_truck, officer,
-  t_plus, test_keys, two_trucks, usual_route, usual_truck, with_server,
+  t_plus, test_keys, two_trucks, with_server,
 }
 
 with scenarios
@@ -58,7 +59,7 @@ test "a load has to fit a known truck, on a route from its depot" {
   with_server(() => {
     ann = crew_with_filled_bags(500)
     enter("/depots/zetten", `{"fill_bags_per_hour":0}`)
-    enter("/trucks/man", usual_truck.replace("tiel", "zetten"))
+    enter("/trucks/man", truck_body(depot: "zetten"))
     expect load_truck(ann, 101).text_at("code") == "over_capacity"
     expect load_truck(ann, 1, truck: "man").text_at("code") == "wrong_depot"
     expect load_truck(ann, 1, truck: "typo").text_at("code") == "unknown_truck"
@@ -70,7 +71,7 @@ test "a load has to fit a known truck, on a route from its depot" {
 test "a load that can get there but not back is saved, with a warning" {
   with_server(() => {
     ann = crew_with_filled_bags(200)
-    enter("/trucks/man", usual_truck)
+    enter("/trucks/man", truck_body())
     wait(134m)  // It leaves at 11:15, and is back just as the road closes.
     expect load_truck(ann, 100).json_at("is_safe") == "true"
     wait(1m)
@@ -97,7 +98,7 @@ test "crews that work at once never get the same bags" {
 test "loads are listed newest first, and can be picked by whether they have bags left" {
   with_server(() => {
     ann = crew_in_example()
-    enter("/trucks/man", usual_truck)
+    enter("/trucks/man", truck_body())
     expect load_truck(ann, 200).status() == 201 and load_truck(ann, 100, "man").status() == 201
     expect ann.post("/loads/1/placed", `{"bags":200}`).status() == 201
     cases: List<(Text, List<Int>)> = [
@@ -124,7 +125,7 @@ test "a load that's entered twice doesn't hide a shortage" {
   with_server(() => {
     ann = crew_in_example()
     enter("/roads/kade", `{"gauge":"waal","height_cm":160}`)
-    enter("/sites/km-12", `{"gauge":"waal","height_cm":300,"length_m":15}`)
+    enter("/sites/km-12", site_body(length_m: 15))
     first = load_truck(ann.with_header("idempotency-key", "a"), 300)
     retry = load_truck(ann.with_header("idempotency-key", "a"), 300)
     expect retry.status() == 201 and retry.body == first.body
@@ -188,7 +189,7 @@ test "a truck that's out is refused after its depot and capacity, and before lac
   with_server(() => {
     ann = crew_with_filled_bags(100)
     enter("/depots/zetten", `{"fill_bags_per_hour":0}`)
-    enter("/routes/far", usual_route.replace("tiel", "zetten"))
+    enter("/routes/far", route_body(depot: "zetten"))
     expect load_truck(ann, 100).status() == 201
     expect load_truck(ann, 100, route: "far").text_at("code") == "wrong_depot"
     expect load_truck(ann, 101).text_at("code") == "over_capacity"
@@ -208,7 +209,7 @@ test "whatever has happened, a truck is given one load if it's home, and none if
     fleet = two_trucks()
     enter("/gauges/lek", forecast_from_t([(0, 100), (2000, 100)]))
     enter("/roads/dijk", `{"gauge":"lek","height_cm":250}`)
-    enter("/routes/high", usual_route.replace("kade", "dijk"))
+    enter("/routes/high", route_body(legs: [("dijk", 20)]))
 
     var rng = random.new(u64(seed))
     for _ in 0..40 {
@@ -246,7 +247,7 @@ fn let_something_happen(edit rng: random.Rng) {
       levels = [(start, 150 + rng.below(120)), (start + 600, 200 + rng.below(200))]
       enter("/gauges/{["waal", "lek"][rng.below(2)]}", forecast_from_t(levels))
     }
-    1 => enter("/routes/low", usual_route.replace(":20", ":{19 + rng.below(3)}"))
+    1 => enter("/routes/low", route_body(legs: [("kade", 19 + rng.below(3))]))
     2..=4 => wait([1m, 22m, 44m, 45m][rng.below(4)])
     else => {
       recent = saved_loads()

@@ -2,12 +2,12 @@ import json
 import keys
 import random
 import server/scenarios { TestClient, wait }
+import ./bodies { route_body, site_body, truck_body }
 import ./readings { fate_of, lacks, shown_plan, standing_of_loads }
-import ./routes
 import ./samples { hourly }
 import ./scenes {
-  Spot, crew_with_filled_bags, enter, enter_long_rise, enter_road, enter_site, forecast_from_t,
-  hourly_forecast, load_truck, officer, t_plus, test_keys, usual_truck, with_server,
+  crew_with_filled_bags, enter, enter_long_rise, enter_road, enter_site, forecast_from_t,
+  hourly_forecast, load_truck, officer, t_plus, test_keys, with_server,
 }
 
 with scenarios
@@ -30,12 +30,11 @@ test "a forecast's bands say of each height what the forecast does" (
 fn send_bags_over_kade(peak: Int = 24) {
   enter_long_rise()
   enter("/gauges/waal", forecast_from_t([(0, 340 - 5 * peak), (peak, 340), (480, 340)]))
-  enter("/trucks/daf", `{"depot":"tiel","capacity_bags":300,"load_minutes":1,"unload_minutes":1}`)
+  enter("/trucks/daf", truck_body(capacity_bags: 300, load_minutes: 1, unload_minutes: 1))
   enter_road("hoog", closes: none, height_cm: 400)
-  enter_site("polder", Spot { length_m: 5, height_cm: 330 }, minutes: 3, road: "hoog")
-  enter_site("town", Spot { length_m: 5 })
-  legs = `[{"road":"hoog","minutes":3},{"road":"kade","minutes":1}]`
-  enter("/routes/town", `{"depot":"tiel","site":"town","legs":` + legs + `}`)
+  enter_site("polder", site_body(height_cm: 330, length_m: 5), minutes: 3, road: "hoog")
+  enter_site("town", site_body(length_m: 5))
+  enter("/routes/town", route_body(site: "town", legs: [("hoog", 3), ("kade", 1)]))
   expect load_truck(officer(), 200, route: "town").text_at("load.times.back_at") == "{t_plus(9)}"
 }
 
@@ -95,7 +94,7 @@ test "leaving the past out of a forecast changes nothing about the trips that ar
     levels = List.filled_by(10, _ => 150 + rng.below(140))
     enter("/gauges/waal", hourly_forecast(levels))
     for hour in 1..9 {
-      enter("/trucks/t{hour}", usual_truck)
+      enter("/trucks/t{hour}", truck_body())
       id = load_truck(ann, 1 + rng.below(100), "t{hour}").int_at("load.id")
       if rng.below(3) == 0 {
         expect ann.post("/loads/{id}/placed", `{"bags":1}`).status() == 201
@@ -119,13 +118,12 @@ fn crew_with_three_roads(edit rng: random.Rng) -> TestClient {
     enter_road(name, closes: none, height_cm: 300 - 30 * i + rng.below(20))
   }
 
-  legs = json.encode(three_roads.map(road => routes.Leg { road, minutes: 2 }))
-  enter("/routes/low", `{"depot":"tiel","site":"km-12","legs":` + legs + `}`)
+  enter("/routes/low", route_body(legs: three_roads.map(road => (road[..], 2))))
   ann
 }
 
 fn send_new_truck(crew: TestClient, name: Str) {
-  enter("/trucks/{name}", usual_truck.replace(":5", ":1"))
+  enter("/trucks/{name}", truck_body(unload_minutes: 1))
   expect load_truck(crew, 1, name).status() == 201
 }
 

@@ -1,11 +1,11 @@
 // The plan as a whole: how it follows the records, the forecast and the standard.
-import json
 import keys
 import server/scenarios { wait }
+import ./bodies { route_body, site_body, standard_body, truck_body }
 import ./readings { Fate, fate_of, lacks, planned_trips, shown_plan }
 import ./scenes {
-  Spot, crew_with_filled_bags, enter, enter_town, hourly_forecast, load_truck, officer, t_plus,
-  test_keys, usual_route, usual_standard, usual_truck, with_server,
+  crew_with_filled_bags, enter, enter_town, hourly_forecast, load_truck, officer, t_plus, test_keys,
+  with_server,
 }
 
 with scenarios
@@ -83,12 +83,9 @@ test "bags that are recovered to another depot go to that depot's sites" {
   with_server(() => {
     enter_town()
     enter("/depots/ochten", `{"fill_bags_per_hour":0}`)
-    enter("/trucks/man", usual_truck.replace(":100", ":300").replace("tiel", "ochten"))
-    enter("/sites/polder", json.encode(Spot { length_m: 5 }))
-    enter(
-      "/routes/polder",
-      usual_route.replace("tiel", "ochten").replace("km-12", "polder").replace(":20", ":10"),
-    )
+    enter("/trucks/man", truck_body(depot: "ochten", capacity_bags: 300))
+    enter("/sites/polder", site_body(length_m: 5))
+    enter("/routes/polder", route_body(depot: "ochten", site: "polder", legs: [("kade", 10)]))
     expect load_truck(officer(), 300, route: "town").status() == 201
     expect officer().post("/loads/1/placed", `{"bags":300}`).status() == 201
     expect fate_of("polder") == lacks(200)
@@ -114,7 +111,7 @@ test "more sand to a bag leaves a depot fewer bags to fill" {
     expect officer().post("/depots/tiel/received", materials).status() == 201
     expect planned_fillings() == [(800, 12_000, t_plus(80))] and not fate_of("town").is_short
 
-    enter("/standard", usual_standard.replace(":15", ":20"))
+    enter("/standard", standard_body(sand_kg_per_bag: 20))
     expect planned_fillings() == [(600, 12_000, t_plus(60))]
     expect fate_of("town") == lacks(200, scheduled: 600)
   })

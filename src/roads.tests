@@ -1,8 +1,9 @@
 import keys
 import server/scenarios
+import ./bodies { route_body, site_body }
 import ./readings { fate_of, lacks, shown_plan }
 import ./scenes {
-  Spot, enter, enter_district, enter_long_rise, enter_road, enter_site, enter_town, hourly_forecast,
+  enter, enter_district, enter_long_rise, enter_road, enter_site, enter_town, hourly_forecast,
   load_truck, officer, t_plus, test_keys, with_server,
 }
 
@@ -91,7 +92,7 @@ test "trucks take a longer route once the short one has closed" {
     enter_town()
     enter_road("kade", closes: 110)
     enter_road("hoog", closes: none, height_cm: 400)
-    enter("/routes/high", `{"depot":"tiel","site":"town","legs":[{"road":"hoog","minutes":40}]}`)
+    enter("/routes/high", route_body(site: "town", legs: [("hoog", 40)]))
     made = shown_plan()
     expect made.trips.any(trip => trip.route == "high") and made.short_sites.is_empty()
     expect made.trips.all(trip => trip.route == "high" or trip.times.back_at <= t_plus(110))
@@ -103,8 +104,7 @@ test "the road by the site may be closed behind a truck, but not the one by the 
     enter_town()
     enter_road("brug", closes: none)
     enter_road("kade", closes: 160)
-    legs = `[{"road":"brug","minutes":5},{"road":"kade","minutes":15}]`
-    enter("/routes/town", `{"depot":"tiel","site":"town","legs":` + legs + `}`)
+    enter("/routes/town", route_body(site: "town", legs: [("brug", 5), ("kade", 15)]))
     expect not fate_of("town").is_short
 
     enter_road("brug", closes: 160)
@@ -117,8 +117,8 @@ test "a less important site goes first if its road is about to be closed" {
   with_server(() => {
     enter_long_rise()
     enter_road("poort", closes: 60)
-    enter_site("town", Spot { length_m: 20, priority: 1 })
-    enter_site("polder", Spot { length_m: 5, priority: 3 }, road: "poort")
+    enter_site("town", site_body(length_m: 20, priority: 1))
+    enter_site("polder", site_body(length_m: 5, priority: 3), road: "poort")
     made = shown_plan()
     expect made.trips[0].site == "polder" and made.short_sites.is_empty()
   })

@@ -1,10 +1,11 @@
 import keys
 import tasks
 import server/scenarios { TestClient, wait }
+import ./bodies { route_body, site_body }
 import ./readings { fate_of, lacks, shown_plan, standing_of_loads }
 import ./scenes {
   crew_in_example, crew_with_filled_bags, enter, enter_road, enter_town, forecast_from_t,
-  hourly_forecast, load_truck, officer, t_plus, test_keys, two_trucks, usual_route, with_server,
+  hourly_forecast, load_truck, officer, t_plus, test_keys, two_trucks, with_server,
 }
 
 with scenarios
@@ -21,11 +22,11 @@ test "a load isn't counted on once its route turns out to take longer" {
       expect load_truck(ann, 100, truck).json_at("is_safe") == "true"
     }
 
-    enter("/routes/low", usual_route.replace(":20", ":19"))
+    enter("/routes/low", route_body(legs: [("kade", 19)]))
     expect ann.get("/plan").int_at("short_sites.size") == 0
 
     // The bags now get there at 10:31, and the water at 10:00.
-    enter("/routes/low", usual_route.replace(":20", ":90"))
+    enter("/routes/low", route_body(legs: [("kade", 90)]))
     after = ann.get("/plan")
     expect after.int_at("short_sites.size") == 1 and after.int_at("unsafe_loads.size") == 2
   })
@@ -36,11 +37,12 @@ test "the plan and the warning read a route's roads in order, each by its own ga
     ann = crew_with_filled_bags(200)
     enter("/gauges/lek", hourly_forecast([0, 60]))
     enter("/roads/veer", `{"gauge":"lek","height_cm":50}`)
-    (kade, veer) = (`{"road":"kade","minutes":20}`, `{"road":"veer","minutes":5}`)
+    kade: (Str, Int) = ("kade", 20)
+    veer: (Str, Int) = ("veer", 5)
 
     // veer closes at 09:50, so the truck only gets back over it if it's the road by the site.
-    for (legs, is_safe) in [("{veer},{kade}", false), ("{kade},{veer}", true)] {
-      enter("/routes/low", usual_route.replace(kade, legs))
+    for (legs, is_safe) in [([veer, kade], false), ([kade, veer], true)] {
+      enter("/routes/low", route_body(legs: legs))
       expect ann.get("/plan").int_at("trips.size") == if is_safe { 1 } else { 0 }
       sent = load_truck(ann, 1)
       expect sent.json_at("is_safe") == "{is_safe}"
@@ -58,7 +60,7 @@ test "a truck that left by a closing road isn't saved by moving its route to ano
     }
 
     enter("/roads/dijk", `{"gauge":"waal","height_cm":400}`)
-    enter("/routes/low", usual_route.replace("kade", "dijk"))
+    enter("/routes/low", route_body(legs: [("dijk", 20)]))
     after = ann.get("/plan")
     expect after.int_at("short_sites.size") == 1 and after.int_at("unsafe_loads.size") == 2
   })
@@ -71,7 +73,7 @@ test "a truck that has made its round trip is still scheduled once that route is
     expect ann.post("/loads/1/placed", `{"bags":100}`).status() == 201
     wait(1h)
     expect officer().delete("/routes/low").status() == 204
-    enter("/routes/other", usual_route)
+    enter("/routes/other", route_body())
     expect ann.get("/plan").int_at("short_sites.size") == 0
   })
 }
@@ -121,7 +123,7 @@ test "a truck that got home isn't given up because its road has since flooded" {
   with_server(() => {
     ann = crew_with_filled_bags(200)
     enter("/roads/dijk", `{"gauge":"waal","height_cm":400}`)
-    enter("/routes/high", usual_route.replace("kade", "dijk"))
+    enter("/routes/high", route_body(legs: [("dijk", 20)]))
     expect load_truck(ann, 100).json_at("is_safe") == "true"
 
     wait(3h)
@@ -145,8 +147,8 @@ test "a truck whose way back has flooded isn't scheduled just because it's due" 
   with_server(() => {
     ann = crew_with_filled_bags(200)
     enter("/roads/dijk", `{"gauge":"waal","height_cm":400}`)
-    enter("/sites/km-13", `{"gauge":"waal","height_cm":300,"length_m":10}`)
-    enter("/routes/high", usual_route.replace("kade", "dijk").replace("km-12", "km-13"))
+    enter("/sites/km-13", site_body(length_m: 10))
+    enter("/routes/high", route_body(site: "km-13", legs: [("dijk", 20)]))
 
     wait(150m)  // It's unloaded at 11:56, and the only road from km-12 closes at 12:00.
     expect load_truck(ann, 100).json_at("is_safe") == "false"
@@ -233,7 +235,7 @@ test "a truck that was shut out isn't counted on because its road has since been
 // The site needs 200 bags, and load 1 leaves with them at T.
 fn crew_with_the_only_load() -> TestClient {
   ann = crew_in_example()
-  enter("/sites/km-12", `{"gauge":"waal","height_cm":300,"length_m":5}`)
+  enter("/sites/km-12", site_body(length_m: 5))
   expect load_truck(ann, 200).text_at("load.times.unloaded_at") == "{t_plus(25)}"
   ann
 }

@@ -1,12 +1,13 @@
 // Helpers for tests that run the real server beside an empty database, on a simulated network. Its
 // clock starts on 2027-03-01, just after 09:00 UTC.
-import json { Json }
+import json
 import keys { FakeKeys }
 import time
 import server/db { Schema }
 import server/scenarios { Reply, TestClient, as_user }
 import server/test_db
 import ./access { Role }
+import ./bodies { route_body, site_body, standard_body, truck_body }
 import ./database
 import ./main
 
@@ -69,24 +70,16 @@ pub fn enter_road(name: Str, closes: Int?, height_cm: Int = 250) {
   )
 }
 
-pub const usual_standard: Text = `{"sand_kg_per_bag":15,"bag_table":`
-  + `[{"wall_cm":25,"bags_per_metre":10},{"wall_cm":50,"bags_per_metre":40}]}`
-
-pub const usual_route: Str = `{"depot":"tiel","site":"km-12","legs":[{"road":"kade","minutes":20}]}`
-
-pub const usual_truck: Str =
-  `{"depot":"tiel","capacity_bags":100,"load_minutes":10,"unload_minutes":5}`
-
 // An empty depot, and a site that needs 200 bags by 13:00. A round trip takes 55 minutes, on a road
 // that closes at 12:00.
 pub fn enter_district() {
-  enter("/standard", usual_standard)
+  enter("/standard", standard_body())
   enter("/gauges/waal", hourly_forecast([100, 150, 200, 250, 300, 320]))
   enter("/depots/tiel", `{"fill_bags_per_hour":600}`)
-  enter("/sites/km-12", `{"gauge":"waal","height_cm":300,"length_m":20}`)
+  enter("/sites/km-12", site_body())
   enter("/roads/kade", `{"gauge":"waal","height_cm":250}`)
-  enter("/routes/low", usual_route)
-  enter("/trucks/daf", usual_truck)
+  enter("/routes/low", route_body())
+  enter("/trucks/daf", truck_body())
 }
 
 // Enters the district with these filled bags in its depot, and returns a crew.
@@ -103,13 +96,13 @@ pub fn crew_with_filled_bags(bags: Int) -> TestClient {
 pub fn crew_in_example() -> TestClient {
   ann = crew_with_filled_bags(900)
   enter("/gauges/waal", forecast_from_t([(0, 100), (240, 340)]))
-  enter("/trucks/daf", usual_truck.replace(":100", ":300"))
+  enter("/trucks/daf", truck_body(capacity_bags: 300))
   ann
 }
 
 // Enters a second truck like daf, and returns both names.
 pub fn two_trucks() -> List<Text> {
-  enter("/trucks/man", usual_truck)
+  enter("/trucks/man", truck_body())
   ["daf", "man"]
 }
 
@@ -122,41 +115,31 @@ pub fn load_truck(crew: TestClient, bags: Int, truck: Str = "daf", route: Str = 
 
 // There are no sites yet. The truck carries 300 bags, and kade closes at T+300.
 pub fn enter_long_rise(filled_bags: Int = 5000) {
-  enter("/standard", usual_standard)
+  enter("/standard", standard_body())
   enter("/gauges/waal", forecast_from_t([(0, 100), (480, 340)]))
   enter("/depots/tiel", `{"fill_bags_per_hour":600}`)
   enter("/roads/kade", `{"gauge":"waal","height_cm":250}`)
-  enter("/trucks/daf", usual_truck.replace(":100", ":300"))
+  enter("/trucks/daf", truck_body(capacity_bags: 300))
   body = json.object().int("filled_bags", filled_bags).finish()
   expect officer().post("/depots/tiel/received", body).status() == 201
 }
 
-// At 300 cm, a site needs 40 bags a metre by T+400.
-pub data Spot is Json {
-  length_m: Int,
-  gauge: Text = "waal",
-  height_cm: Int = 300,
-  priority: Int? = none,
-  place_bags_per_hour: Int? = none,
-}
-
-// Enters a site, and a route of the same name.
-pub fn enter_site(name: Str, spot: Spot, minutes: Int = 20, road: Str = "kade") {
-  enter("/sites/{name}", json.encode(spot))
-  route = usual_route.replace("km-12", name).replace("kade", road).replace(":20", ":{minutes}")
-  enter("/routes/{name}", route)
+// Enters a site, and a route of the same name. At 300 cm, a site needs 40 bags a metre by T+400.
+pub fn enter_site(name: Str, body: Str, minutes: Int = 20, road: Str = "kade") {
+  enter("/sites/{name}", body)
+  enter("/routes/{name}", route_body(site: name, legs: [(road, minutes)]))
 }
 
 // Town needs 800 bags by T+400, which is three trips of 55 minutes.
 pub fn enter_town() {
   enter_long_rise()
-  enter_site("town", Spot { length_m: 20 })
+  enter_site("town", site_body(length_m: 20))
 }
 
 // Town needs 200 bags, and load 1 leaves with them at T. It's unloaded at T+25 and due back at
 // T+45.
 pub fn send_town_its_bags() {
   enter_long_rise()
-  enter_site("town", Spot { length_m: 5 })
+  enter_site("town", site_body(length_m: 5))
   expect load_truck(officer(), 200, route: "town").text_at("load.times.back_at") == "{t_plus(45)}"
 }

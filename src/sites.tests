@@ -1,9 +1,10 @@
 import keys
 import server/scenarios
+import ./bodies { site_body, standard_body, truck_body }
 import ./readings { Fate, fate_of, shown_plan }
 import ./scenes {
-  Spot, crew_with_filled_bags, enter, enter_district, enter_long_rise, enter_site, hourly_forecast,
-  load_truck, officer, t_plus, test_keys, usual_standard, usual_truck, with_server,
+  crew_with_filled_bags, enter, enter_district, enter_long_rise, enter_site, hourly_forecast,
+  load_truck, officer, t_plus, test_keys, with_server,
 }
 
 with scenarios
@@ -100,12 +101,12 @@ test "needed_by is when the water comes or the forecast ends, and null if the wa
 test "a site that's as high as the peak needs no bags, but one a centimetre lower does" {
   with_server(() => {
     enter_long_rise()
-    enter_site("town", Spot { length_m: 20, height_cm: 340 })
+    enter_site("town", site_body(height_cm: 340, length_m: 20))
     level = shown_plan()
     expect level.sites[0].needed_bags == 0 and level.sites[0].needed_by == t_plus(480)
     expect level.short_sites.is_empty() and level.trips.is_empty()
 
-    enter_site("town", Spot { length_m: 20, height_cm: 339 })
+    enter_site("town", site_body(height_cm: 339, length_m: 20))
     lower = shown_plan()
     expect lower.sites[0].needed_bags == 200 and lower.sites[0].needed_by == t_plus(478)
     expect lower.short_sites.is_empty() and lower.trips is [trip] and trip.bags == 200
@@ -119,7 +120,7 @@ test "a wall is finished when its crew has placed the last bag" {
     enter_long_rise()
     cases: List<(Int?, Int, Int)> = [(none, 145, 0), (600, 165, 0), (132, 399, 0), (131, 402, 4)]
     for (rate, finished, late) in cases {
-      enter_site("town", Spot { length_m: 20, place_bags_per_hour: rate })
+      enter_site("town", site_body(length_m: 20, place_bags_per_hour: rate))
       expect fate_of("town") == Fate { scheduled: 800, late, finished, is_short: late > 0 }
     }
   })
@@ -128,7 +129,7 @@ test "a wall is finished when its crew has placed the last bag" {
 test "a recorded load takes time to place, until it's recorded as placed" {
   with_server(() => {
     enter_long_rise()
-    enter_site("low", Spot { length_m: 5, place_bags_per_hour: 30, priority: 3 })
+    enter_site("low", site_body(length_m: 5, priority: 3, place_bags_per_hour: 30))
     expect load_truck(officer(), 200).text_at("load.times.unloaded_at") == "{t_plus(25)}"
     expect fate_of("low") == Fate { late: 13, finished: 425, is_short: true }
 
@@ -145,13 +146,10 @@ test "a recorded load takes time to place, until it's recorded as placed" {
 test "a wall that would take a million years is reported as late" {
   with_server(() => {
     enter_long_rise(10_000_000_000)
-    enter("/standard", usual_standard.replace(":40", ":100000"))
-    enter(
-      "/trucks/daf",
-      usual_truck.replace(":10,", ":1,").replace(":5", ":1").replace(":100", ":100000000"),
-    )
+    enter("/standard", standard_body(bag_table: [(25, 10), (50, 100_000)]))
+    enter("/trucks/daf", truck_body(capacity_bags: 100_000_000, load_minutes: 1, unload_minutes: 1))
     enter("/roads/kade", `{"gauge":"waal","height_cm":400}`)
-    enter_site("vast", Spot { length_m: 100_000, place_bags_per_hour: 1 }, minutes: 1)
+    enter_site("vast", site_body(length_m: 100_000, place_bags_per_hour: 1), minutes: 1)
     shown = officer().get("/plan")
     expect shown.int_at("short_sites.0.late_bags") == 10_000_000_000 - 6
     expect shown.text_at("short_sites.0.finished_at").starts_with("+020237")

@@ -2,10 +2,11 @@ import keys
 import random
 import tasks
 import server/scenarios { wait }
+import ./bodies { route_body, truck_body }
 import ./readings { fate_of, lacks, planned_trips, shown_plan, standing_of_loads }
 import ./scenes {
   crew_with_filled_bags, enter, enter_town, forecast_from_t, load_truck, officer,
-  send_town_its_bags, t_plus, test_keys, usual_route, usual_truck, with_server,
+  send_town_its_bags, t_plus, test_keys, with_server,
 }
 
 with scenarios
@@ -13,9 +14,9 @@ with Keys, keys.KeyChecks = test_keys()
 
 test "a truck needs a depot, and can be changed and deleted" {
   with_server(() => {
-    expect officer().put("/trucks/daf", usual_truck).text_at("code") == "unknown_depot"
+    expect officer().put("/trucks/daf", truck_body()).text_at("code") == "unknown_depot"
     for depot in ["tiel", "ochten"] { enter("/depots/{depot}", `{"fill_bags_per_hour":0}`) }
-    enter("/trucks/daf", usual_truck)
+    enter("/trucks/daf", truck_body())
 
     fields = `"depot":"ochten","capacity_bags":7,"load_minutes":8,"unload_minutes":9`
     enter("/trucks/daf", "\{{fields}}")
@@ -29,12 +30,9 @@ test "a truck that's given another depot keeps its load safe, and loads there on
     enter_town()
     enter("/depots/ochten", `{"fill_bags_per_hour":0}`)
     expect officer().post("/depots/ochten/received", `{"filled_bags":5000}`).status() == 201
-    enter(
-      "/routes/near",
-      usual_route.replace("tiel", "ochten").replace("km-12", "town").replace(":20", ":10"),
-    )
+    enter("/routes/near", route_body(depot: "ochten", site: "town", legs: [("kade", 10)]))
     expect load_truck(officer(), 300, route: "town").status() == 201
-    enter("/trucks/daf", usual_truck.replace(":100", ":300").replace("tiel", "ochten"))
+    enter("/trucks/daf", truck_body(depot: "ochten", capacity_bags: 300))
 
     expect standing_of_loads() == (300, []) and not fate_of("town").is_short
     expect planned_trips()
@@ -51,7 +49,7 @@ fn trips_by_truck() -> List<Text> { shown_plan().trips.map(trip => "{trip.truck}
 test "a deleted truck's load isn't counted on until some of it is placed" {
   with_server(() => {
     send_town_its_bags()
-    enter("/trucks/man", usual_truck.replace(":100", ":300"))
+    enter("/trucks/man", truck_body(capacity_bags: 300))
     take_out_of_use("daf")
     expect standing_of_loads() == (0, ["1"])
     expect trips_by_truck() == ["man 200"] and not fate_of("town").is_short
@@ -68,7 +66,7 @@ test "a deleted truck's load stays unsafe when the truck is added again, or reco
   with_server(() => {
     send_town_its_bags()
     take_out_of_use("daf")
-    enter("/trucks/daf", usual_truck.replace(":100", ":300"))
+    enter("/trucks/daf", truck_body(capacity_bags: 300))
     expect fate_of("town") == lacks(200)
     refusal = load_truck(officer(), 200, route: "town")
     expect refusal.status() == 409 and refusal.text_at("code") == "truck_still_out"
@@ -83,7 +81,7 @@ test "a deleted truck's load is unsafe, and keeps the truck out, until its last 
   with_server(() => {
     send_town_its_bags()
     take_out_of_use("daf")
-    enter("/trucks/daf", usual_truck.replace(":100", ":300"))
+    enter("/trucks/daf", truck_body(capacity_bags: 300))
     expect officer().post("/loads/1/returned", `{"bags":199}`).status() == 201
     expect standing_of_loads() == (0, ["1"]) and fate_of("town") == lacks(200)
     refusal = load_truck(officer(), 200, route: "town")
@@ -147,7 +145,7 @@ test "whenever trucks come and go, a load counts just if its truck got through o
       truck = ["daf", "man"][rng.below(2)]
       match rng.below(6) {
         0 | 1 => {
-          enter("/trucks/{truck}", usual_truck)
+          enter("/trucks/{truck}", truck_body())
           sent = load_truck(ann, 100, truck)
           if sent.status() == 201 {
             departs_at = Clock.now().round_up(1m)
