@@ -2,6 +2,7 @@
 // in the district of scenes.tests. They're built without the server's types, so they can be
 // invalid.
 import json
+import ./scenes { t_plus }
 
 // The table's rows are pairs of a wall's centimetres and its bags per metre.
 pub fn standard_body(
@@ -13,6 +14,20 @@ pub fn standard_body(
   })
 
   "\{\"sand_kg_per_bag\":{sand_kg_per_bag},\"bag_table\":[{rows.join(",")}]}"
+}
+
+// The levels are pairs of minutes after T and centimetres.
+pub fn forecast_body(levels: [(Int, Int)]) -> Text {
+  items = levels.map(((minutes, cm)) => {
+    json.object().text("at", "{t_plus(minutes)}").int("level_cm", cm).finish()
+  })
+
+  "\{\"forecast\":[{items.join(",")}]}"
+}
+
+// A level for each hour, from this many hours after T.
+pub fn hourly_forecast_body(levels: [Int], first_hour: Int = 0) -> Text {
+  forecast_body(List.filled_by(levels.size, i => (60 * (first_hour + i), levels[i])))
 }
 
 pub fn site_body(
@@ -37,7 +52,7 @@ data SiteFields is json.Json {
 // The legs are pairs of a road and its minutes, from the depot on.
 pub fn route_body(
   depot: Str = "tiel",
-  site: Str = "km-12",
+  site: Str = "town",
   legs: [(Str, Int)] = [("kade", 20)],
 ) -> Text {
   items = legs.map(((road, minutes)) => {
@@ -49,7 +64,7 @@ pub fn route_body(
 
 pub fn truck_body(
   depot: Str = "tiel",
-  capacity_bags: Int = 100,
+  capacity_bags: Int = 300,
   load_minutes: Int = 10,
   unload_minutes: Int = 5,
 ) -> Text {

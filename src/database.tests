@@ -6,9 +6,7 @@ import server/test_db
 import ./bodies { site_body }
 import ./ledger { Place }
 import ./main
-import ./scenes {
-  crew_with_filled_bags, enter, enter_district, load_truck, officer, test_keys, with_server,
-}
+import ./scenes { add_crew, enter, enter_district, load_truck, officer, test_keys, with_server }
 import ./stock { Change }
 
 with scenarios
@@ -16,7 +14,8 @@ with Keys, keys.KeyChecks = test_keys()
 
 // The depot has 100 of each kind of bag, and sand for 100. Load 1 has 60 left, and 40 are placed.
 fn enter_records() {
-  ann = crew_with_filled_bags(200)
+  enter_district(filled_bags: 200)
+  ann = add_crew("ann")
   expect ann.post("/depots/tiel/received", `{"empty_bags":100,"sand_kg":1500}`).status() == 201
   expect load_truck(ann, 100).status() == 201
   expect ann.post("/loads/1/placed", `{"bags":40}`).status() == 201
@@ -34,8 +33,8 @@ fn outcome(statements: [sql.Statement]) -> Text {
 }
 
 const in_depot = Place { depot: "tiel" }
-const at_site = Place { depot: "tiel", site: "km-12" }
-const in_load = Place { depot: "tiel", site: "km-12", load_id: 1 }
+const at_site = Place { depot: "tiel", site: "town" }
+const in_load = Place { depot: "tiel", site: "town", load_id: 1 }
 
 fn add_entry(kind: Str, place: Place, change: Change) -> sql.Statement {
   """
@@ -125,9 +124,9 @@ test "a load keeps the depot and the site of its entries" {
   with_server(() => {
     enter_records()
     enter("/depots/ochten", `{"fill_bags_per_hour":0}`)
-    enter("/sites/km-13", site_body())
+    enter("/sites/polder", site_body())
     expect outcome(["update truck_load set depot = 'ochten'"]).contains("load_matches_ledger")
-    expect outcome(["update truck_load set site = 'km-13'"]).contains("load_matches_ledger")
+    expect outcome(["update truck_load set site = 'polder'"]).contains("load_matches_ledger")
   })
 }
 
@@ -160,19 +159,19 @@ test "an old load is given its route's roads, and its truck is back if it had de
   inserts: Sql = """
     insert into gauge values ('waal');
     insert into depot values ('tiel', 0, 0, 0, 0);
-    insert into site values ('km-12', 'waal', 300, 20, 1);
+    insert into site values ('town', 'waal', 300, 20, 1);
     insert into road values ('kade', 'waal', 250), ('veer', 'waal', 250);
-    insert into route values ('low', 'tiel', 'km-12');
-    insert into route_leg values ('low', 1, 'kade', 5), ('low', 0, 'veer', 5);
+    insert into route values ('town', 'tiel', 'town');
+    insert into route_leg values ('town', 1, 'kade', 5), ('town', 0, 'veer', 5);
     insert into truck_load values
-      (1, 'daf', 'low', 'tiel', 'km-12', 1, 0, 1, now(), now(), now(), now(), now()),
-      (2, 'man', 'gone', 'tiel', 'km-12', 1, 1, 0, now(), now(), now(), now(), now());
+      (1, 'daf', 'town', 'tiel', 'town', 1, 0, 1, now(), now(), now(), now(), now()),
+      (2, 'man', 'gone', 'tiel', 'town', 1, 1, 0, now(), now(), now(), now(), now());
     insert into ledger_entry (kind, depot, site, load_id,
       empty_bags, sand_kg, filled_bags, loaded_bags, placed_bags, recorded_by)
     values ('received', 'tiel', null, null, 0, 0, 2, 0, 0, 1),
-      ('loaded', 'tiel', 'km-12', 1, 0, 0, -1, 1, 0, 1),
-      ('placed', 'tiel', 'km-12', 1, 0, 0, 0, -1, 1, 1),
-      ('loaded', 'tiel', 'km-12', 2, 0, 0, -1, 1, 0, 1)
+      ('loaded', 'tiel', 'town', 1, 0, 0, -1, 1, 0, 1),
+      ('placed', 'tiel', 'town', 1, 0, 0, 0, -1, 1, 1),
+      ('loaded', 'tiel', 'town', 2, 0, 0, -1, 1, 0, 1)
     """
 
   test_db.run(main.main, Migrations.steps[..17], inserts: [inserts], () => {
@@ -186,9 +185,10 @@ test "an old load is given its route's roads, and its truck is back if it had de
 
 test "a forecast that was saved though it begins later is still planned with" {
   with_server(() => {
-    ann = crew_with_filled_bags(200)
+    enter_district(filled_bags: 200)
+    ann = add_crew("ann")
     expect outcome(["update forecast_level set at = at + interval '1 day'"]) == "saved"
-    expect ann.get("/gauges").text_at("0.forecast.0.at") == "2027-03-02T09:00:00.000Z"
+    expect ann.get("/gauges").text_at("0.forecast.0.at") == "2027-03-02T09:01:00.000Z"
     expect ann.get("/plan").text_at("trips.0.times.loads_at") == "2027-03-01T09:01:00.000Z"
   })
 }
@@ -197,22 +197,22 @@ test "old loads that share a truck, or whose truck was back at an unknown time, 
   inserts: Sql = """
     insert into depot values ('tiel', 0, 0, 0, 0);
     insert into gauge values ('waal');
-    insert into site values ('km-12', 'waal', 300, 20, 0);
+    insert into site values ('town', 'waal', 300, 20, 0);
     insert into truck values ('daf', 'tiel', 100, 10, 5);
     with saved as (
       insert into truck_load
-      select id, 'daf', 'low', 'tiel', 'km-12', 50, 50, 0, now(), now(), now() + interval '2h',
+      select id, 'daf', 'town', 'tiel', 'town', 50, 50, 0, now(), now(), now() + interval '2h',
         now() + interval '2h', now() + interval '3h', array['kade'], null, id = 1
       from generate_series(1, 3) id)
     insert into ledger_entry (kind, depot, site, load_id,
       empty_bags, sand_kg, filled_bags, loaded_bags, placed_bags, recorded_by)
-    select 'loaded', 'tiel', 'km-12', id, 0, 0, -50, 50, 0, 1 from generate_series(1, 3) id
+    select 'loaded', 'tiel', 'town', id, 0, 0, -50, 50, 0, 1 from generate_series(1, 3) id
     union all select 'received', 'tiel', null, null, 0, 0, 150, 0, 0, 1
     """
 
   steps_before_the_time = Migrations.steps[..29]
   test_db.run(main.main, steps_before_the_time, inserts: [inserts], () => {
-    enter_district()
+    enter_district(filled_bags: 0)
     expect officer().post("/loads/1/truck-back", "").status() == 204
     expect officer().get("/plan").int_at("sites.0.underway_bags") == 150
     expect load_truck(officer(), 1).text_at("error").contains("with load 2.")
@@ -226,7 +226,7 @@ test "old loads that share a truck, or whose truck was back at an unknown time, 
 test "an old site has priority 2, and its wall takes no time to build" {
   inserts: Sql = """
     insert into gauge values ('waal');
-    insert into site values ('km-12', 'waal', 300, 20, 0)
+    insert into site values ('town', 'waal', 300, 20, 0)
     """
 
   steps_before_priorities = Migrations.steps[..31]
@@ -252,16 +252,16 @@ test "an old load has lost its truck if that's gone, and is neither back nor due
   inserts: Sql = """
     insert into depot values ('tiel', 0, 0, 0, 0);
     insert into gauge values ('waal');
-    insert into site values ('km-12', 'waal', 300, 20, 0);
+    insert into site values ('town', 'waal', 300, 20, 0);
     insert into truck values ('t1', 'tiel', 100, 10, 5);
     with saved as (
       insert into truck_load
-      select id, 't' || id, 'low', 'tiel', 'km-12', 50, 50, 0, now(), now(), now(), now(),
+      select id, 't' || id, 'town', 'tiel', 'town', 50, 50, 0, now(), now(), now(), now(),
         case when id = 2 then timestamptz '2000-01-01' else '3000-01-01' end, array['kade'], null, id = 3
       from generate_series(1, 4) id)
     insert into ledger_entry (kind, depot, site, load_id,
       empty_bags, sand_kg, filled_bags, loaded_bags, placed_bags, recorded_by)
-    select 'loaded', 'tiel', 'km-12', id, 0, 0, -50, 50, 0, 1 from generate_series(1, 4) id
+    select 'loaded', 'tiel', 'town', id, 0, 0, -50, 50, 0, 1 from generate_series(1, 4) id
     union all select 'received', 'tiel', null, null, 0, 0, 200, 0, 0, 1
     """
 

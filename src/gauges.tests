@@ -2,20 +2,18 @@ import keys
 import random
 import tasks
 import server/scenarios { wait }
+import ./bodies { forecast_body, hourly_forecast_body }
 import ./plan { Plan }
 import ./readings { shown_plan }
-import ./scenes {
-  crew_in_example, enter, enter_town, forecast_from_t, hourly_forecast, officer, t_plus, test_keys,
-  with_server,
-}
+import ./scenes { add_crew, enter, enter_district, officer, t_plus, test_keys, with_server }
 
 with scenarios
 with Keys, keys.KeyChecks = test_keys()
 
 test "a new forecast replaces the whole of the last" {
   with_server(() => {
-    enter("/gauges/waal", hourly_forecast([100, 200, 300]))
-    enter("/gauges/waal", hourly_forecast([150, 250]))
+    enter("/gauges/waal", hourly_forecast_body([100, 200, 300]))
+    enter("/gauges/waal", hourly_forecast_body([150, 250]))
     expect officer().get("/gauges").int_at("0.forecast.size") == 2
     expect officer().get("/gauges").int_at("0.forecast.1.level_cm") == 250
     expect officer().delete("/gauges/waal").status() == 204
@@ -25,8 +23,11 @@ test "a new forecast replaces the whole of the last" {
 
 test "a forecast that's empty, out of order or has a time twice is refused" {
   with_server(() => {
-    good = hourly_forecast([100, 200])
-    for body in [hourly_forecast([]), good.replace("T10", "T08"), good.replace("T10", "T09")] {
+    for body in [
+      forecast_body([]),
+      forecast_body([(0, 100), (-60, 200)]),
+      forecast_body([(0, 100), (0, 200)]),
+    ] {
       expect officer().put("/gauges/waal", body).status() == 400
     }
   })
@@ -34,19 +35,19 @@ test "a forecast that's empty, out of order or has a time twice is refused" {
 
 test "two forecasts that are entered at once aren't mixed" {
   with_server(() => {
-    enter("/gauges/waal", hourly_forecast([100]))
-    bodies = ["T07", "T08"].map(hour => hourly_forecast([200]).replace("T09", hour))
-    _ = tasks.map_index(2, i => enter("/gauges/waal", bodies[i]))
+    enter("/gauges/waal", hourly_forecast_body([100]))
+    _ = tasks.map_index(2, i => enter("/gauges/waal", forecast_body([(60 * i - 120, 200)])))
     expect officer().get("/gauges").int_at("0.forecast.size") == 1
   })
 }
 
 test "leaving the present level out of a forecast doesn't open a flooded road" {
   with_server(() => {
-    ann = crew_in_example()
+    enter_district()
+    ann = add_crew("ann")
     levels = [(0, 280), (180, 100), (600, 340)]
-    enter("/gauges/waal", forecast_from_t(levels))
-    refusal = officer().put("/gauges/waal", forecast_from_t(levels[1..]))
+    enter("/gauges/waal", forecast_body(levels))
+    refusal = officer().put("/gauges/waal", forecast_body(levels[1..]))
 
     shown = ann.get("/plan")
     expect shown.int_at("trips.size") == 0 and shown.json_at("closed_roads") == `["kade"]`
@@ -59,13 +60,14 @@ test "leaving the present level out of a forecast doesn't open a flooded road" {
 
 test "a forecast has to begin by the next whole minute, but may have ended" {
   with_server(() => {
-    ann = crew_in_example()
-    refusal = officer().put("/gauges/lek", forecast_from_t([(1, 100), (240, 340)]))
+    enter_district()
+    ann = add_crew("ann")
+    refusal = officer().put("/gauges/lek", forecast_body([(1, 100), (240, 340)]))
     expect refusal.status() == 400 and refusal.text_at("code") == "forecast_starts_later"
     expect ann.get("/gauges").int_at("size") == 1
 
-    enter("/gauges/lek", forecast_from_t([(0, 100), (240, 340)]))
-    enter("/gauges/maas", forecast_from_t([(-120, 100), (-60, 340)]))
+    enter("/gauges/lek", forecast_body([(0, 100), (240, 340)]))
+    enter("/gauges/maas", forecast_body([(-120, 100), (-60, 340)]))
     expect ann.get("/gauges").int_at("size") == 3
     expect ann.get("/plan").json_at("expired_forecasts") == `["maas"]`
   })
@@ -77,7 +79,8 @@ type Seed = u8 where it < 12
 test "whatever forecasts are sent, no truck is on a road before its forecast begins" (seed: Seed) {
   set_time_limit(120s)
   with_server(() => {
-    ann = crew_in_example()
+    enter_district()
+    ann = add_crew("ann")
     var rng = random.new(u64(seed))
     for _ in 0..12 {
       wait(rng.below(200) * 1s)
@@ -104,10 +107,14 @@ test "whatever forecasts are sent, no truck is on a road before its forecast beg
 
 test "a level that's stamped by the clock doesn't close a road early" {
   with_server(() => {
-    enter_town()
+    enter_district()
     for (peak, closes, needed_by, trips) in [(265, 165, 220, 3), (264, 164, 219, 2)] {
-      forecast = forecast_from_t([(0, 100), (peak, 340)])
-      enter("/gauges/waal", forecast.replace("{t_plus(0)}", "{t_plus(0) - 1s}"))
+      forecast: Forecast = [
+        Level { at: t_plus(0) - 1s, level_cm: 100 },
+        Level { at: t_plus(peak), level_cm: 340 },
+      ]
+
+      enter("/gauges/waal", json.encode(GaugeBody { forecast }))
       made = shown_plan()
       expect made.roads_open_until["kade"] == t_plus(closes) and made.trips.size == trips
       expect made.sites[0].needed_by == t_plus(needed_by)

@@ -4,10 +4,7 @@ import tasks
 import server/scenarios { TestClient }
 import ./bodies { route_body, site_body, standard_body, truck_body }
 import ./readings { saved_loads }
-import ./scenes {
-  add_crew, crew_with_filled_bags, enter, enter_district, load_truck, officer, test_keys,
-  with_server,
-}
+import ./scenes { add_crew, enter, enter_district, load_truck, officer, test_keys, with_server }
 import ./sites
 
 with scenarios
@@ -15,7 +12,7 @@ with Keys, keys.KeyChecks = test_keys()
 
 // Returns a crew at a depot that has 100 empty bags, and sand for 60.
 fn crew_with_supplies() -> TestClient {
-  enter_district()
+  enter_district(filled_bags: 0)
   ann = add_crew("ann")
   expect ann.post("/depots/tiel/received", `{"empty_bags":100,"sand_kg":900}`).status() == 201
   ann
@@ -88,7 +85,8 @@ fn entry_ids(page: scenarios.Reply) -> List<Int> {
 
 test "the ledger's next page isn't shifted by a new record" {
   with_server(() => {
-    ann = crew_with_filled_bags(5000)
+    enter_district()
+    ann = add_crew("ann")
     for _ in 0..104 {
       expect ann.post("/depots/tiel/received", `{"sand_kg":1}`).status() == 201
     }
@@ -105,7 +103,8 @@ test "the ledger's next page isn't shifted by a new record" {
 
 test "a depot can hold a trillion filled bags, and no more" {
   with_server(() => {
-    ann = crew_with_filled_bags(5000)
+    enter_district()
+    ann = add_crew("ann")
     expect ann.post("/depots/tiel/received", `{"filled_bags":999999995000}`).status() == 201
     refusal = ann.post("/depots/tiel/received", `{"filled_bags":1}`)
     expect refusal.status() == 409 and refusal.text_at("code") == "too_much_stock"
@@ -160,7 +159,7 @@ type Seed = u8 where it < 12
 test "every count agrees with plain books, whatever is recorded or replaced" (seed: Seed) {
   set_time_limit(120s)
   with_server(() => {
-    enter_district()
+    enter_district(filled_bags: 0)
     for i in 0..4 { enter_places("d{i / 2}", "s{i % 2}") }
 
     var rng = random.new(u64(seed)), books = Books(), sent = List<SentLoad>()

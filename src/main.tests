@@ -2,9 +2,9 @@ import tasks
 import server/access_test { Customer }
 import server/request_search
 import server/scenarios { anonymous, wait }
+import ./bodies { hourly_forecast_body }
 import ./scenes {
-  add_account, add_crew, enter_district, enter_road, hourly_forecast, load_truck, officer,
-  test_keys, with_server,
+  add_account, add_crew, enter_district, enter_road, load_truck, officer, test_keys, with_server,
 }
 
 with scenarios
@@ -49,9 +49,9 @@ test "an officer can look up who made a record" {
 
 // Sends each kind of record once, for the two tests below to start from.
 fn set_up_crew(name: Str) -> Customer {
-  enter_district()
+  enter_district(filled_bags: 0)
   enter_road("kade", closes: 170)
-  _ = officer().put("/gauges/spare", hourly_forecast([100]))
+  _ = officer().put("/gauges/spare", hourly_forecast_body([100]))
   _ = officer().put("/sites/spare", `{"gauge":"spare","height_cm":310,"length_m":1}`)
   for path in ["/sites/spare", "/gauges/spare"] { _ = officer().delete(path) }
 
@@ -63,7 +63,7 @@ fn set_up_crew(name: Str) -> Customer {
   _ = crew.post("/loads/{id}/placed", `{"bags":9}`)
   _ = crew.post("/loads/{id}/returned", `{"bags":1}`)
   _ = crew.post("/loads/{id}/truck-back", "")
-  _ = crew.post("/sites/km-12/recovered", `{"depot":"tiel","reusable":1,"discarded":0}`)
+  _ = crew.post("/sites/town/recovered", `{"depot":"tiel","reusable":1,"discarded":0}`)
   Customer {
     people: [officer(), crew],
     refused: [

@@ -2,12 +2,12 @@ import json
 import keys
 import random
 import server/scenarios { TestClient, wait }
-import ./bodies { route_body, site_body, truck_body }
+import ./bodies { forecast_body, hourly_forecast_body, route_body, site_body, truck_body }
 import ./readings { fate_of, lacks, shown_plan, standing_of_loads }
 import ./samples { hourly }
 import ./scenes {
-  crew_with_filled_bags, enter, enter_long_rise, enter_road, enter_site, forecast_from_t,
-  hourly_forecast, load_truck, officer, t_plus, test_keys, with_server,
+  add_crew, enter, enter_district, enter_road, enter_site, load_truck, officer, t_plus, test_keys,
+  with_server,
 }
 
 with scenarios
@@ -28,20 +28,19 @@ test "a forecast's bands say of each height what the forecast does" (
 // The water rises 5 cm a minute, to 340 at T+`peak`. Load 1 leaves at T with town's 200 bags. It's
 // off kade at T+6, and home by hoog at T+9.
 fn send_bags_over_kade(peak: Int = 24) {
-  enter_long_rise()
-  enter("/gauges/waal", forecast_from_t([(0, 340 - 5 * peak), (peak, 340), (480, 340)]))
-  enter("/trucks/daf", truck_body(capacity_bags: 300, load_minutes: 1, unload_minutes: 1))
-  enter_road("hoog", closes: none, height_cm: 400)
+  enter_district(town_length_m: 5)
+  enter("/gauges/waal", forecast_body([(0, 340 - 5 * peak), (peak, 340), (480, 340)]))
+  enter("/trucks/daf", truck_body(load_minutes: 1, unload_minutes: 1))
+  enter_road("hoog", height_cm: 400)
   enter_site("polder", site_body(height_cm: 330, length_m: 5), minutes: 3, road: "hoog")
-  enter_site("town", site_body(length_m: 5))
-  enter("/routes/town", route_body(site: "town", legs: [("hoog", 3), ("kade", 1)]))
-  expect load_truck(officer(), 200, route: "town").text_at("load.times.back_at") == "{t_plus(9)}"
+  enter("/routes/town", route_body(legs: [("hoog", 3), ("kade", 1)]))
+  expect load_truck(officer(), 200).text_at("load.times.back_at") == "{t_plus(9)}"
 }
 
 // Just after T+`now`, the forecast is entered with another first level.
 fn renew(now: Int, first: (Int, Int), peak: Int = 24) {
   wait(t_plus(now) + 1s - Clock.now())
-  enter("/gauges/waal", forecast_from_t([first, (peak, 340), (480, 340)]))
+  enter("/gauges/waal", forecast_body([first, (peak, 340), (480, 340)]))
 }
 
 test "renewing a forecast doesn't strand a truck that has left the low road" {
@@ -89,10 +88,11 @@ test "leaving the past out of a forecast changes nothing about the trips that ar
 ) {
   set_time_limit(120s)
   with_server(() => {
-    ann = crew_with_filled_bags(1000)
+    enter_district()
+    ann = add_crew("ann")
     var rng = random.new(u64(seed))
     levels = List.filled_by(10, _ => 150 + rng.below(140))
-    enter("/gauges/waal", hourly_forecast(levels))
+    enter("/gauges/waal", hourly_forecast_body(levels))
     for hour in 1..9 {
       enter("/trucks/t{hour}", truck_body())
       id = load_truck(ann, 1 + rng.below(100), "t{hour}").int_at("load.id")
@@ -103,7 +103,7 @@ test "leaving the past out of a forecast changes nothing about the trips that ar
       wait(1h)
 
       before = standing_of_loads()
-      enter("/gauges/waal", hourly_forecast(levels[hour..], first_hour: 9 + hour))
+      enter("/gauges/waal", hourly_forecast_body(levels[hour..], first_hour: hour))
       expect standing_of_loads() == before
     }
   })
@@ -113,12 +113,11 @@ test "leaving the past out of a forecast changes nothing about the trips that ar
 const three_roads: List<Text> = ["hoog", "dijk", "kade"]
 
 fn crew_with_three_roads(edit rng: random.Rng) -> TestClient {
-  ann = crew_with_filled_bags(1000)
-  for i, name in three_roads {
-    enter_road(name, closes: none, height_cm: 300 - 30 * i + rng.below(20))
-  }
+  enter_district()
+  ann = add_crew("ann")
+  for i, name in three_roads { enter_road(name, height_cm: 300 - 30 * i + rng.below(20)) }
 
-  enter("/routes/low", route_body(legs: three_roads.map(road => (road[..], 2))))
+  enter("/routes/town", route_body(legs: three_roads.map(road => (road[..], 2))))
   ann
 }
 
@@ -135,12 +134,12 @@ test "a forecast that only repeats the last from a later time never makes a load
     var rng = random.new(u64(seed)), first = 0
     ann = crew_with_three_roads(edit rng)
     levels = List.filled_by(50, minutes => (minutes, 180 + 3 * minutes + rng.below(20)))
-    enter("/gauges/waal", forecast_from_t(levels))
+    enter("/gauges/waal", forecast_body(levels))
     for now in 0..40 {
       if rng.below(2) == 0 { send_new_truck(ann, "t{now}") }
       before = standing_of_loads().1
       first += rng.below(now - first + 1)
-      enter("/gauges/waal", forecast_from_t(levels[first..]))
+      enter("/gauges/waal", forecast_body(levels[first..]))
       expect standing_of_loads().1.all(id => before.has(id))
       wait(1m)
     }
@@ -186,11 +185,11 @@ test "whatever is entered, a load is judged by the last forecast that speaks of 
         }
 
         last = (tide.starts + 100, tide.level_cm + 100 * tide.cm_a_minute)
-        enter("/gauges/waal", forecast_from_t([(tide.starts, tide.level_cm), last]))
+        enter("/gauges/waal", forecast_body([(tide.starts, tide.level_cm), last]))
         tides.push(tide)
       } else if rng.below(3) == 0 {
         closes: Int? = if rng.below(4) == 0 { now - rng.below(8) } else { none }
-        enter_road(three_roads[rng.below(3)], closes, height_cm: 230 + rng.below(100))
+        enter_road(three_roads[rng.below(3)], height_cm: 230 + rng.below(100), closes: closes)
       } else {
         send_new_truck(ann, "t{now}")
         departures.push(now)

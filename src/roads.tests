@@ -1,10 +1,10 @@
 import keys
 import server/scenarios
-import ./bodies { route_body, site_body }
+import ./bodies { hourly_forecast_body, route_body, site_body }
 import ./readings { fate_of, lacks, shown_plan }
 import ./scenes {
-  enter, enter_district, enter_long_rise, enter_road, enter_site, enter_town, hourly_forecast,
-  load_truck, officer, t_plus, test_keys, with_server,
+  enter, enter_district, enter_road, enter_site, load_truck, officer, t_plus, test_keys,
+  with_server,
 }
 
 with scenarios
@@ -15,7 +15,7 @@ test "a road needs a gauge, and can be changed and deleted" {
     body = `{"gauge":"waal","height_cm":200}`
     expect officer().put("/roads/kade", body).text_at("code") == "unknown_gauge"
 
-    enter("/gauges/waal", hourly_forecast([100]))
+    enter("/gauges/waal", hourly_forecast_body([100]))
     enter("/roads/kade", body)
     enter("/roads/kade", `{"gauge":"waal","height_cm":190}`)
     expect officer().get("/roads").body
@@ -35,11 +35,11 @@ test "a road's closes_at outlasts a new forecast, and a PUT replaces it" {
     enter_district()
     expect shown_closes_at() is none
     for closes in [some(-60), none, some(120)] {
-      enter_road("kade", closes)
+      enter_road("kade", closes: closes)
       expect shown_closes_at() == closes.map(minutes => t_plus(minutes))
     }
 
-    enter("/gauges/waal", hourly_forecast([100, 340]))
+    enter("/gauges/waal", hourly_forecast_body([100, 340]))
     expect shown_closes_at() == t_plus(120)
     enter("/roads/kade", `{"gauge":"waal","height_cm":250}`)
     expect shown_closes_at() is none
@@ -73,7 +73,7 @@ test "a closes_at that isn't a whole minute is refused, and changes nothing" {
 
 test "trucks use a road until its closes_at, and may leave it in that very minute" {
   with_server(() => {
-    enter_town()
+    enter_district()
     enter_road("kade", closes: 165)
     made = shown_plan()
     expect made.roads_open_until["kade"] == t_plus(165) and made.short_sites.is_empty()
@@ -89,10 +89,10 @@ test "trucks use a road until its closes_at, and may leave it in that very minut
 
 test "trucks take a longer route once the short one has closed" {
   with_server(() => {
-    enter_town()
+    enter_district()
     enter_road("kade", closes: 110)
-    enter_road("hoog", closes: none, height_cm: 400)
-    enter("/routes/high", route_body(site: "town", legs: [("hoog", 40)]))
+    enter_road("hoog", height_cm: 400)
+    enter("/routes/high", route_body(legs: [("hoog", 40)]))
     made = shown_plan()
     expect made.trips.any(trip => trip.route == "high") and made.short_sites.is_empty()
     expect made.trips.all(trip => trip.route == "high" or trip.times.back_at <= t_plus(110))
@@ -101,10 +101,10 @@ test "trucks take a longer route once the short one has closed" {
 
 test "the road by the site may be closed behind a truck, but not the one by the depot" {
   with_server(() => {
-    enter_town()
+    enter_district()
     enter_road("brug", closes: none)
     enter_road("kade", closes: 160)
-    enter("/routes/town", route_body(site: "town", legs: [("brug", 5), ("kade", 15)]))
+    enter("/routes/town", route_body(legs: [("brug", 5), ("kade", 15)]))
     expect not fate_of("town").is_short
 
     enter_road("brug", closes: 160)
@@ -115,7 +115,7 @@ test "the road by the site may be closed behind a truck, but not the one by the 
 
 test "a less important site goes first if its road is about to be closed" {
   with_server(() => {
-    enter_long_rise()
+    enter_district()
     enter_road("poort", closes: 60)
     enter_site("town", site_body(length_m: 20, priority: 1))
     enter_site("polder", site_body(length_m: 5, priority: 3), road: "poort")
@@ -126,29 +126,29 @@ test "a less important site goes first if its road is about to be closed" {
 
 test "a road whose closes_at has passed gets no trips, and a load on it is saved as unsafe" {
   with_server(() => {
-    enter_town()
+    enter_district()
     enter_road("kade", closes: -60)
     made = shown_plan()
     expect made.roads_open_until["kade"] == t_plus(-60) and made.closed_roads.is_empty()
     expect made.trips.is_empty() and fate_of("town") == lacks(800)
 
-    sent = load_truck(officer(), 300, route: "town")
+    sent = load_truck(officer(), 300)
     expect sent.status() == 201 and sent.json_at("is_safe") == "false"
   })
 }
 
 test "a closes_at doesn't keep a road open under water, or past the end of its forecast" {
   with_server(() => {
-    enter_town()
-    enter_road("kade", closes: 600, height_cm: 400)
+    enter_district()
+    enter_road("kade", height_cm: 400, closes: 600)
     expect shown_plan().roads_open_until["kade"] == t_plus(480)
 
-    enter_road("kade", closes: 600, height_cm: 130)
+    enter_road("kade", height_cm: 130, closes: 600)
     expect shown_plan().roads_open_until["kade"] == t_plus(60)
     expect fate_of("town") == lacks(500, scheduled: 300)
 
-    enter_road("kade", closes: 600, height_cm: 100)
+    enter_road("kade", height_cm: 100, closes: 600)
     expect shown_plan().closed_roads == ["kade"] and fate_of("town") == lacks(800)
-    expect load_truck(officer(), 300, route: "town").json_at("is_safe") == "false"
+    expect load_truck(officer(), 300).json_at("is_safe") == "false"
   })
 }

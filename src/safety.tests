@@ -1,11 +1,11 @@
 import keys
 import tasks
-import server/scenarios { TestClient, wait }
-import ./bodies { route_body, site_body }
+import server/scenarios { wait }
+import ./bodies { forecast_body, hourly_forecast_body, route_body, site_body }
 import ./readings { fate_of, lacks, shown_plan, standing_of_loads }
 import ./scenes {
-  crew_in_example, crew_with_filled_bags, enter, enter_road, enter_town, forecast_from_t,
-  hourly_forecast, load_truck, officer, t_plus, test_keys, two_trucks, with_server,
+  add_crew, enter, enter_district, enter_road, load_truck, officer, send_town_its_bags, t_plus,
+  test_keys, two_trucks, with_server,
 }
 
 with scenarios
@@ -15,18 +15,19 @@ with Keys, keys.KeyChecks = test_keys()
 
 test "a load isn't counted on once its route turns out to take longer" {
   with_server(() => {
-    ann = crew_with_filled_bags(200)
-    enter("/roads/kade", `{"gauge":"waal","height_cm":400}`)
-    enter("/gauges/waal", hourly_forecast([100, 300, 320, 320, 320, 320]))
+    enter_district(filled_bags: 200)
+    ann = add_crew("ann")
+    enter_road("kade", height_cm: 400)
+    enter("/gauges/waal", hourly_forecast_body([100, 300, 320, 320, 320, 320]))
     for truck in two_trucks() {
       expect load_truck(ann, 100, truck).json_at("is_safe") == "true"
     }
 
-    enter("/routes/low", route_body(legs: [("kade", 19)]))
+    enter("/routes/town", route_body(legs: [("kade", 19)]))
     expect ann.get("/plan").int_at("short_sites.size") == 0
 
-    // The bags now get there at 10:31, and the water at 10:00.
-    enter("/routes/low", route_body(legs: [("kade", 90)]))
+    // The bags now get there at T+90, and the water at T+60.
+    enter("/routes/town", route_body(legs: [("kade", 90)]))
     after = ann.get("/plan")
     expect after.int_at("short_sites.size") == 1 and after.int_at("unsafe_loads.size") == 2
   })
@@ -34,15 +35,16 @@ test "a load isn't counted on once its route turns out to take longer" {
 
 test "the plan and the warning read a route's roads in order, each by its own gauge" {
   with_server(() => {
-    ann = crew_with_filled_bags(200)
-    enter("/gauges/lek", hourly_forecast([0, 60]))
+    enter_district()
+    ann = add_crew("ann")
+    enter("/gauges/lek", hourly_forecast_body([0, 60]))
     enter("/roads/veer", `{"gauge":"lek","height_cm":50}`)
     kade: (Str, Int) = ("kade", 20)
     veer: (Str, Int) = ("veer", 5)
 
-    // veer closes at 09:50, so the truck only gets back over it if it's the road by the site.
+    // veer closes at T+50, so the truck only gets back over it if it's the road by the site.
     for (legs, is_safe) in [([veer, kade], false), ([kade, veer], true)] {
-      enter("/routes/low", route_body(legs: legs))
+      enter("/routes/town", route_body(legs: legs))
       expect ann.get("/plan").int_at("trips.size") == if is_safe { 1 } else { 0 }
       sent = load_truck(ann, 1)
       expect sent.json_at("is_safe") == "{is_safe}"
@@ -53,14 +55,15 @@ test "the plan and the warning read a route's roads in order, each by its own ga
 
 test "a truck that left by a closing road isn't saved by moving its route to another" {
   with_server(() => {
-    ann = crew_with_filled_bags(200)
-    enter("/roads/kade", `{"gauge":"waal","height_cm":105}`)
+    enter_district(filled_bags: 200, town_length_m: 5)
+    ann = add_crew("ann")
+    enter_road("kade", height_cm: 105)
     for truck in two_trucks() {
       expect load_truck(ann, 100, truck).json_at("is_safe") == "false"
     }
 
-    enter("/roads/dijk", `{"gauge":"waal","height_cm":400}`)
-    enter("/routes/low", route_body(legs: [("dijk", 20)]))
+    enter_road("dijk", height_cm: 400)
+    enter("/routes/town", route_body(legs: [("dijk", 20)]))
     after = ann.get("/plan")
     expect after.int_at("short_sites.size") == 1 and after.int_at("unsafe_loads.size") == 2
   })
@@ -68,11 +71,12 @@ test "a truck that left by a closing road isn't saved by moving its route to ano
 
 test "a truck that has made its round trip is still scheduled once that route is deleted" {
   with_server(() => {
-    ann = crew_with_filled_bags(200)
+    enter_district(filled_bags: 200, town_length_m: 5)
+    ann = add_crew("ann")
     expect load_truck(ann, 100).status() == 201
     expect ann.post("/loads/1/placed", `{"bags":100}`).status() == 201
     wait(1h)
-    expect officer().delete("/routes/low").status() == 204
+    expect officer().delete("/routes/town").status() == 204
     enter("/routes/other", route_body())
     expect ann.get("/plan").int_at("short_sites.size") == 0
   })
@@ -82,9 +86,10 @@ test "a truck that has made its round trip is still scheduled once that route is
 
 test "bags on the ground still count once their truck is home, until the water comes" {
   with_server(() => {
-    ann = crew_with_filled_bags(200)
+    enter_district(filled_bags: 200, town_length_m: 5)
+    ann = add_crew("ann")
     for truck in two_trucks() { expect load_truck(ann, 100, truck).status() == 201 }
-    wait(239m)  // The plan starts at 13:00, just as the water reaches the site.
+    wait(400m)  // The plan starts at T+400, just as the water reaches the site.
     expect ann.get("/plan").int_at("short_sites.size") == 0
     wait(1m)
     expect ann.get("/plan").int_at("short_sites.0.late_bags") == 200
@@ -93,14 +98,15 @@ test "bags on the ground still count once their truck is home, until the water c
 
 test "a truck that drove into the water isn't counted on because the water has since fallen" {
   with_server(() => {
-    ann = crew_with_filled_bags(200)
-    enter("/gauges/waal", hourly_forecast([249, 290, 200, 250, 300, 320]))
+    enter_district(filled_bags: 200)
+    ann = add_crew("ann")
+    enter("/gauges/waal", hourly_forecast_body([249, 290, 200, 250, 300, 320]))
     for truck in two_trucks() {
       expect load_truck(ann, 100, truck).json_at("is_safe") == "false"
     }
 
     wait(2h)
-    enter("/gauges/waal", hourly_forecast([200, 250, 300, 320], first_hour: 11))
+    enter("/gauges/waal", hourly_forecast_body([200, 250, 300, 320], first_hour: 2))
     after = ann.get("/plan")
     expect after.int_at("short_sites.size") == 1 and after.int_at("unsafe_loads.size") == 2
   })
@@ -108,26 +114,28 @@ test "a truck that drove into the water isn't counted on because the water has s
 
 test "a truck that's still out is judged by a forecast that corrects the last" {
   with_server(() => {
-    ann = crew_with_filled_bags(200)
-    enter("/gauges/waal", hourly_forecast([260, 150, 200, 250, 300, 320]))
+    enter_district()
+    ann = add_crew("ann")
+    enter("/gauges/waal", hourly_forecast_body([260, 150, 200, 250, 300, 320]))
     expect load_truck(ann, 100).json_at("is_safe") == "false"
     expect standing_of_loads() == (0, ["1"])
 
     wait(10m)
-    enter("/gauges/waal", forecast_from_t([(10, 100), (300, 320)]))
+    enter("/gauges/waal", forecast_body([(10, 100), (300, 320)]))
     expect standing_of_loads() == (100, [])
   })
 }
 
 test "a truck that got home isn't given up because its road has since flooded" {
   with_server(() => {
-    ann = crew_with_filled_bags(200)
-    enter("/roads/dijk", `{"gauge":"waal","height_cm":400}`)
+    enter_district(filled_bags: 200)
+    ann = add_crew("ann")
+    enter_road("dijk", height_cm: 400)
     enter("/routes/high", route_body(legs: [("dijk", 20)]))
     expect load_truck(ann, 100).json_at("is_safe") == "true"
 
     wait(3h)
-    enter("/gauges/waal", hourly_forecast([250, 300, 320], first_hour: 12))
+    enter("/gauges/waal", hourly_forecast_body([250, 300, 320], first_hour: 3))
     after = ann.get("/plan")
     expect after.int_at("short_sites.size") == 0 and after.int_at("trips.size") == 1
   })
@@ -135,49 +143,52 @@ test "a truck that got home isn't given up because its road has since flooded" {
 
 test "a load that seemed safe isn't counted on once the water is known to have come sooner" {
   with_server(() => {
-    ann = crew_with_filled_bags(200)
+    enter_district()
+    ann = add_crew("ann")
     expect load_truck(ann, 100).json_at("is_safe") == "true"
     wait(1h)
-    enter("/gauges/waal", hourly_forecast([each(240, 250), 290, 320]))
+    enter("/gauges/waal", hourly_forecast_body([each(240, 250), 290, 320]))
     expect standing_of_loads() == (0, ["1"])
   })
 }
 
 test "a truck whose way back has flooded isn't scheduled just because it's due" {
   with_server(() => {
-    ann = crew_with_filled_bags(200)
-    enter("/roads/dijk", `{"gauge":"waal","height_cm":400}`)
-    enter("/sites/km-13", site_body(length_m: 10))
-    enter("/routes/high", route_body(site: "km-13", legs: [("dijk", 20)]))
+    enter_district(filled_bags: 200)
+    ann = add_crew("ann")
+    enter_road("dijk", height_cm: 400)
+    enter("/sites/wijk", site_body(height_cm: 320, length_m: 10))
+    enter("/routes/high", route_body(site: "wijk", legs: [("dijk", 20)]))
 
-    wait(150m)  // It's unloaded at 11:56, and the only road from km-12 closes at 12:00.
+    wait(271m)  // It's unloaded at T+296, and the only road from town closes at T+300.
     expect load_truck(ann, 100).json_at("is_safe") == "false"
     wait(45m)
     expect ann.post("/loads/1/placed", `{"bags":100}`).status() == 201
     if each(false, true) {
-      enter("/gauges/waal", hourly_forecast([250, 300, 320], first_hour: 12))
+      enter("/gauges/waal", forecast_body([(300, 250), (480, 340)]))
     }
 
     stranded = ann.get("/plan")
     expect stranded.int_at("trips.size") == 0 and stranded.int_at("unsafe_loads.size") == 1
-    expect stranded.text_at("short_sites.1.site") == "km-13"
+    expect stranded.text_at("short_sites.1.site") == "wijk"
 
     expect ann.post("/loads/2/truck-back", "").status() == 404
     expect ann.post("/loads/1/truck-back", "").status() == 204
     home = ann.get("/plan")
-    expect home.text_at("trips.0.site") == "km-13" and home.int_at("unsafe_loads.size") == 0
+    expect home.text_at("trips.0.site") == "wijk" and home.int_at("unsafe_loads.size") == 0
   })
 }
 
 test "a load is settled once, and loses no record, if officers and crews act at the same time" {
   with_server(() => {
-    ann = crew_with_filled_bags(100)
-    enter("/gauges/waal", hourly_forecast([249, 290]))
+    enter_district()
+    ann = add_crew("ann")
+    enter("/gauges/waal", hourly_forecast_body([249, 290]))
     expect load_truck(ann, 100).json_at("is_safe") == "false"
     wait(2h)
     _ = tasks.map_index(4, i => match i {
-      0 => enter("/gauges/waal", hourly_forecast([200, 210], first_hour: 11))
-      1 => enter("/roads/kade", `{"gauge":"waal","height_cm":400}`)
+      0 => enter("/gauges/waal", hourly_forecast_body([200, 210], first_hour: 2))
+      1 => enter_road("kade", height_cm: 400)
       2 => {
         expect ann.post("/loads/1/placed", `{"bags":40}`).status() == 201
       }
@@ -193,8 +204,8 @@ test "a load is settled once, and loses no record, if officers and crews act at 
 
 test "a truck that's out is judged by a closes_at that's set, changed or cleared" {
   with_server(() => {
-    enter_town()
-    expect load_truck(officer(), 300, route: "town").text_at("load.times.back_at") == "{t_plus(45)}"
+    enter_district()
+    expect load_truck(officer(), 300).text_at("load.times.back_at") == "{t_plus(45)}"
     enter_road("kade", closes: 45)
     expect standing_of_loads() == (300, []) and fate_of("town") == lacks(500)
     enter_road("kade", closes: 44)
@@ -206,24 +217,24 @@ test "a truck that's out is judged by a closes_at that's set, changed or cleared
 
 test "a load that seemed safe isn't counted on once its road is known to have been closed" {
   with_server(() => {
-    enter_town()
-    expect load_truck(officer(), 300, route: "town").json_at("is_safe") == "true"
+    enter_district()
+    expect load_truck(officer(), 300).json_at("is_safe") == "true"
     wait(2h)
-    enter("/gauges/waal", forecast_from_t([(120, each(160, 250)), (480, 340)]))
+    enter("/gauges/waal", forecast_body([(120, each(160, 250)), (480, 340)]))
     enter_road("kade", closes: 45)
     expect standing_of_loads() == (300, [])
 
     enter_road("kade", closes: 44)
     expect standing_of_loads() == (0, ["1"])
-    expect load_truck(officer(), 300, route: "town").text_at("code") == "truck_still_out"
+    expect load_truck(officer(), 300).text_at("code") == "truck_still_out"
   })
 }
 
 test "a truck that was shut out isn't counted on because its road has since been opened" {
   with_server(() => {
-    enter_town()
+    enter_district()
     enter_road("kade", closes: 44)
-    expect load_truck(officer(), 300, route: "town").json_at("is_safe") == "false"
+    expect load_truck(officer(), 300).json_at("is_safe") == "false"
     wait(1h)
     enter_road("kade", closes: none)
     expect standing_of_loads() == (0, ["1"]) and shown_plan().trips.is_empty()
@@ -232,17 +243,10 @@ test "a truck that was shut out isn't counted on because its road has since been
 
 // ## A truck that turned round
 
-// The site needs 200 bags, and load 1 leaves with them at T.
-fn crew_with_the_only_load() -> TestClient {
-  ann = crew_in_example()
-  enter("/sites/km-12", site_body(length_m: 5))
-  expect load_truck(ann, 200).text_at("load.times.unloaded_at") == "{t_plus(25)}"
-  ann
-}
-
 test "a load whose truck came straight back isn't counted on until some of it is placed" {
   with_server(() => {
-    ann = crew_with_the_only_load()
+    send_town_its_bags()
+    ann = add_crew("ann")
     for delay in [0s, t_plus(30) - Clock.now()] {
       wait(delay)
       expect ann.post("/loads/1/truck-back", "").status() == 204
@@ -250,7 +254,7 @@ test "a load whose truck came straight back isn't counted on until some of it is
       shown = ann.get("/plan")
       expect shown.int_at("sites.0.scheduled_bags") == 200
       expect shown.text_at("trips.0.truck") == "daf"
-      expect ann.get("/depots").int_at("0.stock.filled_bags") == 700
+      expect ann.get("/depots").int_at("0.stock.filled_bags") == 4800
     }
 
     expect ann.post("/loads/1/placed", `{"bags":50}`).status() == 201
@@ -262,7 +266,8 @@ test "a load whose truck came straight back isn't counted on until some of it is
 
 test "a load still counts if its truck had time to unload before it was recorded as back" {
   with_server(() => {
-    ann = crew_with_the_only_load()
+    send_town_its_bags()
+    ann = add_crew("ann")
     wait(t_plus(30) - Clock.now())
     expect ann.post("/loads/1/truck-back", "").status() == 204
     expect standing_of_loads() == (200, [])
@@ -273,7 +278,8 @@ test "a load still counts if its truck had time to unload before it was recorded
 
 test "a truck turned round if it's back a second before it would have unloaded, even once settled" {
   with_server(() => {
-    ann = crew_with_the_only_load()
+    send_town_its_bags()
+    ann = add_crew("ann")
     early = each(1s, 0s)
     standing: (Int, List<Text>) = if early > 0s { (0, ["1"]) } else { (200, []) }
     wait(t_plus(25) - early - Clock.now())
@@ -281,15 +287,15 @@ test "a truck turned round if it's back a second before it would have unloaded, 
     expect standing_of_loads() == standing
 
     wait(1h)
-    enter("/gauges/waal", forecast_from_t([(60, 100), (240, 340)]))
+    enter("/gauges/waal", forecast_body([(60, 100), (240, 340)]))
     expect standing_of_loads() == standing
   })
 }
 
 test "a truck that turned round is free, and its load is listed until the last bag is returned" {
   with_server(() => {
-    ann = crew_with_the_only_load()
-    expect officer().post("/depots/tiel/written-off", `{"filled_bags":700}`).status() == 201
+    send_town_its_bags(filled_bags: 200)
+    ann = add_crew("ann")
     expect ann.post("/loads/1/truck-back", "").status() == 204
     expect ann.get("/plan").int_at("short_sites.0.missing_bags") == 200
 

@@ -2,11 +2,11 @@ import keys
 import random
 import tasks
 import server/scenarios { wait }
-import ./bodies { route_body, truck_body }
-import ./readings { fate_of, lacks, planned_trips, shown_plan, standing_of_loads }
+import ./bodies { forecast_body, route_body, truck_body }
+import ./readings { fate_of, lacks, planned_trips, standing_of_loads }
 import ./scenes {
-  crew_with_filled_bags, enter, enter_town, forecast_from_t, load_truck, officer,
-  send_town_its_bags, t_plus, test_keys, with_server,
+  add_crew, enter, enter_district, load_truck, officer, send_town_its_bags, t_plus, test_keys,
+  with_server,
 }
 
 with scenarios
@@ -27,12 +27,12 @@ test "a truck needs a depot, and can be changed and deleted" {
 
 test "a truck that's given another depot keeps its load safe, and loads there once it's due back" {
   with_server(() => {
-    enter_town()
+    enter_district()
     enter("/depots/ochten", `{"fill_bags_per_hour":0}`)
     expect officer().post("/depots/ochten/received", `{"filled_bags":5000}`).status() == 201
-    enter("/routes/near", route_body(depot: "ochten", site: "town", legs: [("kade", 10)]))
-    expect load_truck(officer(), 300, route: "town").status() == 201
-    enter("/trucks/daf", truck_body(depot: "ochten", capacity_bags: 300))
+    enter("/routes/near", route_body(depot: "ochten", legs: [("kade", 10)]))
+    expect load_truck(officer(), 300).status() == 201
+    enter("/trucks/daf", truck_body(depot: "ochten"))
 
     expect standing_of_loads() == (300, []) and not fate_of("town").is_short
     expect planned_trips()
@@ -44,15 +44,14 @@ test "a truck that's given another depot keeps its load safe, and loads there on
 
 fn take_out_of_use(name: Str) { expect officer().delete("/trucks/{name}").status() == 204 }
 
-fn trips_by_truck() -> List<Text> { shown_plan().trips.map(trip => "{trip.truck} {trip.bags}") }
-
 test "a deleted truck's load isn't counted on until some of it is placed" {
   with_server(() => {
     send_town_its_bags()
-    enter("/trucks/man", truck_body(capacity_bags: 300))
+    enter("/trucks/man", truck_body())
     take_out_of_use("daf")
     expect standing_of_loads() == (0, ["1"])
-    expect trips_by_truck() == ["man 200"] and not fate_of("town").is_short
+    expect planned_trips() == ["man loads 200 at tiel for town at T+0"]
+    expect not fate_of("town").is_short
 
     take_out_of_use("man")
     expect fate_of("town") == lacks(200)
@@ -66,14 +65,15 @@ test "a deleted truck's load stays unsafe when the truck is added again, or reco
   with_server(() => {
     send_town_its_bags()
     take_out_of_use("daf")
-    enter("/trucks/daf", truck_body(capacity_bags: 300))
+    enter("/trucks/daf", truck_body())
     expect fate_of("town") == lacks(200)
-    refusal = load_truck(officer(), 200, route: "town")
+    refusal = load_truck(officer(), 200)
     expect refusal.status() == 409 and refusal.text_at("code") == "truck_still_out"
 
     wait(t_plus(26) - Clock.now())
     expect officer().post("/loads/1/truck-back", "").status() == 204
-    expect standing_of_loads() == (0, ["1"]) and trips_by_truck() == ["daf 200"]
+    expect standing_of_loads() == (0, ["1"])
+    expect planned_trips() == ["daf loads 200 at tiel for town at T+27"]
   })
 }
 
@@ -81,16 +81,16 @@ test "a deleted truck's load is unsafe, and keeps the truck out, until its last 
   with_server(() => {
     send_town_its_bags()
     take_out_of_use("daf")
-    enter("/trucks/daf", truck_body(capacity_bags: 300))
+    enter("/trucks/daf", truck_body())
     expect officer().post("/loads/1/returned", `{"bags":199}`).status() == 201
     expect standing_of_loads() == (0, ["1"]) and fate_of("town") == lacks(200)
-    refusal = load_truck(officer(), 200, route: "town")
+    refusal = load_truck(officer(), 200)
     expect refusal.status() == 409 and refusal.text_at("code") == "truck_still_out"
 
     expect officer().post("/loads/1/returned", `{"bags":1}`).status() == 201
     expect standing_of_loads() == (0, [])
     expect planned_trips() == ["daf loads 200 at tiel for town at T+0"]
-    sent = load_truck(officer(), 200, route: "town")
+    sent = load_truck(officer(), 200)
     expect sent.status() == 201 and sent.json_at("is_safe") == "true"
   })
 }
@@ -111,7 +111,8 @@ test "deleting a truck changes nothing once it's due back, or recorded as back" 
 
 test "a load that's recorded just as its truck is deleted is either refused or unsafe" {
   with_server(() => {
-    ann = crew_with_filled_bags(100)
+    enter_district()
+    ann = add_crew("ann")
     statuses = tasks.map_index(2, i => {
       if i == 0 { load_truck(ann, 100).status() } else { officer().delete("/trucks/daf").status() }
     })
@@ -138,8 +139,9 @@ test "whenever trucks come and go, a load counts just if its truck got through o
 ) {
   set_time_limit(120s)
   with_server(() => {
-    ann = crew_with_filled_bags(5000)
-    enter("/gauges/waal", forecast_from_t([(0, 100), (4000, 100)]))
+    enter_district()
+    ann = add_crew("ann")
+    enter("/gauges/waal", forecast_body([(0, 100), (4000, 100)]))
     var rng = random.new(u64(seed)), journeys = List<Journey>()
     for _ in 0..40 {
       truck = ["daf", "man"][rng.below(2)]
