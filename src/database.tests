@@ -130,6 +130,18 @@ test "a load keeps the depot and the site of its entries" {
   })
 }
 
+// ## Data from older versions
+
+// The steps that had run before the one whose statement has these words.
+fn steps_before(words: Str) -> List<db.Step> {
+  has_words =
+    Migrations.steps.map(step => step.statement().text_if_constant()?.contains(words) == true)
+  expect has_words.count(each => each) == 1
+  copy Migrations.steps[..has_words.find(true) else panic("one step has them")]
+}
+
+const first_ledger_rule: Str = "add constraint entry_fits_its_kind"
+
 test "records from before the ledger's rules are accepted, even if the set sand has changed" {
   inserts: Sql = """
     insert into standard values (true, 20);
@@ -140,8 +152,7 @@ test "records from before the ledger's rules are accepted, even if the set sand 
     values ('received', 'tiel', 10, 100, 0, 0, 0, 1), ('filled', 'tiel', -2, -30, 2, 0, 0, 1)
     """
 
-  steps_before_the_rules = Migrations.steps[..17]
-  test_db.run(main.main, steps_before_the_rules, inserts: [inserts], () => {
+  test_db.run(main.main, steps_before(first_ledger_rule), inserts: [inserts], () => {
     expect officer().post("/depots/tiel/filled", `{"bags":1}`).status() == 201
     expect officer().get("/depots").int_at("0.stock.sand_kg") == 50
   })
@@ -149,7 +160,7 @@ test "records from before the ledger's rules are accepted, even if the set sand 
 
 test "a token that was stored for the admin is ended, and no other can be stored" {
   inserts: Sql = "update account set token_hash = sha256('old')"
-  test_db.run(main.main, Migrations.steps[..17], inserts: [inserts], () => {
+  test_db.run(main.main, steps_before(first_ledger_rule), inserts: [inserts], () => {
     expect test_db.rows("select id from account where token_hash is not null").is_empty()
     expect outcome(["update account set token_hash = sha256('new')"]) == "a value is invalid"
   })
@@ -174,7 +185,7 @@ test "an old load is given its route's roads, and its truck is back if it had de
       ('loaded', 'tiel', 'town', 2, 0, 0, -1, 1, 0, 1)
     """
 
-  test_db.run(main.main, Migrations.steps[..17], inserts: [inserts], () => {
+  test_db.run(main.main, steps_before(first_ledger_rule), inserts: [inserts], () => {
     saved = officer().get("/loads")
     expect saved.json_at("items.1.roads") == `["veer","kade"]`
     expect saved.json_at("items.1.is_truck_back") == "true"
@@ -210,8 +221,7 @@ test "old loads that share a truck, or whose truck was back at an unknown time, 
     union all select 'received', 'tiel', null, null, 0, 0, 150, 0, 0, 1
     """
 
-  steps_before_the_time = Migrations.steps[..29]
-  test_db.run(main.main, steps_before_the_time, inserts: [inserts], () => {
+  test_db.run(main.main, steps_before("create index load_by_truck"), inserts: [inserts], () => {
     enter_district(filled_bags: 0)
     expect officer().post("/loads/1/truck-back", "").status() == 204
     expect officer().get("/plan").int_at("sites.0.underway_bags") == 150
@@ -229,8 +239,7 @@ test "an old site has priority 2, and its wall takes no time to build" {
     insert into site values ('town', 'waal', 300, 20, 0)
     """
 
-  steps_before_priorities = Migrations.steps[..31]
-  test_db.run(main.main, steps_before_priorities, inserts: [inserts], () => {
+  test_db.run(main.main, steps_before("add priority"), inserts: [inserts], () => {
     shown = officer().get("/sites")
     expect shown.int_at("0.priority") == 2 and shown.json_at("0.place_bags_per_hour") == "null"
   })
@@ -242,8 +251,7 @@ test "an old road has no closes_at" {
     insert into road values ('kade', 'waal', 250)
     """
 
-  steps_before_closes_at = Migrations.steps[..32]
-  test_db.run(main.main, steps_before_closes_at, inserts: [inserts], () => {
+  test_db.run(main.main, steps_before("add closes_at"), inserts: [inserts], () => {
     expect officer().get("/roads").json_at("0.closes_at") == "null"
   })
 }
@@ -265,8 +273,7 @@ test "an old load has lost its truck if that's gone, and is neither back nor due
     union all select 'received', 'tiel', null, null, 0, 0, 200, 0, 0, 1
     """
 
-  steps_before_lost_trucks = Migrations.steps[..33]
-  test_db.run(main.main, steps_before_lost_trucks, inserts: [inserts], () => {
+  test_db.run(main.main, steps_before("add is_truck_lost"), inserts: [inserts], () => {
     newest_first = officer().get("/loads")
     expect List.filled_by(4, i => newest_first.json_at("items.{i}.is_truck_lost"))
       == ["true", "false", "false", "false"]
