@@ -224,7 +224,7 @@ pub fn Draft.has_a_chance(edit self, job: Job, turn: Turn) -> Bool {
     }
 
     last_loading = window.unload_by - window.drive - @lineups[depot_index].quickest_handling
-    ready = @yards[depot_index].unbooked_by(last_loading)
+    ready = @yards[depot_index].unbooked_by_time(last_loading)
     bags += @could_carry(depot_index, window, min(ready, wanted - bags))
   }
 
@@ -234,12 +234,12 @@ pub fn Draft.has_a_chance(edit self, job: Job, turn: Turn) -> Bool {
 // How many of these bags a depot's trucks have room and time for, if they never wait.
 fn Draft.could_carry(edit self, depot_index: Size, window: Window, bags: Int) -> Int {
   var room = 0
-  for place in @lineups[depot_index].places {
+  for slot in @lineups[depot_index].slots {
     @effort += 1
-    trip = @yards[depot_index].soonest_trip(place.truck_index(), window.drive)
+    trip = @yards[depot_index].soonest_trip(slot.truck_index(), window.drive)
     if room >= bags or trip.unloaded_at > window.unload_by { break }
     trips = 1 + (window.unload_by - trip.unloaded_at) / (trip.back_at - trip.loads_at)
-    room += trips * @yards[depot_index].fleet[place.truck_index()].truck.capacity_bags
+    room += trips * @yards[depot_index].fleet[slot.truck_index()].truck.capacity_bags
   }
 
   min(room, bags)
@@ -316,12 +316,12 @@ fn Draft.soonest(edit self, lanes: [Lane], wanted: Int, haste: Haste, deadline: 
   for lane_index, lane in lanes {
     source = @yards[lane.depot_index]
     drive = lane.window.drive / 1m
-    unload_by = (min(lane.window.unload_by, deadline) - source.start) / 1m
-    for place in @lineups[lane.depot_index].places.first_items(haste.trucks_compared) {
+    unload_by = source.minute_of(min(lane.window.unload_by, deadline))
+    for slot in @lineups[lane.depot_index].slots.first_items(haste.trucks_compared) {
       @effort += 1
-      truck_index = place.truck_index()
+      truck_index = slot.truck_index()
       truck = source.fleet[truck_index].truck
-      (earliest, full_load) = (place.minutes() + drive, min(truck.capacity_bags, wanted))
+      (earliest, full_load) = (slot.unloaded_minute() + drive, min(truck.capacity_bags, wanted))
       if earliest > unload_by { break }
       if best is some(bid) and bid.is_as_good_as(earliest, full_load) { break }
 
@@ -329,14 +329,14 @@ fn Draft.soonest(edit self, lanes: [Lane], wanted: Int, haste: Haste, deadline: 
       var spare_bags = 0
       if haste is :keep_every_trip {
         spare_minutes = (unload_by - earliest) % (outward + drive)
-        spare_bags = source.unbooked_after(earliest + spare_minutes - outward)
+        spare_bags = source.unbooked_by_minute(earliest + spare_minutes - outward)
       }
 
-      if spare_bags == 0 { spare_bags = source.unbooked_after(unload_by - outward) }
+      if spare_bags == 0 { spare_bags = source.unbooked_by_minute(unload_by - outward) }
       if spare_bags == 0 { continue }
 
       bags = min(full_load, spare_bags)
-      unloaded = max(earliest, source.minutes_to_have(source.booked_bags + bags) + outward)
+      unloaded = max(earliest, source.minute_when_ready(source.booked_bags + bags) + outward)
       if best is some(bid) and bid.is_as_good_as(unloaded, bags) { continue }
       best = Bid { unloaded, bags, lane_index, truck_index }
     }
@@ -346,7 +346,7 @@ fn Draft.soonest(edit self, lanes: [Lane], wanted: Int, haste: Haste, deadline: 
   lane = lanes[lane_index]
   source = @yards[lane.depot_index]
   truck = source.fleet[truck_index].truck
-  loads_at = source.start + (unloaded - truck.handling_minutes()) * 1m - lane.window.drive
+  loads_at = source.time_of(unloaded - truck.handling_minutes()) - lane.window.drive
   Choice {
     lane,
     truck_index,

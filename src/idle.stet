@@ -32,7 +32,7 @@ pub fn Idle.new(source: Yard, bookings: [Booking]) -> Idle {
     from = replace(edit free_at[truck_index], offer.times.back_at)
     if gap_of(source, truck_index, from, at) is some(gap) { gaps.push(gap) }
     loaded_bags += offer.bags
-    loadings.push(Loading { at, ready_bags: source.ready_by(at), loaded_bags })
+    loadings.push(Loading { at, ready_bags: source.ready_by_time(at), loaded_bags })
   }
 
   for truck_index, from in free_at {
@@ -54,7 +54,7 @@ pub fn Idle.size(self) -> Int { @gaps.size + @loadings.size }
 // The trip that fits the earliest gap, and its truck. It takes as many of the wanted bags as the
 // gap allows, and leaves once they're spare. Returns none only if not even one bag can be brought.
 pub fn Idle.offer(self, source: Yard, window: Window, wanted: Int) -> (Size, Offer)? {
-  if source.unbooked_by(end_of_time) == 0 { return none }
+  if source.unbooked_by_time(end_of_time) == 0 { return none }
 
   first_bag = @spare_from(source, 1)
   gap = try @gaps.first_where(each => max(each.from, first_bag) <= each.last_loading(window))
@@ -72,7 +72,7 @@ fn Gap.last_loading(self, window: Window) -> Moment {
 // How many bags could be loaded then, and leave each later trip its own.
 fn Idle.spare_at(self, source: Yard, time: Moment) -> Int {
   count = @loadings.partition_point(each => each.at <= time)
-  var spare = source.ready_by(time) - (@loadings[..count].last()?.loaded_bags else 0)
+  var spare = source.ready_by_time(time) - (@loadings[..count].last()?.loaded_bags else 0)
   for later in @loadings[count..] { spare = min(spare, later.spare_bags()) }
   spare
 }
@@ -80,7 +80,7 @@ fn Idle.spare_at(self, source: Yard, time: Moment) -> Int {
 // From when this many bags are spare. That has to be a number that the depot can reach.
 fn Idle.spare_from(self, source: Yard, bags: Int) -> Moment {
   last_to_lack = @loadings.last_where(each => each.spare_bags() < bags)
-  source.ready_at((last_to_lack?.loaded_bags else 0) + bags)
+  source.time_when_ready((last_to_lack?.loaded_bags else 0) + bags)
 }
 
 // Takes a new trip's time and bags out of what's left.
@@ -88,7 +88,7 @@ pub fn Idle.use(edit self, source: Yard, truck_index: Size, offer: Offer) {
   at = offer.times.loads_at
   count = @loadings.partition_point(each => each.at <= at)
   loaded_bags = @loadings[..count].last()?.loaded_bags else 0
-  @loadings.insert(count, Loading { at, ready_bags: source.ready_by(at), loaded_bags })
+  @loadings.insert(count, Loading { at, ready_bags: source.ready_by_time(at), loaded_bags })
   for edit each in @loadings[count..] { each.loaded_bags += offer.bags }
 
   index = @gaps.find_where(gap => gap.truck_index == truck_index and gap.from <= at <= gap.last)

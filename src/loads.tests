@@ -4,7 +4,10 @@ import tasks
 import server/scenarios { Reply, wait }
 import ./bodies { forecast_body, route_body, site_body, truck_body }
 import ./readings { saved_loads, shown_plan }
-import ./scenes { add_crew, enter, enter_district, enter_road, load_truck, officer, t_plus, test_keys, two_trucks, with_server }
+import ./scenes {
+  add_crew, enter, enter_district, enter_road, load_truck, officer, t_plus, test_keys, two_trucks,
+  with_server,
+}
 
 with scenarios
 with Keys, keys.KeyChecks = test_keys()

@@ -3,7 +3,9 @@ import server/access_test { Customer }
 import server/request_search
 import server/scenarios { anonymous, wait }
 import ./bodies { hourly_forecast_body }
-import ./scenes { add_account, add_crew, enter_district, enter_road, load_truck, officer, test_keys, with_server }
+import ./scenes {
+  add_account, add_crew, enter_district, enter_road, load_truck, officer, test_keys, with_server,
+}
 
 with scenarios
 with Keys, KeyChecks = test_keys()

@@ -5,7 +5,10 @@ import server/scenarios { TestClient, wait }
 import ./bodies { forecast_body, hourly_forecast_body, route_body, site_body, truck_body }
 import ./readings { fate_of, lacks, shown_plan, standing_of_loads }
 import ./samples { hourly }
-import ./scenes { add_crew, enter, enter_district, enter_road, enter_site, load_truck, officer, t_plus, test_keys, with_server }
+import ./scenes {
+  add_crew, enter, enter_district, enter_road, enter_site, load_truck, officer, t_plus, test_keys,
+  with_server,
+}
 
 with scenarios
 with Keys, keys.KeyChecks = test_keys()

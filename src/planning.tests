@@ -1,9 +1,13 @@
 // The plan as a whole: how it follows the records, the forecast and the standard.
 import keys
 import server/scenarios { wait }
-import ./bodies { forecast_body, hourly_forecast_body, route_body, site_body, standard_body, truck_body }
+import ./bodies {
+  forecast_body, hourly_forecast_body, route_body, site_body, standard_body, truck_body,
+}
 import ./readings { Fate, fate_of, lacks, planned_trips, shown_plan }
-import ./scenes { add_crew, enter, enter_district, load_truck, officer, t_plus, test_keys, with_server }
+import ./scenes {
+  add_crew, enter, enter_district, load_truck, officer, t_plus, test_keys, with_server,
+}
 
 with scenarios
 with Keys, keys.KeyChecks = test_keys()

@@ -2,7 +2,10 @@ import keys
 import server/scenarios
 import ./bodies { hourly_forecast_body, route_body, site_body }
 import ./readings { fate_of, lacks, shown_plan }
-import ./scenes { enter, enter_district, enter_road, enter_site, load_truck, officer, t_plus, test_keys, with_server }
+import ./scenes {
+  enter, enter_district, enter_road, enter_site, load_truck, officer, t_plus, test_keys,
+  with_server,
+}
 
 with scenarios
 with Keys, keys.KeyChecks = test_keys()

@@ -3,7 +3,10 @@ import tasks
 import server/scenarios { wait }
 import ./bodies { forecast_body, hourly_forecast_body, route_body, site_body }
 import ./readings { fate_of, lacks, shown_plan, standing_of_loads }
-import ./scenes { add_crew, enter, enter_district, enter_road, load_truck, officer, send_town_its_bags, t_plus, test_keys, two_trucks, with_server }
+import ./scenes {
+  add_crew, enter, enter_district, enter_road, load_truck, officer, send_town_its_bags, t_plus,
+  test_keys, two_trucks, with_server,
+}
 
 with scenarios
 with Keys, keys.KeyChecks = test_keys()

@@ -2,7 +2,9 @@ import keys
 import server/scenarios
 import ./bodies { hourly_forecast_body, site_body, standard_body, truck_body }
 import ./readings { Fate, fate_of, shown_plan }
-import ./scenes { add_crew, enter, enter_district, enter_site, load_truck, officer, t_plus, test_keys, with_server }
+import ./scenes {
+  add_crew, enter, enter_district, enter_site, load_truck, officer, t_plus, test_keys, with_server,
+}
 
 with scenarios
 with Keys, keys.KeyChecks = test_keys()

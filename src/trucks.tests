@@ -4,7 +4,10 @@ import tasks
 import server/scenarios { wait }
 import ./bodies { forecast_body, route_body, truck_body }
 import ./readings { fate_of, lacks, planned_trips, standing_of_loads }
-import ./scenes { add_crew, enter, enter_district, load_truck, officer, send_town_its_bags, t_plus, test_keys, with_server }
+import ./scenes {
+  add_crew, enter, enter_district, load_truck, officer, send_town_its_bags, t_plus, test_keys,
+  with_server,
+}
 
 with scenarios
 with Keys, keys.KeyChecks = test_keys()

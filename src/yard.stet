@@ -63,32 +63,50 @@ pub fn Yard.new(
   Yard { depot, sand_kg_per_bag, fleet, booked_bags: 0, start, most_bags }
 }
 
+// ## When bags are ready
+// The search counts in whole minutes from the start, which is much quicker than in times. So each
+// question has its answer in minutes, and a form that converts that for a time.
+
+pub fn Yard.minute_of(self, time: Moment) -> Int { (time - @start) / 1m }
+pub fn Yard.time_of(self, minute: Int) -> Moment { @start + minute * 1m }
+
 // How many bags it can have had ready by then, including those that are booked.
-pub fn Yard.ready_by(self, time: Moment) -> Int {
+fn Yard.ready_by_minute(self, minute: Int) -> Int {
+  min(@depot.stock.filled_bags + minute * @depot.fill_bags_per_hour / 60, @most_bags)
+}
+
+pub fn Yard.ready_by_time(self, time: Moment) -> Int {
   require time >= @start
   claim can_supply(@depot, @sand_kg_per_bag, result)
   claim can_have_ready(@depot, result, @start, time)
 
-  @ready_after((time - @start) / 1m)
+  @ready_by_minute(@minute_of(time))
 }
 
-fn Yard.ready_after(self, minutes: Int) -> Int {
-  min(@depot.stock.filled_bags + minutes * @depot.fill_bags_per_hour / 60, @most_bags)
+// How many of those aren't booked.
+pub fn Yard.unbooked_by_minute(self, minute: Int) -> Int {
+  max(@ready_by_minute(minute) - @booked_bags, 0)
+}
+
+pub fn Yard.unbooked_by_time(self, time: Moment) -> Int {
+  if time < @start { 0 } else { @unbooked_by_minute(@minute_of(time)) }
 }
 
 // When it will have had this many bags ready. That has to be a number that it can reach.
-pub fn Yard.ready_at(self, bags: Int) -> Moment {
+pub fn Yard.minute_when_ready(self, bags: Int) -> Int {
+  to_fill = bags - @depot.stock.filled_bags
+  if to_fill <= 0 { 0 } else { (to_fill * 60).ceil_div(@depot.fill_bags_per_hour) }
+}
+
+pub fn Yard.time_when_ready(self, bags: Int) -> Moment {
   claim every time: Moment {
     if can_have_ready(@depot, bags, @start, time) { can_have_ready(@depot, bags, @start, result) }
   }
 
-  @start + @minutes_to_have(bags) * 1m
+  @time_of(@minute_when_ready(bags))
 }
 
-pub fn Yard.minutes_to_have(self, bags: Int) -> Int {
-  to_fill = bags - @depot.stock.filled_bags
-  if to_fill <= 0 { 0 } else { (to_fill * 60).ceil_div(@depot.fill_bags_per_hour) }
-}
+// ## Trips
 
 // The truck's next trip, if it needn't wait for bags.
 pub fn Yard.soonest_trip(self, truck_index: Size, drive: Duration) -> Timetable {
@@ -114,14 +132,15 @@ pub fn Yard.offer(self, truck_index: Size, window: Window, wanted: Int) -> Offer
   if soonest.unloaded_at > window.unload_by { return none }
 
   last_loading = soonest.loads_at + (window.unload_by - soonest.unloaded_at)
-  bags = try Bags.of(min(min(wanted, truck.capacity_bags), @ready_by(last_loading) - @booked_bags))
-  loads_at = max(soonest.loads_at, @ready_at(@booked_bags + bags))
+  bags =
+    try Bags.of(min(min(wanted, truck.capacity_bags), @ready_by_time(last_loading) - @booked_bags))
+  loads_at = max(soonest.loads_at, @time_when_ready(@booked_bags + bags))
   Offer { bags, times: travel.timetable(truck, window.drive, loads_at) }
 }
 
 // Sets aside the truck and the bags of an offer, which may come before the truck's other trips.
 pub fn Yard.reserve(edit self, truck_index: Size, offer: Offer) {
-  require offer.bags <= @unbooked_by(end_of_time)
+  require offer.bags <= @unbooked_by_time(end_of_time)
 
   @booked_bags += offer.bags
   @fleet[truck_index].free_at = max(@fleet[truck_index].free_at, offer.times.back_at)
@@ -133,16 +152,6 @@ pub fn Yard.release(edit self, truck_index: Size, bags: Bags, free_at: Moment) {
 
   @booked_bags -= bags
   @fleet[truck_index].free_at = free_at
-}
-
-// How many more bags it can have ready by then.
-pub fn Yard.unbooked_by(self, time: Moment) -> Int {
-  if time < @start { 0 } else { max(@ready_by(time) - @booked_bags, 0) }
-}
-
-// The same, so many minutes after the start.
-pub fn Yard.unbooked_after(self, minutes: Int) -> Int {
-  max(@ready_after(minutes) - @booked_bags, 0)
 }
 
 // Books what the truck offers, if it waits until `not_before` and has to get back by open roads.
@@ -197,7 +206,7 @@ pub fn Yard.filling(self) -> Filling? {
     bags,
     sand_kg: bags * @sand_kg_per_bag,
     starts_at: @start,
-    ends_at: @ready_at(@booked_bags),
+    ends_at: @time_when_ready(@booked_bags),
   }
 }
 
