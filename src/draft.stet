@@ -1,18 +1,11 @@
 // A schedule that's being tried out. Sites are served in turns, always by the trip that gets there
 // first.
 import ./building { Delivery }
-import ./idle { Booking, Idle }
+import ./choices { Choice, Lane }
+import ./idle { Idle }
 import ./lineup { Lineup }
 import ./schedule { Demand, Means }
-import ./travel
-import ./yard { FreeTruck, Offer, Window, Yard, end_of_time }
-
-// A route that can still be driven.
-pub data Lane { route_index: Size, depot_index: Size, window: Window }
-
-fn Lane.until(self, time: Moment) -> Lane {
-  Lane { ..self, window: Window { ..@window, unload_by: min(@window.unload_by, time) } }
-}
+import ./yard { Window, Yard, end_of_time }
 
 // Its lanes are in order, the shortest first, and start at these depots.
 pub data Job { demand: Demand, lanes: List<Lane>, depot_indexes: List<Size> }
@@ -51,8 +44,6 @@ pub data Turn {
   uses_idle_time: Bool = false,  // It goes on with any trips that fit in among the others.
 }
 
-pub data Choice { lane: Lane, truck_index: Size, offer: Offer }
-
 // What a site is left short of.
 pub data Shortfall { missing_bags: Int, late_bags: Int }
 
@@ -81,8 +72,6 @@ pub fn Attempt.leanness(self) -> ([Int; 6], Duration) { (@score.walls, @truck_ti
 
 pub fn Attempt.meets(self, turn: Turn) -> Bool { @shortfalls[turn.job_index].meets(turn.goal) }
 
-data Reservation { choice: Choice, was_free_at: Moment, unused_room: Int }
-
 // Effort is counted in looks at one truck on one lane. Any other step counts as this many.
 const step_effort = 8
 
@@ -93,7 +82,7 @@ pub type Draft {
   max_trips: Size,
   largest_load: Int,
   pub readonly turns: List<Turn> = [],
-  reserved: List<Reservation> = [],
+  reserved: List<Choice> = [],
   wanted: List<Int>,
   deliveries: List<List<Delivery>>,
   out_of_trips: Set<(Size, Haste)> = Set(),
@@ -155,20 +144,14 @@ fn Draft.send_in_idle_time(edit self, job: Job, turn: Turn, wanted: Int) {
 fn Draft.idle_trip(edit self, lane: Lane, wanted: Int) -> Choice? {
   source = @yards[lane.depot_index]
   if @idle[lane.depot_index] is none {
-    own = @reserved.filter(each => each.choice.lane.depot_index == lane.depot_index)
-    @idle[lane.depot_index] = Idle(source, own.map(each => Booking {
-      truck_index: each.choice.truck_index,
-      offer: each.choice.offer,
-      was_free_at: each.was_free_at,
-    }))
-
+    own = @reserved.filter(each => each.depot_index == lane.depot_index)
+    @idle[lane.depot_index] = Idle(source, own)
     @effort += @reserved.size + step_effort * (own.size + source.fleet.size)
   }
 
   left = @idle[lane.depot_index] else panic("it was just worked out")
   @effort += 1 + left.size() / step_effort
-  (truck_index, offer) = try left.offer(source, lane.window, wanted)
-  Choice { lane, truck_index, offer }
+  left.trip_on(source, lane, wanted)
 }
 
 // Returns whether it met the turn's goal. If it didn't, its trips are taken back.
@@ -182,14 +165,13 @@ fn Draft.send_whole_wall(edit self, job: Job, turn: Turn) -> Bool {
 
   // If even full loads would run out of trips, a later deadline is no help, and is slow to try.
   if @reserved.size == @max_trips
-      and missing_bags > @reserved[earlier_trips..].sum(each => each.unused_room) {
+      and missing_bags > @reserved[earlier_trips..].sum(each => @unused_room(each)) {
     @out_of_trips.add((turn.job_index, turn.haste))
   }
 
   for last in reverse @reserved.split_off(earlier_trips) {
-    Choice { lane, truck_index, offer } = last.choice
-    @yards[lane.depot_index].release(truck_index, offer.bags, last.was_free_at)
-    @wanted[turn.job_index] += offer.bags
+    @yards[last.depot_index].release(last.truck_index, last.offer.bags, last.was_free_at)
+    @wanted[turn.job_index] += last.offer.bags
   }
 
   for (index, own) in take lineups {
@@ -199,6 +181,10 @@ fn Draft.send_whole_wall(edit self, job: Job, turn: Turn) -> Bool {
 
   @deliveries[turn.job_index] = deliveries
   false
+}
+
+fn Draft.unused_room(self, choice: Choice) -> Int {
+  @yards[choice.depot_index].fleet[choice.truck_index].truck.capacity_bags - choice.offer.bags
 }
 
 // Whether a turn for a wall is worth trying. This rules out one that needs no more bags, or more
@@ -278,78 +264,67 @@ pub fn Draft.finish(take self, jobs: [Job]) -> Attempt {
     score.bags[3] += late_bags
   }
 
-  choices = @reserved.map(each => each.choice)
-  minutes = choices.sum(each => (each.offer.times.back_at - each.offer.times.loads_at) / 1m)
-  Attempt { turns: @turns, choices, shortfalls, score, truck_time: minutes * 1m }
+  minutes = @reserved.sum(each => (each.offer.times.back_at - each.offer.times.loads_at) / 1m)
+  Attempt { turns: @turns, choices: @reserved, shortfalls, score, truck_time: minutes * 1m }
 }
 
 fn Draft.reserve(edit self, job_index: Size, choice: Choice) {
-  Choice { lane, truck_index, offer } = choice
-  edit source = @yards[lane.depot_index]
-  FreeTruck { truck, free_at } = source.fleet[truck_index]
-  unused_room = truck.capacity_bags - offer.bags
-  @reserved.push(Reservation { choice, was_free_at: free_at, unused_room })
-
+  Choice { depot_index, truck_index, offer, .. } = choice
+  @reserved.push(choice)
+  edit source = @yards[depot_index]
   source.reserve(truck_index, offer)
-  if edit @idle[lane.depot_index] is some(left) {
-    left.use(source, truck_index, offer)
+  if edit @idle[depot_index] is some(left) {
+    left.use(source, choice)
     @effort += left.size() / step_effort
   }
 
-  @lineups[lane.depot_index].move_back(source, truck_index)
+  @lineups[depot_index].move_back(source, truck_index)
   @effort += step_effort
   @wanted[job_index] -= offer.bags
   @deliveries[job_index].push(Delivery { at: offer.times.unloaded_at, bags: offer.bags })
 }
 
-// A trip that a truck could make, and how many minutes after the start it would be unloaded.
-data Bid { unloaded: Int, bags: Int, lane_index: Size, truck_index: Size }
-
-fn Bid.is_as_good_as(self, unloaded: Int, bags: Int) -> Bool {
-  (@unloaded, -@bags) <= (unloaded, -bags)
-}
-
-// Returns the trip that's unloaded first, and of those the fullest. A plan may take a hundred
-// million looks, so they work in whole minutes, which is far quicker than with a timetable each.
+// Of the trips that would follow a truck's last, returns the one that's unloaded first, and of
+// those the fullest. A plan may take a hundred million looks, so they count in the yard's minutes.
 fn Draft.soonest(edit self, lanes: [Lane], wanted: Int, haste: Haste, deadline: Moment) -> Choice? {
-  var best: Bid? = none
-  for lane_index, lane in lanes {
+  var best: Choice? = none, to_beat = (Int.max_value(), 0)
+  for lane in lanes {
     source = @yards[lane.depot_index]
     drive = lane.window.drive / 1m
     unload_by = source.minute_of(min(lane.window.unload_by, deadline))
     for slot in @lineups[lane.depot_index].slots.first_items(haste.trucks_compared) {
       @effort += 1
-      truck_index = slot.truck_index()
-      truck = source.fleet[truck_index].truck
+      truck = source.fleet[slot.truck_index()].truck
       (earliest, full_load) = (slot.unloaded_minute() + drive, min(truck.capacity_bags, wanted))
-      if earliest > unload_by { break }
-      if best is some(bid) and bid.is_as_good_as(earliest, full_load) { break }
+      if earliest > unload_by or rank(earliest, full_load) >= to_beat { break }
 
       outward = truck.handling_minutes() + drive
-      var spare_bags = 0
-      if haste is :keep_every_trip {
-        spare_minutes = (unload_by - earliest) % (outward + drive)
-        spare_bags = source.unbooked_by_minute(earliest + spare_minutes - outward)
-      }
-
-      if spare_bags == 0 { spare_bags = source.unbooked_by_minute(unload_by - outward) }
-      if spare_bags == 0 { continue }
-
-      bags = min(full_load, spare_bags)
-      unloaded = max(earliest, source.minute_when_ready(source.booked_bags + bags) + outward)
-      if best is some(bid) and bid.is_as_good_as(unloaded, bags) { continue }
-      best = Bid { unloaded, bags, lane_index, truck_index }
+      spare =
+        haste.bags_to_wait_for(source, earliest - outward, unload_by - outward, outward + drive)
+      bags = min(full_load, spare else continue)
+      loads = max(earliest - outward, source.minute_when_ready(source.booked_bags + bags))
+      if rank(loads + outward, bags) >= to_beat { continue }
+      to_beat = rank(loads + outward, bags)
+      best = Choice(source, lane, slot.truck_index(), bags, source.time_of(loads))
     }
   }
 
-  Bid { unloaded, bags, lane_index, truck_index } = try best
-  lane = lanes[lane_index]
-  source = @yards[lane.depot_index]
-  truck = source.fleet[truck_index].truck
-  loads_at = source.time_of(unloaded - truck.handling_minutes()) - lane.window.drive
-  Choice {
-    lane,
-    truck_index,
-    offer: Offer { bags, times: travel.timetable(truck, lane.window.drive, loads_at) },
+  best
+}
+
+// The lower is the better.
+fn rank(unloaded_minute: Int, bags: Int) -> (Int, Int) { (unloaded_minute, -bags) }
+
+// The most bags that a truck may wait for, if it can start loading from the `first` minute to the
+// `last`. Returns none if the yard has none to spare by then.
+fn Haste.bags_to_wait_for(self, source: Yard, first: Int, last: Int, round_trip: Int) -> Int? {
+  if self is :keep_every_trip {
+    // If it waits for no longer than this, it has time for as many round trips.
+    slack = (last - first) % round_trip
+    bags = source.unbooked_by_minute(first + slack)
+    if bags > 0 { return bags }
   }
+
+  bags = source.unbooked_by_minute(last)
+  if bags > 0 { bags } else { none }
 }

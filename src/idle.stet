@@ -1,11 +1,8 @@
 // What a depot's trips leave over for another that changes none of them: the time that its trucks
 // are idle, and the bags that are ready before a trip needs them.
-import ./travel
+import ./choices { Choice, Lane }
 import ./units { Bags }
-import ./yard { Offer, Window, Yard, end_of_time }
-
-// A trip that's reserved, and when its truck was free before that.
-pub data Booking { truck_index: Size, offer: Offer, was_free_at: Moment }
+import ./yard { Window, Yard, end_of_time }
 
 // The truck could start loading from `from` to `last`, if it had no way to drive.
 data Gap { truck_index: Size, from: Moment, last: Moment, handling: Duration }
@@ -20,14 +17,14 @@ fn Loading.spare_bags(self) -> Int { @ready_bags - @loaded_bags }
 // Both are in order of time.
 pub type Idle { gaps: List<Gap>, loadings: List<Loading> }
 
-pub fn Idle.new(source: Yard, bookings: [Booking]) -> Idle {
+pub fn Idle.new(source: Yard, reserved: [Choice]) -> Idle {
   var free_at = source.fleet.map(free => free.free_at)
-  for each in bookings {
+  for each in reserved {
     free_at[each.truck_index] = min(free_at[each.truck_index], each.was_free_at)
   }
 
   var gaps = List<Gap>(), loadings = List<Loading>(), loaded_bags = 0
-  for Booking { truck_index, offer, .. } in bookings.sorted_by(each => each.offer.times.loads_at) {
+  for Choice { truck_index, offer, .. } in reserved.sorted_by(each => each.offer.times.loads_at) {
     at = offer.times.loads_at
     from = replace(edit free_at[truck_index], offer.times.back_at)
     if gap_of(source, truck_index, from, at) is some(gap) { gaps.push(gap) }
@@ -51,18 +48,18 @@ fn gap_of(source: Yard, truck_index: Size, free_at: Moment, back_by: Moment) -> 
 // How much there is to look through.
 pub fn Idle.size(self) -> Int { @gaps.size + @loadings.size }
 
-// The trip that fits the earliest gap, and its truck. It takes as many of the wanted bags as the
+// The trip that fits the earliest gap. It takes as many of the wanted bags as the
 // gap allows, and leaves once they're spare. Returns none only if not even one bag can be brought.
-pub fn Idle.offer(self, source: Yard, window: Window, wanted: Int) -> (Size, Offer)? {
+pub fn Idle.trip_on(self, source: Yard, lane: Lane, wanted: Int) -> Choice? {
   if source.unbooked_by_time(end_of_time) == 0 { return none }
 
+  window = lane.window
   first_bag = @spare_from(source, 1)
   gap = try @gaps.first_where(each => max(each.from, first_bag) <= each.last_loading(window))
   truck = source.fleet[gap.truck_index].truck
   spare_bags = @spare_at(source, gap.last_loading(window))
   bags = try Bags.of(min(min(wanted, truck.capacity_bags), spare_bags))
-  loads_at = max(gap.from, @spare_from(source, bags))
-  (gap.truck_index, Offer { bags, times: travel.timetable(truck, window.drive, loads_at) })
+  Choice(source, lane, gap.truck_index, bags, loads_at: max(gap.from, @spare_from(source, bags)))
 }
 
 fn Gap.last_loading(self, window: Window) -> Moment {
@@ -84,7 +81,8 @@ fn Idle.spare_from(self, source: Yard, bags: Int) -> Moment {
 }
 
 // Takes a new trip's time and bags out of what's left.
-pub fn Idle.use(edit self, source: Yard, truck_index: Size, offer: Offer) {
+pub fn Idle.use(edit self, source: Yard, choice: Choice) {
+  Choice { truck_index, offer, .. } = choice
   at = offer.times.loads_at
   count = @loadings.partition_point(each => each.at <= at)
   loaded_bags = @loadings[..count].last()?.loaded_bags else 0

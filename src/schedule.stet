@@ -1,8 +1,9 @@
 // Shares the depots' bags and trucks among the sites. A search chooses the trips, and they're
 // booked here, so what's claimed of a schedule holds whatever the search does.
 import ./building { Delivery }
+import ./choices { Choice, Lane }
 import ./depots { Depot }
-import ./draft { Choice, Job, Lane }
+import ./draft { Job }
 import ./routes { Route }
 import ./search
 import ./travel { OpenRoads }
@@ -75,7 +76,7 @@ fn book(means: Means, choices: [Choice]) -> Schedule {
     invariant waits_for_filling(means.depots, means.now, trips)
     invariant if means.has_own_names() { never_overlap(trips) and keep_trucks_busy(yards, trips) }
 
-    Lane { route_index, depot_index, .. } = choice.lane
+    Choice { route_index, depot_index, .. } = choice
     route = means.routes[route_index]
     if route.depot != means.depots[depot_index].name { panic("a lane starts at its route's depot") }
 

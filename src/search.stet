@@ -2,7 +2,8 @@
 // each stage starts from the last one's walls. A stage knows nothing of less important sites, not
 // even by the effort that it may spend, and so they can't cost a more important wall.
 import ./building
-import ./draft { Attempt, Choice, Draft, Goal, Haste, Job, Turn }
+import ./choices { Choice }
+import ./draft { Attempt, Draft, Goal, Haste, Job, Turn }
 import ./schedule { Means }
 
 // Which sites are served first.
