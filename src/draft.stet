@@ -115,29 +115,32 @@ pub fn Draft.serve(edit self, job: Job, turn: Turn) {
   @turns.push(turn)
 }
 
+// Where a turn looks for its next trip.
+type Opening = after_last_trips | in_idle_time(Lane)
+
 fn Draft.send(edit self, job: Job, turn: Turn) {
   var bags = @wanted[turn.job_index]
   if turn.max_bags is some(most) { bags = min(bags, most) }
-  while bags > 0 and @reserved.size < @max_trips {
-    unload_by = @deadline(job.demand, turn.goal, bags) else return
-    choice = @soonest(job.lanes, bags, turn.haste, unload_by) else break
-    @reserve(turn.job_index, choice)
-    bags -= choice.offer.bags
-  }
+  @use_up(:after_last_trips, job, turn, edit bags)
 
-  if turn.uses_idle_time { @send_in_idle_time(job, turn, bags) }
+  // A trip never makes room for another, so a lane that has none left needn't be tried again.
+  if turn.uses_idle_time {
+    for lane in job.lanes { @use_up(:in_idle_time(lane), job, turn, edit bags) }
+  }
 }
 
-// A trip never makes room for another, so a lane that has none left needn't be tried again.
-fn Draft.send_in_idle_time(edit self, job: Job, turn: Turn, wanted: Int) {
-  var bags = wanted
-  for lane in job.lanes {
-    while bags > 0 and @reserved.size < @max_trips {
-      unload_by = @deadline(job.demand, turn.goal, bags) else return
-      choice = @idle_trip(lane.until(unload_by), bags) else break
-      @reserve(turn.job_index, choice)
-      bags -= choice.offer.bags
+// Reserves trips until the opening has no more, and takes what they bring off `bags`.
+fn Draft.use_up(edit self, opening: Opening, job: Job, turn: Turn, edit bags: Int) {
+  while bags > 0 and @reserved.size < @max_trips {
+    unload_by = @deadline(job.demand, turn.goal, bags) else return
+    next = match opening {
+      :after_last_trips => @soonest(job.lanes, bags, turn.haste, unload_by)
+      :in_idle_time(lane) => @idle_trip(lane.until(unload_by), bags)
     }
+
+    choice = next else return
+    @reserve(turn.job_index, choice)
+    bags -= choice.offer.bags
   }
 }
 
@@ -193,8 +196,14 @@ pub fn Draft.has_a_chance(edit self, job: Job, turn: Turn) -> Bool {
   wanted = @wanted[turn.job_index]
   if wanted == 0 or wanted > (@max_trips - @reserved.size) * @largest_load { return false }
   if @out_of_trips.has((turn.job_index, turn.haste)) { return false }
-  if turn.uses_idle_time { return true }
 
+  // The estimate leaves out the time between a truck's trips, and the bags that are spare before
+  // later trips need them. So it might rule out a wall that idle time could finish.
+  turn.uses_idle_time or @could_follow_last_trips(job, turn.goal, wanted)
+}
+
+// An estimate of whether trips after the trucks' last could bring the bags. It errs toward yes.
+fn Draft.could_follow_last_trips(edit self, job: Job, goal: Goal, wanted: Int) -> Bool {
   @effort += step_effort + job.lanes.size
   var bags = 0
   for depot_index in job.depot_indexes {
@@ -205,7 +214,7 @@ pub fn Draft.has_a_chance(edit self, job: Job, turn: Turn) -> Bool {
       window.unload_by = max(window.unload_by, lane.window.unload_by)
     }
 
-    if turn.goal is :in_time {
+    if goal is :in_time {
       window.unload_by = min(window.unload_by, job.demand.needed_by else return false)
     }
 
