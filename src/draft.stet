@@ -5,6 +5,7 @@ import ./choices { Choice, Lane }
 import ./idle { Idle }
 import ./lineup { Lineup }
 import ./schedule { Demand, Means }
+import ./units { Priority }
 import ./yard { Window, Yard, end_of_time }
 
 // Its lanes are in order, the shortest first, and start at these depots.
@@ -51,13 +52,29 @@ fn Shortfall.meets(self, goal: Goal) -> Bool {
   @missing_bags == 0 and (goal is :finished or @late_bags == 0)
 }
 
-// `walls` counts those that aren't in time and those that aren't finished, for each priority in
-// turn. `bags` has those missing at each priority, and then the late ones. So the lower is the
-// better.
-pub data Score { walls: [Int; 6], bags: [Int; 4] }
+// How many walls of one priority miss each goal.
+pub data Misses { not_in_time: Int = 0, not_finished: Int = 0 }
+pub Misses is Ordered
+
+// The lower is the better, and the first difference decides. The arrays have an item for each
+// priority, the most important first.
+pub data Score {
+  walls: [Misses; 3] = [Misses {}; 3],
+  missing_bags: [Int; 3] = [0; 3],
+  late_bags: Int = 0,
+}
+
 pub Score is Ordered
 
-pub fn Score.is_perfect(self) -> Bool { @bags == [0; 4] }
+fn Score.add(edit self, priority: Priority, shortfall: Shortfall) {
+  edit walls = @walls[priority - 1]
+  if not shortfall.meets(:in_time) { walls.not_in_time += 1 }
+  if not shortfall.meets(:finished) { walls.not_finished += 1 }
+  @missing_bags[priority - 1] += shortfall.missing_bags
+  @late_bags += shortfall.late_bags
+}
+
+pub fn Score.is_perfect(self) -> Bool { @missing_bags == [0; 3] and @late_bags == 0 }
 
 pub data Attempt {
   turns: List<Turn>,  // Serving just these again gives the same trips.
@@ -68,7 +85,7 @@ pub data Attempt {
 }
 
 // The lower has better walls, or else takes less of the trucks' time.
-pub fn Attempt.leanness(self) -> ([Int; 6], Duration) { (@score.walls, @truck_time) }
+pub fn Attempt.leanness(self) -> ([Misses; 3], Duration) { (@score.walls, @truck_time) }
 
 pub fn Attempt.meets(self, turn: Turn) -> Bool { @shortfalls[turn.job_index].meets(turn.goal) }
 
@@ -262,15 +279,11 @@ fn Draft.shortfall(self, job_index: Size, demand: Demand) -> Shortfall {
 }
 
 pub fn Draft.finish(take self, jobs: [Job]) -> Attempt {
-  var shortfalls = List<Shortfall>(), score = Score { walls: [0; 6], bags: [0; 4] }
+  var shortfalls = List<Shortfall>(), score = Score {}
   for i, job in jobs {
-    Shortfall { missing_bags, late_bags } = @shortfall(i, job.demand)
-    shortfalls.push(Shortfall { missing_bags, late_bags })
-    level = job.demand.priority - 1
-    if missing_bags + late_bags > 0 { score.walls[2 * level] += 1 }
-    if missing_bags > 0 { score.walls[2 * level + 1] += 1 }
-    score.bags[level] += missing_bags
-    score.bags[3] += late_bags
+    shortfall = @shortfall(i, job.demand)
+    shortfalls.push(shortfall)
+    score.add(job.demand.priority, shortfall)
   }
 
   minutes = @reserved.sum(each => (each.offer.times.back_at - each.offer.times.loads_at) / 1m)

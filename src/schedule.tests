@@ -221,11 +221,11 @@ fn one_truck_district(seed: u64, site_count: Size) -> (Means, List<Demand>) {
 }
 
 // For each priority, the walls that are in time and those that are finished.
-type Walls = [Int; 6]
+type Walls = [(Int, Int); 3]
 
 fn count_wall(edit walls: Walls, demand: Demand, brought: [Delivery]) {
   if brought.sum(each => each.bags) < demand.bags { return }
-  walls[2 * demand.priority - 1] += 1
+  walls[demand.priority - 1].1 += 1
 
   // The time at which the crew is done, in minutes multiplied by its rate.
   rate = demand.rate else 1
@@ -236,13 +236,13 @@ fn count_wall(edit walls: Walls, demand: Demand, brought: [Delivery]) {
   }
 
   if demand.needed_by is some(time) and minute(done.ceil_div(rate)) <= time {
-    walls[2 * demand.priority - 2] += 1
+    walls[demand.priority - 1].0 += 1
   }
 }
 
 fn walls_of(means: Means, demands: [Demand]) -> Walls {
   trips = make(means, demands, 10_000).trips
-  var walls = [0; 6]
+  var walls = [(0, 0); 3]
   for demand in demands {
     own = trips.filter(trip => trip.site == demand.site)
     count_wall(edit walls, demand, own.map(trip => Delivery {
@@ -292,7 +292,8 @@ fn best_walls(
 fn is_unbeaten(seed: u64, site_count: Size) -> Bool {
   (means, demands) = one_truck_district(seed, site_count)
   in_stock = means.depots[0].stock.filled_bags
-  walls_of(means, demands) >= best_walls(means, demands, means.trucks[0].free_at, in_stock, [0; 6])
+  walls_of(means, demands)
+    >= best_walls(means, demands, means.trucks[0].free_at, in_stock, [(0, 0); 3])
 }
 
 test "with one truck and five sites, no plan that serves one after another has better walls" (
@@ -318,7 +319,7 @@ test "at each of many depots, a less important site goes first just if that cost
     }
   }
 
-  expect walls_of(means, demands) == [12, 12, 0, 0, 6, 6]
+  expect walls_of(means, demands) == [(12, 12), (0, 0), (6, 6)]
 }
 
 test "among many walls that can't be finished, the one that can gets its bags" {
@@ -357,5 +358,5 @@ test "at each of many depots, a wall that needs an idle truck gets it before oth
     }
   }
 
-  expect walls_of(means, demands) == [100, 100, 0, 0, 0, 0]
+  expect walls_of(means, demands) == [(100, 100), (0, 0), (0, 0)]
 }
