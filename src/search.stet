@@ -15,9 +15,11 @@ type Ranking =
   | first_cut_off
   | fewest_depots
 
-// What a stage may spend on attempts that it could do without: this on walls, and half on spare
-// bags.
-const max_effort = 12_000_000
+// What a stage may spend on attempts that it could do without. Each step starts with its own
+// budget.
+const effort_for_walls = 12_000_000
+const effort_for_spare_bags = effort_for_walls / 2
+const effort_for_walls_in_idle_time = effort_for_walls / 8  // For each of its two runs.
 
 // Every order of this many walls is tried, whatever the effort.
 const max_walls_for_every_order = 5
@@ -28,9 +30,16 @@ pub fn best_choices(means: Means, all_jobs: [Job], max_trips: Size) -> List<Choi
   for group in by_priority.chunks_by(job => job.demand.priority) {
     var stage = Stage(means, by_priority[..count + group.size], max_trips, kept)
     stage.choose_walls(first_new: count)
+
+    // Walls get the idle time before spare bags can take it.
     stage.finish_walls_in_idle_time()
     stage.share_the_rest()
+
+    // Sharing may have put other turns in their place, which leave other gaps. Walls get the first
+    // try at those too.
+    stage.finish_walls_in_idle_time()
     stage.use_up_idle_time()
+
     choices = stage.best.choices
     kept = stage.turns_to_keep()
     count += group.size
@@ -54,7 +63,7 @@ fn Stage.new(means: Means, jobs: [Job], max_trips: Size, kept: [Turn]) -> Stage 
   var first = copy empty, hopes = List<Turn>()
   for job_index, job in jobs {
     for goal in [Goal.in_time, Goal.finished] {
-      turn = Turn { job_index, goal, haste: :first_truck }
+      turn = Turn { job_index, goal, haste: :first_truck }  // It's the quickest haste to try.
       if first.has_a_chance(job, turn) { hopes.push(turn) }
     }
   }
@@ -64,23 +73,20 @@ fn Stage.new(means: Means, jobs: [Job], max_trips: Size, kept: [Turn]) -> Stage 
   Stage { now: means.now, jobs, empty, hopes, best, leanest: best }
 }
 
-// Makes an attempt and judges it, however much effort that takes.
-fn Stage.insist_on(edit self, turns: [Turn]) -> Attempt {
-  tried = @served(turns)
-  @effort_left -= tried.effort
-  @judge(tried.finish(@jobs))
-}
+fn Stage.is_over(self) -> Bool { @effort_left <= 0 or @best.score.is_perfect() }
 
-fn Stage.served(self, turns: [Turn]) -> Draft {
+// ## Attempts
+// A function that says `spend` takes its effort off `effort_left`. One that says `keep` saves its
+// attempt as the `best` or the `leanest`, if it's better than that.
+
+fn Stage.draft_for_free(self, turns: [Turn]) -> Draft {
   var tried = copy @empty
   for turn in turns { tried.serve(@jobs[turn.job_index], turn) }
   tried
 }
 
-fn Stage.consider(edit self, turns: [Turn]) -> Attempt? { @judge(try @attempt(turns)) }
-
 // Returns none if there's nothing to gain, or the effort runs out.
-fn Stage.attempt(edit self, turns: [Turn]) -> Attempt? {
+fn Stage.spend_on(edit self, turns: [Turn]) -> Attempt? {
   if @is_over() { return none }
 
   var tried = copy @empty
@@ -93,12 +99,21 @@ fn Stage.attempt(edit self, turns: [Turn]) -> Attempt? {
   if @effort_left < 0 { none } else { tried.finish(@jobs) }
 }
 
-fn Stage.is_over(self) -> Bool { @effort_left <= 0 or @best.score.is_perfect() }
-
-fn Stage.judge(edit self, take next: Attempt) -> Attempt {
+fn Stage.keep_if_better(edit self, take next: Attempt) -> Attempt {
   if (next.score, next.choices.size) < (@best.score, @best.choices.size) { @best = next }
   if next.leanness() < @leanest.leanness() { @leanest = next }
   next
+}
+
+fn Stage.spend_and_keep(edit self, turns: [Turn]) -> Attempt? {
+  @keep_if_better(try @spend_on(turns))
+}
+
+// It makes the attempt however much effort that takes.
+fn Stage.overspend_and_keep(edit self, turns: [Turn]) -> Attempt {
+  tried = @draft_for_free(turns)
+  @effort_left -= tried.effort
+  @keep_if_better(tried.finish(@jobs))
 }
 
 // ## Walls
@@ -108,18 +123,18 @@ fn Stage.choose_walls(edit self, first_new: Size) {
   new = @hopes.filter(turn => turn.job_index >= first_new)
 
   // Every wall gets a try, however many before it fail.
-  _ = @insist_on(kept + @in_order(new, :first_deadline))
+  _ = @overspend_and_keep(kept + @in_order(new, :first_deadline))
 
-  @effort_left = max_effort
+  @effort_left = effort_for_walls
   for ranking in Ranking.all {
-    _ = @consider(copy kept + in_every_haste(@in_order(new, ranking)))
+    _ = @spend_and_keep(copy kept + in_every_haste(@in_order(new, ranking)))
     if kept.is_empty() { continue }
 
     // Less important walls may fit in between, or suit another choice of the important ones.
     mixed =
       (kept + new.filter(turn => turn.goal is :in_time)).sorted_by(turn => @rank(turn, ranking))
-    _ = @consider(in_every_haste(mixed + @in_order(@hopes, ranking)))
-    _ = @consider(in_every_haste(@in_order(@hopes, ranking)))
+    _ = @spend_and_keep(in_every_haste(mixed + @in_order(@hopes, ranking)))
+    _ = @spend_and_keep(in_every_haste(@in_order(@hopes, ranking)))
   }
 
   // A wall that takes the place of a more costly one may leave room for another.
@@ -147,7 +162,7 @@ fn Stage.try_every_order(edit self, earlier: Draft, rest: [Turn]) {
 
     @effort_left -= next.effort
     if next.turns.size > earlier.turns.size {
-      _ = @judge((copy next).finish(@jobs))
+      _ = @keep_if_better((copy next).finish(@jobs))
 
       // allow(may-not-terminate): each call has one site fewer in `rest`.
       @try_every_order(next, rest.filter(turn => not own.has(turn)))
@@ -155,28 +170,32 @@ fn Stage.try_every_order(edit self, earlier: Draft, rest: [Turn]) {
   }
 }
 
-// Returns whether a later place is worth trying.
+// Returns whether a later position is worth trying.
 fn Stage.try_wall_at(edit self, turn: Turn, at: Size) -> Bool {
   if at > @leanest.turns.size or @leanest.meets(turn) { return false }
-  if not @is_new_place(turn, @leanest.turns[..at]) { return true }
+  if not @is_new_position(turn, @leanest.turns[..at]) { return true }
 
   // The walls that it makes late may still be finished.
   pushed_back = @leanest.turns[at..]
   rest = [turn] + pushed_back + pushed_back.map(each => Turn { ..each, goal: :finished })
-  @consider(@leanest.turns[..at] + in_every_haste(rest)) is some(next) and next.meets(turn)
+  @spend_and_keep(@leanest.turns[..at] + in_every_haste(rest)) is some(next) and next.meets(turn)
 }
 
-// The first of each that succeeds leaves the others nothing to do. An attempt keeps all three of a
-// turn for spare bags, and they mustn't become nine in the next.
+// Each turn is tried in every haste, and the first that succeeds leaves the others nothing to do.
 fn in_every_haste(turns: [Turn]) -> List<Turn> {
-  var once = turns.map(turn => Turn { ..turn, haste: :first_truck })
-  once.dedup()
-  once.flat_map(turn => Haste.all.map(haste => Turn { ..turn, haste }))
+  var all = List<Turn>()
+  for turn in turns {
+    // An attempt keeps all three of a turn for spare bags, which mustn't become nine in the next.
+    if all.last_items(Haste.all.size).has(turn) { continue }
+    for haste in Haste.all { all.push(Turn { ..turn, haste }) }
+  }
+
+  all
 }
 
 // The next stage's walls come before this one's spare bags.
 fn Stage.turns_to_keep(edit self) -> List<Turn> {
-  _ = @insist_on(
+  _ = @overspend_and_keep(
     @leanest.turns.filter(turn => @leanest.shortfalls[turn.job_index].missing_bags == 0)
   )
   @leanest.turns
@@ -185,15 +204,15 @@ fn Stage.turns_to_keep(edit self) -> List<Turn> {
 // ## Spare bags
 
 fn Stage.share_the_rest(edit self) {
-  @effort_left = max_effort / 2
+  @effort_left = effort_for_spare_bags
   walls = copy @best.turns
   everyone = @everyone()
-  @best = @insist_on(walls + @in_order(everyone, :first_deadline))
+  @best = @overspend_and_keep(walls + @in_order(everyone, :first_deadline))
 
   for ranking in Ranking.all {
     for way in ways_to_share(@in_order(everyone, ranking)) {
-      _ = @consider(copy walls + way)
-      if not walls.is_empty() { _ = @consider(way) }
+      _ = @spend_and_keep(copy walls + way)
+      if not walls.is_empty() { _ = @spend_and_keep(way) }
     }
   }
 
@@ -205,18 +224,18 @@ fn Stage.everyone(self) -> List<Turn> {
   List.filled_by(@jobs.size, job_index => Turn { job_index, goal: :any_bags })
 }
 
-// Tries the turn with as many bags as the later walls can spare. Returns whether a later place is
-// worth trying.
+// Tries the turn with as many bags as the later walls can spare. Returns whether a later position
+// is worth trying.
 fn Stage.try_bags_at(edit self, turn: Turn, at: Size) -> Bool {
   if at >= @best.turns.size or @best.meets(turn) { return false }
-  if not @is_new_place(turn, @best.turns[..at]) { return true }
+  if not @is_new_position(turn, @best.turns[..at]) { return true }
 
   var turns = copy @best.turns, fullest: Attempt? = none
   turns.insert(at, turn)
   var bags = @jobs[turn.job_index].demand.bags, fit = 0, too_many = bags + 1
   while bags > fit {
     turns[at].max_bags = bags
-    next = @attempt(turns) else break
+    next = @spend_on(turns) else break
     keeps_walls = next.turns.size == turns.size and next.score.walls <= @best.score.walls
     is_better_wall = next.shortfalls[turn.job_index].missing_bags == 0 and next.score < @best.score
     if keeps_walls or is_better_wall {
@@ -230,7 +249,7 @@ fn Stage.try_bags_at(edit self, turn: Turn, at: Size) -> Bool {
     bags = if fit == 0 { min(1, too_many - 1) } else { (fit + too_many) / 2 }
   }
 
-  if fullest is some(next) { _ = @judge(next) }
+  if fullest is some(next) { _ = @keep_if_better(next) }
   true
 }
 
@@ -251,27 +270,29 @@ fn ways_to_share(turns: [Turn]) -> List<List<Turn>> {
 // wins.
 
 fn Stage.finish_walls_in_idle_time(edit self) {
-  var tried = @served(@best.turns)
-  limit = tried.effort + max_effort / 8
+  // Only the new turns count toward the budget.
+  var tried = @draft_for_free(@best.turns)
+  limit = tried.effort + effort_for_walls_in_idle_time
   for turn in in_every_haste(@in_order(@hopes, :fewest_bags)) {
     if tried.effort > limit { break }
     tried.serve(@jobs[turn.job_index], Turn { ..turn, uses_idle_time: true })
   }
 
-  _ = @judge(tried.finish(@jobs))
+  _ = @keep_if_better(tried.finish(@jobs))
 }
 
 // Afterward no trip can be added for any site, however much effort that takes.
 fn Stage.use_up_idle_time(edit self) {
-  @finish_walls_in_idle_time()
   lacking = @in_order(@everyone(), :first_deadline)
     .filter(turn => @best.shortfalls[turn.job_index].missing_bags > 0)
-  _ = @insist_on(copy @best.turns + lacking.map(turn => Turn { ..turn, uses_idle_time: true }))
+  _ = @overspend_and_keep(
+    copy @best.turns + lacking.map(turn => Turn { ..turn, uses_idle_time: true })
+  )
 }
 
 // ## Orders
 
-// Tries each turn at each place among those that there are, from the front.
+// Tries each turn at each position among those that there are, from the front.
 fn Stage.squeeze_in(edit self, take turns: List<Turn>) {
   var at = 0
   while not turns.is_empty() and not @is_over() {
@@ -285,8 +306,8 @@ fn Stage.squeeze_in(edit self, take turns: List<Turn>) {
   }
 }
 
-// A turn that shares no depot with the one before it would do the same a place earlier.
-fn Stage.is_new_place(self, turn: Turn, earlier: [Turn]) -> Bool {
+// A turn that shares no depot with the one before it would do the same one position earlier.
+fn Stage.is_new_position(self, turn: Turn, earlier: [Turn]) -> Bool {
   last = earlier.last() else return true
   @jobs[turn.job_index].depot_indexes.any(index => @jobs[last.job_index].depot_indexes.has(index))
 }
