@@ -5,8 +5,8 @@ import ./choices { Choice, Lane }
 import ./idle { Idle }
 import ./lineup { Lineup }
 import ./schedule { Demand, Means }
-import ./units { Priority }
-import ./yard { Window, Yard, end_of_time }
+import ./units { Priority, end_of_time }
+import ./yard { Window, Yard }
 
 // Its lanes are in order, the shortest first, and start at these depots.
 pub data Job { demand: Demand, lanes: List<Lane>, depot_indexes: List<Size> }

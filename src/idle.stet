@@ -1,8 +1,8 @@
 // What a depot's trips leave over for another that changes none of them: the time that its trucks
 // are idle, and the bags that are ready before a trip needs them.
 import ./choices { Choice, Lane }
-import ./units { Bags }
-import ./yard { Window, Yard, end_of_time }
+import ./units { Bags, end_of_time }
+import ./yard { Window, Yard }
 
 // The truck could start loading from `from` to `last`, if it had no way to drive.
 data Gap { truck_index: Size, from: Moment, last: Moment, handling: Duration }

@@ -189,7 +189,8 @@ test "a wall that would need too many trips is passed over" {
 }
 
 // ## One site after another
-// This tries every such plan, from the ticket's words. It calls none of the scheduler.
+// This tries every such plan, as README.md promises under "Who goes short". It calls none of the
+// scheduler.
 
 // A site has one or two routes, and may have a load underway.
 fn one_truck_district(seed: u64, site_count: Size) -> (Means, List<Demand>) {

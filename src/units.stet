@@ -1,4 +1,5 @@
-// The names and quantities that come in with requests. Their limits are far above any real dike's.
+// The names, quantities and times that come in with requests. Their limits are far above any real
+// dike's.
 
 const name_characters = ascii_set("abcdefghijklmnopqrstuvwxyz0123456789-")
 
@@ -25,6 +26,13 @@ pub type KgPerBag = Int where 1 <= it <= 10_000
 
 pub type Minutes = Int where 1 <= it <= 1440
 pub type WholeMinute = Moment where it.micros() % 60_000_000 == 0, "must be a whole minute"
+
+// A Moment is at most this far from 1970, which is about 18,000 years, and its arithmetic stops at
+// those ends. `stet doc Moment` gives the number.
+pub const clock_reach_micros = 1 << 59
+
+// The clock's last whole second, which stands for no deadline.
+pub const end_of_time = Moment.from_seconds(clock_reach_micros / 1_000_000)
 
 // The bags in one truck or one record.
 pub type Bags = Int where 1 <= it <= 100_000_000

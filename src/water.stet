@@ -1,7 +1,7 @@
 // What a forecast says about the water: how high it gets, and how long a height stays dry.
 import json { Json }
 import sql { Row }
-import ./units { Elevation }
+import ./units { Elevation, clock_reach_micros }
 
 pub data Level { at: Moment, level_cm: Elevation }
 pub Level is Json
@@ -34,8 +34,8 @@ pub fn dry_until(forecast: Forecast, height_cm: Elevation) -> Moment? {
   claim (result is none) == (forecast[0].level_cm >= height_cm)
   claim if result is some(time) { is_dry_through(forecast, height_cm, time) }
 
-  // It's the last whole minute that's dry. The clock's own ends aren't whole minutes.
-  claim if result is some(time) and time.micros().abs() < 1 << 58 {
+  // It's the last whole minute that's dry.
+  claim if result is some(time) and is_far_from_clock_ends(time) {
     if any level in forecast { level.level_cm >= height_cm } {
       time.micros() % 60_000_000 == 0 and not is_dry_through(forecast, height_cm, time + 1m)
     } else {
@@ -63,7 +63,7 @@ pub fn crossing(dry: Level, wet: Level, height_cm: Elevation) -> Moment {
   require dry.at < wet.at and dry.level_cm < height_cm <= wet.level_cm
   claim result <= wet.at
   claim is_at_most(dry, wet, result, height_cm)
-  claim if result.micros().abs() < 1 << 58 {
+  claim if is_far_from_clock_ends(result) {
     result.micros() % 60_000_000 == 0
       and dry.at < result + 1m
       and not is_at_most(dry, wet, result + 1m, height_cm)
@@ -96,6 +96,12 @@ pub proof fn was_dry_before(forecast: Forecast, height_cm: Int, time: Moment, ea
   claim if is_dry_through(forecast, height_cm, time) {
     is_dry_through(forecast, height_cm, earlier)
   }
+}
+
+// The clock's own ends aren't whole minutes, so a time that's next to one can't be rounded. Any
+// margin would do, and half of the clock's reach still leaves 9,000 years on each side of 1970.
+spec fn is_far_from_clock_ends(time: Moment) -> Bool {
+  time.micros().abs() < clock_reach_micros / 2
 }
 
 // At `time`, the line between two levels is no higher than the height.

@@ -6,7 +6,7 @@ import ./routes { Route }
 import ./stock { Stock }
 import ./travel { OpenRoads, Timetable }
 import ./trucks { Truck }
-import ./units { Bags, KgPerBag, Name }
+import ./units { Bags, KgPerBag, Name, end_of_time }
 
 pub data Trip { truck: Name, route: Name, depot: Name, site: Name, bags: Bags, times: Timetable }
 pub Trip is Json
@@ -21,8 +21,6 @@ pub data Window { drive: Duration, unload_by: Moment }
 
 // A trip that a truck could make.
 pub data Offer { bags: Bags, times: Timetable }
-
-pub const end_of_time = Moment.from_seconds(576_460_752_303)
 
 pub type Yard {
   pub readonly depot: Depot,
