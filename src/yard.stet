@@ -87,7 +87,7 @@ pub fn Yard.unbooked_by_minute(self, minute: Int) -> Int {
 }
 
 pub fn Yard.unbooked_by_time(self, time: Moment) -> Int {
-  if time < @start { 0 } else { @unbooked_by_minute(@minute_of(time)) }
+  if time < @start { 0 } else { max(@ready_by_time(time) - @booked_bags, 0) }
 }
 
 // When it will have had this many bags ready. That has to be a number that it can reach.
