@@ -2,13 +2,21 @@
 """Times the plans of random and of hard districts that fill every quota. After `stet build`, run:
 
     PROGRAM=tmp/main PORT=8091 URL=http://127.0.0.1:8091 kit/bin/with-database slow/plan_times.py
+
+As in test/largest.py, each step starts from the same district, and steps can be picked by name.
 """
 import random
 import sys
 from pathlib import Path
 
 sys.path.insert(0, str(Path(__file__).parent.parent / "test"))
-from largest import expect, largest_district, plan_at_once, run_sql, timed_plan
+from largest import FLAT_TABLE, enter_bag_table, expect, plan_at_once, run_sql, run_steps, timed_plan
+
+
+def stock_every_depot():
+    for depot in range(100):
+        stock = {"empty_bags": 10**12, "sand_kg": 10**12}
+        expect(201, "POST", f"/depots/depot-{depot}/received", stock)
 
 
 def time_random_districts():
@@ -30,32 +38,37 @@ def time_random_districts():
         timed_plan()
 
 
-def time_hard_districts():
+def enter_hard_district(sites, depots, length_m):
     """One huge, slow truck makes every wall look possible, and most fail at the limit on trips."""
-    table = [{"wall_cm": 10_000, "bags_per_metre": 100}]
-    expect(204, "PUT", "/standard", {"sand_kg_per_bag": 15, "bag_table": table})
+    enter_bag_table(FLAT_TABLE)
+    run_sql(f"""
+        update depot set fill_bags_per_hour = 2000;
+        update road set height_cm = 990;
+        update truck set capacity_bags = 100, depot = 'depot-' || substr(name, 7)::int % {depots};
+        update truck set capacity_bags = 100000000, depot = 'depot-99' where name = 'truck-499';
+        update route set depot = 'depot-' || substr(name, 7)::int % {depots},
+          site = 'site-' || substr(name, 7)::int / {5000 // sites};
+        update site set height_cm = 980, length_m = {length_m}, place_bags_per_hour = 1000000,
+          priority = 1 + substr(name, 6)::int % 3
+        """)
+
+
+def time_hard_districts():
     for sites, depots, length_m in [(500, 10, 10_001), (1000, 5, 10_001), (1000, 1, 5001), (1000, 100, 11)]:
-        run_sql(f"""
-            update depot set fill_bags_per_hour = 2000;
-            update road set height_cm = 990;
-            update truck set capacity_bags = 100, depot = 'depot-' || substr(name, 7)::int % {depots};
-            update truck set capacity_bags = 100000000, depot = 'depot-99' where name = 'truck-499';
-            update route set depot = 'depot-' || substr(name, 7)::int % {depots},
-              site = 'site-' || substr(name, 7)::int / {5000 // sites};
-            update site set height_cm = 980, length_m = {length_m}, place_bags_per_hour = 1000000
-            """)
+        enter_hard_district(sites, depots, length_m)
         timed_plan()
 
-    # Five walls, of which any four fit within the limit on trips, are tried in every order.
-    run_sql("""
-        update route set site = 'site-' || substr(name, 7)::int / 10;
-        update site set length_m = 2400, height_cm = case when name ~ '-[0-4]$' then 980 else 2000 end
-        """)
+
+def time_every_order():
+    """Five walls, of which any four fit within the limit on trips, are tried in every order."""
+    enter_hard_district(sites=500, depots=100, length_m=2400)
+    run_sql("update site set height_cm = 2000 where name !~ '-[0-4]$'")
     timed_plan()
 
 
 def time_walls_that_just_fail():
     """Each wall needs a little more than can be brought, but for a short one that's tried last."""
+    enter_bag_table(FLAT_TABLE)
     for seed in range(12):
         choose = random.Random(seed).choice
         sites, depots = choose([(1000, 1), (1000, 5), (500, 1), (500, 10)])
@@ -87,10 +100,9 @@ def time_walls_that_just_fail():
             plan_at_once(48)
 
 
-with largest_district():
-    for depot in range(100):
-        stock = {"empty_bags": 10**12, "sand_kg": 10**12}
-        expect(201, "POST", f"/depots/depot-{depot}/received", stock)
-    time_random_districts()
-    time_hard_districts()
-    time_walls_that_just_fail()
+run_steps(stock_every_depot, [
+    time_random_districts,
+    time_hard_districts,
+    time_every_order,
+    time_walls_that_just_fail,
+])

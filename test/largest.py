@@ -1,13 +1,17 @@
 #!/usr/bin/env python3
-"""Fills every quota of the built server, in the way that gives the planner the most work."""
+"""Fills every quota of the built server, in the way that gives the planner the most work.
+
+Each step starts from the district of `enter_district` with the records of `work_at_once`, and makes its
+own changes to that. To run just some steps, pass their names.
+"""
 import json
 import os
 import subprocess
+import sys
 import time
 import urllib.error
 import urllib.request
 from concurrent.futures import ThreadPoolExecutor
-from contextlib import contextmanager
 from datetime import datetime, timedelta, timezone
 
 TOKEN = "a-token-for-this-script"
@@ -54,10 +58,18 @@ def run_sql(statements):
     subprocess.run(["psql", "-q", os.environ["DATABASE_URL"], "-c", statements], check=True)
 
 
+def enter_bag_table(rows):
+    table = [{"wall_cm": cm, "bags_per_metre": bags} for cm, bags in rows]
+    expect(204, "PUT", "/standard", {"sand_kg_per_bag": 15, "bag_table": table})
+
+
+LARGEST_TABLE = [(5 * i, 500 * i) for i in range(1, 201)]
+FLAT_TABLE = [(10_000, 100)]  # Any wall takes 100 bags a metre.
+
+
 def enter_district():
     """The bulk goes straight into the database, which is quicker. The last of each kind is sent."""
-    table = [{"wall_cm": 5 * i, "bags_per_metre": 500 * i} for i in range(1, 201)]
-    expect(204, "PUT", "/standard", {"sand_kg_per_bag": 15, "bag_table": table})
+    enter_bag_table(LARGEST_TABLE)
 
     now = datetime.now(timezone.utc)
     levels = [{"at": (now + timedelta(hours=i)).isoformat(), "level_cm": i} for i in range(1000)]
@@ -87,8 +99,58 @@ def enter_district():
     fill_quota("route", 5000, route, 4999)
 
 
+# What a step may change besides the bag table: a table, its key, and the columns that are put back.
+CHANGEABLE = [
+    ("depot", "name", "fill_bags_per_hour"),
+    ("site", "name", "gauge, height_cm, length_m, priority, place_bags_per_hour"),
+    ("road", "name", "gauge, height_cm, closes_at"),
+    ("truck", "name", "depot, capacity_bags, load_minutes, unload_minutes"),
+    ("route", "name", "depot, site"),
+    ("route_leg", "route, position", "road, minutes"),
+    ("truck_load", "id", "is_truck_back"),
+]
+
+
+def save_district():
+    for table, _, _ in CHANGEABLE:
+        run_sql(f"create table saved_{table} as table {table}")
+
+
+def restore_district():
+    """This takes a fraction of the time that entering it again would."""
+    enter_bag_table(LARGEST_TABLE)
+    for table, key, columns in CHANGEABLE:
+        run_sql(f"""
+            with changed as (table saved_{table} except table {table})
+            update {table} set ({columns}) = row({of("changed", columns)})
+            from changed where ({of(table, key)}) = ({of("changed", key)})
+            """)
+
+
+def of(table, columns):
+    return ", ".join(f"{table}.{column}" for column in columns.split(", "))
+
+
+def run_steps(enter_records, steps):
+    """Records can't be erased, so they're made once. A step has to leave every count as it found it."""
+    server = subprocess.Popen([os.environ["PROGRAM"]], env={**os.environ, "ADMIN_TOKEN": TOKEN})
+    try:
+        wait_until_up()
+        enter_district()
+        enter_records()
+        save_district()
+        by_name = {step.__name__: step for step in steps}
+        for name in sys.argv[1:] or by_name:
+            print(name, flush=True)
+            restore_district()
+            by_name[name]()
+    finally:
+        server.terminate()
+        server.wait()
+
+
 def work_at_once():
-    """Sixteen crews fill, load and place from one depot."""
+    """Gives depot-0 materials. Sixteen crews then fill and send 64 loads, and place 60 bags of each."""
     expect(201, "POST", "/depots/depot-0/received", {"empty_bags": 10**12, "sand_kg": 10**12})
 
     def work(i):
@@ -103,7 +165,7 @@ def work_at_once():
     assert stock == {"empty_bags": 10**12 - 6400, "sand_kg": 10**12 - 96_000, "filled_bags": 0}
 
 
-def load_one_truck_at_once():
+def check_one_truck_at_once():
     """Sixteen crews record the same load, and the one that's saved is then returned."""
     expect(201, "POST", "/depots/depot-0/received", {"filled_bags": 16})
     load = {"truck": "truck-499", "route": "route-4999", "bags": 1}
@@ -124,24 +186,36 @@ def timed_plan(most_seconds=10):
     return plan
 
 
-def check_plan(fill_bags_per_hour, is_at_trip_limit):
-    expect(204, "PUT", "/depots/depot-0", {"fill_bags_per_hour": fill_bags_per_hour})
-    plan = timed_plan()
-    assert plan["is_at_trip_limit"] == (len(plan["trips"]) == 10_000) == is_at_trip_limit
-    if not is_at_trip_limit:
-        # It sends all that can be filled until the last loading, which is just after hour 988.
-        assert sum(trip["bags"] for trip in plan["trips"]) >= 987 * fill_bags_per_hour
-    assert len(plan["short_sites"]) == 1000
-    assert sum(site["placed_bags"] for site in plan["sites"]) == 64 * 60
-    assert sum(site["underway_bags"] for site in plan["sites"]) == 64 * 40
+def plan_at_once(callers):
+    """Plans that share the cores take longer, but none may fail for that."""
+    with ThreadPoolExecutor(callers) as pool:
+        list(pool.map(lambda _: expect(200, "GET", "/plan"), range(callers)))
 
 
-def check_passing_over():
-    """Only the last and least important wall can be finished. The rest run out of trips."""
-    expect(204, "PUT", "/depots/depot-0", {"fill_bags_per_hour": 1_000_000})
+def check_plans_around_loads():
+    """The plans count the 64 loads of `work_at_once`."""
+    # Trucks that wait for bags are much more work to choose among.
+    for fill_bags_per_hour, is_at_trip_limit in [(1_000_000, True), (2000, False)]:
+        expect(204, "PUT", "/depots/depot-0", {"fill_bags_per_hour": fill_bags_per_hour})
+        plan = timed_plan()
+        assert plan["is_at_trip_limit"] == (len(plan["trips"]) == 10_000) == is_at_trip_limit
+        if not is_at_trip_limit:
+            # It sends all that can be filled until the last loading, which is just after hour 988.
+            assert sum(trip["bags"] for trip in plan["trips"]) >= 987 * fill_bags_per_hour
+        assert len(plan["short_sites"]) == 1000
+        assert sum(site["placed_bags"] for site in plan["sites"]) == 64 * 60
+        assert sum(site["underway_bags"] for site in plan["sites"]) == 64 * 40
+
+
+def leave_one_wall_possible():
+    """Only site-99, the least important, can be finished. The rest run out of trips."""
     run_sql("update site set length_m = 100, priority = 1 + height_cm % 2")
     site = {"gauge": "gauge-0", "height_cm": 900, "length_m": 100, "priority": 3}
     expect(204, "PUT", "/sites/site-99", {**site, "place_bags_per_hour": 2000})
+
+
+def check_passing_over():
+    leave_one_wall_possible()
     plan = timed_plan()
     assert plan["is_at_trip_limit"] and len(plan["short_sites"]) == 999
     assert [site["site"] for site in plan["sites"] if site["finished_at"]] == ["site-99"]
@@ -149,6 +223,7 @@ def check_passing_over():
 
 def check_closing_times():
     """Every road is closed after a day, which is long before the water comes."""
+    leave_one_wall_possible()
     closes_at = (datetime.now(timezone.utc) + timedelta(days=1)).strftime("%Y-%m-%dT%H:%M:00.000Z")
     run_sql(f"update road set closes_at = '{closes_at}' where name <> 'road-0'")
     expect(204, "PUT", "/roads/road-0", {"gauge": "gauge-0", "height_cm": 990, "closes_at": closes_at})
@@ -160,8 +235,7 @@ def check_closing_times():
 
 def check_walls_that_just_fail():
     """Every wall needs 995,000 bags, and the roads close when not quite that many are filled."""
-    table = [{"wall_cm": 10_000, "bags_per_metre": 100}]
-    expect(204, "PUT", "/standard", {"sand_kg_per_bag": 15, "bag_table": table})
+    enter_bag_table(FLAT_TABLE)
     run_sql("""
         update truck_load set is_truck_back = true;
         update road set height_cm = 990,
@@ -169,7 +243,7 @@ def check_walls_that_just_fail():
         update truck set capacity_bags = 100, load_minutes = 10, unload_minutes = 5;
         update route_leg set minutes = 1 where minutes > 1;
         update depot set fill_bags_per_hour = 14500;
-        update site set height_cm = 980, length_m = 9950, priority = 2, place_bags_per_hour = null;
+        update site set height_cm = 980, length_m = 9950;
         update route set site = 'site-' || substr(name, 7)::int / 5
         """)
     unlike_trucks = """
@@ -181,34 +255,14 @@ def check_walls_that_just_fail():
         plan = timed_plan()
         assert len(plan["short_sites"]) == 1000
         assert sum(trip["bags"] for trip in plan["trips"]) > 980_000
-
-
-def plan_at_once(callers):
-    """Plans that share the cores take longer, but none may fail for that."""
-    with ThreadPoolExecutor(callers) as pool:
-        list(pool.map(lambda _: expect(200, "GET", "/plan"), range(callers)))
-
-
-@contextmanager
-def largest_district():
-    server = subprocess.Popen([os.environ["PROGRAM"]], env={**os.environ, "ADMIN_TOKEN": TOKEN})
-    try:
-        wait_until_up()
-        enter_district()
-        yield
-    finally:
-        server.terminate()
-        server.wait()
+    plan_at_once(12)
 
 
 if __name__ == "__main__":
-    with largest_district():
-        work_at_once()
-        load_one_truck_at_once()
-        check_plan(1_000_000, is_at_trip_limit=True)
-        # Trucks that wait for bags are much more work to choose among.
-        check_plan(2000, is_at_trip_limit=False)
-        check_passing_over()
-        check_closing_times()
-        check_walls_that_just_fail()
-        plan_at_once(12)
+    run_steps(work_at_once, [
+        check_one_truck_at_once,
+        check_plans_around_loads,
+        check_passing_over,
+        check_closing_times,
+        check_walls_that_just_fail,
+    ])
