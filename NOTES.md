@@ -23,52 +23,31 @@
 ## Other rules
 - Water moves in a straight line between a forecast's levels. Before the first, it's at that level,
   which matters for a forecast that an older version saved.
+- When the water reaches a road or a site, its closing time or `needed_by` is that moment, rounded down
+  to a whole minute of the clock. A road is open until the exact end of a forecast that leaves it dry.
 - A wall is as high as the forecast's peak is above the site, even if that peak has passed. No margin
   is added to a wall or a road, so the authority puts its own in the table and the heights.
-- A site whose wall is higher than the bag table goes is planned for the table's last row, and is
-  always reported as short.
-- Bags are on time if they're placed by when the water reaches the site's own height, whatever wall
-  is already there. A crew is taken to work on after that, so a late wall has a `finished_at` too.
-- Work that isn't recorded isn't counted: each plan has the crew start afresh on the bags that are left.
-- A `finished_at` past the year 20237, where the clock ends, is shown as that end.
+- A site whose wall is higher than the bag table goes is planned for the table's last row.
 - A bag table is refused if a higher wall takes fewer bags.
-- When the water reaches a road or a site, its closing time or `needed_by` is that moment, rounded down
-  to a whole minute of the clock. The end of a forecast isn't rounded.
-- A truck may leave a road in the very minute that it closes.
-- A road stays closed when the water falls, until a forecast is entered that leaves the high water out.
-- A plan starts at the next whole minute. It isn't saved and reserves nothing: only records move bags.
+- Bags are on time if they're placed by when the water reaches the site's own height, whatever wall
+  is already there. After that the site is still sent its bags while a road is open, and its crew works
+  on, so a late wall has a `finished_at` too.
+- A `finished_at` past the year 20237, where the clock ends, is shown as that end.
 - A truck serves one site on a trip, and comes back to its own depot by the same roads.
 - A truck that's given another depot is taken to be there as soon as it's free.
 - A truck waits for a full load, unless a part load catches the road, gets bags placed before the
   water, saves a trip, or is all that other trips can spare.
 - Bags are only filled in depots, and nothing is scheduled from one depot to another.
-- A site that the water has reached is still sent its bags, while a road is open.
-- A site isn't sent bags that are already on their way, even if they'll be late.
-- A recorded load leaves at the next whole minute. Its truck is busy until the round trip's end, unless
-  it's recorded as back or all of its bags are returned.
 - If several loads keep a truck out, `truck_still_out` names the oldest, and each needs its own record.
-- A load whose road will close is saved, since a record says what a crew has already done. It's
-  unsafe, and isn't counted toward its site.
-- A load is unsafe too if its route has been deleted, or now joins other places, uses other roads or
-  takes longer. So add a detour under a new name.
-- A load from an older version has lost its truck if, at the upgrade, that was gone and not yet due back.
-- An unsafe load counts toward its site once some of it is placed. Crews record its truck as back.
-  The truck isn't scheduled until they do, or until all of the load's bags are returned.
-- While its truck is out, a load is judged by the latest forecast, roads and route. So a new forecast
-  can make an unsafe load safe, since it may correct a mistyped one. But a road that it has under water
-  from its start is judged by the forecasts before it, if the truck was due to have left that road.
+- A truck is back from the moment that's first recorded, which isn't rounded and can't be undone. That
+  moves no bags, so any that it brought are returned by their own record.
 - The water from before a forecast is compared with a road's present gauge and height, so either can
-  still be corrected. Forecasts that an older version replaced aren't known.
-- If a load is unsafe when it's due back, it stays so. If it was safe then and has nothing placed, a
-  changed route, news of water during its trip or a `closes_at` before it left that road makes it
-  unsafe, but a forecast that begins after its trip doesn't.
-- Recording a truck as back moves no bags, and can't be undone. Any that it brought are returned
-  by their own record.
-- A truck is back from the moment that's first recorded, which isn't rounded to a minute.
-- A truck that an older version recorded as back has no such time, and isn't taken to have turned round.
+  still be corrected.
 - Changing the sand in a bag only affects later filling.
-- Records are never edited. A wrong one is put right by another: a write-off, a receipt, a return or a
-  recovery.
+- A wrong record is put right by another: a write-off, a receipt, a return or a recovery.
 - A depot or a site that has records can't be deleted, and nor can anything that a site, a road, a
   route or a truck refers to. To take a truck or a route out of use, delete it.
 - Until the standard is entered, filling and the plan get 409 `no_standard`.
+- In data from an older version, a load has lost its truck if, at the upgrade, that was gone and not yet
+  due back. A truck that was recorded as back without a time isn't taken to have turned round, and
+  forecasts that were replaced aren't known.
